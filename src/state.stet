@@ -1,0 +1,85 @@
+// A juggler's state, and the throws that lead from one state to the next.
+//
+// The hands take turns, one on each beat. A throw is the number of beats until its ball is thrown
+// again, and 0 is a beat with an empty hand.
+
+// The notation has one character for a throw: 0 to 9, and then a to z.
+pub const max_throw = 35
+
+pub type Throw = u8 where it <= max_throw
+
+// A set of throws, with bit t for the throw t.
+pub type ThrowSet = u64 where it < 1 << (max_throw + 1)
+
+pub type Landings = u64 where it < 1 << max_throw
+
+// Bit i is set if a ball lands i beats from now. Bit 0 is the beat that's about to be played.
+pub data State { landings: Landings }
+
+pub const any_throw: ThrowSet = (1 << (max_throw + 1)) - 1
+
+pub fn throws_up_to(height: Throw) -> ThrowSet {
+  claim every throw in 0..64 { has(result, throw) == (throw <= height) } by bits
+
+  (u64(2) << Int(height)) - 1
+}
+
+pub inline fn has(bits: u64, index: Int) -> Bool { 0 <= index < 64 and (bits >> index) & 1 == 1 }
+
+// The state of the plain cascade or fountain, in which the balls land on the very next beats.
+pub fn State.ground(balls: Throw) -> State { State { landings: (u64(1) << Int(balls)) - 1 } }
+
+pub fn State.balls(self) -> Int { @landings.count_ones() }
+
+pub fn State.lands_on(self, beat: Int) -> Bool { has(@landings, beat) }
+
+// A ball that lands has to be thrown to a free beat, and an empty hand can only wait.
+pub fn State.can_throw(self, throw: Throw) -> Bool {
+  if @lands_on(0) { not @lands_on(throw) } else { throw == 0 }
+}
+
+// Returns every throw that can be made now.
+pub inline fn State.throws(self) -> ThrowSet {
+  claim every throw in 0..36 { has(result, throw) == @can_throw(Throw(throw)) } by bits
+
+  if @landings & 1 == 1 { ~@landings & any_throw } else { 1 }
+}
+
+// Returns the state one beat later.
+pub inline fn State.after(self, throw: Throw) -> State {
+  require @can_throw(throw)
+
+  // The thrown ball joins the schedule, and every other one comes a beat closer.
+  claim every beat in 1..64 {
+    result.lands_on(beat - 1) == (@lands_on(beat) or beat == throw)
+  } by bits
+
+  // No ball appears or vanishes, as one would if two landed on the same beat.
+  claim result.balls() == @balls() by bits
+
+  State { landings: (@landings | (u64(1) << Int(throw))) >> 1 }
+}
+
+// Returns the state after all of the throws, or none if one of them can't be made.
+pub fn State.after_all(self, throws: [Throw]) -> State? {
+  claim if result is some(end) { end.balls() == @balls() }
+
+  var state = self
+  for throw in throws {
+    invariant state.balls() == @balls()
+
+    if not state.can_throw(throw) { return none }
+    state = state.after(throw)
+  }
+
+  state
+}
+
+// Calls visit with each throw in the set, from the lowest up.
+pub inline fn each_throw(throws: ThrowSet, visit: fn(Throw)) {
+  var left = throws
+  while left != 0 {
+    visit(Throw(left.trailing_zeros()))
+    left &= left - 1
+  }
+}
