@@ -1,0 +1,45 @@
+// A slow and plain model of juggling for the tests, which knows nothing of states or bits.
+
+// Calls visit with every sequence of that many throws from the choices.
+pub fn each_sequence(size: Int, choices: [Int], visit: fn([Int])) {
+  for number in 0..choices.size.pow(size) {
+    visit(List.filled_by(size, place => choices[number / choices.size.pow(place) % choices.size]))
+  }
+}
+
+pub fn up_to(height: Int) -> List<Int> { List.filled_by(height + 1, throw => throw) }
+
+pub fn written(throws: [Int]) -> Text { throws.map(throw => u64(throw).to_radix(36)).join("") }
+
+pub fn read(text: Str) -> List<Int> {
+  text.bytes.map(symbol => Int(symbol.to_digit(36) else panic("not a throw")))
+}
+
+// Repeats the throws for at least that many beats, in whole rounds.
+pub fn repeated(throws: [Int], beats: Int) -> List<Int> {
+  var all = List<Int>()
+  while all.size < beats { all.extend(throws) }
+  all
+}
+
+// Plays the throws, and checks that one ball lands for each throw, and none for a 0. That isn't
+// asked of the first `height` beats, whose balls may have been thrown before the start.
+pub fn can_be_played(throws: [Int], height: Int) -> Bool {
+  var landing = List.filled(throws.size + height + 1, 0)
+  for beat, throw in throws {
+    if throw > 0 { landing[beat + throw] += 1 }
+    if beat >= height and landing[beat] != Int(throw > 0) { return false }
+  }
+
+  true
+}
+
+pub fn is_pattern(throws: [Int]) -> Bool {
+  height = throws.max() else return false
+  can_be_played(repeated(throws, height + throws.size), height)
+}
+
+test "the model knows a pattern when it sees one" {
+  expect is_pattern(read(each("0", "3", "531", "501", "db97531", "z0000")))
+  expect not is_pattern(read(each("", "43", "513", "10", "21")))
+}
