@@ -43,3 +43,42 @@ test "the model knows a pattern when it sees one" {
   expect is_pattern(read(each("0", "3", "531", "501", "db97531", "z0000")))
   expect not is_pattern(read(each("", "43", "513", "10", "21")))
 }
+
+pub fn rotations(throws: [Int]) -> List<List<Int>> {
+  List.filled_by(throws.size, beat => throws[beat..] + throws[..beat])
+}
+
+// A name for a pattern that's the same whichever beat it starts on.
+pub fn name(throws: [Int]) -> Text {
+  rotations(throws).map(rotation => written(rotation)).max() else panic("no throws")
+}
+
+// A pattern is prime unless some of its throws in a row are a shorter pattern with the same balls
+// in the air, which could be played any number of times at that point.
+pub fn is_prime(throws: [Int]) -> Bool {
+  for rotation in rotations(throws) {
+    for cut in 1..throws.size {
+      height = rotation.max() else panic("no throws")
+      lead = repeated(rotation, 2 * height + 1)
+      if can_be_played(lead + repeated(rotation[..cut], 2 * height + 1) + lead, height) {
+        return false
+      }
+    }
+  }
+
+  true
+}
+
+// Tries every sequence, and returns the sorted names of the patterns that don't repeat themselves.
+pub fn patterns(balls: Int, period: Int, choices: [Int]) -> List<Text> {
+  var names = Set<Text>()
+  each_sequence(period, choices, throws => {
+    if throws.sum() == balls * period
+        and is_pattern(throws)
+        and Set.of(rotations(throws)).size == period {
+      names.add(name(throws))
+    }
+  })
+
+  names.keys().sorted()
+}

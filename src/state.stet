@@ -75,6 +75,26 @@ pub fn State.after_all(self, throws: [Throw]) -> State? {
   state
 }
 
+// Whether every ball that stays in the air for that many beats lands where the goal has one. The
+// others are caught in time, and can be thrown wherever the goal needs them.
+pub inline fn State.can_become(self, goal: State, beats: Size) -> Bool {
+  beats >= max_throw or (@landings >> beats) & ~goal.landings == 0
+}
+
+// Returns the throws after which the goal can still be reached, `beats` beats from now.
+pub inline fn State.throws_toward(self, goal: State, beats: Size) -> ThrowSet {
+  if beats > max_throw { return @throws() }
+  caught_in_time = (u64(1) << beats) - 1
+  @throws() & (caught_in_time | (goal.landings <<% beats))
+}
+
+// The searches try only `throws_toward`, so it must leave out just the throws that are hopeless.
+pub proof fn only_hopeless_throws_are_skipped(from: State, goal: State, beats: Size, throw: Throw) {
+  require beats >= 1, from.can_become(goal, beats), from.can_throw(throw)
+  claim has(from.throws_toward(goal, beats), throw)
+    == from.after(throw).can_become(goal, beats - 1) by bits
+}
+
 // Calls visit with each throw in the set, from the lowest up.
 pub inline fn each_throw(throws: ThrowSet, visit: fn(Throw)) {
   var left = throws

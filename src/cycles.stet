@@ -1,0 +1,112 @@
+// Finds the patterns of one period, which are the cycles of that length in the state graph.
+//
+// A cycle can be read from any of its beats, and only one reading is kept: the one that starts in
+// the lowest state, and if several do, the one whose throws come last in a dictionary. So nothing
+// has to be remembered about the patterns that were found before.
+import ./pattern { Pattern }
+import ./state { State, Throw, ThrowSet, throws_up_to }
+
+pub type Period = Size where it >= 1
+
+pub data Query {
+  balls: Throw,
+  height: Throw,
+  avoided: ThrowSet = 0,
+  only_prime: Bool = false,  // A prime pattern is never in the same state twice in a round.
+} where balls <= height
+
+// Calls visit once with each pattern of that period, unless it just repeats a shorter one.
+pub fn each_pattern(query: Query, period: Period, visit: fn(Pattern)) {
+  var path = Path {}
+  each_start(query, period, 0, query.balls, 0, start => path.search(query, period, start, visit))
+}
+
+// Calls visit with each state that can come back after `period` beats, without looking at the
+// others, of which there may be billions. A ball that lands `period` or more beats from now was
+// also in the air a round ago. So in each lane of beats (lane, lane + period, and so on), the balls
+// take the earliest ones, and all that's left to choose is how many balls each lane has.
+fn each_start(
+  query: Query,
+  period: Period,
+  lane: Size,
+  balls_left: Int,
+  landings: u64,
+  visit: fn(State),
+) {
+  if balls_left == 0 { return visit(State { landings }) }
+  if balls_left > room_from(lane, period, query.height) { return }
+
+  // A cycle's lowest state has a ball on beat 0, or else the state after it would be lower.
+  if lane > 0 {
+    each_start(query, period, lane + 1, balls_left, landings, visit)
+  }
+
+  var filled = landings, beat = lane
+  for used in 1..=balls_left {
+    if beat >= query.height { break }
+    filled |= u64(1) << beat
+    beat += period
+    each_start(query, period, lane + 1, balls_left - used, filled, visit)
+  }
+}
+
+// Returns how many of the beats below `height` are in this lane or a later one.
+fn room_from(lane: Size, period: Period, height: Int) -> Int {
+  height / period * (period - lane) + max(height % period - lane, 0)
+}
+
+// A beat of the path, with the throws that the search has yet to try there.
+type Step { state: State, untried: ThrowSet }
+
+// throws[i] is the throw that's being tried in steps[i].
+type Path { steps: List<Step> = [], throws: List<Throw> = [] }
+
+// A depth-first search for the cycles whose lowest state is `start`.
+fn Path.search(edit self, query: Query, period: Period, start: State, visit: fn(Pattern)) {
+  allowed = throws_up_to(query.height) & ~query.avoided
+  @steps.push(Step { state: start, untried: start.throws_toward(start, period) & allowed })
+  while not @steps.is_empty() {
+    beat = @steps.size - 1
+    Step { state, untried } = @steps[beat]
+    if untried == 0 {
+      _ = @steps.pop()
+      continue
+    }
+
+    throw = Throw(untried.trailing_zeros())
+    @steps[beat].untried = untried & (untried - 1)
+    @throws.truncate(beat)
+    @throws.push(throw)
+
+    next = state.after(throw)
+    beats_left = period - @throws.size
+    if beats_left == 0 {
+      if @is_first_reading() { visit(Pattern.of_cycle(start, @throws)) }
+    } else if next.landings >= start.landings and not (query.only_prime and @has_visited(next)) {
+      @steps.push(Step { state: next, untried: next.throws_toward(start, beats_left) & allowed })
+    }
+  }
+}
+
+fn Path.has_visited(self, state: State) -> Bool { @steps.any(step => step.state == state) }
+
+// Whether this reading beats every other that starts in the same state. A tie means that the cycle
+// repeats a shorter one.
+fn Path.is_first_reading(self) -> Bool {
+  for beat in 1..@steps.size {
+    if @steps[beat].state == @steps[0].state and not @comes_after_reading_from(beat) {
+      return false
+    }
+  }
+
+  true
+}
+
+fn Path.comes_after_reading_from(self, first: Size) -> Bool {
+  for beat, throw in @throws {
+    other = @throws[(first + beat) % @throws.size]
+    if throw != other { return throw > other }
+  }
+
+  false
+}
