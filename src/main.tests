@@ -1,8 +1,39 @@
 // These tests run the real main on a simulated machine.
-import server/scenarios { run_command }
+import server/scenarios { CommandResult, run_command }
 
 fn with_tool(scene: fn()) { scenarios.run(main, autostart: false, scene) }
 
 test "it has help" with scenarios {
   with_tool(() => { expect run_command("--help").stdout.contains("usage") })
+}
+
+fn printed(lines: [Str]) -> CommandResult { CommandResult { stdout: lines.join("\n") + "\n" } }
+
+fn refused(exit_code: u8, message: Str) -> CommandResult {
+  CommandResult { exit_code, stderr: "juggle: {message}\n" }
+}
+
+test "find lists the patterns that were asked for" with scenarios {
+  with_tool(() => {
+    expect run_command("find 3 5 -p 1-2") == printed(["3", "51", "42"])
+    expect run_command("find 3 5 -p 3 --avoid 02") == printed(["441", "531"])
+    expect run_command("find 3 4 -p 3 --prime") == printed(["441"])
+    expect run_command("find 0 0") == printed(["0"])
+  })
+}
+
+test "find says when there's nothing to find" with scenarios {
+  with_tool(() => {
+    expect run_command("find 3 3 -p 2") == refused(1, "there's no such pattern")
+    expect run_command("find 4 3")
+      == refused(2, "the highest throw has to be at least the number of balls, 4")
+  })
+}
+
+test "a number that's out of range is refused" with scenarios {
+  arguments = each("3 36", "-1 5", "3 5 -p 0", "3 5 -p 4-3", "3 5 -p 2-", "3 5 --avoid 1,2")
+  with_tool(() => {
+    result = run_command("find {arguments}")
+    expect result.exit_code == 2 and result.stdout == ""
+  })
 }

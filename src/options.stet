@@ -1,0 +1,55 @@
+// The command line.
+import cli
+import ./cycles { Period }
+import ./pattern
+import ./state { Throw, ThrowSet, each_throw, max_throw }
+
+// Invents juggling patterns. A throw is the number of beats until its ball is thrown again, written
+// as 0 to 9 and then a to z.
+pub type Command =
+  | find(balls: Number, height: Number, Find)  // list the patterns with no throw above HEIGHT
+
+// A number of balls, or a height. No pattern has more balls than its highest throw.
+pub type Number = Int where 0 <= it <= max_throw
+
+pub data Find {
+  period: Periods = Periods { shortest: 1, longest: 5 },  // how many throws, such as 4 or 3-7
+  avoid: Avoided = Avoided { throws: 0 },                 // throws to do without, such as 012
+  prime: Bool,                                            // only those that never repeat a state
+}
+
+pub Command is cli.Cli
+pub Find is cli.Cli { period as "-p --period N", avoid as "--avoid THROWS" }
+
+pub data Periods { shortest: Period, longest: Period } where shortest <= longest
+
+pub Periods is Shown, FromText {
+  misfit = "must be a number from 1 up, or a range such as 3-7"
+
+  fn text(self) -> Text { "{@shortest}-{@longest}" }
+
+  fn read(text: Str) -> Periods? {
+    (first, last) = text.cut('-')
+    shortest = try Period.of(try first.parse_digits(10))
+    longest = try Period.of(try (last else first).parse_digits(10))
+    if shortest <= longest { Periods { shortest, longest } } else { none }
+  }
+}
+
+pub data Avoided { throws: ThrowSet }
+
+pub Avoided is Shown, FromText {
+  misfit = "must be throws with nothing between them, such as 012"
+
+  fn text(self) -> Text {
+    var throws = List<Throw>()
+    each_throw(@throws, throw => throws.push(throw))
+    pattern.notation(throws)
+  }
+
+  fn read(text: Str) -> Avoided? {
+    var throws: ThrowSet = 0
+    for symbol in text.bytes { throws |= u64(1) << Int(try symbol.to_digit(max_throw + 1)) }
+    Avoided { throws }
+  }
+}
