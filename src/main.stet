@@ -7,6 +7,8 @@ import io
 import system
 import ./cycles { Query }
 import ./options { Command, Find }
+import ./pattern { Pattern }
+import ./ranking { Ranking, score }
 import ./state { Throw }
 
 // Each of these holds the message for the user.
@@ -21,15 +23,21 @@ fn check_height(balls: Throw, height: Throw) {
 fn find(balls: Throw, height: Throw, options: Find) {
   check_height(balls, height)
   query = Query { balls, height, avoided: options.avoid.throws, only_prime: options.prime }
-  var count = 0
+  var ranking = Ranking.new(options.top), is_empty = true
   for period in options.period.shortest..=options.period.longest {
     cycles.each_pattern(query, period, found => {
-      Console.print(found.text())
-      count += 1
+      is_empty = false
+      if options.unranked { print_pattern(found) } else { ranking.add(found) }
     })
   }
 
-  if count == 0 { fail Failure.nothing_found("there's no such pattern") }
+  if is_empty { fail Failure.nothing_found("there's no such pattern") }
+  for found in ranking.best() { print_pattern(found) }
+}
+
+fn print_pattern(found: Pattern) {
+  kind = if found.is_ground() { "ground" } else { "excited" }
+  Console.print("{found.text().pad_end(12)} {kind.pad_end(7)} {"{score(found)}".pad_start(4)}")
 }
 
 fn run(command: Command) {

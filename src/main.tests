@@ -13,12 +13,30 @@ fn refused(exit_code: u8, message: Str) -> CommandResult {
   CommandResult { exit_code, stderr: "juggle: {message}\n" }
 }
 
+// Runs find, and returns the first column.
+fn listed(arguments: Str) -> List<Text> {
+  result = run_command("find {arguments}")
+  expect result.exit_code == 0 and result.stderr == ""
+  result.stdout.lines().map(line => "{line.cut(' ').0}")
+}
+
 test "find lists the patterns that were asked for" with scenarios {
   with_tool(() => {
-    expect run_command("find 3 5 -p 1-2") == printed(["3", "51", "42"])
-    expect run_command("find 3 5 -p 3 --avoid 02") == printed(["441", "531"])
-    expect run_command("find 3 4 -p 3 --prime") == printed(["441"])
-    expect run_command("find 0 0") == printed(["0"])
+    expect listed("3 5 -p 1-2 --unranked") == ["3", "51", "42"]
+    expect listed("3 5 -p 3 --avoid 02") == ["531", "441"]
+    expect listed("3 4 -p 3 --prime") == ["441"]
+    expect listed("0 0") == ["0"]
+  })
+}
+
+test "find puts the best first, with its kind and its score" with scenarios {
+  with_tool(() => {
+    expect run_command("find 3 5 -p 1-3 --top 3") == printed([
+      "531          ground    14",
+      "51           excited    8",
+      "3            ground     6",
+    ])
+    expect run_command("find 3 5 {each("--top 0", "--top 2 --unranked")}").exit_code == 2
   })
 }
 

@@ -7,19 +7,27 @@ import ./state { Throw, ThrowSet, each_throw, max_throw }
 // Invents juggling patterns. A throw is the number of beats until its ball is thrown again, written
 // as 0 to 9 and then a to z.
 pub type Command =
-  | find(balls: Number, height: Number, Find)  // list the patterns with no throw above HEIGHT
+  // list patterns with no throw above HEIGHT, best first
+  | find(balls: Number, height: Number, Find)
 
 // A number of balls, or a height. No pattern has more balls than its highest throw.
 pub type Number = Int where 0 <= it <= max_throw
 
 pub data Find {
   period: Periods = Periods { shortest: 1, longest: 5 },  // how many throws, such as 4 or 3-7
-  avoid: Avoided = Avoided { throws: 0 },                 // throws to do without, such as 012
-  prime: Bool,                                            // only those that never repeat a state
-}
+  avoid: Avoided = Avoided { throws: 0 },  // throws to do without, such as 012
+  prime: Bool,  // only those that never repeat a state
+  top: Count?,  // only the best N
+  unranked: Bool,  // print each as it's found, and keep none in memory
+} where not (unranked and top is not none), "--top needs the ranking that --unranked turns off"
+
+pub type Count = Size where it >= 1
 
 pub Command is cli.Cli
-pub Find is cli.Cli { period as "-p --period N", avoid as "--avoid THROWS" }
+
+pub Find is cli.Cli {
+  period as "-p --period N", avoid as "--avoid THROWS", top as "--top N"
+}
 
 pub data Periods { shortest: Period, longest: Period } where shortest <= longest
 

@@ -78,6 +78,9 @@ pub fn Pattern.states(self) -> List<State> {
   states
 }
 
+// Whether it passes through the plain pattern's state, and so needs no transition from that.
+pub fn Pattern.is_ground(self) -> Bool { @states().has(State.ground(Throw(@balls()))) }
+
 // Returns one round of the pattern that begins with the given beat.
 pub fn Pattern.round_from(self, beat: Size) -> List<Throw> { @throws[beat..] + @throws[..beat] }
 
