@@ -4,21 +4,18 @@
 // the lowest state, and if several do, the one whose throws come last in a dictionary. So nothing
 // has to be remembered about the patterns that were found before.
 import ./pattern { Pattern }
-import ./state { State, Throw, ThrowSet, throws_up_to }
+import ./state { Limits, State, Throw, ThrowSet }
 
 pub type Period = Size where it >= 1
 
-pub data Query {
-  balls: Throw,
-  height: Throw,
-  avoided: ThrowSet = 0,
-  only_prime: Bool = false,  // A prime pattern is never in the same state twice in a round.
-} where balls <= height
+// A prime pattern is never in the same state twice in a round.
+pub data Query { limits: Limits, only_prime: Bool = false }
 
 // Calls visit once with each pattern of that period, unless it just repeats a shorter one.
 pub fn each_pattern(query: Query, period: Period, visit: fn(Pattern)) {
   var path = Path {}
-  each_start(query, period, 0, query.balls, 0, start => path.search(query, period, start, visit))
+  Limits { balls, height, .. } = query.limits
+  each_start(height, period, 0, balls, 0, start => path.search(query, period, start, visit))
 }
 
 // Calls visit with each state that can come back after `period` beats, without looking at the
@@ -26,7 +23,7 @@ pub fn each_pattern(query: Query, period: Period, visit: fn(Pattern)) {
 // also in the air a round ago. So in each lane of beats (lane, lane + period, and so on), the balls
 // take the earliest ones, and all that's left to choose is how many balls each lane has.
 fn each_start(
-  query: Query,
+  height: Throw,
   period: Period,
   lane: Size,
   balls_left: Int,
@@ -34,19 +31,19 @@ fn each_start(
   visit: fn(State),
 ) {
   if balls_left == 0 { return visit(State { landings }) }
-  if balls_left > room_from(lane, period, query.height) { return }
+  if balls_left > room_from(lane, period, height) { return }
 
   // A cycle's lowest state has a ball on beat 0, or else the state after it would be lower.
   if lane > 0 {
-    each_start(query, period, lane + 1, balls_left, landings, visit)
+    each_start(height, period, lane + 1, balls_left, landings, visit)
   }
 
   var filled = landings, beat = lane
   for used in 1..=balls_left {
-    if beat >= query.height { break }
+    if beat >= height { break }
     filled |= u64(1) << beat
     beat += period
-    each_start(query, period, lane + 1, balls_left - used, filled, visit)
+    each_start(height, period, lane + 1, balls_left - used, filled, visit)
   }
 }
 
@@ -63,7 +60,7 @@ type Path { steps: List<Step> = [], throws: List<Throw> = [] }
 
 // A depth-first search for the cycles whose lowest state is `start`.
 fn Path.search(edit self, query: Query, period: Period, start: State, visit: fn(Pattern)) {
-  allowed = throws_up_to(query.height) & ~query.avoided
+  allowed = query.limits.allowed()
   @steps.push(Step { state: start, untried: start.throws_toward(start, period) & allowed })
   while not @steps.is_empty() {
     beat = @steps.size - 1

@@ -12,7 +12,7 @@ fn names(query: Query, period: Period) -> List<Text> {
 }
 
 test "the well-known tricks are read from their usual beats" {
-  query = Query { balls: 3, height: 5 }
+  query = Query { limits: Limits { balls: 3, height: 5 } }
   expect found(query, 1) == ["3"]
   expect found(query, 2).sorted() == ["42", "51"]
   expect found(query, 3).sorted() == ["423", "441", "450", "522", "531"]
@@ -23,7 +23,7 @@ test "it finds what trying every sequence finds" {
   period = each(1..6)
   for balls in 0..=height {
     expected = model.patterns(balls, period, model.up_to(height))
-    query = Query { balls: Throw(balls), height: Throw(height) }
+    query = Query { limits: Limits { balls: Throw(balls), height: Throw(height) } }
     expect names(query, period) == expected
     expect names(Query { ..query, only_prime: true }, period)
       == expected.filter(name => model.is_prime(model.read(name)))
@@ -32,20 +32,22 @@ test "it finds what trying every sequence finds" {
 
 test "long patterns, which pass through their lowest state several times" {
   period = each(6..9)
-  expect names(Query { balls: 2, height: 3 }, period) == model.patterns(2, period, model.up_to(3))
+  expect names(Query { limits: Limits { balls: 2, height: 3 } }, period)
+    == model.patterns(2, period, model.up_to(3))
 }
 
 test "the highest throws" {
   balls = each(1, 17, 34, 35)
   period = each(1..4)
-  expect names(Query { balls: Throw(balls), height: 35 }, period)
+  expect names(Query { limits: Limits { balls: Throw(balls), height: 35 } }, period)
     == model.patterns(balls, period, model.up_to(35))
 }
 
 test "avoiding throws drops just the patterns that have them" (avoided: u8, size: u8) {
   period = Int(size % 4) + 1
   choices = model.up_to(6).filter(throw => (avoided >> throw) & 1 == 0)
-  expect names(Query { balls: 3, height: 6, avoided }, period) == model.patterns(3, period, choices)
+  expect names(Query { limits: Limits { balls: 3, height: 6, avoided } }, period)
+    == model.patterns(3, period, choices)
 }
 
 // Buhler, Eisenbud, Graham and Wright showed that with no limit on the height, there are
@@ -54,6 +56,9 @@ test "avoiding throws drops just the patterns that have them" (avoided: u8, size
 test "the counts agree with the formula" {
   (balls, period) = each((3, 7), (4, 7), (7, 5), (2, 11))
   var count = 0
-  each_pattern(Query { balls: Throw(balls), height: 35 }, period, _ => { count += 1 })
+  each_pattern(Query { limits: Limits { balls: Throw(balls), height: 35 } }, period, _ => {
+    count += 1
+  })
+
   expect count * period + 1 == (balls + 1).pow(period) - balls.pow(period)
 }

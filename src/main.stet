@@ -6,23 +6,25 @@ import cli
 import io
 import system
 import ./cycles { Query }
-import ./options { Command, Find }
+import ./options { Avoided, Command, Find, Number }
 import ./pattern { Pattern }
 import ./ranking { Ranking, score }
-import ./state { Throw }
+import ./search { Search }
+import ./state { Limits, State, Throw }
 
 // Each of these holds the message for the user.
 type Failure = nothing_found(Text) | bad_request(Text)
 
-fn check_height(balls: Throw, height: Throw) {
+fn limits_of(balls: Number, height: Number, avoided: Avoided) -> Limits {
   if height < balls {
     fail Failure.bad_request("the highest throw has to be at least the number of balls, {balls}")
   }
+
+  Limits { balls: Throw(balls), height: Throw(height), avoided: avoided.throws }
 }
 
-fn find(balls: Throw, height: Throw, options: Find) {
-  check_height(balls, height)
-  query = Query { balls, height, avoided: options.avoid.throws, only_prime: options.prime }
+fn find(limits: Limits, options: Find) {
+  query = Query { limits, only_prime: options.prime }
   var ranking = Ranking.new(options.top), is_empty = true
   for period in options.period.shortest..=options.period.longest {
     cycles.each_pattern(query, period, found => {
@@ -40,9 +42,28 @@ fn print_pattern(found: Pattern) {
   Console.print("{found.text().pad_end(12)} {kind.pad_end(7)} {"{score(found)}".pad_start(4)}")
 }
 
+fn print_map(limits: Limits) {
+  var search = Search.new(limits, [State.ground(limits.balls)]), reached = 0
+  Console.print("throws         states  the lowest of them")
+  while search.lowest_newest() is some(example) {
+    count = search.newest_count()
+    Console.print(
+      "{"{search.depth}".pad_start(6)}  {count.with_commas().pad_start(13)}  {example.text(limits.height)}"
+    )
+    reached += count
+    search.advance()
+  }
+
+  total = search.state_count()
+  Console.print(
+    "{reached.with_commas()} of {total.with_commas()} states can be reached from the ground state"
+  )
+}
+
 fn run(command: Command) {
   match command {
-    :find(balls, height, options) => find(Throw(balls), Throw(height), options)
+    :find(balls, height, options) => find(limits_of(balls, height, options.avoid), options)
+    :map(balls, height, options) => print_map(limits_of(balls, height, options.avoid))
   }
 }
 

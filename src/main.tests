@@ -55,3 +55,17 @@ test "a number that's out of range is refused" with scenarios {
     expect result.exit_code == 2 and result.stdout == ""
   })
 }
+
+test "map counts the states at each distance" with scenarios {
+  with_tool(() => {
+    expect run_command("map 3 5") == printed([
+      "throws         states  the lowest of them",
+      "     0              1  xxx--",
+      "     1              2  xx-x-",
+      "     2              3  x-xx-",
+      "     3              4  -xxx-",
+      "10 of 10 states can be reached from the ground state",
+    ])
+    expect run_command("map 3 5 --avoid 5").stdout.contains("4 of 10 states")
+  })
+}

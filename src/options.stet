@@ -9,6 +9,8 @@ import ./state { Throw, ThrowSet, each_throw, max_throw }
 pub type Command =
   // list patterns with no throw above HEIGHT, best first
   | find(balls: Number, height: Number, Find)
+  // count the states by their distance from the ground state
+  | map(balls: Number, height: Number, Survey)
 
 // A number of balls, or a height. No pattern has more balls than its highest throw.
 pub type Number = Int where 0 <= it <= max_throw
@@ -23,11 +25,17 @@ pub data Find {
 
 pub type Count = Size where it >= 1
 
+pub data Survey {
+  avoid: Avoided = Avoided { throws: 0 },  // throws to do without, such as 012
+}
+
 pub Command is cli.Cli
 
 pub Find is cli.Cli {
   period as "-p --period N", avoid as "--avoid THROWS", top as "--top N"
 }
+
+pub Survey is cli.Cli { avoid as "--avoid THROWS" }
 
 pub data Periods { shortest: Period, longest: Period } where shortest <= longest
 

@@ -1,4 +1,5 @@
 import ./cycles { Query }
+import ./state { Limits }
 
 fn ranked(patterns: [Pattern], limit: Size?) -> List<Text> {
   var ranking = Ranking.new(limit)
@@ -14,7 +15,11 @@ test "variety beats repetition, and rests come last" {
 
 test "ranking loses nothing, and a limit gives the start of the full list" (limit: u8) {
   var patterns = List<Pattern>()
-  cycles.each_pattern(Query { balls: 3, height: 8 }, 5, pattern => patterns.push(pattern))
+  cycles.each_pattern(
+    Query { limits: Limits { balls: 3, height: 8 } },
+    5,
+    pattern => patterns.push(pattern),
+  )
   all = ranked(patterns, none)
   expect all.sorted() == patterns.map(pattern => pattern.text()).sorted()
   expect ranked(patterns, limit) == all.first_items(limit)

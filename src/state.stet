@@ -16,12 +16,17 @@ pub type Landings = u64 where it < 1 << max_throw
 // Bit i is set if a ball lands i beats from now. Bit 0 is the beat that's about to be played.
 pub data State { landings: Landings }
 
+// The part of the state graph that a search may use.
+pub data Limits { balls: Throw, height: Throw, avoided: ThrowSet = 0 } where balls <= height
+
 pub const any_throw: ThrowSet = (1 << (max_throw + 1)) - 1
 
-pub fn throws_up_to(height: Throw) -> ThrowSet {
-  claim every throw in 0..64 { has(result, throw) == (throw <= height) } by bits
+pub fn Limits.allowed(self) -> ThrowSet {
+  claim every throw in 0..64 {
+    has(result, throw) == (throw <= @height and not has(@avoided, throw))
+  } by bits
 
-  (u64(2) << Int(height)) - 1
+  ((u64(2) << Int(@height)) - 1) & ~@avoided
 }
 
 pub inline fn has(bits: u64, index: Int) -> Bool { 0 <= index < 64 and (bits >> index) & 1 == 1 }
@@ -60,6 +65,17 @@ pub inline fn State.after(self, throw: Throw) -> State {
   State { landings: (@landings | (u64(1) << Int(throw))) >> 1 }
 }
 
+// Returns the state one beat earlier, given the throw that led to this one.
+pub fn State.before(self, throw: Throw) -> State {
+  if throw == 0 { return State { landings: @landings << 1 } }
+  State { landings: ((@landings << 1) ^ (u64(1) << Int(throw))) | 1 }
+}
+
+pub proof fn before_undoes_after(state: State, throw: Throw) {
+  require state.can_throw(throw)
+  claim state.after(throw).before(throw) == state by bits
+}
+
 // Returns the state after all of the throws, or none if one of them can't be made.
 pub fn State.after_all(self, throws: [Throw]) -> State? {
   claim if result is some(end) { end.balls() == @balls() }
@@ -93,6 +109,16 @@ pub proof fn only_hopeless_throws_are_skipped(from: State, goal: State, beats: S
   require beats >= 1, from.can_become(goal, beats), from.can_throw(throw)
   claim has(from.throws_toward(goal, beats), throw)
     == from.after(throw).can_become(goal, beats - 1) by bits
+}
+
+// Draws the next beats, with an x where a ball lands, as in xx-x-.
+pub fn State.text(self, beats: Throw) -> Text {
+  var text = ""
+  for beat in 0..Int(beats) {
+    text.push(if @lands_on(beat) { 'x' } else { '-' })
+  }
+
+  text
 }
 
 // Calls visit with each throw in the set, from the lowest up.

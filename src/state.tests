@@ -5,8 +5,9 @@ fn listed(throws: ThrowSet) -> List<Throw> {
 }
 
 test "a caught ball can go to any free beat" {
-  expect listed(State.ground(3).throws() & throws_up_to(5)) == [3, 4, 5]
-  expect listed(State { landings: 0b1011 }.throws() & throws_up_to(5)) == [2, 4, 5]
+  allowed = Limits { balls: 3, height: 5 }.allowed()
+  expect listed(State.ground(3).throws() & allowed) == [3, 4, 5]
+  expect listed(State { landings: 0b1011 }.throws() & allowed) == [2, 4, 5]
   expect listed(State.ground(max_throw).throws()) == [max_throw]
 }
 
