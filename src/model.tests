@@ -82,3 +82,26 @@ pub fn patterns(balls: Int, period: Int, choices: [Int]) -> List<Text> {
 
   names.keys().sorted()
 }
+
+// Whether one can juggle the first pattern, then the throws, and then the second pattern.
+pub fn joins(from: [Int], throws: [Int], to: [Int], height: Int) -> Bool {
+  can_be_played(repeated(from, height) + throws + repeated(to, height), height)
+}
+
+// Tries every sequence between every two beats of the patterns, and returns the shortest's length.
+pub fn transition_size(from: [Int], to: [Int], choices: [Int], height: Int, longest: Int) -> Int? {
+  for size in 0..=longest {
+    var is_found = false
+    for before in rotations(from) {
+      for after in rotations(to) {
+        each_sequence(size, choices, throws => {
+          is_found = is_found or joins(before, throws, after, height)
+        })
+      }
+    }
+
+    if is_found { return size }
+  }
+
+  none
+}

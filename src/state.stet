@@ -80,11 +80,15 @@ pub proof fn before_undoes_after(state: State, throw: Throw) {
 pub fn State.after_all(self, throws: [Throw]) -> State? {
   claim if result is some(end) { end.balls() == @balls() }
 
+  // So if `can_become` is false for some number of beats, no sequence of that length gets there.
+  claim if result is some(end) { @can_become(end, throws.size) }
+
   var state = self
-  for throw in throws {
-    invariant state.balls() == @balls()
+  for beat, throw in throws {
+    invariant state.balls() == @balls() and @can_become(state, beat)
 
     if not state.can_throw(throw) { return none }
+    prove @can_become(state.after(throw), beat + 1) by bits
     state = state.after(throw)
   }
 

@@ -1,0 +1,82 @@
+import ./model
+import ./numbering { Numbering }
+import ./search { Search }
+import ./state { Landings }
+
+fn link(from: Str, to: Str, height: Throw) -> Text {
+  (first, second) = (Pattern.parse(from), Pattern.parse(to))
+  shortest(first, second, Limits { balls: Throw(first.balls()), height }).text(first, second)
+}
+
+test "the transitions that jugglers know" {
+  expect link("3", "51", 5) == "3 [4] 51"
+  expect link("51", "3", 5) == "51 [2] 3"
+  expect link("4", "71", 7) == "4 [56] 71"
+  expect link("3", "153", 5) == "3 [] 531"
+  expect link("0", "0", 0) == "0 [] 0"
+}
+
+// Returns the size of the transition, after checking with the model that it can be juggled.
+fn checked_size(from: Str, to: Str, limits: Limits) -> Int {
+  (first, second) = (Pattern.parse(from), Pattern.parse(to))
+  found = shortest(first, second, limits)
+  before = model.rotations(model.read(from))[found.leaves_at]
+  after = model.rotations(model.read(to))[found.joins_at]
+  expect model.joins(before, found.throws.map(throw => Int(throw)), after, limits.height)
+  expect found.throws.all(throw => throw <= limits.height)
+  found.throws.size
+}
+
+fn small_patterns(balls: Int, height: Int) -> List<Text> {
+  [1, 2, 3].flat_map(period => model.patterns(balls, period, model.up_to(height)))
+}
+
+test "it's as short as the shortest of all sequences" {
+  (balls, height) = each((1, 3), (2, 4), (2, 6), (3, 5), (3, 6), (4, 6))
+  limits = Limits { balls: Throw(balls), height: Throw(height) }
+  patterns = small_patterns(balls, height)
+  for from in patterns {
+    for to in patterns {
+      expect model.transition_size(
+        model.read(from),
+        model.read(to),
+        model.up_to(height),
+        height,
+        height,
+      ) == checked_size(from, to, limits)
+    }
+  }
+}
+
+test "every two states are bridged, in as few beats as a full search takes" {
+  height = each(0..9)
+  for balls in 0..=height {
+    limits = Limits { balls: Throw(balls), height: Throw(height) }
+    numbering = Numbering.new(limits.balls, limits.height)
+    states = List.filled_by(numbering.size, number => numbering.state_at(number))
+    for start in states {
+      var search = Search.new(limits, [start])
+      while search.newest_count() > 0 { search.advance() }
+      for goal in states {
+        throws = bridge(smallest_gap([start], [goal]), limits.height)
+        expect start.after_all(throws) == goal and throws.all(throw => throw <= height)
+        expect throws.size == search.way_to(goal).1.size
+      }
+    }
+  }
+}
+
+test "states of the greatest height are bridged" (landings: Landings, turn: u8) {
+  // Turning the bits around gives another state with as many balls.
+  shift = Int(turn) % max_throw
+  goal = State {
+    landings: (landings >> shift) | ((landings <<% (max_throw - shift)) % (1 << max_throw)),
+  }
+
+  start = State { landings }
+  expect start.after_all(bridge(smallest_gap([start], [goal]), max_throw)) == goal
+}
+
+test "a graph of billions of states needs no search" {
+  expect checked_size("h", "x1", Limits { balls: 17, height: 35 }) == 15
+}
