@@ -29,6 +29,10 @@ pub fn Limits.allowed(self) -> ThrowSet {
   ((u64(2) << Int(@height)) - 1) & ~@avoided
 }
 
+pub fn Limits.allows_all(self, throws: [Throw]) -> Bool {
+  throws.all(throw => has(@allowed(), throw))
+}
+
 pub inline fn has(bits: u64, index: Int) -> Bool { 0 <= index < 64 and (bits >> index) & 1 == 1 }
 
 // The state of the plain cascade or fountain, in which the balls land on the very next beats.

@@ -1,22 +1,24 @@
 // Finds the shortest way from one pattern into another.
 import ./pattern { Pattern, notation }
+import ./search { Search }
 import ./state { Limits, State, Throw, max_throw }
 
 // The throws take the place of the first pattern's beat `leaves_at`, and are followed by the second
 // pattern's beat `joins_at`.
 pub data Transition { leaves_at: Size, throws: List<Throw>, joins_at: Size }
 
-// The patterns have to have the limits' ball count, and fit under their height.
-pub fn shortest(from: Pattern, to: Pattern, limits: Limits) -> Transition {
+// Returns none if there's no way without the avoided throws. The patterns have to have the limits'
+// ball count, and fit under their height.
+pub fn shortest(from: Pattern, to: Pattern, limits: Limits) -> Transition? {
   starts = from.states()
   goals = to.states()
-  gap = smallest_gap(Set.of(starts).keys(), Set.of(goals).keys())
-  throws = bridge(gap, limits.height)
+  (start, throws) = try shortest_way(Set.of(starts).keys(), Set.of(goals).keys(), limits)
 
   // Playing the throws out checks them, however they were found.
-  end = gap.start.after_all(throws) else panic("the transition can't be juggled")
+  end = start.after_all(throws) else panic("the transition can't be juggled")
+  if not limits.allows_all(throws) { panic("the transition has a throw that isn't allowed") }
   Transition {
-    leaves_at: starts.find(gap.start) else panic("the transition starts outside the pattern"),
+    leaves_at: starts.find(start) else panic("the transition starts outside the pattern"),
     throws,
     joins_at: goals.find(end) else panic("the transition ends outside the pattern"),
   }
@@ -26,6 +28,25 @@ pub fn shortest(from: Pattern, to: Pattern, limits: Limits) -> Transition {
 pub fn Transition.text(self, from: Pattern, to: Pattern) -> Text {
   before = notation(from.round_from(@leaves_at))
   "{before} [{notation(@throws)}] {notation(to.round_from(@joins_at))}"
+}
+
+// The shortest way of all can be worked out directly, however large the graph is. It takes a search
+// only if that way has a throw that's to be avoided.
+fn shortest_way(starts: [State], goals: [State], limits: Limits) -> (State, List<Throw>)? {
+  gap = smallest_gap(starts, goals)
+  throws = bridge(gap, limits.height)
+  if limits.allows_all(throws) { return (gap.start, throws) }
+
+  var search = Search.new(limits, starts)
+  while search.lowest_newest() is not none {
+    if goals.first_where(goal => search.has_reached(goal)) is some(goal) {
+      return search.way_to(goal)
+    }
+
+    search.advance()
+  }
+
+  none
 }
 
 type Gap { start: State, goal: State, beats: Size }

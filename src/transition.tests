@@ -1,11 +1,11 @@
 import ./model
 import ./numbering { Numbering }
-import ./search { Search }
 import ./state { Landings }
 
 fn link(from: Str, to: Str, height: Throw) -> Text {
   (first, second) = (Pattern.parse(from), Pattern.parse(to))
-  shortest(first, second, Limits { balls: Throw(first.balls()), height }).text(first, second)
+  found = shortest(first, second, Limits { balls: Throw(first.balls()), height })
+  found?.text(first, second) else "none"
 }
 
 test "the transitions that jugglers know" {
@@ -17,13 +17,15 @@ test "the transitions that jugglers know" {
 }
 
 // Returns the size of the transition, after checking with the model that it can be juggled.
-fn checked_size(from: Str, to: Str, limits: Limits) -> Int {
+fn checked_size(from: Str, to: Str, limits: Limits) -> Int? {
   (first, second) = (Pattern.parse(from), Pattern.parse(to))
-  found = shortest(first, second, limits)
+  found = try shortest(first, second, limits)
   before = model.rotations(model.read(from))[found.leaves_at]
   after = model.rotations(model.read(to))[found.joins_at]
   expect model.joins(before, found.throws.map(throw => Int(throw)), after, limits.height)
-  expect found.throws.all(throw => throw <= limits.height)
+  expect found.throws.all(
+    throw => throw <= limits.height and (limits.avoided >> Int(throw)) & 1 == 0
+  )
   found.throws.size
 }
 
@@ -44,6 +46,19 @@ test "it's as short as the shortest of all sequences" {
         height,
         height,
       ) == checked_size(from, to, limits)
+    }
+  }
+}
+
+// With 2 balls up to a height of 4 there are 6 states, so no shortest way has more than 5 throws.
+test "with throws to avoid, it's still the shortest, or else there's none" {
+  avoided = u64(each(1..32))
+  choices = model.up_to(4).filter(throw => (avoided >> throw) & 1 == 0)
+  patterns = small_patterns(2, 4)
+  for from in patterns {
+    for to in patterns {
+      expect checked_size(from, to, Limits { balls: 2, height: 4, avoided })
+        == model.transition_size(model.read(from), model.read(to), choices, 4, 5)
     }
   }
 }
