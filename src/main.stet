@@ -6,11 +6,12 @@ import cli
 import io
 import system
 import ./cycles { Query }
-import ./options { Avoided, Command, Find, Number }
+import ./options { Avoided, Command, Find, Link, Number }
 import ./pattern { Pattern }
 import ./ranking { Ranking, score }
 import ./search { Search }
 import ./state { Limits, State, Throw }
+import ./transition { Transition }
 
 // Each of these holds the message for the user.
 type Failure = nothing_found(Text) | bad_request(Text)
@@ -42,27 +43,63 @@ fn print_pattern(found: Pattern) {
   Console.print("{found.text().pad_end(12)} {kind.pad_end(7)} {"{score(found)}".pad_start(4)}")
 }
 
+fn read_patterns(texts: [Text]) -> List<Pattern> {
+  texts.map(text => Pattern.parse(text) catch e {
+    fail Failure.bad_request("\"{text}\" isn't a pattern: {e.message()}")
+  })
+}
+
+// Returns the limits for the transitions between the patterns.
+fn shared_limits(patterns: [Pattern], options: Link) -> Limits {
+  first = patterns[0]
+  if patterns.first_where(other => other.balls() != first.balls()) is some(other) {
+    balls = first.balls().with_noun("ball", "balls")
+    fail Failure.bad_request("{first.text()} has {balls}, but {other.text()} has {other.balls()}")
+  }
+
+  highest = patterns.max_by(other => other.height()) else panic("there's a first pattern")
+  height = options.height else Number(highest.height())
+  if height < highest.height() {
+    fail Failure.bad_request("{highest.text()} has a throw above {height}")
+  }
+
+  limits_of(Number(first.balls()), height, options.avoid)
+}
+
+fn transition_between(from: Pattern, to: Pattern, limits: Limits) -> Transition {
+  transition.shortest(from, to, limits) else fail Failure.nothing_found(
+    "the allowed throws don't lead from {from.text()} into {to.text()}"
+  )
+}
+
+fn link(patterns: [Pattern], options: Link) {
+  limits = shared_limits(patterns, options)
+  for index in 1..patterns.size {
+    (from, to) = (patterns[index - 1], patterns[index])
+    found = transition_between(from, to, limits)
+    Console.print("{found.text(from, to)}  ({found.throws.size.with_noun("throw", "throws")})")
+  }
+}
+
 fn print_map(limits: Limits) {
   var search = Search.new(limits, [State.ground(limits.balls)]), reached = 0
   Console.print("throws         states  the lowest of them")
   while search.lowest_newest() is some(example) {
     count = search.newest_count()
-    Console.print(
-      "{"{search.depth}".pad_start(6)}  {count.with_commas().pad_start(13)}  {example.text(limits.height)}"
-    )
+    depth = "{search.depth}".pad_start(6)
+    Console.print("{depth}  {count.with_commas().pad_start(13)}  {example.text(limits.height)}")
     reached += count
     search.advance()
   }
 
-  total = search.state_count()
-  Console.print(
-    "{reached.with_commas()} of {total.with_commas()} states can be reached from the ground state"
-  )
+  total = search.state_count().with_commas()
+  Console.print("{reached.with_commas()} of {total} states can be reached from the ground state")
 }
 
 fn run(command: Command) {
   match command {
     :find(balls, height, options) => find(limits_of(balls, height, options.avoid), options)
+    :link(from, to, options) => link(read_patterns([from] + to), options)
     :map(balls, height, options) => print_map(limits_of(balls, height, options.avoid))
   }
 }

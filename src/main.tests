@@ -69,3 +69,23 @@ test "map counts the states at each distance" with scenarios {
     expect run_command("map 3 5 --avoid 5").stdout.contains("4 of 10 states")
   })
 }
+
+test "link prints the way from each pattern into the next" with scenarios {
+  with_tool(() => {
+    expect run_command("link 3 51 441 531")
+      == printed(["3 [4] 51  (1 throw)", "51 [] 414  (0 throws)", "441 [] 531  (0 throws)"])
+    expect run_command("link 51 3 --avoid 2") == printed(["51 [41] 3  (2 throws)"])
+  })
+}
+
+test "link says why it can't" with scenarios {
+  with_tool(() => {
+    expect run_command("link 51 3 --avoid 012")
+      == refused(1, "the allowed throws don't lead from 51 into 3")
+    expect run_command("link 3 4") == refused(2, "3 has 3 balls, but 4 has 4")
+    expect run_command("link 3 51 --height 4") == refused(2, "51 has a throw above 4")
+    expect run_command("link 3 513")
+      == refused(2, "\"513\" isn't a pattern: throws 1 and 2 would land on the same beat")
+    expect run_command("link 3").exit_code == 2
+  })
+}

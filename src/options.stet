@@ -9,6 +9,8 @@ import ./state { Throw, ThrowSet, each_throw, max_throw }
 pub type Command =
   // list patterns with no throw above HEIGHT, best first
   | find(balls: Number, height: Number, Find)
+  // print the shortest transition from each pattern into the next
+  | link(from: Text, to: Patterns, Link)
   // count the states by their distance from the ground state
   | map(balls: Number, height: Number, Survey)
 
@@ -25,6 +27,13 @@ pub data Find {
 
 pub type Count = Size where it >= 1
 
+pub type Patterns = List<Text> where it.size > 0
+
+pub data Link {
+  height: Number?,  // the highest throw (by default, the highest in the patterns)
+  avoid: Avoided = Avoided { throws: 0 },  // throws to keep out of the transitions, such as 012
+}
+
 pub data Survey {
   avoid: Avoided = Avoided { throws: 0 },  // throws to do without, such as 012
 }
@@ -35,6 +44,7 @@ pub Find is cli.Cli {
   period as "-p --period N", avoid as "--avoid THROWS", top as "--top N"
 }
 
+pub Link is cli.Cli { height as "--height N", avoid as "--avoid THROWS" }
 pub Survey is cli.Cli { avoid as "--avoid THROWS" }
 
 pub data Periods { shortest: Period, longest: Period } where shortest <= longest
