@@ -1,0 +1,126 @@
+// Draws one moment of a routine: a title, the juggler, and the beats to come.
+import math { tau }
+import extra/tui
+import ./dots { Dots, Pen }
+import ./motion { Juggler, Point, hand_position, peak }
+import ./pattern { notation }
+
+const ball_colors: List<u8> = [196, 220, 39, 46, 201, 208, 51, 141, 211, 154, 27, 180]
+const dim = tui.Style { dim: true }
+const body_pen = Pen { layer: :scenery, style: dim }
+
+const title_rows = 1
+const schedule_rows = 2
+
+// `phase` is how much of the juggler's beat has passed, from 0 to 1.
+pub fn draw(edit frame: tui.Frame, juggler: Juggler, phase: F64) {
+  rows = max(frame.rows - title_rows - schedule_rows, 0)
+  stage = Stage.new(frame.columns, rows, peak(juggler.routine.pattern.height()))
+  time = F64(juggler.beat) + phase
+  var dots = Dots.new(frame.columns, rows)
+  draw_body(edit dots, stage, time)
+  draw_balls(edit dots, stage, juggler, time)
+  dots.put_on(edit frame, title_rows)
+  draw_title(edit frame, juggler)
+  draw_schedule(edit frame, juggler, title_rows + rows)
+}
+
+// Where the juggler stands, in dots. `unit` is the size of 1 in a Point.
+type Stage { middle: F64, hands: F64, unit: F64, ball_radius: F64, squash: F64 }
+
+fn Stage.new(columns: Size, rows: Size, highest_peak: F64) -> Stage {
+  (width, height) = (F64(2 * columns), F64(4 * rows))
+
+  // The juggler shrinks to make room for high throws, but only so far.
+  unit = min(height / (highest_peak + 1.1).clamp(3.2, 5.5), width / 3.6)
+  ball_radius = max(0.13 * unit, 1.5)
+  hands = height - 1.0 - 0.6 * unit
+  headroom = (hands - ball_radius) / unit - 0.2
+  Stage {
+    middle: width / 2.0,
+    hands,
+    unit,
+    ball_radius,
+    squash: headroom / max(highest_peak, headroom),
+  }
+}
+
+fn Stage.place(self, point: Point) -> (F64, F64) {
+  (@middle + point.x * @unit, @hands - point.y * @unit)
+}
+
+fn draw_body(edit dots: Dots, stage: Stage, time: F64) {
+  dots.curve(2.0 * stage.unit, body_pen, done => {
+    stage.place(Point { x: 0.24 * (tau * done).cos(), y: 1.22 + 0.3 * (tau * done).sin() })
+  })
+
+  for hand in 0..2 {
+    center = hand_position(hand, time)
+    side = if center.x > 0.0 { 1.0 } else { -1.0 }
+    shoulder = Point { x: side * 0.5, y: 0.75 }
+    palm = Point { x: center.x, y: center.y - 0.2 }
+    elbow = Point { x: side * 0.45 + 0.35 * palm.x, y: -0.05 + 0.2 * center.y }
+    waist = Point { x: side * 0.28, y: -0.6 }
+    for (from, to) in [
+      (Point { x: 0.0, y: 0.82 }, shoulder),
+      (shoulder, waist),
+      (waist, Point { x: 0.0, y: waist.y }),
+      (shoulder, elbow),
+      (elbow, palm),
+      (Point { ..palm, x: palm.x - 0.14 }, Point { ..palm, x: palm.x + 0.14 }),
+    ] {
+      dots.line(stage.place(from), stage.place(to), body_pen)
+    }
+  }
+}
+
+fn ball_style(index: Size) -> tui.Style {
+  tui.Style { color: :numbered(ball_colors[index % ball_colors.size]) }
+}
+
+fn draw_balls(edit dots: Dots, stage: Stage, juggler: Juggler, time: F64) {
+  for index, ball in juggler.balls {
+    for step in 1..=6 {
+      earlier = time - 0.08 * F64(step)
+      if not ball.is_in_air(earlier) { continue }
+      (x, y) = stage.place(ball.position(earlier, stage.squash))
+      dots.plot(x, y, Pen { layer: :trail, style: ball_style(index) })
+    }
+
+    center = stage.place(ball.position(time, stage.squash))
+    dots.disc(center, stage.ball_radius, Pen { layer: :ball, style: ball_style(index) })
+  }
+}
+
+fn draw_title(edit frame: tui.Frame, juggler: Juggler) {
+  part = juggler.routine.part_at(juggler.beat)
+  frame.put(1, 0, "{juggler.balls.size.with_noun("ball", "balls")}  ", dim)
+  frame.append(
+    if part.is_transition { "into {part.trick}" } else { part.trick },
+    beat_style(juggler, juggler.beat),
+  )
+}
+
+fn beat_style(juggler: Juggler, beat: Int) -> tui.Style {
+  if juggler.routine.part_at(beat).is_transition {
+    tui.Style { color: :yellow, bold: true, underline: true }
+  } else {
+    tui.Style {}
+  }
+}
+
+// The throws scroll by, and below them is the state: which ball lands on each of the next beats.
+fn draw_schedule(edit frame: tui.Frame, juggler: Juggler, top: Int) {
+  frame.put(1, top, "throws", dim)
+  frame.put(1, top + 1, "landings", dim)
+  for ahead in 0..(frame.columns - 11) / 2 {
+    (column, beat) = (11 + 2 * ahead, juggler.beat + ahead)
+    style = tui.Style { ..beat_style(juggler, beat), reverse: ahead == 0 }
+    frame.put(column, top, notation([juggler.routine.throw_at(beat)]), style)
+    if juggler.ball_landing_on(beat) is some(index) {
+      frame.put(column, top + 1, "●", ball_style(index))
+    } else if 1 <= ahead <= juggler.routine.pattern.height() {
+      frame.put(column, top + 1, "·", dim)
+    }
+  }
+}
