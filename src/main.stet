@@ -8,10 +8,14 @@ import system
 import ./cycles { Query }
 import ./options { Avoided, Command, Find, Link, Number }
 import ./pattern { Pattern }
+import ./player
 import ./ranking { Ranking, score }
+import ./routine { Routine }
 import ./search { Search }
 import ./state { Limits, State, Throw }
 import ./transition { Transition }
+
+const tricks_in_a_show = 5
 
 // Each of these holds the message for the user.
 type Failure = nothing_found(Text) | bad_request(Text)
@@ -26,7 +30,8 @@ fn limits_of(balls: Number, height: Number, avoided: Avoided) -> Limits {
 
 fn find(limits: Limits, options: Find) {
   query = Query { limits, only_prime: options.prime }
-  var ranking = Ranking.new(options.top), is_empty = true
+  limit: Size? = if options.show { options.top else tricks_in_a_show } else { options.top }
+  var ranking = Ranking.new(limit), is_empty = true
   for period in options.period.shortest..=options.period.longest {
     cycles.each_pattern(query, period, found => {
       is_empty = false
@@ -35,7 +40,9 @@ fn find(limits: Limits, options: Find) {
   }
 
   if is_empty { fail Failure.nothing_found("there's no such pattern") }
-  for found in ranking.best() { print_pattern(found) }
+  best = ranking.best()
+  for found in best { print_pattern(found) }
+  if options.show { show(best, limits) }
 }
 
 fn print_pattern(found: Pattern) {
@@ -81,6 +88,17 @@ fn link(patterns: [Pattern], options: Link) {
   }
 }
 
+fn show(tricks: [Pattern], limits: Limits) {
+  var transitions = List<Transition>()
+  for index, trick in tricks {
+    transitions.push(transition_between(trick, tricks[(index + 1) % tricks.size], limits))
+  }
+
+  player.play(Routine.new(tricks, transitions)) catch e {
+    fail Failure.bad_request("can't use the terminal: {e}")
+  }
+}
+
 fn print_map(limits: Limits) {
   var search = Search.new(limits, [State.ground(limits.balls)]), reached = 0
   Console.print("throws         states  the lowest of them")
@@ -100,6 +118,10 @@ fn run(command: Command) {
   match command {
     :find(balls, height, options) => find(limits_of(balls, height, options.avoid), options)
     :link(from, to, options) => link(read_patterns([from] + to), options)
+    :show(texts, options) => {
+      tricks = read_patterns(texts)
+      show(tricks, shared_limits(tricks, options))
+    }
     :map(balls, height, options) => print_map(limits_of(balls, height, options.avoid))
   }
 }

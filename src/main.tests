@@ -1,5 +1,7 @@
 // These tests run the real main on a simulated machine.
-import server/scenarios { CommandResult, run_command }
+import tasks
+import extra/tui
+import server/scenarios { CommandResult, HostProcess, becomes_true, run_command, start_command }
 
 fn with_tool(scene: fn()) { scenarios.run(main, autostart: false, scene) }
 
@@ -87,5 +89,58 @@ test "link says why it can't" with scenarios {
     expect run_command("link 3 513")
       == refused(2, "\"513\" isn't a pattern: throws 1 and 2 would land on the same beat")
     expect run_command("link 3").exit_code == 2
+  })
+}
+
+fn screen(app: HostProcess) -> Text {
+  var pane = tui.Pane.new(80, 24, 0)
+  _ = pane.push(app.terminal_output().bytes)
+  pane.frame(0).text()
+}
+
+fn title_after(app: HostProcess, wait: Duration) -> Text {
+  _ = tasks.sleep(wait)
+  "{screen(app).lines()[0].trim()}"
+}
+
+test "show plays each trick and each transition, at three beats a second" with scenarios {
+  with_tool(() => {
+    app = start_command("show 3 51", has_terminal: true)
+    expect title_after(app, 1s) == "3 balls  3"
+    expect title_after(app, 5200ms) == "3 balls  into 51"
+    expect title_after(app, 1s) == "3 balls  51"
+    app.type_text("q")
+    expect app.wait_for_exit(1s) == 0
+  })
+}
+
+test "the keys pause, step and change the tempo" with scenarios {
+  with_tool(() => {
+    app = start_command("show 3 51", has_terminal: true)
+    app.type_text(" ")
+    expect becomes_true(1s, () => screen(app).contains("play"))
+    paused = screen(app)
+    expect title_after(app, 10s) == "3 balls  3" and screen(app) == paused
+
+    app.type_text("\u{1b}[C")
+    expect becomes_true(1s, () => screen(app) != paused)
+
+    // More presses than there are tempos leave it at the fastest, and then the slowest.
+    app.type_text("\u{1b}[A".repeat(9) + " ")
+    expect title_after(app, 3s) == "3 balls  51"
+    app.type_text("\u{1b}[B".repeat(9))
+    expect title_after(app, 7s) == "3 balls  51"
+    app.type_text("q")
+    expect app.wait_for_exit(1s) == 0
+  })
+}
+
+test "without a terminal, show prints one picture" with scenarios {
+  with_tool(() => {
+    expect run_command("show 531").stdout.starts_with(" 3 balls  531\n")
+    lines = run_command("find 3 7 --show").stdout.lines().map(line => "{line}")
+    expect lines[0].starts_with("531 ") and lines[5] == " 3 balls  531"
+    expect run_command("show 3 51 --avoid 012")
+      == refused(1, "the allowed throws don't lead from 51 into 3")
   })
 }

@@ -11,6 +11,8 @@ pub type Command =
   | find(balls: Number, height: Number, Find)
   // print the shortest transition from each pattern into the next
   | link(from: Text, to: Patterns, Link)
+  // animate the patterns in turn, with the transitions between them
+  | show(patterns: Patterns, Link)
   // count the states by their distance from the ground state
   | map(balls: Number, height: Number, Survey)
 
@@ -23,7 +25,8 @@ pub data Find {
   prime: Bool,  // only those that never repeat a state
   top: Count?,  // only the best N
   unranked: Bool,  // print each as it's found, and keep none in memory
-} where not (unranked and top is not none), "--top needs the ranking that --unranked turns off"
+  show: Bool,  // then animate the list, which has the best 5 unless there's a --top
+} where not (unranked and (show or top is not none)), "--unranked can't go with --top or --show"
 
 pub type Count = Size where it >= 1
 

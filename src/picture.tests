@@ -34,5 +34,5 @@ test "the schedule shows the throws to come, and a landing for each ball" {
 }
 
 test "a tiny window is no trouble" {
-  _ = drawn(Juggler.new(routine_of([each("0", "531")])), (each(0..4), each(0..6)))
+  expect drawn(Juggler.new(routine_of([each("0", "531")])), (each(0..4), each(0..6))) succeeds
 }
