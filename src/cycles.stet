@@ -33,17 +33,17 @@ fn each_start(
   if balls_left == 0 { return visit(State { landings }) }
   if balls_left > room_from(lane, period, height) { return }
 
-  // A cycle's lowest state has a ball on beat 0, or else the state after it would be lower.
-  if lane > 0 {
-    each_start(height, period, lane + 1, balls_left, landings, visit)
-  }
-
   var filled = landings, beat = lane
   for used in 1..=balls_left {
     if beat >= height { break }
     filled |= u64(1) << beat
     beat += period
     each_start(height, period, lane + 1, balls_left - used, filled, visit)
+  }
+
+  // A cycle's lowest state has a ball on beat 0, or else the state after it would be lower.
+  if lane > 0 {
+    each_start(height, period, lane + 1, balls_left, landings, visit)
   }
 }
 
@@ -70,8 +70,9 @@ fn Path.search(edit self, query: Query, period: Period, start: State, visit: fn(
       continue
     }
 
-    throw = Throw(untried.trailing_zeros())
-    @steps[beat].untried = untried & (untried - 1)
+    // The highest throw goes first, so the readings that are kept come before those that aren't.
+    throw = Throw(untried.bit_width() - 1)
+    @steps[beat].untried = untried ^ (u64(1) << Int(throw))
     @throws.truncate(beat)
     @throws.push(throw)
 

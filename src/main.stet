@@ -30,7 +30,7 @@ fn limits_of(balls: Number, height: Number, avoided: Avoided) -> Limits {
 
 fn find(limits: Limits, options: Find) {
   query = Query { limits, only_prime: options.prime }
-  limit: Size? = if options.show { options.top else tricks_in_a_show } else { options.top }
+  limit: Int? = if options.show { options.top else tricks_in_a_show } else { options.top }
   var ranking = Ranking.new(limit), is_empty = true
   for period in options.period.shortest..=options.period.longest {
     cycles.each_pattern(query, period, found => {

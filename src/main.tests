@@ -27,6 +27,7 @@ test "find lists the patterns that were asked for" with scenarios {
     expect listed("3 5 -p 1-2 --unranked") == ["3", "51", "42"]
     expect listed("3 5 -p 3 --avoid 02") == ["531", "441"]
     expect listed("3 4 -p 3 --prime") == ["441"]
+    expect listed("3 4 -p 2 --top {Int.max_value()}") == ["42"]
     expect listed("0 0") == ["0"]
   })
 }

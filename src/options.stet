@@ -28,12 +28,12 @@ pub data Find {
   show: Bool,  // then animate the list, which has the best 5 unless there's a --top
 } where not (unranked and (show or top is not none)), "--unranked can't go with --top or --show"
 
-pub type Count = Size where it >= 1
+pub type Count = Int where it >= 1
 
 pub type Patterns = List<Text> where it.size > 0
 
 pub data Link {
-  height: Number?,  // the highest throw (by default, the highest in the patterns)
+  height: Number?,                         // the highest throw, if it's above the patterns' own
   avoid: Avoided = Avoided { throws: 0 },  // throws to keep out of the transitions, such as 012
 }
 

@@ -17,13 +17,13 @@ pub fn score(pattern: Pattern) -> Int {
 type Entry { score: Int, pattern: Pattern }
 
 // Collects the best patterns. With a limit, it holds no more than twice that many at a time.
-pub type Ranking { limit: Size?, entries: List<Entry> = [] }
+pub type Ranking { limit: Int?, entries: List<Entry> = [] }
 
-pub fn Ranking.new(limit: Size?) -> Ranking { Ranking { limit } }
+pub fn Ranking.new(limit: Int?) -> Ranking { Ranking { limit } }
 
 pub fn Ranking.add(edit self, take pattern: Pattern) {
   @entries.push(Entry { score: score(pattern), pattern })
-  if @limit is some(limit) and @entries.size >= 2 * limit { @keep_best() }
+  if @limit is some(limit) and @entries.size / 2 >= limit { @keep_best() }
 }
 
 // Returns the patterns, best first. Those that tie stay in the order that they were added in.

@@ -1,7 +1,7 @@
 import ./cycles { Query }
 import ./state { Limits }
 
-fn ranked(patterns: [Pattern], limit: Size?) -> List<Text> {
+fn ranked(patterns: [Pattern], limit: Int?) -> List<Text> {
   var ranking = Ranking.new(limit)
   for pattern in patterns { ranking.add(pattern) }
   ranking.best().map(pattern => pattern.text())

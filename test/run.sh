@@ -1,5 +1,29 @@
 #!/bin/sh
-# Tries the built program, $PROGRAM.
+# Tries the built program, $PROGRAM, at the sizes that SPEC.md speaks of. Each command has 20
+# seconds, though none needs one.
 set -e
 
-"$PROGRAM" --help | grep -q usage
+run() { timeout 20 "$PROGRAM" "$@"; }
+
+expect() {
+  [ "$2" = "$3" ] || { echo "$1: expected '$3', but got '$2'"; exit 1; }
+}
+
+# There are (4^11 - 3^11 - 1) / 11 patterns of 11 throws for 3 balls.
+run find 3 35 --period 11 > patterns
+expect "patterns" "$(wc -l < patterns)" 365196
+expect "different patterns" "$(cut -d ' ' -f 1 patterns | sort -u | wc -l)" 365196
+
+run find 3 5 --prime --period 1-1000 > primes
+expect "prime patterns" "$(wc -l < primes)" 26
+
+# This list would never end, but its first lines come at once.
+expect "a stream" "$(run find 3 5 --period 200 --unranked | head -n 1000 | wc -l)" 1000
+
+run map 11 23 > map
+expect "a million states" "$(tail -n 1 map)" \
+  "1,352,078 of 1,352,078 states can be reached from the ground state"
+
+code=0
+run find 3 3 --period 2 2> error || code=$?
+expect "nothing found" "$code $(cat error)" "1 juggle: there's no such pattern"
