@@ -33,9 +33,8 @@ pub fn Transition.text(self, from: Pattern, to: Pattern) -> Text {
 // The shortest way of all can be worked out directly, however large the graph is. It takes a search
 // only if that way has a throw that's to be avoided.
 fn shortest_way(starts: [State], goals: [State], limits: Limits) -> (State, List<Throw>)? {
-  gap = smallest_gap(starts, goals)
-  throws = bridge(gap, limits.height)
-  if limits.allows_all(throws) { return (gap.start, throws) }
+  direct = direct_way(starts, goals, limits.height)
+  if limits.allows_all(direct.1) { return direct }
 
   var search = Search.new(limits, starts)
   while search.lowest_newest() is not none {
@@ -47,6 +46,19 @@ fn shortest_way(starts: [State], goals: [State], limits: Limits) -> (State, List
   }
 
   none
+}
+
+// Returns one of the starts, and the throws from there to one of the goals.
+fn direct_way(starts: [State], goals: [State], height: Throw) -> (State, List<Throw>) {
+  // No throws at all lead from one of the starts to one of the goals in fewer beats.
+  claim every start in starts {
+    every other: List<Throw> {
+      if start.after_all(other) is some(end) and goals.has(end) { other.size >= result.1.size }
+    }
+  }
+
+  gap = smallest_gap(starts, goals)
+  (gap.start, bridge(gap, height))
 }
 
 type Gap { start: State, goal: State, beats: Size }
@@ -71,14 +83,6 @@ fn smallest_gap(starts: [State], goals: [State]) -> Gap {
   }
 
   Gap { start: starts[0], goal: goals[0], beats: max_throw }  // By now every ball has been caught.
-}
-
-// No throws at all lead from one of the starts to one of the goals in fewer beats than the gap's.
-pub proof fn no_way_is_shorter(starts: [State], goals: [State], start: State, throws: [Throw]) {
-  require starts.has(start), goals.size > 0
-  claim if start.after_all(throws) is some(end) and goals.has(end) {
-    throws.size >= smallest_gap(starts, goals).beats
-  }
 }
 
 // Fills the gap with no search. Each ball that's caught goes to the earliest landing that the goal
