@@ -82,6 +82,7 @@ pub proof fn before_undoes_after(state: State, throw: Throw) {
 
 // Returns the state after all of the throws, or none if one of them can't be made.
 pub fn State.after_all(self, throws: [Throw]) -> State? {
+  claim result == played(self, throws, throws.size)
   claim if result is some(end) { end.balls() == @balls() }
 
   // So if `can_become` is false for some number of beats, no sequence of that length gets there.
@@ -90,13 +91,33 @@ pub fn State.after_all(self, throws: [Throw]) -> State? {
   var state = self
   for beat, throw in throws {
     invariant state.balls() == @balls() and @can_become(state, beat)
+    invariant played(self, throws, beat) == state
 
-    if not state.can_throw(throw) { return none }
+    if not state.can_throw(throw) {
+      proof a_bad_throw_is_final(self, throws, beat + 1, throws.size)
+      return none
+    }
+
     prove @can_become(state.after(throw), beat + 1) by bits
     state = state.after(throw)
   }
 
   state
+}
+
+// The state after the first `beats` throws. It keeps `after_all` from refusing good throws, which
+// would make the claims about transitions empty.
+spec fn played(start: State, throws: [Throw], beats: Int) -> State? {
+  if beats <= 0 or beats > throws.size { return start }
+  state = try played(start, throws, beats - 1)
+  if state.can_throw(throws[beats - 1]) { state.after(throws[beats - 1]) } else { none }
+}
+
+proof fn a_bad_throw_is_final(start: State, throws: [Throw], beats: Int, later: Int) {
+  require 0 <= beats <= later <= throws.size, played(start, throws, beats) is none
+  claim played(start, throws, later) is none
+
+  if later > beats { a_bad_throw_is_final(start, throws, beats, later - 1) }
 }
 
 // Whether every ball that stays in the air for that many beats lands where the goal has one. The
