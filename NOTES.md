@@ -11,3 +11,13 @@
 4. A transition really leads from one trick into the other, and no shorter one does.
 5. No throw is higher than I allowed, or one that I asked to avoid.
 6. A million states, or tens of thousands of patterns, take seconds at most, and a state costs only a few bytes.
+
+## Other rules
+- A pattern that only repeats a shorter one, such as 5151, isn't listed. `link` and `show` accept one.
+- HEIGHT is a ceiling, so a pattern needn't reach it. It's at most 35, where the notation ends, and at least the number of balls, which may be 0.
+- A pattern is listed from its lowest state (the one whose last landing is soonest, and so on back). If it's there more than once, the reading that comes last in a dictionary is used.
+- The score is 10 for each different throw other than 0 and 2, less 4 for each beat, 6 for each 0 or 2, and 2 for each step that the highest throw is above the number of balls. Of patterns that tie, the shorter comes first.
+- In `link` and `show`, `--avoid` is about the transitions, so the patterns themselves may have those throws.
+- `show` goes from its last trick back to its first, and refuses to start if any of its transitions is impossible. Each trick lasts at least 18 beats, and at least twice its highest throw.
+- `find --show` has the best 5 patterns, unless there's a `--top`.
+- Throws may be typed in capitals.

@@ -1,3 +1,78 @@
 # juggle
 
 Invents juggling patterns, finds the shortest ways between them, and animates them in the terminal.
+
+Patterns are in siteswap notation. The hands take turns, and each character says how many beats it is until that ball is thrown again: 0 to 9, and then a to z for 10 to 35. So `3` is the cascade and `51` is the shower. A juggler's *state* is the beats on which balls will land, such as `xx-x-`. The cascade's, `xxx--`, is the *ground* state.
+
+Build it with `stet build -o tmp/juggle`, and put tmp/juggle on your PATH.
+
+## Find new tricks
+
+    $ juggle find 3 7 --top 3
+    531          ground    14
+    64113        ground    14
+    63141        ground    14
+
+Those are the best patterns for 3 balls with no throw above 7. A ground pattern can be started straight from the cascade, and an excited one needs a transition. The last column is a score, which rewards different heights, and counts against length, rests and very high throws.
+
+| Option | What it does |
+|-|-|
+| `--period 3-7` | Sets how many throws a pattern has. It's 1-5 by default. |
+| `--avoid 012` | Does without those throws. The other commands take it too. |
+| `--prime` | Keeps only the patterns that never repeat a state, and so aren't made of shorter ones. |
+| `--show` | Animates the list as one routine. |
+| `--unranked` | Prints each pattern as it's found. Their number grows exponentially with the period, so use this for a list that wouldn't fit in memory. |
+
+## Get into them, and out again
+
+    $ juggle link 3 51 3
+    3 [4] 51  (1 throw)
+    51 [2] 3  (1 throw)
+    $ juggle link 3 51 --avoid 4
+    3 [52] 51  (2 throws)
+
+Finish the pattern on the left as it's written, make the throws in brackets, and begin the one on the right. `--height N` allows throws higher than the patterns' own.
+
+## Watch them
+
+    juggle show 3 51 441 531
+    juggle find 5 9 --avoid 02 --show
+
+Each trick plays for a while and leads into the next. Space pauses, the right arrow steps, up and down change the tempo, and q quits. If the output isn't a terminal, you get one still picture.
+
+## Survey the states
+
+    $ juggle map 3 5
+    throws         states  the lowest of them
+         0              1  xxx--
+         1              2  xx-x-
+         2              3  x-xx-
+         3              4  -xxx-
+    10 of 10 states can be reached from the ground state
+
+Every command exits with 1 if there's no such pattern or transition, and with 2 if the request is wrong.
+
+## Time and memory
+A search of the states takes 1.25 bytes for each, and up to 4 MB besides. `link` needs one only if the shortest transition has a throw that you avoid.
+
+| Command | Size | Time | Memory |
+|-|-|-|-|
+| `juggle find 3 35 --period 11` | 365,196 patterns | 0.1 s | 40 MB |
+| `juggle map 11 23` | 1.35 million states | 0.06 s | 3.5 MB |
+| `juggle map 16 32` | 601 million states | 39 s | 750 MB |
+| `juggle link h x1 --height 35 --avoid i` | the largest graph, with 4.5 billion states | 52 s | 5.7 GB |
+
+## What's proved, and what isn't
+**Proved**
+- A throw to a free beat keeps the number of balls, and brings each of the others one beat closer. No sequence of such throws puts two balls on one beat, or gains or loses one.
+- The bit masks give exactly the throws that are legal, and exactly those that the height and `--avoid` allow.
+- No sequence of throws between two sets of states is shorter than the transition that's worked out without a search. Finding a pattern's states is only tested.
+
+**Checked on every call,** by playing the throws out
+- Every pattern that's listed or animated can be juggled, and ends in the state that it began in.
+- Every transition leads from the one pattern into the other, by allowed throws.
+
+**Only tested**
+- Each pattern is listed once, none is missed, and none has a throw that you ruled out. Small cases are compared with trying every throw sequence, and larger ones with the known formula for their number.
+- A transition around avoided throws is the shortest, and is found if there is one. All kinds of transition are compared with trying every sequence, on small cases.
+- The ranking, the map, the notation, and the animation, in which no ball jumps or leaves the picture.
