@@ -6,12 +6,12 @@ import cli
 import io
 import system
 import ./cycles { Query }
+import ./distances
 import ./options { Avoided, Command, Find, Link, Number }
 import ./pattern { Pattern }
 import ./player
 import ./ranking { Ranking, score }
 import ./routine { Routine }
-import ./search { Search }
 import ./state { Limits, State, Throw }
 import ./transition { Transition }
 
@@ -100,17 +100,16 @@ fn show(tricks: [Pattern], limits: Limits) {
 }
 
 fn print_map(limits: Limits) {
-  var search = Search.new(limits, [State.ground(limits.balls)]), reached = 0
+  var reached = 0
   Console.print("throws         states  the lowest of them")
-  while search.lowest_newest() is some(example) {
-    count = search.newest_count()
-    depth = "{search.depth}".pad_start(6)
-    Console.print("{depth}  {count.with_commas().pad_start(13)}  {example.text(limits.height)}")
-    reached += count
-    search.advance()
-  }
+  distances.each_layer(limits, State.ground(limits.balls), distances.room_for(limits), layer => {
+    depth = "{layer.depth}".pad_start(6)
+    count = layer.count.with_commas().pad_start(13)
+    Console.print("{depth}  {count}  {layer.lowest.text(limits.height)}")
+    reached += layer.count
+  })
 
-  total = search.state_count().with_commas()
+  total = limits.state_count().with_commas()
   Console.print("{reached.with_commas()} of {total} states can be reached from the ground state")
 }
 

@@ -1,3 +1,5 @@
+import ./state { Limits }
+
 test "the states are numbered in order, with no gaps" {
   height = each(0..12)
   for balls in 0..=height {
@@ -5,6 +7,7 @@ test "the states are numbered in order, with no gaps" {
     all = List.filled_by(1 << height, bits => State { landings: u64(bits) })
     states = all.filter(state => state.balls() == balls)
     expect numbering.size == states.size
+    expect Limits { balls: Throw(balls), height: Throw(height) }.state_count() == states.size
     for number, state in states {
       expect numbering.number_of(state) == number and numbering.state_at(number) == state
     }

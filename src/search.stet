@@ -42,8 +42,6 @@ pub fn Search.new(limits: Limits, origins: [State]) -> Search {
   }
 }
 
-pub fn Search.state_count(self) -> Size { @numbering.size }
-
 pub fn Search.newest_count(self) -> Int { @newest.sum(word => word.count_ones()) }
 
 // Returns none once the search has run out of new states.

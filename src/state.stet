@@ -29,6 +29,13 @@ pub fn Limits.allowed(self) -> ThrowSet {
   ((u64(2) << Int(@height)) - 1) & ~@avoided
 }
 
+// Returns the number of ways to choose the balls' beats from those below the height.
+pub fn Limits.state_count(self) -> Size {
+  var count = 1
+  for ball in 0..Int(@balls) { count = count * (Int(@height) - ball) / (ball + 1) }
+  count
+}
+
 pub fn Limits.allows_all(self, throws: [Throw]) -> Bool {
   throws.all(throw => has(@allowed(), throw))
 }
