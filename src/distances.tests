@@ -1,5 +1,6 @@
+import sim
 import ./numbering { Numbering }
-import ./state { Throw, ThrowSet, any_throw }
+import ./state { ThrowSet, any_throw }
 
 // With no room for sets, this is the search that goes a state at a time.
 fn layers(limits: Limits, origin: State, room: Size) -> List<Layer> {
@@ -38,4 +39,21 @@ test "the largest graph is searched in a little room" {
   var total = 0
   each_layer_by_sets(limits, State.ground(17), 4096, layer => { total += layer.count })
   expect total == 4_537_567_650 and limits.state_count() == total
+}
+
+fn any_states(numbering: Numbering) -> List<State> {
+  List.filled_by(1 + Sim.below(3), _ => numbering.state_at(Sim.below(numbering.size)))
+}
+
+test "sets give the very way that the search by states does" (size: u8, room: u8) {
+  height = Throw(sim.one_of([Int(size % 13), 35]))
+  balls = Throw(if height == 35 { sim.one_of([1, 2, 34]) } else { Sim.below(height + 1) })
+  numbering = Numbering.new(balls, height)
+  for _ in 0..4 {
+    limits = Limits { balls, height, avoided: u64(Sim.below(2 << Int(height))) }
+    (starts, goals) = (any_states(numbering), any_states(numbering))
+    expected = way_by_states(limits, starts, goals)
+    expect way_by_sets(limits, starts, goals, ample_room) == expected
+    expect shortest_way(limits, starts, goals, room) == expected
+  }
 }

@@ -1,6 +1,6 @@
 // Finds the shortest way from one pattern into another.
+import ./distances
 import ./pattern { Pattern, notation }
-import ./search { Search }
 import ./state { Limits, State, Throw, max_throw }
 
 // The throws take the place of the first pattern's beat `leaves_at`, and are followed by the second
@@ -35,17 +35,7 @@ pub fn Transition.text(self, from: Pattern, to: Pattern) -> Text {
 fn shortest_way(starts: [State], goals: [State], limits: Limits) -> (State, List<Throw>)? {
   direct = direct_way(starts, goals, limits.height)
   if limits.allows_all(direct.1) { return direct }
-
-  var search = Search.new(limits, starts)
-  while search.lowest_newest() is not none {
-    if goals.first_where(goal => search.has_reached(goal)) is some(goal) {
-      return search.way_to(goal)
-    }
-
-    search.advance()
-  }
-
-  none
+  distances.shortest_way(limits, starts, goals, distances.room_for(limits))
 }
 
 // Returns one of the starts, and the throws from there to one of the goals.

@@ -1,5 +1,6 @@
 import ./model
 import ./numbering { Numbering }
+import ./search { Search }
 import ./state { Landings }
 
 fn link(from: Str, to: Str, height: Throw) -> Text {
@@ -94,4 +95,14 @@ test "states of the greatest height are bridged" (landings: Landings, turn: u8) 
 
 test "a graph of billions of states needs no search" {
   expect checked_size("h", "x1", Limits { balls: 17, height: 35 }) == 15
+}
+
+test "graphs of over a hundred million states are searched" {
+  limits = Limits { balls: 12, height: 32, avoided: 0b10_0000_0000_0101 }
+  (fountain, shower) = (Pattern.parse("c"), Pattern.parse("n1"))
+  expect shortest(fountain, shower, limits)?.text(fountain, shower) == "c [fcfghijklm] n1"
+  expect shortest(shower, fountain, limits)?.text(shower, fountain) == "n1 [41456789ab] c"
+
+  // An even throw stays in its hand, and these two share the balls between the hands differently.
+  expect checked_size("b", "l1", Limits { balls: 11, height: 32, avoided: 0xaaaa_aaaa }) is none
 }
