@@ -13,9 +13,12 @@ pub data Query { limits: Limits, only_prime: Bool = false }
 
 // Calls visit once with each pattern of that period, unless it just repeats a shorter one.
 pub fn each_pattern(query: Query, period: Period, visit: fn(Pattern)) {
-  var path = Path {}
+  var walk = Walk.new(query, period)
   Limits { balls, height, .. } = query.limits
-  each_start(height, period, 0, balls, 0, start => path.search(query, period, start, visit))
+  each_start(height, period, 0, balls, 0, start => {
+    walk.begin(start)
+    while walk.next_path(period) { visit(Pattern.of_cycle(start, walk.throws)) }
+  })
 }
 
 // Calls visit with each state that can come back after `period` beats, without looking at the
@@ -53,58 +56,82 @@ fn room_from(lane: Size, period: Period, height: Int) -> Int {
 }
 
 // A beat of the path, with the throws that the search has yet to try there.
-type Step { state: State, untried: ThrowSet }
+//
+// A rival is a reading that begins on a later visit to the start, and so far has the same throws as
+// the path. It's enough to follow the earliest one, as in Duval's test for Lyndon words.
+type Step { state: State, untried: ThrowSet, rival: Size? }
 
-// throws[i] is the throw that's being tried in steps[i].
-type Path { steps: List<Step> = [], throws: List<Throw> = [] }
+// A depth-first search for the cycles that have the same lowest state.
+pub type Walk {
+  pub readonly throws: List<Throw> = [],  // throws[i] leads from steps[i] to steps[i + 1]
+  steps: List<Step> = [],
+  allowed: ThrowSet,
+  only_prime: Bool,
+  period: Period,
+}
 
-// A depth-first search for the cycles whose lowest state is `start`.
-fn Path.search(edit self, query: Query, period: Period, start: State, visit: fn(Pattern)) {
-  allowed = query.limits.allowed()
-  @steps.push(Step { state: start, untried: start.throws_toward(start, period) & allowed })
-  while not @steps.is_empty() {
-    beat = @steps.size - 1
-    Step { state, untried } = @steps[beat]
-    if untried == 0 {
-      _ = @steps.pop()
+pub fn Walk.new(query: Query, period: Period) -> Walk {
+  Walk { allowed: query.limits.allowed(), only_prime: query.only_prime, period }
+}
+
+pub fn Walk.begin(edit self, start: State) {
+  @throws.clear()
+  @steps.clear()
+  untried = start.throws_toward(start, @period) & @allowed
+  @steps.push(Step { state: start, untried, rival: none })
+}
+
+// Moves on to the next path of `length` throws that may begin a pattern, and returns false if there
+// are no more. A path as long as the period is a pattern. Higher throws come first.
+pub fn Walk.next_path(edit self, length: Period) -> Bool {
+  require length <= @period
+
+  if @throws.size == length { @step_back() }
+  loop {
+    edit step = @steps[@throws.size]
+    if step.untried == 0 {
+      if @throws.is_empty() { return false }
+      @step_back()
       continue
     }
 
-    // The highest throw goes first, so the readings that are kept come before those that aren't.
-    throw = Throw(untried.bit_width() - 1)
-    @steps[beat].untried = untried ^ (u64(1) << Int(throw))
-    @throws.truncate(beat)
-    @throws.push(throw)
-
-    next = state.after(throw)
-    beats_left = period - @throws.size
-    if beats_left == 0 {
-      if @is_first_reading() { visit(Pattern.of_cycle(start, @throws)) }
-    } else if next.landings >= start.landings and not (query.only_prime and @has_visited(next)) {
-      @steps.push(Step { state: next, untried: next.throws_toward(start, beats_left) & allowed })
-    }
+    throw = Throw(step.untried.bit_width() - 1)
+    step.untried ^= u64(1) << Int(throw)
+    if @try_throw(throw) and @throws.size == length { return true }
   }
 }
 
-fn Path.has_visited(self, state: State) -> Bool { @steps.any(step => step.state == state) }
+inline fn Walk.step_back(edit self) {
+  _ = @steps.pop()
+  _ = @throws.pop()
+}
 
-// Whether this reading beats every other that starts in the same state. A tie means that the cycle
-// repeats a shorter one.
-fn Path.is_first_reading(self) -> Bool {
-  for beat in 1..@steps.size {
-    if @steps[beat].state == @steps[0].state and not @comes_after_reading_from(beat) {
-      return false
-    }
+// Adds the throw to the path, or returns false if no pattern that's kept begins that way.
+inline fn Walk.try_throw(edit self, throw: Throw) -> Bool {
+  beat = @throws.size
+  (start, step) = (@steps[0].state, @steps[beat])
+  state = step.state.after(throw)
+  beats_left = @period - beat - 1
+  var rival = if step.rival is some(first) and @throws[beat - first] == throw {
+    first
+  } else {
+    none
   }
 
+  if beats_left == 0 {
+    // Either the rival comes later in a dictionary, or the cycle repeats a shorter one.
+    if rival is not none { return false }
+  } else {
+    if state.landings < start.landings { return false }
+    if @only_prime and @steps.any(earlier => earlier.state == state) { return false }
+    if state == start and rival is none { rival = beat + 1 }
+  }
+
+  @throws.push(throw)
+  var untried = state.throws_toward(start, beats_left) & @allowed
+
+  // A higher throw would put the rival ahead.
+  if rival is some(first) { untried &= (u64(2) << Int(@throws[beat + 1 - first])) - 1 }
+  @steps.push(Step { state, untried, rival })
   true
-}
-
-fn Path.comes_after_reading_from(self, first: Size) -> Bool {
-  for beat, throw in @throws {
-    other = @throws[(first + beat) % @throws.size]
-    if throw != other { return throw > other }
-  }
-
-  false
 }

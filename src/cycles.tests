@@ -1,4 +1,5 @@
 import ./model
+import ./plain
 
 fn found(query: Query, period: Period) -> List<Text> {
   var texts = List<Text>()
@@ -61,4 +62,9 @@ test "the counts agree with the formula" {
   })
 
   expect count * period + 1 == (balls + 1).pow(period) - balls.pow(period)
+}
+
+test "it finds what the plain version does, in the same order" (_run: u16) {
+  (query, period) = plain.any_search()
+  expect found(query, period) == plain.patterns(query, period, period).map(other => other.text())
 }
