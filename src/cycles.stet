@@ -4,6 +4,7 @@
 // the lowest state, and if several do, the one whose throws come last in a dictionary. So nothing
 // has to be remembered about the patterns that were found before.
 import ./pattern { Pattern }
+import ./scoring { Tally, Target }
 import ./state { Limits, State, Throw, ThrowSet }
 
 pub type Period = Size where it >= 1
@@ -14,40 +15,43 @@ pub data Query { limits: Limits, only_prime: Bool = false }
 // Calls visit once with each pattern of that period, unless it just repeats a shorter one.
 pub fn each_pattern(query: Query, period: Period, visit: fn(Pattern)) {
   var walk = Walk.new(query, period)
-  Limits { balls, height, .. } = query.limits
-  each_start(height, period, 0, balls, 0, start => {
+  each_start(query.limits, period, start => {
     walk.begin(start)
     while walk.next_path(period) { visit(Pattern.of_cycle(start, walk.throws)) }
+    true
   })
 }
 
-// Calls visit with each state that can come back after `period` beats, without looking at the
-// others, of which there may be billions. A ball that lands `period` or more beats from now was
-// also in the air a round ago. So in each lane of beats (lane, lane + period, and so on), the balls
-// take the earliest ones, and all that's left to choose is how many balls each lane has.
-fn each_start(
+// Calls visit with each state that can come back after `period` beats, until it returns false.
+pub fn each_start(limits: Limits, period: Period, visit: fn(State) -> Bool) {
+  _ = fill_lanes(limits.height, period, 0, limits.balls, 0, visit)
+}
+
+// This never looks at the other states, of which there may be billions. A ball that lands `period`
+// or more beats from now was also in the air a round ago. So in each lane of beats (lane, lane +
+// period, and so on), the balls take the earliest ones, and all that's left to choose is how many
+// balls each lane has. Returns false once visit has.
+fn fill_lanes(
   height: Throw,
   period: Period,
   lane: Size,
   balls_left: Int,
   landings: u64,
-  visit: fn(State),
-) {
+  visit: fn(State) -> Bool,
+) -> Bool {
   if balls_left == 0 { return visit(State { landings }) }
-  if balls_left > room_from(lane, period, height) { return }
+  if balls_left > room_from(lane, period, height) { return true }
 
   var filled = landings, beat = lane
   for used in 1..=balls_left {
     if beat >= height { break }
     filled |= u64(1) << beat
     beat += period
-    each_start(height, period, lane + 1, balls_left - used, filled, visit)
+    if not fill_lanes(height, period, lane + 1, balls_left - used, filled, visit) { return false }
   }
 
   // A cycle's lowest state has a ball on beat 0, or else the state after it would be lower.
-  if lane > 0 {
-    each_start(height, period, lane + 1, balls_left, landings, visit)
-  }
+  lane == 0 or fill_lanes(height, period, lane + 1, balls_left, landings, visit)
 }
 
 // Returns how many of the beats below `height` are in this lane or a later one.
@@ -59,31 +63,45 @@ fn room_from(lane: Size, period: Period, height: Int) -> Int {
 //
 // A rival is a reading that begins on a later visit to the start, and so far has the same throws as
 // the path. It's enough to follow the earliest one, as in Duval's test for Lyndon words.
-type Step { state: State, untried: ThrowSet, rival: Size? }
+type Step { state: State, untried: ThrowSet, rival: Size?, tally: Tally }
 
 // A depth-first search for the cycles that have the same lowest state.
 pub type Walk {
   pub readonly throws: List<Throw> = [],  // throws[i] leads from steps[i] to steps[i + 1]
   steps: List<Step> = [],
+  balls: Throw,
   allowed: ThrowSet,
   only_prime: Bool,
   period: Period,
 }
 
 pub fn Walk.new(query: Query, period: Period) -> Walk {
-  Walk { allowed: query.limits.allowed(), only_prime: query.only_prime, period }
+  Query { limits, only_prime } = query
+  Walk { balls: limits.balls, allowed: limits.allowed(), only_prime, period }
 }
 
 pub fn Walk.begin(edit self, start: State) {
   @throws.clear()
   @steps.clear()
   untried = start.throws_toward(start, @period) & @allowed
-  @steps.push(Step { state: start, untried, rival: none })
+  @steps.push(Step { state: start, untried, rival: none, tally: Tally {} })
+}
+
+// Returns false only if no pattern of this period, from any start, has that score or more.
+pub fn Walk.may_score(self, lowest_score: Int?) -> Bool {
+  @is_promising(Tally {}, @period, lowest_score)
+}
+
+inline fn Walk.is_promising(self, tally: Tally, beats_left: Size, wanted: Int?) -> Bool {
+  lowest_score = wanted else return true
+  target = Target { balls: @balls, period: @period, allowed: @allowed, lowest_score }
+  tally.may_meet(target, beats_left)
 }
 
 // Moves on to the next path of `length` throws that may begin a pattern, and returns false if there
-// are no more. A path as long as the period is a pattern. Higher throws come first.
-pub fn Walk.next_path(edit self, length: Period) -> Bool {
+// are no more. A path as long as the period is a pattern. Higher throws come first, and patterns
+// below the lowest score are skipped.
+pub fn Walk.next_path(edit self, length: Period, lowest_score: Int? = none) -> Bool {
   require length <= @period
 
   if @throws.size == length { @step_back() }
@@ -97,7 +115,7 @@ pub fn Walk.next_path(edit self, length: Period) -> Bool {
 
     throw = Throw(step.untried.bit_width() - 1)
     step.untried ^= u64(1) << Int(throw)
-    if @try_throw(throw) and @throws.size == length { return true }
+    if @try_throw(throw, lowest_score) and @throws.size == length { return true }
   }
 }
 
@@ -107,7 +125,7 @@ inline fn Walk.step_back(edit self) {
 }
 
 // Adds the throw to the path, or returns false if no pattern that's kept begins that way.
-inline fn Walk.try_throw(edit self, throw: Throw) -> Bool {
+inline fn Walk.try_throw(edit self, throw: Throw, lowest_score: Int?) -> Bool {
   beat = @throws.size
   (start, step) = (@steps[0].state, @steps[beat])
   state = step.state.after(throw)
@@ -127,11 +145,14 @@ inline fn Walk.try_throw(edit self, throw: Throw) -> Bool {
     if state == start and rival is none { rival = beat + 1 }
   }
 
+  tally = step.tally.plus(throw)
+  if not @is_promising(tally, beats_left, lowest_score) { return false }
+
   @throws.push(throw)
   var untried = state.throws_toward(start, beats_left) & @allowed
 
   // A higher throw would put the rival ahead.
   if rival is some(first) { untried &= (u64(2) << Int(@throws[beat + 1 - first])) - 1 }
-  @steps.push(Step { state, untried, rival })
+  @steps.push(Step { state, untried, rival, tally })
   true
 }

@@ -7,11 +7,12 @@ import io
 import system
 import ./cycles { Query }
 import ./distances
-import ./options { Avoided, Command, Find, Link, Number }
+import ./options { Avoided, Command, Find, Link, Number, Periods }
 import ./pattern { Pattern }
 import ./player
-import ./ranking { Ranking, score }
+import ./ranking
 import ./routine { Routine }
+import ./scoring { score }
 import ./state { Limits, State, Throw }
 import ./transition { Transition }
 
@@ -30,19 +31,24 @@ fn limits_of(balls: Number, height: Number, avoided: Avoided) -> Limits {
 
 fn find(limits: Limits, options: Find) {
   query = Query { limits, only_prime: options.prime }
-  limit: Int? = if options.show { options.top else tricks_in_a_show } else { options.top }
-  var ranking = Ranking.new(limit), is_empty = true
-  for period in options.period.shortest..=options.period.longest {
-    cycles.each_pattern(query, period, found => {
-      is_empty = false
-      if options.unranked { print_pattern(found) } else { ranking.add(found) }
-    })
+  Periods { shortest, longest } = options.period
+  var is_empty = true
+  if options.unranked {
+    for period in shortest..=longest {
+      cycles.each_pattern(query, period, found => {
+        is_empty = false
+        print_pattern(found)
+      })
+    }
+  } else {
+    limit = options.top else if options.show { tricks_in_a_show } else { Int.max_value() }
+    best = ranking.best(query, shortest, longest, limit)
+    is_empty = best.is_empty()
+    for found in best { print_pattern(found) }
+    if options.show and not is_empty { show(best, limits) }
   }
 
   if is_empty { fail Failure.nothing_found("there's no such pattern") }
-  best = ranking.best()
-  for found in best { print_pattern(found) }
-  if options.show { show(best, limits) }
 }
 
 fn print_pattern(found: Pattern) {

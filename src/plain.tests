@@ -109,6 +109,22 @@ pub fn patterns(query: Query, shortest: Period, longest: Period) -> List<Pattern
   all
 }
 
+pub fn score(pattern: Pattern) -> Int {
+  var heights: u64 = 0, rests = 0
+  for throw in pattern.throws {
+    if throw is 0 | 2 { rests += 1 } else { heights |= u64(1) << Int(throw) }
+  }
+
+  extra_height = Int(pattern.height()) - pattern.balls()
+  10 * heights.count_ones() - 4 * pattern.period() - 6 * rests - 2 * extra_height
+}
+
+pub fn ranked(query: Query, shortest: Period, longest: Period) -> List<Pattern> {
+  var all = patterns(query, shortest, longest)
+  all.sort_by_int(pattern => -score(pattern))
+  all
+}
+
 // Returns a search that's small enough to make plainly, and the longest period for it. A search
 // with few throws to choose from gets longer periods.
 pub fn any_search() -> (Query, Period) {
