@@ -2,13 +2,38 @@
 // where there may be a better one.
 import ./cycles { Period, Query, Walk }
 import ./pattern { Pattern }
-import ./scoring { score }
+import ./scoring { Tally, height_reward, score }
 
 // Returns the best patterns, best first. Those that tie are in the order that they're found in.
 pub fn best(query: Query, shortest: Period, longest: Period, limit: Int) -> List<Pattern> {
   require limit >= 1
 
-  var ranking = Ranking { limit }
+  // It's much quicker to ask for a high score from the outset than to work up to it.
+  perfect = highest_conceivable(query, shortest, longest)
+  for lowest_score in [perfect, perfect - height_reward] {
+    found = best_from(query, shortest, longest, Ranking { limit, lowest_wanted: lowest_score })
+    if found.size == limit { return found }
+  }
+
+  best_from(query, shortest, longest, Ranking { limit, lowest_wanted: none })
+}
+
+fn highest_conceivable(query: Query, shortest: Period, longest: Period) -> Int {
+  var highest = Tally {}.score(query.limits.balls, shortest)
+  for period in shortest..=longest {
+    walk = Walk.new(query, period)
+    while walk.may_score(highest + 1) { highest += 1 }
+  }
+
+  highest
+}
+
+fn best_from(
+  query: Query,
+  shortest: Period,
+  longest: Period,
+  take ranking: Ranking,
+) -> List<Pattern> {
   for period in shortest..=longest {
     var walk = Walk.new(query, period)
     cycles.each_start(query.limits, period, start => {
@@ -30,11 +55,11 @@ pub fn best(query: Query, shortest: Period, longest: Period, limit: Int) -> List
 type Entry { score: Int, pattern: Pattern }
 
 // It holds no more than twice its limit at a time.
-type Ranking { limit: Int, entries: List<Entry> = [], lowest_wanted: Int? = none }
+type Ranking { limit: Int, entries: List<Entry> = [], lowest_wanted: Int? }
 
 fn Ranking.add(edit self, take pattern: Pattern) {
   @entries.push(Entry { score: score(pattern), pattern })
-  if @entries.size / 2 >= @limit {
+  if @entries.size == @limit or @entries.size / 2 >= @limit {
     @keep_best()
     @lowest_wanted = @entries[@limit - 1].score + 1
   }

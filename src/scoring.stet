@@ -54,12 +54,14 @@ pub fn Tally.may_meet(self, target: Target, beats_left: Size) -> Bool {
   sum_left = Int(target.balls) * target.period - @sum
   lowest_busy = (target.allowed & ~rest_throws).trailing_zeros()
   saved_by_a_rest = lowest_busy - target.allowed.trailing_zeros()
-  var unused = target.allowed & ~rest_throws & ~@throws, new_sum = 0
-  for new_count in 1..=min(beats_left, unused.count_ones()) {
+  highest_allowed = target.allowed.bit_width() - 1
+  choices = target.allowed & ~rest_throws & ~@throws
+  var unused = choices, new_sum = 0
+  for new_count in 1..=min(beats_left, choices.count_ones()) {
     newest = unused.trailing_zeros()
     unused &= unused - 1
     new_sum += newest
-    spare = height_reward * new_count - shortfall
+    var spare = height_reward * new_count - shortfall
     if spare < 0 { continue }
 
     // The lowest throws that there are may add up to too much, unless some are rests.
@@ -68,12 +70,26 @@ pub fn Tally.may_meet(self, target: Target, beats_left: Size) -> Bool {
     if excess > repeats * saved_by_a_rest { return false }
     rests = if excess > 0 { excess.ceil_div(saved_by_a_rest) } else { 0 }
 
-    // The highest may add up to too little, since the new ones all differ.
-    needed = (sum_left + new_count * (new_count - 1) / 2).ceil_div(beats_left)
-    if needed >= target.allowed.bit_width() { return false }
-    rise = max(max(newest, needed) - @highest(), 0)
-    if rest_cost * rests + ceiling_cost * rise <= spare { return true }
+    // And the highest that it can afford may add up to too little.
+    spare -= rest_cost * rests
+    if spare < 0 { continue }
+    ceiling = min(@highest() + spare / ceiling_cost, highest_allowed)
+    affordable = choices & ((u64(2) << ceiling) - 1)
+    if newest <= ceiling and sum_of_highest(affordable, new_count) + repeats * ceiling >= sum_left {
+      return true
+    }
   }
 
   false
+}
+
+inline fn sum_of_highest(throws: ThrowSet, count: Size) -> Int {
+  var left = throws, sum = 0
+  for _ in 0..count {
+    throw = left.bit_width() - 1
+    left ^= u64(1) << throw
+    sum += throw
+  }
+
+  sum
 }
