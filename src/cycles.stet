@@ -87,6 +87,13 @@ pub fn Walk.begin(edit self, start: State) {
   @steps.push(Step { state: start, untried, rival: none, tally: Tally {} })
 }
 
+pub fn Walk.state(self) -> State { @steps[@throws.size].state }
+
+pub fn Walk.tally(self) -> Tally { @steps[@throws.size].tally }
+
+// Returns the beat on which the path's rival begins, if it has one.
+pub fn Walk.rival(self) -> Size? { @steps[@throws.size].rival }
+
 // Returns false only if no pattern of this period, from any start, has that score or more.
 pub fn Walk.may_score(self, lowest_score: Int?) -> Bool {
   @is_promising(Tally {}, @period, lowest_score)

@@ -7,6 +7,7 @@ import io
 import system
 import ./cycles { Query }
 import ./distances
+import ./listing { Listing, Sizes, line_ending }
 import ./options { Avoided, Command, Find, Link, Number, Periods }
 import ./pattern { Pattern }
 import ./player
@@ -32,8 +33,14 @@ fn limits_of(balls: Number, height: Number, avoided: Avoided) -> Limits {
 fn find(limits: Limits, options: Find) {
   query = Query { limits, only_prime: options.prime }
   Periods { shortest, longest } = options.period
+  limit: Int? = if options.show { options.top else tricks_in_a_show } else { options.top }
   var is_empty = true
-  if options.unranked {
+  if limit is some(count) {
+    best = ranking.best(query, shortest, longest, count)
+    is_empty = best.is_empty()
+    for found in best { print_pattern(found) }
+    if options.show and not is_empty { show(best, limits) }
+  } else if options.unranked {
     for period in shortest..=longest {
       cycles.each_pattern(query, period, found => {
         is_empty = false
@@ -41,19 +48,16 @@ fn find(limits: Limits, options: Find) {
       })
     }
   } else {
-    limit = options.top else if options.show { tricks_in_a_show } else { Int.max_value() }
-    best = ranking.best(query, shortest, longest, limit)
-    is_empty = best.is_empty()
-    for found in best { print_pattern(found) }
-    if options.show and not is_empty { show(best, limits) }
+    all = Listing.new(query, shortest, longest, Sizes {})
+    is_empty = all.size() == 0
+    all.write(piece => Stdout.write(piece))
   }
 
   if is_empty { fail Failure.nothing_found("there's no such pattern") }
 }
 
 fn print_pattern(found: Pattern) {
-  kind = if found.is_ground() { "ground" } else { "excited" }
-  Console.print("{found.text().pad_end(12)} {kind.pad_end(7)} {"{score(found)}".pad_start(4)}")
+  Console.print("{found.text()}{line_ending(found.period(), found.is_ground(), score(found))}")
 }
 
 fn read_patterns(texts: [Text]) -> List<Pattern> {

@@ -84,6 +84,8 @@ pub fn Pattern.is_ground(self) -> Bool { @states().has(State.ground(Throw(@balls
 // Returns one round of the pattern that begins with the given beat.
 pub fn Pattern.round_from(self, beat: Size) -> List<Throw> { @throws[beat..] + @throws[..beat] }
 
+pub inline fn symbol_of(throw: Throw) -> u8 { symbols[throw] }
+
 pub fn notation(throws: [Throw]) -> Text {
   var text = ""
   for throw in throws { text.push(symbols[throw]) }

@@ -125,6 +125,11 @@ pub fn ranked(query: Query, shortest: Period, longest: Period) -> List<Pattern> 
   all
 }
 
+pub fn line(found: Pattern) -> Text {
+  kind = if found.is_ground() { "ground" } else { "excited" }
+  "{found.text().pad_end(12)} {kind.pad_end(7)} {"{score(found)}".pad_start(4)}"
+}
+
 // Returns a search that's small enough to make plainly, and the longest period for it. A search
 // with few throws to choose from gets longer periods.
 pub fn any_search() -> (Query, Period) {

@@ -10,6 +10,9 @@ pub const beat_cost = 4
 pub const rest_cost = 6
 pub const ceiling_cost = 2  // for each step that the highest throw is above the number of balls
 
+// Every score is a multiple of this.
+pub const score_step = 2
+
 // A 0 is an empty hand, and a 2 is just held.
 pub const rest_throws: ThrowSet = 0b101
 
@@ -32,7 +35,7 @@ pub inline fn Tally.score(self, balls: Int, period: Size) -> Int {
     - ceiling_cost * (@highest() - balls)
 }
 
-inline fn Tally.highest(self) -> Int { (@throws | 1).bit_width() - 1 }
+pub inline fn Tally.highest(self) -> Int { (@throws | 1).bit_width() - 1 }
 
 pub fn score(pattern: Pattern) -> Int {
   var tally = Tally {}

@@ -27,3 +27,25 @@ expect "a million states" "$(tail -n 1 map)" \
 code=0
 run find 3 3 --period 2 2> error || code=$?
 expect "nothing found" "$code $(cat error)" "1 juggle: there's no such pattern"
+
+# The checksums are of what the first, plain version of the program printed.
+same() {
+  checksum=$1
+  shift
+  expect "$*" "$(run "$@" | cksum)" "$checksum"
+}
+
+same "3396289541 110277622" find 5 11 -p 1-11
+same "3063304915 520" find 5 11 -p 1-12 --top 20
+same "3575882592 1300" find 7 13 -p 1-12 --prime --avoid 02 --top 50
+same "550192883 130" find 3 9 -p 1-18 --prime --top 5
+same "3999044051 906" map 14 29
+same "1364926101 701" map 9 35 --avoid 012
+same "3008913874 62" link c n1 c --height 32 --avoid 02d
+
+code=0
+run link b l1 --height 32 --avoid 13579bdfhjlnprtv 2> error || code=$?
+expect "no way" "$code $(cat error)" "1 juggle: the allowed throws don't lead from b into l1"
+
+# The ranked list ends quietly when its reader goes away.
+expect "a closed pipe" "$(run find 5 11 -p 1-11 2>&1 | head -n 1)" "a8951117463  ground    36"

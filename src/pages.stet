@@ -1,0 +1,268 @@
+// A page holds some thousands of patterns and their scores, in little more than a byte each.
+//
+// A pattern is a head, which the search finds, and one tail from the row that can follow that head.
+// Each such pair has a cell, which holds only its score. The cells are in the search's order.
+import hint
+import masks
+import ./pattern { symbol_of }
+import ./scoring { Tally, ceiling_cost, height_reward, rest_cost, score_step }
+import ./state { Throw, max_throw }
+import ./tails { Opening, Row, TailSize, Tails, lanes, max_tail_size, opening_of }
+
+// How the patterns of a page are made up.
+pub data Shape { balls: Throw, head_size: u32, tail_size: TailSize }
+
+pub inline fn Shape.period(self) -> Size { Int(@head_size) + @tail_size }
+
+// A cell holds a level, which counts steps of score up from its page's base.
+pub type Level = u8
+
+const not_listed: Level = 0  // The pair is a reading that isn't kept.
+
+// The levels that a head may have by itself, if no tail is to take it out of range.
+const lowest_head = 1 + (rest_cost * max_tail_size + ceiling_cost * max_throw) / score_step
+const highest_head = 255 - height_reward * max_tail_size / score_step
+type HeadLevel = u8 where lowest_head <= it <= highest_head
+
+// The heads of a page, before its cells are filled.
+pub type Draft {
+  pub readonly cell_count: Size = 0,
+  base_score: Int,
+  heads: List<u8> = [],
+  rows: List<Row> = [],
+}
+
+pub fn Draft.around(head_score: Int) -> Draft {
+  Draft { base_score: head_score - score_step * ((lowest_head + highest_head) / 2) }
+}
+
+pub fn Draft.has_levels_for(self, head_score: Int) -> Bool {
+  lowest_head <= (head_score - @base_score) / score_step <= highest_head
+}
+
+pub fn Draft.add(edit self, head: [Throw], row: Row) {
+  require row.size() > 0
+
+  for throw in head { @heads.push(throw) }
+  @rows.push(row)
+  @cell_count += row.size()
+}
+
+// The cells of a page that have the same level.
+pub data Group { level: Level, count: u32 }
+
+// Stands for 64 cells, and has a bit for each that's its head's first.
+type Block { firsts: u64, heads_before: u32 }
+
+pub type Page {
+  pub readonly groups: List<Group>,
+  base_score: Int,
+  cells: List<Level>,
+  blocks: List<Block>,
+  head_symbols: List<u8>,  // each head in notation, and 8 spare bytes
+  tail_shifts: List<i32>,  // for each head: the number of a tail, less that of its cell
+}
+
+pub fn Page.score_of(self, level: Level) -> Int { @base_score + score_step * Int(level) }
+
+pub simd fn Page.new(draft: Draft, tails: Tails, shape: Shape) -> Page {
+  var cells = List.filled(draft.cell_count + lanes, not_listed)
+  var blocks = List.filled(draft.cell_count.ceil_div(64), Block { firsts: 0, heads_before: 0 })
+  var head_symbols = List.filled(draft.heads.size + 8, u8(0))
+  var tail_shifts = List.filled(draft.rows.size, i32(0)), cell = 0
+  for index, row in draft.rows {
+    head = draft.heads.chunk(index, shape.head_size)
+    var tally = Tally {}
+    for beat, throw in head {
+      tally = tally.plus(Throw(throw))
+      head_symbols[index * shape.head_size + beat] = symbol_of(Throw(throw))
+    }
+
+    blocks[cell / 64].firsts |= u64(1) << (cell % 64)
+    tail_shifts[index] = i32(row.first - cell)
+
+    // The last pass runs over into the next head's cells, which are filled later.
+    level = HeadLevel((tally.score(shape.balls, shape.period()) - draft.base_score) / score_step)
+    opening = opening_of(head)
+    for done in 0..row.size() by lanes {
+      edit some_cells = cells[cell + done..cell + done + lanes]
+      fill_cells(edit some_cells, tails, row.first + done, tally, level, opening)
+    }
+
+    cell += row.size()
+  }
+
+  cells[cell..].fill(not_listed)
+  for index in 1..blocks.size {
+    before = blocks[index - 1]
+    blocks[index].heads_before = before.heads_before + u32(before.firsts.count_ones())
+  }
+
+  groups = groups_of(cells[..64 * blocks.size])
+  Page { groups, base_score: draft.base_score, cells, blocks, head_symbols, tail_shifts }
+}
+
+// Scores a head with each of the tails from `first` on.
+inline fn fill_cells(
+  edit cells: [Level],
+  tails: Tails,
+  first: Size,
+  head: Tally,
+  head_level: HeadLevel,
+  opening: Opening,
+) {
+  require cells.size == lanes
+
+  var levels = [u8(0); lanes]
+  ceiling = Throw(head.highest())
+  highest = tails.highest[first..first + lanes]
+  rests = tails.rests[first..first + lanes]
+  for k in 0..lanes {
+    rise = max(highest[k], ceiling) - ceiling
+    levels[k] =
+      head_level - rise * (ceiling_cost / score_step) - rests[k] * (rest_cost / score_step)
+  }
+
+  for index, column in tails.heights {
+    unused = ~head.throws.le_bytes()[index]
+    heights = column[first..first + lanes]
+    for k in 0..lanes {
+      levels[k] += u8((heights[k] & unused).count_ones()) * (height_reward / score_step)
+    }
+  }
+
+  rivals = tails.rivals[first..first + lanes]
+  for k in 0..lanes {
+    levels[k] = if rivals[k] < opening { levels[k] } else { not_listed }
+  }
+
+  for k in 0..lanes { cells[k] = levels[k] }
+}
+
+// A vector pass for each level is quicker than counting the cells one by one.
+simd fn groups_of(cells: [Level]) -> List<Group> {
+  var lowest: Level = 255, highest = not_listed
+  for level in cells {
+    lowest = min(lowest, if level == not_listed { 255 } else { level })
+    highest = max(highest, level)
+  }
+
+  var groups = List<Group>()
+  for number in Int(lowest)..=Int(highest) {
+    level = Level(number)
+    var count = 0
+    for block in 0..cells.size / 64 { count += matches(cells, block, level).count_ones() }
+    if count > 0 { groups.push(Group { level, count: u32(count) }) }
+  }
+
+  groups
+}
+
+inline fn matches(cells: [Level], block: Size, level: Level) -> u64 {
+  some_cells = cells.chunk(block, 64)
+  masks.bitmask_x64(k => some_cells[k] == level)
+}
+
+// What follows the pattern on each line. All of it is written, and the next line covers the excess.
+pub type Ending = [u8; 32]
+
+// How many bytes may be written beyond the last line.
+pub const overrun = 32
+
+// Some lines of a group: those from number `first` up to `end`.
+pub data Lines { level: Level, first: Size, end: Size, ending: Ending, width: u32 }
+
+const blocks_at_once = 64
+
+// Room for the cells that are found in that many blocks, and a few more.
+pub type Found = [u16; 64 * blocks_at_once + 4]
+
+pub fn new_found() -> Found { [u16(0); 64 * blocks_at_once + 4] }
+
+pub fn Page.write(
+  self,
+  lines: Lines,
+  shape: Shape,
+  tail_symbols: [u8],
+  edit found: Found,
+  edit out: [u8],
+) {
+  var seen = 0, block = 0
+  while seen < lines.end {
+    if block == @blocks.size { panic("the group has fewer lines than that") }
+    end = min(block + blocks_at_once, @blocks.size)
+    count = find_cells(@cells[64 * block..64 * end], lines.level, edit found)
+    if seen + count > lines.first {
+      wanted = found[max(lines.first - seen, 0)..min(lines.end - seen, count)]
+      at = max(seen - lines.first, 0) * lines.width
+      @write_cells(u32(block), wanted, lines, shape, tail_symbols, edit out[at..])
+    }
+
+    seen += count
+    block = end
+  }
+}
+
+// Lists the cells that have the level, and returns how many there are.
+simd fn find_cells(cells: [Level], level: Level, edit found: Found) -> Size {
+  require cells.size <= 64 * blocks_at_once
+
+  hint.no_inline()
+
+  var count = 0
+  for block in 0..cells.size / 64 {
+    cells.prefetch(64 * (block + blocks_at_once))
+    var hits = matches(cells, block, level)
+    end = count + hits.count_ones()
+
+    // How many match is hard to predict, so it's quicker to take four even if there are fewer.
+    loop {
+      edit slots = found[count..count + 4]
+      for k in 0..4 {
+        slots[k] = u16(64 * block + hits.trailing_zeros())
+        hits = masks.clear_first_set_bit(hits)
+      }
+
+      if hits == 0 { break }
+      count += 4
+    }
+
+    count = end
+  }
+
+  count
+}
+
+// Writes a line for each of the cells, which count from the first block.
+simd fn Page.write_cells(
+  self,
+  first_block: u32,
+  cells: [u16],
+  lines: Lines,
+  shape: Shape,
+  tail_symbols: [u8],
+  edit out: [u8],
+) {
+  hint.no_inline()
+
+  (blocks, heads, shifts) = (@blocks[first_block..], @head_symbols[..], @tail_shifts[..])
+  (head_size, tail_size, width) = (Int(shape.head_size), shape.tail_size, Int(lines.width))
+  var ending = [u8(0); 32], at = 0
+  for k in 0..32 { ending[k] = lines.ending[k] }
+  for cell in cells {
+    Block { firsts, heads_before } = blocks[cell / 64]
+    head = Int(heads_before) + (firsts <<% (63 - Int(cell % 64))).count_ones() - 1
+    tail = 64 * Int(first_block) + Int(cell) + Int(shifts[head])
+    edit line = out[at..at + head_size + tail_size + 32]
+    if head_size <= 8 {
+      line.store_le64(0, heads.load_le64(head * head_size))
+    } else {
+      line[..head_size].copy_from(heads.chunk(head, head_size))
+    }
+
+    line.store_le64(head_size, tail_symbols.load_le64(tail * tail_size))
+    edit rest = line[head_size + tail_size..]
+    for k in 0..32 { rest[k] = ending[k] }
+    at += width
+  }
+}
