@@ -74,8 +74,11 @@ fn all_sheets(query: Query, shortest: Period, longest: Period, sizes: Sizes) -> 
 
   // The longest period is the most work, so the cores share it best if it goes first.
   for period in reverse shortest..=longest {
+    var walk = Walk.new(query, period)
     cycles.each_start(query.limits, period, start => {
-      jobs.push((period, start))
+      // If many throws are avoided, most starts lead nowhere within a few beats.
+      walk.begin(start)
+      if walk.next_path(min(period, 4)) { jobs.push((period, start)) }
       if jobs.size >= sizes.starts_at_once { add_sheets(edit sheets, query, jobs.take(), sizes) }
       true
     })

@@ -2,7 +2,6 @@
 //
 // A pattern is a head, which the search finds, and one tail from the row that can follow that head.
 // Each such pair has a cell, which holds only its score. The cells are in the search's order.
-import hint
 import masks
 import ./pattern { symbol_of }
 import ./scoring { Tally, ceiling_cost, height_reward, rest_cost, score_step }
@@ -207,8 +206,6 @@ pub fn Page.write(
 simd fn find_cells(cells: [Level], level: Level, edit found: Found) -> Size {
   require cells.size <= 64 * blocks_at_once
 
-  hint.no_inline()
-
   var count = 0
   for block in 0..cells.size / 64 {
     cells.prefetch(64 * (block + blocks_at_once))
@@ -243,8 +240,6 @@ simd fn Page.write_cells(
   tail_symbols: [u8],
   edit out: [u8],
 ) {
-  hint.no_inline()
-
   (blocks, heads, shifts) = (@blocks[first_block..], @head_symbols[..], @tail_shifts[..])
   (head_size, tail_size, width) = (Int(shape.head_size), shape.tail_size, Int(lines.width))
   var ending = [u8(0); 32], at = 0
