@@ -53,26 +53,32 @@ Each trick plays for a while and leads into the next. Space pauses, the right ar
 Every command exits with 1 if there's no such pattern or transition, and with 2 if the request is wrong.
 
 ## Time and memory
-A search of the states takes 1.25 bytes for each, and up to 4 MB besides. `link` needs one only if the shortest transition has a throw that you avoid.
+These are on four cores, with the output going to a file. It takes most of a millisecond, and 1.8 MB, to start the program.
 
 | Command | Size | Time | Memory |
 |-|-|-|-|
-| `juggle find 3 35 --period 11` | 365,196 patterns | 0.1 s | 40 MB |
-| `juggle map 11 23` | 1.35 million states | 0.06 s | 3.5 MB |
-| `juggle map 16 32` | 601 million states | 39 s | 750 MB |
-| `juggle link h x1 --height 35 --avoid i` | the largest graph, with 4.5 billion states | 52 s | 5.7 GB |
+| `juggle find 5 11 --period 1-11` | 4.2 million patterns, in 110 MB of text | 33 ms | 15 MB |
+| `juggle find 5 11 --period 1-12 --top 20` | | 1 ms | 2 MB |
+| `juggle map 17 35` | the largest graph, with 4.5 billion states | 1 ms | 2 MB |
+| `juggle link h x1 --height 35 --avoid i` | the same graph | 1 ms | 2 MB |
+| `juggle map 13 26`, with only the throws 0, g and p | 10 million states, searched one by one | 0.3 s | 11 MB |
+
+- **The whole ranked list** is kept as the patterns' first and last halves, which many of them share, and a byte for each one's score. That comes to a few bytes a pattern, or some tens with `--prime`, where nothing is shared. It uses every core, unless you set `STET_CORES`.
+- **`--top`** searches only where a better pattern could still be, so it can take periods that are far too long to list.
+- **`map` and `link`** throw from a whole set of states at once. If only a few scattered throws are allowed, the sets grow too irregular for that, and the search goes a state at a time. That takes 1.25 bytes for each state, and a few MB besides. `link` searches only if the shortest transition has a throw that you avoid.
 
 ## What's proved, and what isn't
 **Proved**
 - A throw to a free beat keeps the number of balls, and brings each of the others one beat closer. No sequence of such throws puts two balls on one beat, or gains or loses one.
-- The bit masks give exactly the throws that are legal, and exactly those that the height and `--avoid` allow.
+- The bit masks give exactly the throws that are legal, and exactly those that the height and `--avoid` allow. Throwing from a whole set of states at once is only tested.
 - No sequence of throws between two sets of states is shorter than the transition that's worked out without a search. Finding a pattern's states is only tested.
 
 **Checked on every call,** by playing the throws out
-- Every pattern that's listed or animated can be juggled, and ends in the state that it began in.
+- Every pattern that's listed or animated can be juggled, and ends in the state that it began in. In the whole ranked list, each half is played out once for all the patterns that share it, and joining the halves into lines is only tested.
 - Every transition leads from the one pattern into the other, by allowed throws.
 
 **Only tested**
 - Each pattern is listed once, none is missed, and none has a throw that you ruled out. Small cases are compared with trying every throw sequence, and larger ones with the known formula for their number.
 - A transition around avoided throws is the shortest, and is found if there is one. All kinds of transition are compared with trying every sequence, on small cases.
+- The fast searches give the same answers, in the same order, as plain ones that try every path or visit every state. So `--top` skips no pattern that belongs in its list.
 - The ranking, the map, the notation, and the animation, in which no ball jumps or leaves the picture.

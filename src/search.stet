@@ -1,4 +1,5 @@
-// A breadth-first search of the state graph, in a byte and two bits for each state.
+// A breadth-first search of the state graph, in a byte and two bits for each state. It's for the
+// searches that sets of states don't suit, and the tests compare those sets with it.
 //
 // The byte is the throw that first led to the state. That's enough to find the way back, since a
 // state and the throw into it decide the state before. The bits take the place of a queue: one

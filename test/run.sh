@@ -43,6 +43,9 @@ same "3999044051 906" map 14 29
 same "1364926101 701" map 9 35 --avoid 012
 same "3008913874 62" link c n1 c --height 32 --avoid 02d
 
+# Only 0, g and p are left, so the sets of states outgrow their room.
+same "2337867371 8810" map 13 26 --avoid 123456789abcdefhijklmnoq
+
 code=0
 run link b l1 --height 32 --avoid 13579bdfhjlnprtv 2> error || code=$?
 expect "no way" "$code $(cat error)" "1 juggle: the allowed throws don't lead from b into l1"
