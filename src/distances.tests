@@ -1,6 +1,8 @@
 import sim
 import ./numbering { Numbering }
+import ./pattern { Pattern }
 import ./state { ThrowSet, any_throw }
+import ./state_sets { OutOfRoom }
 
 // With no room for sets, this is the search that goes a state at a time.
 fn layers(limits: Limits, origin: State, room: Size) -> List<Layer> {
@@ -56,4 +58,42 @@ test "sets give the very way that the search by states does" (size: u8, room: u8
     expect way_by_sets(limits, starts, goals, ample_room) == expected
     expect shortest_way(limits, starts, goals, room) == expected
   }
+}
+
+// Only 0, g and p are left, which is too few for the sets of these 10 million states.
+const scattered = Limits { balls: 13, height: 26, avoided: any_throw ^ 0x201_0001 }
+
+// Memory that's freed again counts too, so the most that's held at one time is no more than this.
+test "sets that fill their room have taken less than a byte for each state" {
+  bytes = sim.bytes_allocated(() => {
+    expect each_layer_by_sets(
+      scattered,
+      State.ground(13),
+      room_for(scattered),
+      _ => {},
+    ) fails OutOfRoom {}
+  })
+
+  expect bytes < scattered.state_count()
+}
+
+test "the sets of the largest graph's 4.5 billion states take less than a megabyte" {
+  limits = Limits { balls: 17, height: 35, avoided: 1 << 18 }
+  (ground, shower) = (State.ground(17), Pattern.parse("x1").start)
+  bytes = sim.bytes_allocated(() => {
+    each_layer_by_sets(limits, ground, room_for(limits), _ => {})
+    expect way_by_sets(limits, [ground], [shower], room_for(limits)) is not none
+  })
+
+  expect bytes < 1 << 20
+}
+
+test "a search of a million states, one by one, takes 1.25 bytes for each and little more" {
+  limits = Limits { balls: 11, height: 23, avoided: any_throw ^ 0x40_4001 }
+  bytes = sim.bytes_allocated(() => {
+    // No throw is high enough to reach this goal, so the search goes as far as it can.
+    expect way_by_states(limits, [State.ground(11)], [State { landings: 0x7f_f000 }]) is none
+  })
+
+  expect bytes < limits.state_count() * 5 / 4 + 100_000
 }
