@@ -21,9 +21,7 @@ pub type Search {
 }
 
 pub fn Search.new(limits: Limits, origins: [State]) -> Search {
-  require origins.all(
-    state => state.balls() == limits.balls and state.landings >> Int(limits.height) == 0
-  )
+  require origins.all(state => limits.has_state(state))
 
   numbering = Numbering.new(limits.balls, limits.height)
   words = numbering.size.ceil_div(64)

@@ -36,6 +36,11 @@ pub fn Limits.state_count(self) -> Size {
   count
 }
 
+// Whether the state has these balls, and none of them is still to land at the height or above.
+pub inline fn Limits.has_state(self, state: State) -> Bool {
+  state.balls() == @balls and state.landings >> Int(@height) == 0
+}
+
 pub fn Limits.allows_all(self, throws: [Throw]) -> Bool {
   throws.all(throw => has(@allowed(), throw))
 }
@@ -114,7 +119,7 @@ pub fn State.after_all(self, throws: [Throw]) -> State? {
 
 // The state after the first `beats` throws. It keeps `after_all` from refusing good throws, which
 // would make the claims about transitions empty.
-spec fn played(start: State, throws: [Throw], beats: Int) -> State? {
+pub spec fn played(start: State, throws: [Throw], beats: Int) -> State? {
   if beats <= 0 or beats > throws.size { return start }
   state = try played(start, throws, beats - 1)
   if state.can_throw(throws[beats - 1]) { state.after(throws[beats - 1]) } else { none }
@@ -127,6 +132,13 @@ proof fn a_bad_throw_is_final(start: State, throws: [Throw], beats: Int, later: 
   if later > beats { a_bad_throw_is_final(start, throws, beats, later - 1) }
 }
 
+// The throws are all allowed, and can be juggled from the start, and finish in that state.
+pub spec fn leads(allowed: ThrowSet, start: State, throws: [Throw], end: State) -> Bool {
+  opaque
+
+  played(start, throws, throws.size) == end and every throw in throws { has(allowed, throw) }
+}
+
 // Whether every ball that stays in the air for that many beats lands where the goal has one. The
 // others are caught in time, and can be thrown wherever the goal needs them.
 pub inline fn State.can_become(self, goal: State, beats: Size) -> Bool {
@@ -135,6 +147,10 @@ pub inline fn State.can_become(self, goal: State, beats: Size) -> Bool {
 
 // Returns the throws after which the goal can still be reached, `beats` beats from now.
 pub inline fn State.throws_toward(self, goal: State, beats: Size) -> ThrowSet {
+  claim every throw in 0..36 {
+    if has(result, throw) { @can_throw(Throw(throw)) }
+  } by bits
+
   if beats > max_throw { return @throws() }
   caught_in_time = (u64(1) << beats) - 1
   @throws() & (caught_in_time | (goal.landings <<% beats))

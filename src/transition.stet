@@ -1,7 +1,13 @@
 // Finds the shortest way from one pattern into another.
+part proofs/transition
+
 import ./distances
 import ./pattern { Pattern, notation }
-import ./state { Limits, State, Throw, max_throw }
+import ./proofs/bits
+import ./proofs/ways
+import ./state {
+  Limits, State, Throw, any_throw, has, leads, max_throw, only_hopeless_throws_are_skipped,
+}
 
 // The throws take the place of the first pattern's beat `leaves_at`, and are followed by the second
 // pattern's beat `joins_at`.
@@ -33,13 +39,20 @@ pub fn Transition.text(self, from: Pattern, to: Pattern) -> Text {
 // The shortest way of all can be worked out directly, however large the graph is. It takes a search
 // only if that way has a throw that's to be avoided.
 fn shortest_way(starts: [State], goals: [State], limits: Limits) -> (State, List<Throw>)? {
-  direct = direct_way(starts, goals, limits.height)
+  require starts.all(state => limits.has_state(state)), goals.all(state => limits.has_state(state))
+
+  direct = direct_way(starts, goals, limits)
   if limits.allows_all(direct.1) { return direct }
   distances.shortest_way(limits, starts, goals, distances.room_for(limits))
 }
 
 // Returns one of the starts, and the throws from there to one of the goals.
-fn direct_way(starts: [State], goals: [State], height: Throw) -> (State, List<Throw>) {
+fn direct_way(starts: [State], goals: [State], limits: Limits) -> (State, List<Throw>) {
+  proved require every state in starts + goals { limits.has_state(state) }
+  claim starts.has(result.0)
+  claim any goal in goals { leads(any_throw, result.0, result.1, goal) }
+  claim every throw in result.1 { throw <= limits.height }
+
   // No throws at all lead from one of the starts to one of the goals in fewer beats.
   claim every start in starts {
     every other: List<Throw> {
@@ -48,7 +61,8 @@ fn direct_way(starts: [State], goals: [State], height: Throw) -> (State, List<Th
   }
 
   gap = smallest_gap(starts, goals)
-  (gap.start, bridge(gap, height))
+  prove gap.start.can_become(gap.goal, limits.height)
+  (gap.start, bridge(gap, limits.height))
 }
 
 type Gap { start: State, goal: State, beats: Size }
@@ -75,25 +89,62 @@ fn smallest_gap(starts: [State], goals: [State]) -> Gap {
   Gap { start: starts[0], goal: goals[0], beats: max_throw }  // By now every ball has been caught.
 }
 
-// Fills the gap with no search. Each ball that's caught goes to the earliest landing that the goal
-// still lacks. If that's too high, it goes to the gap's last free beat, and is thrown on from
-// there.
-//
-// There's always such a beat. If there weren't, a ball would land on each of the k beats that are
-// left, and the earliest of the k landings that they have to fill would be within reach.
+// Fills the gap with no search.
 fn bridge(gap: Gap, height: Throw) -> List<Throw> {
+  proved require can_be_bridged(gap.start, gap.goal, gap.beats, height)
+  claim never panics
   claim result.size == gap.beats
+  claim leads(any_throw, gap.start, result, gap.goal)
+  claim every throw in result { throw <= height }
 
   var state = gap.start, throws = List<Throw>()
+  proof ways.no_throws(any_throw, state, state)
   for beat in 0..gap.beats {
-    beats_left = gap.beats - beat
-    useful = state.throws_toward(gap.goal, beats_left)
-    to_goal = beats_left + (useful >> beats_left).trailing_zeros()
-    within_gap = (useful & ((u64(1) << beats_left) - 1)).bit_width() - 1
-    throw = Throw(if to_goal <= height { to_goal } else { within_gap })
+    invariant can_be_bridged(state, gap.goal, gap.beats - beat, height)
+    invariant leads(any_throw, gap.start, throws, state)
+
+    throw = bridging_throw(state, gap.goal, gap.beats - beat, height)
+    prove has(any_throw, throw) by bits
+    proof ways.add_last(any_throw, gap.start, throws, state, throw)
     throws.push(throw)
     state = state.after(throw)
   }
 
+  proof no_gap_is_no_difference(state, gap.goal)
   throws
+}
+
+spec fn can_be_bridged(state: State, goal: State, beats: Size, height: Throw) -> Bool {
+  state.balls() == goal.balls()
+    and state.landings >> Int(height) == 0
+    and goal.landings >> Int(height) == 0
+    and beats <= height
+    and state.can_become(goal, beats)
+}
+
+// A ball that's caught goes to the earliest landing that the goal still lacks. If that's too high,
+// it goes to the gap's last free beat, and is thrown on from there.
+fn bridging_throw(state: State, goal: State, beats_left: Size, height: Throw) -> Throw {
+  proved require beats_left >= 1, can_be_bridged(state, goal, beats_left, height)
+  claim never panics
+  claim result <= height and state.can_throw(result)
+  claim can_be_bridged(state.after(result), goal, beats_left - 1, height)
+
+  useful = state.throws_toward(goal, beats_left)
+  to_goal = beats_left + (useful >> beats_left).trailing_zeros()
+  within_gap = (useful & ((u64(1) << beats_left) - 1)).bit_width() - 1
+  proof if within_gap < 0 {
+    prove ~state.landings & ((u64(1) << beats_left) - 1) == 0 by bits
+    a_full_gap_has_a_landing_in_reach(state, goal, beats_left, height)
+    prove to_goal <= height by bits
+  }
+
+  prove if to_goal > height { 0 <= within_gap <= height } by bits
+  throw = Throw(if to_goal <= height { to_goal } else { within_gap })
+  proof bits.lowest_from(useful, beats_left)
+  proof bits.highest_in_mask(useful, (u64(1) << beats_left) - 1)
+  prove has(useful, throw)
+  proof only_hopeless_throws_are_skipped(state, goal, beats_left, throw)
+  prove state.after(throw).landings >> Int(height) == 0 by bits
+  throw
 }

@@ -1,0 +1,59 @@
+// Lemmas about the bits of a word, and how many of them are set.
+import ../state { has }
+
+pub proof fn count_by_halving(word: u64) {
+  claim word.count_ones() == (word >> 1).count_ones() + Int(word & 1) by bits
+  claim (word.count_ones() == 0) == (word == 0) by bits
+}
+
+pub proof fn count_in_and_out_of_mask(word: u64, mask: u64) {
+  decreases word
+  claim (word & mask).count_ones() + (word & ~mask).count_ones() == word.count_ones()
+
+  if word != 0 {
+    count_in_and_out_of_mask(word >> 1, mask >> 1)
+    count_by_halving(word)
+    count_by_halving(word & mask)
+    count_by_halving(word & ~mask)
+    prove (word & mask) >> 1 == (word >> 1) & (mask >> 1) by bits
+    prove (word & ~mask) >> 1 == (word >> 1) & ~(mask >> 1) by bits
+    prove (word & mask & 1) + (word & ~mask & 1) == word & 1 by bits
+  }
+}
+
+pub proof fn count_past_low_ones(word: u64, size: Int) {
+  require 0 <= size < 64, ~word & ((u64(1) << size) - 1) == 0
+  decreases size
+  claim (word >> size).count_ones() == word.count_ones() - size
+
+  if size > 0 {
+    prove ~word & ((u64(1) << (size - 1)) - 1) == 0 by bits
+    count_past_low_ones(word, size - 1)
+    count_by_halving(word >> (size - 1))
+    prove (word >> (size - 1)) >> 1 == word >> size and (word >> (size - 1)) & 1 == 1 by bits
+  }
+}
+
+// The set bits lie between the lowest and the highest of them.
+pub proof fn count_fits_span(word: u64) {
+  require word != 0
+  decreases word
+  claim word.trailing_zeros() + word.count_ones() <= word.bit_width()
+
+  count_by_halving(word)
+  if word > 1 {
+    count_fits_span(word >> 1)
+    prove word.bit_width() == (word >> 1).bit_width() + 1 by bits
+    prove word.trailing_zeros()
+      == if word & 1 == 1 { 0 } else { (word >> 1).trailing_zeros() + 1 } by bits
+  }
+}
+
+pub proof fn lowest_from(word: u64, from: Int) {
+  require 0 <= from < 64
+  claim word >> from == 0 or has(word, from + (word >> from).trailing_zeros()) by bits
+}
+
+pub proof fn highest_in_mask(word: u64, mask: u64) {
+  claim word & mask == 0 or has(word, (word & mask).bit_width() - 1) by bits
+}

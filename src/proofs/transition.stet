@@ -1,0 +1,30 @@
+part of transition
+
+// If a ball lands on each of the k beats that are left, the goal lacks k landings. They're all
+// below the height, so the earliest of them is at least k below it.
+proof fn a_full_gap_has_a_landing_in_reach(state: State, goal: State, beats: Size, height: Throw) {
+  require beats >= 1, can_be_bridged(state, goal, beats, height)
+  require ~state.landings & ((u64(1) << beats) - 1) == 0
+  claim beats + (goal.landings & ~(state.landings >> beats)).trailing_zeros() <= height
+
+  staying = state.landings >> beats
+  lacking = goal.landings & ~staying
+  bits.count_past_low_ones(state.landings, beats)
+  bits.count_in_and_out_of_mask(goal.landings, staying)
+  prove goal.landings & staying == staying by bits
+  prove lacking.count_ones() == beats
+  bits.count_by_halving(lacking)
+  bits.count_fits_span(lacking)
+  prove lacking.bit_width() <= height by bits
+}
+
+proof fn no_gap_is_no_difference(state: State, goal: State) {
+  require state.balls() == goal.balls(), state.can_become(goal, 0)
+  claim state == goal
+
+  bits.count_in_and_out_of_mask(goal.landings, state.landings)
+  bits.count_by_halving(goal.landings & ~state.landings)
+  prove goal.landings & state.landings == state.landings by bits
+  prove goal.landings & ~state.landings == 0
+  prove goal.landings == state.landings by bits
+}
