@@ -2,8 +2,11 @@
 //
 // The search goes a whole set of states at a time. If only a few scattered throws are allowed, the
 // sets can grow too irregular for that to pay, and it starts again a state at a time.
+part proofs/distances
+
+import ./proofs/ways { is_nearer, is_step }
 import ./search { Search }
-import ./state { Limits, State, Throw, has }
+import ./state { Limits, State, Throw, has, is_shortest_way, leads }
 import ./state_sets { SetId, Sets }
 
 // The states that take the same number of throws to reach.
@@ -36,6 +39,8 @@ fn each_layer_by_sets(limits: Limits, origin: State, room: Size, visit: fn(Layer
   origins = sets.of([origin])
   var reached = origins, newest = origins, depth = 0
   while sets.lowest(newest) is some(lowest) {
+    invariant sets.has_set(origins) and sets.has_set(reached) and sets.has_set(newest)
+
     visit(Layer { depth, count: sets.count(newest), lowest })
 
     // Throwing from all that's been reached is quicker than from the newest, which is less regular.
@@ -76,28 +81,68 @@ fn way_by_sets(
   goals: [State],
   room: Size,
 ) -> (State, List<Throw>)? {
-  var sets = Sets.new(limits.allowed(), room)
+  claim if succeeds { is_shortest_way(limits.allowed(), starts, goals, result) }
+
+  allowed = limits.allowed()
+  var sets = Sets.new(allowed, room)
   origins = sets.of(starts)
   var reached = origins, earlier = List<SetId>()
   loop {
+    invariant sets.allowed == allowed and sets.has_set(reached) and is_set_of(sets, origins, starts)
+    invariant (earlier.first() else reached) == origins
+      and every set in earlier { sets.has_set(set) }
+    invariant has_all_nearer(sets, reached, starts, earlier.size + 1)
+    invariant every goal in goals { not is_nearer(allowed, starts, goal, earlier.size) }
+
     if goals.first_where(goal => sets.contains(reached, goal)) is some(goal) {
-      return way_back(sets, earlier, goal, limits)
+      way = way_back(sets, earlier, goal, limits)
+      proof ways.no_goal_is_nearer(allowed, starts, goals, way)
+      return way
     }
 
+    spec (sets_before, reached_before) = (sets, reached)
+    prove every goal in goals { not sets.holds(reached, goal.landings) }
     earlier.push(reached)
     thrown = sets.after_a_throw(reached)
     reached = sets.union(origins, thrown)
-    if earlier.last() == reached { return none }
+    proof one_throw_further(sets_before, reached_before, sets, reached, starts, earlier.size)
+    if earlier.last() == reached {
+      prove every beats: Int { has_all_nearer(sets_before, reached, starts, beats) } by {
+        nothing_is_further(sets_before, reached, starts, beats)
+      }
+
+      proof ways.no_goal_is_nearer(allowed, starts, goals, none)
+      return none
+    }
   }
 }
 
 // earlier[n] has the states that take at most n throws, and the goal takes one more than the last.
 fn way_back(sets: Sets, earlier: [SetId], goal: State, limits: Limits) -> (State, List<Throw>) {
+  proved require every set in earlier { sets.has_set(set) }
+  claim result.1.size == earlier.size and leads(limits.allowed(), result.0, result.1, goal)
+  claim if earlier.is_empty() {
+    result.0 == goal
+  } else {
+    sets.holds(earlier[0], result.0.landings)
+  }
+
   var state = goal, throws = List<Throw>()
-  for reached in reverse earlier {
+  proof ways.no_throws(limits.allowed(), goal, goal)
+  for depth, reached in reverse earlier {
+    invariant throws.size == earlier.size - depth
+      and leads(limits.allowed(), state, throws.reversed(), goal)
+    invariant if depth == earlier.size {
+      state == goal
+    } else {
+      sets.holds(earlier[depth], state.landings)
+    }
+
     throw = highest_throw_into(state, sets, reached, limits)
-    throws.push(throw)
     state = state.before(throw)
+    proof ways.add_first(limits.allowed(), state, throw, throws.reversed(), goal)
+    prove (throws + [throw]).reversed() == [throw] + throws.reversed()
+    throws.push(throw)
   }
 
   throws.reverse()
@@ -106,10 +151,14 @@ fn way_back(sets: Sets, earlier: [SetId], goal: State, limits: Limits) -> (State
 
 // The highest throw is the one from the lowest state.
 fn highest_throw_into(state: State, sets: Sets, from: SetId, limits: Limits) -> Throw {
-  // A ball that lands on the last beat of all has only just been thrown.
-  if state.lands_on(Int(limits.height) - 1) { return limits.height }
+  proved require sets.has_set(from)
+  claim has(limits.allowed(), result) and (result == 0 or state.lands_on(result - 1))
+  claim sets.holds(from, state.before(result).landings)
 
-  for number in reverse 0..Int(limits.height) {
+  // A ball that lands on the last beat of all has only just been thrown.
+  height = Int(limits.height)
+  lowest = if state.lands_on(height - 1) { height } else { 0 }
+  for number in reverse lowest..height + 1 {
     throw = Throw(number)
     is_possible = has(limits.allowed(), throw) and (throw == 0 or state.lands_on(throw - 1))
     if is_possible and sets.contains(from, state.before(throw)) { return throw }

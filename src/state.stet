@@ -83,6 +83,10 @@ pub inline fn State.after(self, throw: Throw) -> State {
 
 // Returns the state one beat earlier, given the throw that led to this one.
 pub fn State.before(self, throw: Throw) -> State {
+  claim if throw == 0 or @lands_on(throw - 1) {
+    result.can_throw(throw) and result.after(throw) == self
+  } by bits
+
   if throw == 0 { return State { landings: @landings << 1 } }
   State { landings: ((@landings << 1) ^ (u64(1) << Int(throw))) | 1 }
 }
@@ -137,6 +141,31 @@ pub spec fn leads(allowed: ThrowSet, start: State, throws: [Throw], end: State) 
   opaque
 
   played(start, throws, throws.size) == end and every throw in throws { has(allowed, throw) }
+}
+
+// What a search for a transition has to return: a start, and allowed throws from there to a goal.
+// Any other way from a start to a goal is at least as long, and it's none only if there's no way.
+pub spec fn is_shortest_way(
+  allowed: ThrowSet,
+  starts: [State],
+  goals: [State],
+  found: (State, List<Throw>)?,
+) -> Bool {
+  opaque
+
+  (found is none
+      or found is some(way)
+        and starts.has(way.0)
+        and any goal in goals { leads(allowed, way.0, way.1, goal) })
+    and every start in starts {
+      every goal in goals {
+        every other: List<Throw> {
+          if leads(allowed, start, other, goal) {
+            found is some(best) and best.1.size <= other.size
+          }
+        }
+      }
+    }
 }
 
 // Whether every ball that stays in the air for that many beats lands where the goal has one. The

@@ -57,3 +57,19 @@ pub proof fn lowest_from(word: u64, from: Int) {
 pub proof fn highest_in_mask(word: u64, mask: u64) {
   claim word & mask == 0 or has(word, (word & mask).bit_width() - 1) by bits
 }
+
+pub proof fn none_past_width(word: u64) {
+  claim every index in 0..64 {
+    if has(word, index) { index < word.bit_width() }
+  } by bits
+}
+
+pub proof fn equal_by_halving(word: u64, other: u64, shift: Int) {
+  require 0 <= shift < 63
+  claim (word == other >> shift)
+    == (word >> 1 == other >> (shift + 1) and (word & 1 == 1) == has(other, shift)) by bits
+}
+
+pub proof fn value_by_halving(word: u64) {
+  claim word == 2 * (word >> 1) + (word & 1) and word & 1 <= 1
+}

@@ -1,5 +1,5 @@
 // Lemmas about sequences of throws, and where they lead.
-import ../state { State, Throw, ThrowSet, has, leads, played }
+import ../state { State, Throw, ThrowSet, has, is_shortest_way, leads, played }
 
 pub proof fn later_throws_are_ignored(start: State, these: [Throw], those: [Throw], beats: Int) {
   require 0 <= beats <= these.size, beats <= those.size
@@ -18,4 +18,148 @@ pub proof fn add_last(allowed: ThrowSet, start: State, throws: [Throw], end: Sta
   claim leads(allowed, start, throws + [last], end.after(last))
 
   later_throws_are_ignored(start, throws, throws + [last], throws.size)
+}
+
+// The state before that beat's throw.
+pub spec fn state_at(start: State, throws: [Throw], beat: Int) -> State {
+  played(start, throws, beat) else start
+}
+
+pub proof fn each_beat(allowed: ThrowSet, start: State, throws: [Throw], end: State, beat: Int) {
+  require leads(allowed, start, throws, end), 0 <= beat < throws.size
+  decreases throws.size - beat
+  claim played(start, throws, beat) is not none and has(allowed, throws[beat])
+  claim state_at(start, throws, beat).can_throw(throws[beat])
+  claim state_at(start, throws, beat).after(throws[beat]) == state_at(start, throws, beat + 1)
+
+  if beat + 1 < throws.size { each_beat(allowed, start, throws, end, beat + 1) }
+}
+
+proof fn played_in_two_parts(
+  start: State,
+  first: [Throw],
+  middle: State,
+  second: [Throw],
+  beats: Int,
+) {
+  require played(start, first, first.size) == middle, 0 <= beats <= second.size
+  claim played(start, first + second, first.size + beats) == played(middle, second, beats)
+
+  if beats == 0 {
+    later_throws_are_ignored(start, first, first + second, first.size)
+  } else {
+    played_in_two_parts(start, first, middle, second, beats - 1)
+  }
+}
+
+pub proof fn join(
+  allowed: ThrowSet,
+  start: State,
+  first: [Throw],
+  middle: State,
+  second: [Throw],
+  end: State,
+) {
+  require leads(allowed, start, first, middle), leads(allowed, middle, second, end)
+  claim leads(allowed, start, first + second, end)
+
+  played_in_two_parts(start, first, middle, second, second.size)
+}
+
+pub proof fn add_first(allowed: ThrowSet, start: State, first: Throw, throws: [Throw], end: State) {
+  require has(allowed, first),
+    start.can_throw(first),
+    leads(allowed, start.after(first), throws, end)
+  claim leads(allowed, start, [first] + throws, end)
+
+  no_throws(allowed, start, start)
+  add_last(allowed, start, [], start, first)
+  join(allowed, start, [first], start.after(first), throws, end)
+}
+
+// Whether it takes fewer than `beats` throws to get to the state from one of the starts.
+pub spec fn is_nearer(allowed: ThrowSet, starts: [State], state: State, beats: Int) -> Bool {
+  opaque
+
+  decreases max(beats, 0)
+
+  beats > 0
+    and (starts.has(state) or any earlier: State {
+      any throw: Throw {
+        is_step(allowed, earlier, throw, state) and is_nearer(allowed, starts, earlier, beats - 1)
+      }
+    })
+}
+
+pub spec fn is_step(allowed: ThrowSet, from: State, throw: Throw, to: State) -> Bool {
+  opaque
+
+  has(allowed, throw) and from.can_throw(throw) and from.after(throw) == to
+}
+
+proof fn a_way_is_near(
+  allowed: ThrowSet,
+  starts: [State],
+  start: State,
+  throws: [Throw],
+  end: State,
+  beat: Int,
+  beats: Int,
+) {
+  require starts.has(start),
+    leads(allowed, start, throws, end),
+    0 <= beat <= throws.size,
+    beat < beats
+  decreases beat
+  claim is_nearer(allowed, starts, state_at(start, throws, beat), beats)
+
+  if beat > 0 {
+    a_way_is_near(allowed, starts, start, throws, end, beat - 1, beats - 1)
+    each_beat(allowed, start, throws, end, beat - 1)
+    prove is_step(
+      allowed,
+      state_at(start, throws, beat - 1),
+      throws[beat - 1],
+      state_at(start, throws, beat),
+    )
+  }
+}
+
+// A way is the shortest if no goal is nearer, and there's none if no goal is ever reached.
+pub proof fn no_goal_is_nearer(
+  allowed: ThrowSet,
+  starts: [State],
+  goals: [State],
+  found: (State, List<Throw>)?,
+) {
+  require if found is some(way) {
+    starts.has(way.0)
+      and (any goal in goals { leads(allowed, way.0, way.1, goal) })
+      and every goal in goals { not is_nearer(allowed, starts, goal, way.1.size) }
+  } else {
+    every goal in goals {
+      every beats: Int { not is_nearer(allowed, starts, goal, beats) }
+    }
+  }
+
+  claim is_shortest_way(allowed, starts, goals, found)
+
+  prove every start in starts {
+    every goal in goals {
+      every other: List<Throw> {
+        if leads(allowed, start, other, goal) { found is some(best) and best.1.size <= other.size }
+      }
+    }
+  } by {
+    prove state_at(start, other, other.size) == goal
+    a_way_is_near(
+      allowed,
+      starts,
+      start,
+      other,
+      goal,
+      other.size,
+      if found is some(way) { way.1.size } else { other.size + 1 },
+    )
+  }
 }
