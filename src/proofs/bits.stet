@@ -73,3 +73,26 @@ pub proof fn equal_by_halving(word: u64, other: u64, shift: Int) {
 pub proof fn value_by_halving(word: u64) {
   claim word == 2 * (word >> 1) + (word & 1) and word & 1 <= 1
 }
+
+pub proof fn equal_by_halves(word: u64, other: u64, size: Int) {
+  require 0 <= size < 64
+
+  spec low = (u64(1) << size) - 1
+  claim (word == other) == (word >> size == other >> size and word & low == other & low) by bits
+}
+
+pub proof fn count_by_halves(word: u64, size: Int) {
+  require 0 <= size < 64
+  decreases size
+
+  spec low = word & ((u64(1) << size) - 1)
+  claim (word >> size).count_ones() + low.count_ones() == word.count_ones()
+
+  count_by_halving(low)
+  if size > 0 {
+    count_by_halves(word >> 1, size - 1)
+    count_by_halving(word)
+    prove (word >> 1) >> (size - 1) == word >> size and low & 1 == word & 1 by bits
+    prove low >> 1 == (word >> 1) & ((u64(1) << (size - 1)) - 1) by bits
+  }
+}
