@@ -5,7 +5,7 @@
 part proofs/distances
 
 import ./proofs/ways { is_nearer, is_step }
-import ./search { Search }
+import ./search { Search, no_state_is_dropped }
 import ./state { Limits, State, Throw, has, is_shortest_way, leads }
 import ./state_sets { SetId, Sets }
 
@@ -59,19 +59,46 @@ pub fn shortest_way(
   goals: [State],
   room: Size,
 ) -> (State, List<Throw>)? {
+  proved require every goal in goals { limits.has_state(goal) }
+  claim is_shortest_way(limits.allowed(), starts, goals, result)
+
   way_by_sets(limits, starts, goals, room) catch _ { way_by_states(limits, starts, goals) }
 }
 
 fn way_by_states(limits: Limits, starts: [State], goals: [State]) -> (State, List<Throw>)? {
+  proved require every goal in goals { limits.has_state(goal) }
+  claim is_shortest_way(limits.allowed(), starts, goals, result)
+
+  spec allowed = limits.allowed()
   var search = Search.new(limits, starts)
   while search.lowest_newest() is not none {
-    if goals.first_where(goal => search.has_reached(goal)) is some(goal) {
-      return search.way_to(goal)
+    invariant search.allowed == allowed and search.origins == starts
+    invariant every goal in goals {
+      search.numbering.covers(goal) and not is_nearer(allowed, starts, goal, search.depth)
     }
 
+    invariant every goal in goals {
+      if search.is_marked(goal) { search.depth_of(goal) == search.depth }
+    }
+
+    if goals.first_where(goal => search.has_reached(goal)) is some(goal) {
+      way = search.way_to(goal)
+      proof ways.no_goal_is_nearer(allowed, starts, goals, way)
+      return way
+    }
+
+    proof no_state_is_dropped(search, search.depth + 1)
+    prove every goal in goals { not search.is_marked(goal) }
     search.advance()
   }
 
+  prove every goal in goals {
+    every beats: Int { not is_nearer(allowed, starts, goal, beats) }
+  } by {
+    no_state_is_dropped(search, beats)
+  }
+
+  proof ways.no_goal_is_nearer(allowed, starts, goals, none)
   none
 }
 

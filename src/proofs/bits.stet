@@ -96,3 +96,28 @@ pub proof fn count_by_halves(word: u64, size: Int) {
     prove low >> 1 == (word >> 1) & ((u64(1) << (size - 1)) - 1) by bits
   }
 }
+
+pub proof fn without_lowest(word: u64) {
+  require word != 0
+  claim has(word, word.trailing_zeros()) by bits
+  claim every index in 0..64 {
+    has(word & (word - 1), index) == (has(word, index) and index != word.trailing_zeros())
+  } by bits
+
+  claim every index in 0..64 {
+    if has(word, index) { index >= word.trailing_zeros() }
+  } by bits
+}
+
+pub proof fn with_one_more(word: u64, added: Int) {
+  require 0 <= added < 64
+  claim every index in 0..64 {
+    has(word | (u64(1) << added), index) == (has(word, index) or index == added)
+  } by bits
+}
+
+pub proof fn in_both(word: u64, other: u64) {
+  claim every index in 0..64 {
+    has(word & other, index) == (has(word, index) and has(other, index))
+  } by bits
+}

@@ -163,3 +163,9 @@ pub proof fn no_goal_is_nearer(
     )
   }
 }
+
+pub proof fn stays_under(allowed: ThrowSet, height: Throw, state: State, throw: Throw) {
+  require allowed >> (Int(height) + 1) == 0, state.landings >> Int(height) == 0
+  require has(allowed, throw), state.can_throw(throw)
+  claim state.after(throw).landings >> Int(height) == 0 by bits
+}
