@@ -1,6 +1,7 @@
 // A pattern is a sequence of throws that can be repeated forever. It's written in siteswap
 // notation, with a character for each throw, as in 531 or db97531.
-import ./state { State, Throw, max_throw }
+import ./proofs/ways
+import ./state { Limits, State, Throw, max_throw, played, state_at }
 
 const symbols = "0123456789abcdefghijklmnopqrstuvwxyz"
 
@@ -67,10 +68,31 @@ pub fn Pattern.height(self) -> Throw { @throws.max() else panic("a pattern has a
 
 pub fn Pattern.text(self) -> Text { notation(@throws) }
 
+// Whether it has the limits' balls, and no throw above their height. It may have avoided throws.
+pub fn Pattern.fits(self, limits: Limits) -> Bool {
+  claim result == (@balls() == limits.balls and every throw in @throws { throw <= limits.height })
+  claim if result {
+    every beat in 0..@period() { limits.has_state(@state_at(beat)) }
+  } by {
+    ways.a_cycle_stays_under(@start, @throws, limits.height)
+  }
+
+  @balls() == limits.balls and @height() <= limits.height
+}
+
+pub spec fn Pattern.state_at(self, beat: Int) -> State { state_at(@start, @throws, beat) }
+
 // Returns the state before each throw.
 pub fn Pattern.states(self) -> List<State> {
+  claim result.size == @period()
+  claim every beat, state in result { state == @state_at(beat) }
+
   var states = List<State>(), state = @start
-  for throw in @throws {
+  for beat, throw in @throws {
+    invariant played(@start, @throws, beat) == state
+    invariant states.size == beat
+      and every earlier in 0..beat { states[earlier] == @state_at(earlier) }
+
     states.push(state)
     state = state.after(throw)
   }

@@ -42,6 +42,8 @@ pub inline fn Limits.has_state(self, state: State) -> Bool {
 }
 
 pub fn Limits.allows_all(self, throws: [Throw]) -> Bool {
+  claim result == every throw in throws { has(@allowed(), throw) }
+
   throws.all(throw => has(@allowed(), throw))
 }
 
@@ -127,6 +129,11 @@ pub spec fn played(start: State, throws: [Throw], beats: Int) -> State? {
   if beats <= 0 or beats > throws.size { return start }
   state = try played(start, throws, beats - 1)
   if state.can_throw(throws[beats - 1]) { state.after(throws[beats - 1]) } else { none }
+}
+
+// The state before that beat's throw.
+pub spec fn state_at(start: State, throws: [Throw], beat: Int) -> State {
+  played(start, throws, beat) else start
 }
 
 proof fn a_bad_throw_is_final(start: State, throws: [Throw], beats: Int, later: Int) {

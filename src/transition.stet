@@ -6,23 +6,45 @@ import ./pattern { Pattern, notation }
 import ./proofs/bits
 import ./proofs/ways
 import ./state {
-  Limits, State, Throw, any_throw, has, leads, max_throw, only_hopeless_throws_are_skipped,
+  Limits, State, Throw, any_throw, has, is_shortest_way, leads, max_throw,
+  only_hopeless_throws_are_skipped,
 }
 
 // The throws take the place of the first pattern's beat `leaves_at`, and are followed by the second
 // pattern's beat `joins_at`.
 pub data Transition { leaves_at: Size, throws: List<Throw>, joins_at: Size }
 
-// Returns none if there's no way without the avoided throws. The patterns have to have the limits'
-// ball count, and fit under their height.
+// Returns none if there's no way without the avoided throws.
 pub fn shortest(from: Pattern, to: Pattern, limits: Limits) -> Transition? {
+  require from.fits(limits), to.fits(limits)
+
+  // It really leads from the one pattern into the other, by allowed throws.
+  claim if result is some(found) {
+    found.leaves_at < from.period()
+      and found.joins_at < to.period()
+      and leads(
+        limits.allowed(),
+        from.state_at(found.leaves_at),
+        found.throws,
+        to.state_at(found.joins_at),
+      )
+  }
+
+  // If any allowed throws lead from any beat to any beat, it finds a way that's no longer.
+  claim every leaves_at in 0..from.period() {
+    every joins_at in 0..to.period() {
+      every other: List<Throw> {
+        if leads(limits.allowed(), from.state_at(leaves_at), other, to.state_at(joins_at)) {
+          result is some(found) and found.throws.size <= other.size
+        }
+      }
+    }
+  }
+
   starts = from.states()
   goals = to.states()
   (start, throws) = try shortest_way(Set.of(starts).keys(), Set.of(goals).keys(), limits)
-
-  // Playing the throws out checks them, however they were found.
   end = start.after_all(throws) else panic("the transition can't be juggled")
-  if not limits.allows_all(throws) { panic("the transition has a throw that isn't allowed") }
   Transition {
     leaves_at: starts.find(start) else panic("the transition starts outside the pattern"),
     throws,
@@ -39,7 +61,8 @@ pub fn Transition.text(self, from: Pattern, to: Pattern) -> Text {
 // The shortest way of all can be worked out directly, however large the graph is. It takes a search
 // only if that way has a throw that's to be avoided.
 fn shortest_way(starts: [State], goals: [State], limits: Limits) -> (State, List<Throw>)? {
-  require starts.all(state => limits.has_state(state)), goals.all(state => limits.has_state(state))
+  proved require every state in starts + goals { limits.has_state(state) }
+  claim is_shortest_way(limits.allowed(), starts, goals, result)
 
   direct = direct_way(starts, goals, limits)
   if limits.allows_all(direct.1) { return direct }
@@ -49,6 +72,8 @@ fn shortest_way(starts: [State], goals: [State], limits: Limits) -> (State, List
 // Returns one of the starts, and the throws from there to one of the goals.
 fn direct_way(starts: [State], goals: [State], limits: Limits) -> (State, List<Throw>) {
   proved require every state in starts + goals { limits.has_state(state) }
+  require starts.size > 0, goals.size > 0
+  claim never panics
   claim starts.has(result.0)
   claim any goal in goals { leads(any_throw, result.0, result.1, goal) }
   claim every throw in result.1 { throw <= limits.height }

@@ -121,3 +121,8 @@ pub proof fn in_both(word: u64, other: u64) {
     has(word & other, index) == (has(word, index) and has(other, index))
   } by bits
 }
+
+pub proof fn fits_its_width(word: u64, size: Int) {
+  require 0 <= size < 64
+  claim (word >> size == 0) == (word.bit_width() <= size) by bits
+}

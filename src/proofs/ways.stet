@@ -1,5 +1,6 @@
 // Lemmas about sequences of throws, and where they lead.
-import ../state { State, Throw, ThrowSet, has, is_shortest_way, leads, played }
+import ./bits
+import ../state { State, Throw, ThrowSet, has, is_shortest_way, leads, played, state_at }
 
 pub proof fn later_throws_are_ignored(start: State, these: [Throw], those: [Throw], beats: Int) {
   require 0 <= beats <= these.size, beats <= those.size
@@ -18,11 +19,6 @@ pub proof fn add_last(allowed: ThrowSet, start: State, throws: [Throw], end: Sta
   claim leads(allowed, start, throws + [last], end.after(last))
 
   later_throws_are_ignored(start, throws, throws + [last], throws.size)
-}
-
-// The state before that beat's throw.
-pub spec fn state_at(start: State, throws: [Throw], beat: Int) -> State {
-  played(start, throws, beat) else start
 }
 
 pub proof fn each_beat(allowed: ThrowSet, start: State, throws: [Throw], end: State, beat: Int) {
@@ -168,4 +164,50 @@ pub proof fn stays_under(allowed: ThrowSet, height: Throw, state: State, throw: 
   require allowed >> (Int(height) + 1) == 0, state.landings >> Int(height) == 0
   require has(allowed, throw), state.can_throw(throw)
   claim state.after(throw).landings >> Int(height) == 0 by bits
+}
+
+// The last landing comes a beat closer each time, unless a throw lands later.
+proof fn landings_come_closer(start: State, throws: [Throw], height: Throw, beat: Int) {
+  require played(start, throws, beat) is not none, 0 <= beat <= throws.size
+  require every throw in throws { throw <= height }
+  claim every earlier in 0..beat + 1 {
+    state = state_at(start, throws, earlier)
+    state.balls() == start.balls()
+      and state.landings.bit_width() <= max(Int(height), start.landings.bit_width() - earlier)
+  }
+
+  if beat > 0 {
+    landings_come_closer(start, throws, height, beat - 1)
+    last = state_at(start, throws, beat - 1)
+    throw = throws[beat - 1]
+    prove last.can_throw(throw)
+    prove last.after(throw).landings.bit_width()
+      <= max(Int(throw), last.landings.bit_width() - 1) by bits
+  }
+}
+
+pub proof fn a_cycle_stays_under(start: State, throws: [Throw], height: Throw) {
+  require throws.size > 0, played(start, throws, throws.size) == start
+  require every throw in throws { throw <= height }
+  claim every beat in 0..throws.size {
+    state = state_at(start, throws, beat)
+    state.balls() == start.balls() and state.landings >> Int(height) == 0
+  } by {
+    landings_come_closer(start, throws, height, throws.size)
+    prove state_at(start, throws, throws.size) == start
+    prove start.landings.bit_width() <= height
+    bits.fits_its_width(state_at(start, throws, beat).landings, height)
+  }
+}
+
+pub proof fn other_throws_allowed(
+  allowed: ThrowSet,
+  others: ThrowSet,
+  start: State,
+  throws: [Throw],
+  end: State,
+) {
+  require leads(allowed, start, throws, end)
+  claim played(start, throws, throws.size) == end
+  claim leads(others, start, throws, end) == every throw in throws { has(others, throw) }
 }
