@@ -126,3 +126,46 @@ pub proof fn fits_its_width(word: u64, size: Int) {
   require 0 <= size < 64
   claim (word >> size == 0) == (word.bit_width() <= size) by bits
 }
+
+// The sum of the positions of the set bits. For a set of throws, that's the sum of the throws.
+pub spec fn position_sum(word: u64) -> Int {
+  opaque
+
+  decreases word
+
+  if word == 0 { 0 } else { position_sum(word >> 1) + (word >> 1).count_ones() }
+}
+
+pub proof fn sums_with_one_more(word: u64, added: Int) {
+  require 0 <= added < 64, not has(word, added)
+  decreases added
+
+  spec more = word | (u64(1) << added)
+  claim more.count_ones() == word.count_ones() + 1
+  claim position_sum(more) == position_sum(word) + added
+
+  count_by_halving(word)
+  count_by_halving(more)
+  unfold position_sum(word)
+  unfold position_sum(more)
+  if added == 0 {
+    prove more >> 1 == word >> 1 and more & 1 == 1 and word & 1 == 0 by bits
+  } else {
+    prove not has(word >> 1, added - 1) and more & 1 == word & 1 by bits
+    prove more >> 1 == (word >> 1) | (u64(1) << (added - 1)) by bits
+    sums_with_one_more(word >> 1, added - 1)
+  }
+}
+
+pub proof fn count_of_part(part: u64, word: u64) {
+  require part & ~word == 0
+  claim part.count_ones() <= word.count_ones()
+
+  count_in_and_out_of_mask(word, part)
+  prove word & part == part by bits
+}
+
+pub proof fn width_of_part(part: u64, word: u64) {
+  require part & ~word == 0
+  claim part.bit_width() <= word.bit_width() by bits
+}
