@@ -1,16 +1,24 @@
 // Finds the patterns of one period, which are the cycles of that length in the state graph.
-//
-// A cycle can be read from any of its beats, and only one reading is kept: the one that starts in
-// the lowest state, and if several do, the one whose throws come last in a dictionary. So nothing
-// has to be remembered about the patterns that were found before.
+// Of each it finds one reading, as readings.stet explains.
 import ./pattern { Pattern }
+import ./readings { is_kept_reading, is_prime }
 import ./scoring { Tally, Target }
-import ./state { Limits, State, Throw, ThrowSet }
+import ./state { Limits, State, Throw, ThrowSet, leads }
 
 pub type Period = Size where it >= 1
 
 // A prime pattern is never in the same state twice in a round.
 pub data Query { limits: Limits, only_prime: Bool = false }
+
+// Whether these throws, from this state, belong in the query's list.
+pub spec fn Query.lists(self, start: State, throws: [Throw]) -> Bool {
+  opaque
+
+  start.balls() == @limits.balls
+    and leads(@limits.allowed(), start, throws, start)
+    and is_kept_reading(start, throws)
+    and (is_prime(start, throws) or not @only_prime)
+}
 
 // Calls visit once with each pattern of that period, unless it just repeats a shorter one.
 pub fn each_pattern(query: Query, period: Period, visit: fn(Pattern)) {

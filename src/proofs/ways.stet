@@ -211,3 +211,10 @@ pub proof fn other_throws_allowed(
   claim played(start, throws, throws.size) == end
   claim leads(others, start, throws, end) == every throw in throws { has(others, throw) }
 }
+
+pub proof fn balls_are_kept(start: State, throws: [Throw], beat: Int) {
+  decreases max(beat, 0)
+  claim state_at(start, throws, beat).balls() == start.balls()
+
+  if beat > 0 { balls_are_kept(start, throws, beat - 1) }
+}
