@@ -3,6 +3,7 @@
 import ./pattern { Pattern }
 import ./readings { is_kept_reading, is_prime }
 import ./scoring { Tally, Target }
+import ./starts { Starts }
 import ./state { Limits, State, Throw, ThrowSet, leads }
 
 pub type Period = Size where it >= 1
@@ -22,49 +23,11 @@ pub spec fn Query.lists(self, start: State, throws: [Throw]) -> Bool {
 
 // Calls visit once with each pattern of that period, unless it just repeats a shorter one.
 pub fn each_pattern(query: Query, period: Period, visit: fn(Pattern)) {
-  var walk = Walk.new(query, period)
-  each_start(query.limits, period, start => {
+  var walk = Walk.new(query, period), starts = Starts.new(query.limits, period)
+  while starts.next() is some(start) {
     walk.begin(start)
     while walk.next_path(period) { visit(Pattern.of_cycle(start, walk.throws)) }
-    true
-  })
-}
-
-// Calls visit with each state that can come back after `period` beats, until it returns false.
-pub fn each_start(limits: Limits, period: Period, visit: fn(State) -> Bool) {
-  _ = fill_lanes(limits.height, period, 0, limits.balls, 0, visit)
-}
-
-// This never looks at the other states, of which there may be billions. A ball that lands `period`
-// or more beats from now was also in the air a round ago. So in each lane of beats (lane, lane +
-// period, and so on), the balls take the earliest ones, and all that's left to choose is how many
-// balls each lane has. Returns false once visit has.
-fn fill_lanes(
-  height: Throw,
-  period: Period,
-  lane: Size,
-  balls_left: Int,
-  landings: u64,
-  visit: fn(State) -> Bool,
-) -> Bool {
-  if balls_left == 0 { return visit(State { landings }) }
-  if balls_left > room_from(lane, period, height) { return true }
-
-  var filled = landings, beat = lane
-  for used in 1..=balls_left {
-    if beat >= height { break }
-    filled |= u64(1) << beat
-    beat += period
-    if not fill_lanes(height, period, lane + 1, balls_left - used, filled, visit) { return false }
   }
-
-  // A cycle's lowest state has a ball on beat 0, or else the state after it would be lower.
-  lane == 0 or fill_lanes(height, period, lane + 1, balls_left, landings, visit)
-}
-
-// Returns how many of the beats below `height` are in this lane or a later one.
-fn room_from(lane: Size, period: Period, height: Int) -> Int {
-  height / period * (period - lane) + max(height % period - lane, 0)
 }
 
 // A beat of the path, with the throws that the search has yet to try there.

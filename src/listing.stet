@@ -5,6 +5,7 @@
 import parallel
 import ./cycles { Period, Query, Walk }
 import ./pages { Draft, Group, Level, Lines, Page, Shape }
+import ./starts { Starts }
 import ./state { Limits, State }
 import ./tails { Plan, Row, TailSize, max_tail_size }
 
@@ -74,14 +75,13 @@ fn all_sheets(query: Query, shortest: Period, longest: Period, sizes: Sizes) -> 
 
   // The longest period is the most work, so the cores share it best if it goes first.
   for period in reverse shortest..=longest {
-    var walk = Walk.new(query, period)
-    cycles.each_start(query.limits, period, start => {
+    var walk = Walk.new(query, period), starts = Starts.new(query.limits, period)
+    while starts.next() is some(start) {
       // If many throws are avoided, most starts lead nowhere within a few beats.
       walk.begin(start)
       if walk.next_path(min(period, 4)) { jobs.push((period, start)) }
       if jobs.size >= sizes.starts_at_once { add_sheets(edit sheets, query, jobs.take(), sizes) }
-      true
-    })
+    }
   }
 
   add_sheets(edit sheets, query, jobs, sizes)

@@ -3,6 +3,7 @@
 import ./cycles { Period, Query, Walk }
 import ./pattern { Pattern }
 import ./scoring { Tally, height_reward, score }
+import ./starts { Starts }
 
 // Returns the best patterns, best first. Those that tie are in the order that they're found in.
 pub fn best(query: Query, shortest: Period, longest: Period, limit: Int) -> List<Pattern> {
@@ -35,15 +36,13 @@ fn best_from(
   take ranking: Ranking,
 ) -> List<Pattern> {
   for period in shortest..=longest {
-    var walk = Walk.new(query, period)
-    cycles.each_start(query.limits, period, start => {
+    var walk = Walk.new(query, period), starts = Starts.new(query.limits, period)
+    while walk.may_score(ranking.lowest_wanted) and starts.next() is some(start) {
       walk.begin(start)
       while walk.next_path(period, ranking.lowest_wanted) {
         ranking.add(Pattern.of_cycle(start, walk.throws))
       }
-
-      walk.may_score(ranking.lowest_wanted)
-    })
+    }
   }
 
   ranking.keep_best()

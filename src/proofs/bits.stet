@@ -169,3 +169,24 @@ pub proof fn width_of_part(part: u64, word: u64) {
   require part & ~word == 0
   claim part.bit_width() <= word.bit_width() by bits
 }
+
+pub proof fn in_just_one(word: u64, other: u64) {
+  claim every index in 0..64 {
+    has(word & ~other, index) == (has(word, index) and not has(other, index))
+  } by bits
+
+  claim (word & ~other == 0)
+    == every index in 0..64 { has(other, index) or not has(word, index) } by bits
+}
+
+pub proof fn in_either(word: u64, other: u64) {
+  claim every index in 0..64 {
+    has(word | other, index) == (has(word, index) or has(other, index))
+  } by bits
+}
+
+pub proof fn shifted(word: u64, shift: Int) {
+  require 0 <= shift < 64
+  claim every index in 0..64 { has(word >> shift, index) == has(word, index + shift) } by bits
+  claim every index in 0..64 { has(word <<% shift, index) == has(word, index - shift) } by bits
+}
