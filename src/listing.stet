@@ -5,7 +5,7 @@
 import parallel
 import ./cycles { Period, Query, Walk }
 import ./pages { Draft, Group, Level, Lines, Page, Shape }
-import ./starts { Starts }
+import ./starts { Starts, is_start }
 import ./state { Limits, State }
 import ./tails { Plan, Row, TailSize, max_tail_size }
 
@@ -35,6 +35,8 @@ type Sheet { shape: Shape, is_ground: Bool, pages: List<Page>, tail_symbols: Lis
 
 // Returns none if no pattern has this start.
 fn Sheet.of(query: Query, period: Period, start: State, page_cells: Size) -> Sheet? {
+  proved require is_start(start, query.limits, period)
+
   // A prime pattern's tail has to miss all of its head's states, so there's nothing to share.
   is_whole = query.only_prime or period == 1
   tail_size = if is_whole { 0 } else { min(period.ceil_div(2), max_tail_size) }
@@ -75,8 +77,17 @@ fn all_sheets(query: Query, shortest: Period, longest: Period, sizes: Sizes) -> 
 
   // The longest period is the most work, so the cores share it best if it goes first.
   for period in reverse shortest..=longest {
+    invariant are_starts(jobs, query.limits)
+
     var walk = Walk.new(query, period), starts = Starts.new(query.limits, period)
     while starts.next() is some(start) {
+      invariant walk.course.query == query and walk.course.period == period
+      invariant every state: State {
+        starts.times_to_come(state) <= Int(is_start(state, query.limits, period))
+      }
+
+      invariant are_starts(jobs, query.limits)
+
       // If many throws are avoided, most starts lead nowhere within a few beats.
       walk.begin(start)
       if walk.next_path(min(period, 4)) { jobs.push((period, start)) }
@@ -89,7 +100,13 @@ fn all_sheets(query: Query, shortest: Period, longest: Period, sizes: Sizes) -> 
   sheets
 }
 
+spec fn are_starts(jobs: [(Period, State)], limits: Limits) -> Bool {
+  every job in jobs { is_start(job.1, limits, job.0) }
+}
+
 fn add_sheets(edit sheets: List<Sheet>, query: Query, jobs: [(Period, State)], sizes: Sizes) {
+  proved require are_starts(jobs, query.limits)
+
   made = if jobs.first() is some((longest, _)) and is_worth_threads(query.limits, longest) {
     parallel.map(jobs, ((period, start)) => Sheet.of(query, period, start, sizes.page_cells))
   } else {

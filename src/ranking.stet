@@ -1,9 +1,8 @@
 // Finds the few patterns that are the most worth learning. Once it has enough, it only searches
 // where there may be a better one.
-import ./cycles { Period, Query, Walk }
+import ./cycles { Patterns, Period, Query, Walk }
 import ./pattern { Pattern }
 import ./scoring { Tally, height_reward, score }
-import ./starts { Starts }
 
 // Returns the best patterns, best first. Those that tie are in the order that they're found in.
 pub fn best(query: Query, shortest: Period, longest: Period, limit: Int) -> List<Pattern> {
@@ -36,13 +35,8 @@ fn best_from(
   take ranking: Ranking,
 ) -> List<Pattern> {
   for period in shortest..=longest {
-    var walk = Walk.new(query, period), starts = Starts.new(query.limits, period)
-    while walk.may_score(ranking.lowest_wanted) and starts.next() is some(start) {
-      walk.begin(start)
-      while walk.next_path(period, ranking.lowest_wanted) {
-        ranking.add(Pattern.of_cycle(start, walk.throws))
-      }
-    }
+    var patterns = Patterns.new(query, period)
+    while patterns.next(ranking.lowest_wanted) is some(found) { ranking.add(found) }
   }
 
   ranking.keep_best()

@@ -31,6 +31,10 @@ pub spec fn score_of(throws: [Throw], balls: Int) -> Int {
   10 * heights - 4 * throws.size - 6 * rests_in(throws) - 2 * (highest - balls)
 }
 
+pub spec fn scores_at_least(pattern: Pattern, lowest: Int?) -> Bool {
+  lowest is none or score_of(pattern.throws, pattern.balls()) >= (lowest else 0)
+}
+
 spec fn set_of(throws: [Throw]) -> u64 {
   last = throws.last() else return 0
   set_of(throws[..throws.size - 1]) | (u64(1) << Int(last))

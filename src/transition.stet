@@ -135,7 +135,7 @@ fn bridge(gap: Gap, height: Throw) -> List<Throw> {
     state = state.after(throw)
   }
 
-  proof no_gap_is_no_difference(state, gap.goal)
+  proof ways.no_gap_is_no_difference(state, gap.goal)
   throws
 }
 

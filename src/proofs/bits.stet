@@ -190,3 +190,13 @@ pub proof fn shifted(word: u64, shift: Int) {
   claim every index in 0..64 { has(word >> shift, index) == has(word, index + shift) } by bits
   claim every index in 0..64 { has(word <<% shift, index) == has(word, index - shift) } by bits
 }
+
+pub proof fn without_highest(word: u64) {
+  require word != 0
+
+  spec highest = word.bit_width() - 1
+  claim has(word, highest) by bits
+  claim every index in 0..64 {
+    has(word ^ (u64(1) << highest), index) == (has(word, index) and index != highest)
+  } by bits
+}

@@ -137,3 +137,14 @@ proof fn the_first_is_kept(allowed: ThrowSet, start: State, throws: [Throw], fir
     readings_add_up(throws, first, beat)
   }
 }
+
+pub proof fn order_of_parts(
+  head: [Throw],
+  tail: [Throw],
+  other_head: [Throw],
+  other_tail: [Throw],
+) {
+  require head.size == other_head.size
+  claim comes_after(head + tail, other_head + other_tail)
+    == (comes_after(head, other_head) or head == other_head and comes_after(tail, other_tail))
+}

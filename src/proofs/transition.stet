@@ -17,14 +17,3 @@ proof fn a_full_gap_has_a_landing_in_reach(state: State, goal: State, beats: Siz
   bits.count_fits_span(lacking)
   prove lacking.bit_width() <= height by bits
 }
-
-proof fn no_gap_is_no_difference(state: State, goal: State) {
-  require state.balls() == goal.balls(), state.can_become(goal, 0)
-  claim state == goal
-
-  bits.count_in_and_out_of_mask(goal.landings, state.landings)
-  bits.count_by_halving(goal.landings & ~state.landings)
-  prove goal.landings & state.landings == state.landings by bits
-  prove goal.landings & ~state.landings == 0
-  prove goal.landings == state.landings by bits
-}

@@ -218,3 +218,84 @@ pub proof fn balls_are_kept(start: State, throws: [Throw], beat: Int) {
 
   if beat > 0 { balls_are_kept(start, throws, beat - 1) }
 }
+
+pub proof fn no_gap_is_no_difference(state: State, goal: State) {
+  require state.balls() == goal.balls(), state.can_become(goal, 0)
+  claim state == goal
+
+  bits.count_in_and_out_of_mask(goal.landings, state.landings)
+  bits.count_by_halving(goal.landings & ~state.landings)
+  prove goal.landings & state.landings == state.landings by bits
+  prove goal.landings & ~state.landings == 0
+  prove goal.landings == state.landings by bits
+}
+
+// If the goal is in reach at the end of some throws, then it was on each of their beats.
+pub proof fn the_goal_was_in_reach(
+  allowed: ThrowSet,
+  start: State,
+  throws: [Throw],
+  end: State,
+  goal: State,
+  more: Size,
+  beat: Int,
+) {
+  require leads(allowed, start, throws, end), end.can_become(goal, more)
+  require 0 <= beat <= throws.size, throws.size + more <= 1 << 56
+  decreases throws.size - beat
+  claim state_at(start, throws, beat).can_become(goal, throws.size + more - beat)
+
+  if beat < throws.size {
+    the_goal_was_in_reach(allowed, start, throws, end, goal, more, beat + 1)
+    each_beat(allowed, start, throws, end, beat)
+    in_reach_a_beat_sooner(
+      state_at(start, throws, beat),
+      throws[beat],
+      goal,
+      throws.size + more - beat,
+    )
+  }
+}
+
+proof fn in_reach_a_beat_sooner(state: State, throw: Throw, goal: State, beats: Size) {
+  require beats >= 1, state.can_throw(throw), state.after(throw).can_become(goal, beats - 1)
+  claim state.can_become(goal, beats)
+
+  if beats < 35 {
+    next = state.after(throw).landings
+    bits.shifted(state.landings, beats)
+    bits.shifted(next, beats - 1)
+    bits.in_just_one(state.landings >> beats, goal.landings)
+    bits.in_just_one(next >> (beats - 1), goal.landings)
+  }
+}
+
+// A throw adds its height to the sum of the landings, and a beat takes 1 off it for each ball.
+proof fn landings_add_up(start: State, throws: [Throw], beats: Int) {
+  require 0 <= beats <= throws.size, played(start, throws, beats) is not none
+  claim bits.position_sum(state_at(start, throws, beats).landings)
+    == bits.position_sum(start.landings) + throws[..beats].sum() - start.balls() * beats
+
+  if beats > 0 {
+    (state, throw) = (state_at(start, throws, beats - 1), throws[beats - 1])
+    landings_add_up(start, throws, beats - 1)
+    balls_are_kept(start, throws, beats - 1)
+    a_throw_adds_up(state, throw)
+  }
+}
+
+proof fn a_throw_adds_up(state: State, throw: Throw) {
+  require state.can_throw(throw)
+  claim bits.position_sum(state.after(throw).landings)
+    == bits.position_sum(state.landings) + throw - state.balls()
+
+  bits.sums_with_one_more(state.landings, throw)
+  unfold bits.position_sum(state.landings | (u64(1) << Int(throw)))
+}
+
+pub proof fn throws_average_the_balls(allowed: ThrowSet, start: State, throws: [Throw]) {
+  require leads(allowed, start, throws, start)
+  claim throws.sum() == start.balls() * throws.size
+
+  landings_add_up(start, throws, throws.size)
+}
