@@ -1,5 +1,6 @@
+import ./model
 import ./plain
-import ./state { Limits }
+import ./state { Limits, Throw, any_throw }
 
 fn texts(patterns: [Pattern]) -> List<Text> { patterns.map(pattern => pattern.text()) }
 
@@ -22,5 +23,35 @@ test "the best are the ones that the plain version puts first" (limit: u8) {
   expected = texts(plain.ranked(query, 1, longest))
   for count in [1, 5, Int(limit) + 1] {
     expect texts(best(query, 1, longest, count)) == expected.first_items(count)
+  }
+}
+
+// Scores every pattern, and so owes nothing to the bound that `best` skips paths by.
+fn ranked_in_full(query: Query, period: Period) -> List<Pattern> {
+  var all = List<Pattern>()
+  cycles.each_pattern(query, period, found => all.push(found))
+  all.sort_by_int(found => -plain.score(found))
+  all
+}
+
+// The claims leave open which of the patterns that tie are listed.
+test "at long periods too, the best are the start of the full list, with ties in its order" {
+  (balls, throws, period) = each(
+    (1, "01234", 18),
+    (2, "0123", 16),
+    (3, "1345", 15),
+    (3, "2456", 24),
+    (3, "0157", 18),
+    (2, "019a", 30),
+    (1, "0kmpz", 200),
+  )
+
+  allowed = model.read(throws).sum(throw => 1 << throw)
+  limits = Limits { balls: Throw(balls), height: 35, avoided: any_throw ^ u64(allowed) }
+  query = Query { limits }
+  expected = texts(ranked_in_full(query, period))
+  expect expected.size > 100
+  for count in [1, 7, 100] {
+    expect texts(best(query, period, period, count)) == expected[..count]
   }
 }
