@@ -41,8 +41,9 @@ fn Sheet.of(query: Query, period: Period, start: State, page_cells: Size) -> She
   is_whole = query.only_prime or period == 1
   tail_size = if is_whole { 0 } else { min(period.ceil_div(2), max_tail_size) }
 
-  var walk = Walk.new(query, period), plan = Plan.new(query.limits, start), drafts = List<Draft>()
+  var walk = Walk.new(query, period), drafts = List<Draft>()
   walk.begin(start)
+  var plan = Plan.new(walk.course)
   while walk.next_path(period - tail_size) {
     row = tails_after(walk, edit plan, tail_size)
     if row.size() == 0 { continue }

@@ -1,8 +1,15 @@
 // The ways to finish a pattern. Many patterns are in the same state a few beats before their end,
 // and they can all share one row of tails, which are the last throws from there back to the start.
+part proofs/tails
+
+import ./cycles { Course }
 import ./pattern { symbol_of }
+import ./proofs/bits
+import ./proofs/rows { count_down_to, each_after, is_choice, row_down_to, row_of }
+import ./proofs/ways
+import ./readings { comes_after }
 import ./scoring { rest_throws }
-import ./state { Limits, State, Throw, each_throw, has }
+import ./state { State, Throw, ThrowSet, has, leads }
 
 pub const max_tail_size = 6
 
@@ -12,6 +19,17 @@ pub type TailSize = Int where 0 <= it <= max_tail_size
 pub data Row { first: Size, end: Size }
 
 pub inline fn Row.size(self) -> Int { @end - @first }
+
+pub spec fn Row.is_in(self, tails: [List<Throw>]) -> Bool { @first <= @end <= tails.size }
+
+pub spec fn Row.of(self, tails: [List<Throw>]) -> [List<Throw>] {
+  if @is_in(tails) { tails[@first..@end] } else { [] }
+}
+
+// The throws lead from the start back to it.
+pub spec fn is_a_round(course: Course, throws: [Throw]) -> Bool {
+  throws.size > 0 and leads(course.query.limits.allowed(), course.start, throws, course.start)
+}
 
 // Stands for the first five throws of a reading, and compares as they would in a dictionary.
 pub type Opening = u32
@@ -30,66 +48,154 @@ pub inline fn opening_of(throws: [u8]) -> Opening {
 }
 
 // Some tails that are made by putting a throw before each of a shorter row.
-type Part { throw: Throw, shorter: Row, passes_start: Bool }
+type Part { throw: Throw, shorter: Row, passes_start: Bool, first: ProofOnly<Int> }
 
 // The rows that have been asked for. They're only counted here, so that Tails can be made in one
 // go.
 pub type Plan {
-  limits: Limits,
-  start: State,
+  pub readonly course: Course,
   rows: Map<u64, Row> = Map(),                                   // by state and size
   parts: List<List<Part>> = List.filled(max_tail_size + 1, []),  // by size
   counts: [Size; max_tail_size + 1] = [0; max_tail_size + 1],
+  // by size: the throws that they stand for
+  pub readonly tails: ProofOnly<List<List<List<Throw>>>>,
 }
+  claim @parts.size == max_tail_size + 1 and @tails.size == max_tail_size + 1 and @tails[0] == [[]]
+  claim every size in 1..max_tail_size + 1 {
+    @counts[size] == @tails[size].size
+      and make_up(@parts[size], @tails[size], @tails[size - 1], @course)
+  }
+  claim every state: State {
+    every size: TailSize {
+      if @rows.get(key_of(state, size)) is some(row) {
+        row.is_in(@tails[size]) and row.of(@tails[size]) == row_of(@course, state, size)
+      }
+    }
+  }
 
-pub fn Plan.new(limits: Limits, start: State) -> Plan { Plan { limits, start } }
+inline fn key_of(state: State, size: TailSize) -> u64 { state.landings * 8 + u64(size) }
+
+pub fn Plan.new(course: Course) -> Plan {
+  claim result.course == course
+
+  Plan { course, tails: proof_only([[[]], [], [], [], [], [], []]) }
+}
 
 // Returns every way from the state to the start in that many throws, by no state below the start.
 pub inline fn Plan.row(edit self, state: State, size: TailSize) -> Row {
-  if size == 0 { return Row { first: 0, end: Int(state == @start) } }
-  if state.landings < @start.landings { return Row { first: 0, end: 0 } }
-  key = state.landings * 8 + u64(size)
-  if @rows.get(key) is some(known) { return known }
+  claim @extends(old self, size)
+  claim result.is_in(@tails[size]) and result.of(@tails[size]) == row_of(@course, state, size)
+
+  if size == 0 { return Row { first: 0, end: Int(state == @course.start) } }
+  if state.landings < @course.start.landings { return Row { first: 0, end: 0 } }
+  if @rows.get(key_of(state, size)) is some(known) { return known }
 
   row = @new_row(state, size)
-  @rows[key] = row
+  @rows[key_of(state, size)] = row
   row
 }
 
+inline fn Plan.choices(self, state: State, size: TailSize) -> ThrowSet {
+  state.throws_toward(@course.start, size) & @course.query.limits.allowed()
+}
+
 fn Plan.new_row(edit self, state: State, size: TailSize) -> Row {
+  proved require size >= 1
+  claim @extends(old self, size)
+  claim result.is_in(@tails[size])
+    and result.of(@tails[size]) == row_down_to(@course, state, size, 0)
+
   first = @counts[size]
-  var choices = state.throws_toward(@start, size) & @limits.allowed()
+  var choices = @choices(state, size)
+  spec var lowest = 64
   while choices != 0 {
+    invariant @extends(old self, size) and 0 <= lowest <= 64
+    invariant every throw in 0..64 {
+      has(choices, throw) == (throw < lowest and is_choice(@course, state, size, throw))
+    }
+
+    invariant @tails[size] == (old @tails)[size] + row_down_to(@course, state, size, lowest)
+
     throw = Throw(choices.bit_width() - 1)
+    proof {
+      bits.without_highest(choices)
+      bits.none_past_width(choices)
+      rows.no_choice_between(@course, state, size, throw + 1, lowest)
+    }
+
+    spec lowest = Int(throw)
     choices ^= u64(1) << Int(throw)
     next = state.after(throw)
     shorter = @row(next, size - 1)
-    if shorter.size() == 0 { continue }
-
-    @parts[size].push(Part { throw, shorter, passes_start: size > 1 and next == @start })
-    @counts[size] += shorter.size()
+    if shorter.size() > 0 { @add_part(size, throw, next, shorter) }
   }
 
+  proof rows.no_choice_between(@course, state, size, 0, lowest)
   Row { first, end: @counts[size] }
+}
+
+inline fn Plan.add_part(edit self, size: TailSize, throw: Throw, next: State, shorter: Row) {
+  proved require size >= 1, shorter.size() > 0, shorter.is_in(@tails[size - 1])
+  proved require shorter.of(@tails[size - 1]) == row_of(@course, next, size - 1)
+  claim @extends(old self, size)
+  claim @tails[size] == (old @tails)[size] + each_after(throw, row_of(@course, next, size - 1))
+
+  passes_start = size > 1 and next == @course.start
+  part = Part { throw, shorter, passes_start, first: proof_only(@counts[size]) }
+  spec more = @tails[size] + each_after(throw, shorter.of(@tails[size - 1]))
+  proof {
+    only_the_start_has_rounds(@course, next, size - 1)
+    one_more_part(@parts[size], @tails[size], @tails[size - 1], @course, part)
+    if size < max_tail_size {
+      more_shorter_tails(@parts[size + 1], @tails[size + 1], @tails[size], more, @course)
+    }
+  }
+
+  @parts[size].push(part)
+  @counts[size] += shorter.size()
+  @tails = proof_only(@tails.with_item_at(size, more))
 }
 
 // Returns the part of the state's row that comes before `bound` in a dictionary.
 pub fn Plan.row_below(edit self, state: State, bound: [Throw]) -> Row {
-  row = @row(state, bound.size)
-  var first = row.first, current = state
-  for beat, limit in bound {
-    beats_left = bound.size - beat
-    choices = current.throws_toward(@start, beats_left) & @limits.allowed()
-    each_throw(choices & ~((u64(2) << Int(limit)) - 1), throw => {
-      first += @row(current.after(throw), beats_left - 1).size()
-    })
+  require bound.size <= max_tail_size
+  claim @extends(old self, bound.size) and result.is_in(@tails[bound.size])
+  claim result.of(@tails[bound.size])
+    == row_of(@course, state, bound.size).filter(tail => comes_after(bound, tail))
 
-    if not has(choices, limit) { return Row { first, end: row.end } }
-    current = current.after(limit)
-    if current.landings < @start.landings { return Row { first, end: row.end } }
+  row = @row(state, bound.size)
+  skipped = @count_not_below(state, bound)
+  proof rows.the_lower_tails_come_last(@course, state, bound)
+  Row { first: row.first + skipped, end: row.end }
+}
+
+fn Plan.count_not_below(edit self, state: State, bound: [Throw]) -> Int {
+  claim @extends(old self, bound.size)
+  claim bound.size > max_tail_size or result == count_down_to(@course, state, bound)
+
+  limit = bound.first() else return Int(state == @course.start)
+  if state.landings < @course.start.landings { return 0 }
+
+  choices = @choices(state, bound.size)
+  var count = 0
+  spec higher = row_down_to(@course, state, bound.size, limit + 1).size
+  end = max(choices.bit_width(), limit + 1)
+  for throw in Int(limit) + 1..end {
+    invariant @extends(old self, bound.size)
+    invariant count + row_down_to(@course, state, bound.size, throw).size == higher
+
+    if has(choices, throw) {
+      count += @row(state.after(Throw(throw)), bound.size - 1).size()
+    }
   }
 
-  Row { first: first + 1, end: row.end }  // The bound is itself a tail.
+  proof {
+    bits.none_past_width(choices)
+    rows.no_choice_between(@course, state, bound.size, end, 64)
+  }
+
+  if has(choices, limit) { count += @count_not_below(state.after(limit), bound[1..]) }
+  count
 }
 
 // Vector code reads this many tails at a time, so each column has that many spare items.
@@ -108,9 +214,9 @@ pub type Tails {
 }
 
 pub fn Plan.into_tails(take self, tail_size: TailSize) -> Tails {
-  var tails = Tails.blank(1, 0, @limits.height)
+  var tails = Tails.blank(1, 0, @course.query.limits.height)
   for size in 1..=tail_size {
-    var longer = Tails.blank(@counts[size], size, @limits.height), at = 0
+    var longer = Tails.blank(@counts[size], size, @course.query.limits.height), at = 0
     for part in @parts[size] {
       longer.fill(at, part, tails, size)
       at += part.shorter.size()
@@ -136,7 +242,7 @@ fn Tails.blank(count: Size, size: TailSize, height: Throw) -> Tails {
 
 // This writes whole vectors, so it runs over into the next part, which has to be filled later.
 simd fn Tails.fill(edit self, at: Size, part: Part, shorter: Tails, size: TailSize) {
-  Part { throw, shorter: row, passes_start } = part
+  Part { throw, shorter: row, passes_start, .. } = part
   is_rest = u8(Int(has(rest_throws, throw)))
   height_bit = (u64(1) << Int(throw)) & ~rest_throws
   for done in 0..row.size() by 16 {

@@ -1,6 +1,8 @@
 // Lemmas about sequences of throws, and where they lead.
 import ./bits
-import ../state { State, Throw, ThrowSet, has, is_shortest_way, leads, played, state_at }
+import ../state {
+  State, Throw, ThrowSet, before_undoes_after, has, is_shortest_way, leads, played, state_at,
+}
 
 pub proof fn later_throws_are_ignored(start: State, these: [Throw], those: [Throw], beats: Int) {
   require 0 <= beats <= these.size, beats <= those.size
@@ -298,4 +300,51 @@ pub proof fn throws_average_the_balls(allowed: ThrowSet, start: State, throws: [
   claim throws.sum() == start.balls() * throws.size
 
   landings_add_up(start, throws, throws.size)
+}
+
+pub proof fn the_second_part(
+  allowed: ThrowSet,
+  start: State,
+  first: [Throw],
+  middle: State,
+  second: [Throw],
+  end: State,
+) {
+  require leads(allowed, start, first, middle)
+  claim leads(allowed, start, first + second, end) == leads(allowed, middle, second, end) by {
+    played_in_two_parts(start, first, middle, second, second.size)
+  }
+
+  claim every beat in 0..second.size + 1 {
+    if leads(allowed, middle, second, end) {
+      state_at(start, first + second, first.size + beat) == state_at(middle, second, beat)
+    }
+  } by {
+    played_in_two_parts(start, first, middle, second, beat)
+    if beat < second.size { each_beat(allowed, middle, second, end, beat) }
+  }
+}
+
+// The throws and where they end decide where they began.
+pub proof fn only_one_start(
+  allowed: ThrowSet,
+  start: State,
+  other: State,
+  throws: [Throw],
+  end: State,
+  beat: Int,
+) {
+  require leads(allowed, start, throws, end),
+    leads(allowed, other, throws, end),
+    0 <= beat <= throws.size
+  decreases throws.size - beat
+  claim state_at(start, throws, beat) == state_at(other, throws, beat)
+
+  if beat < throws.size {
+    only_one_start(allowed, start, other, throws, end, beat + 1)
+    each_beat(allowed, start, throws, end, beat)
+    each_beat(allowed, other, throws, end, beat)
+    before_undoes_after(state_at(start, throws, beat), throws[beat])
+    before_undoes_after(state_at(other, throws, beat), throws[beat])
+  }
 }

@@ -1,0 +1,80 @@
+part of tails
+
+spec fn Part.end(self) -> Int { @first + @shorter.size() }
+
+spec fn Part.makes(self, tails: [List<Throw>], shorter: [List<Throw>], course: Course) -> Bool {
+  opaque
+
+  @shorter.first < @shorter.end <= shorter.size
+    and 0 <= @first
+    and @end() <= tails.size
+    and every index in @first..@end() {
+      rest = shorter[@shorter.first + index - @first]
+      tails[index] == [@throw] + rest and @passes_start == is_a_round(course, rest)
+    }
+}
+
+// The parts lie end to end, and make up all of the tails.
+spec fn make_up(
+  parts: [Part],
+  tails: [List<Throw>],
+  shorter: [List<Throw>],
+  course: Course,
+) -> Bool {
+  opaque
+
+  tails.size == (parts.last()?.end() else 0) and every index, part in parts {
+    part.first == (parts.get(index - 1)?.end() else 0) and part.makes(tails, shorter, course)
+  }
+}
+
+// Planning a row only adds tails, and none that are longer than its own.
+spec fn Plan.extends(self, before: Plan, size: Int) -> Bool {
+  @course == before.course and every other in 0..max_tail_size + 1 {
+    before.tails[other].is_prefix_of(@tails[other])
+      and (other <= size or @tails[other] == before.tails[other])
+  }
+}
+
+proof fn one_more_part(
+  parts: [Part],
+  tails: [List<Throw>],
+  shorter: [List<Throw>],
+  course: Course,
+  part: Part,
+) {
+  require make_up(parts, tails, shorter, course), part.first == tails.size
+  require part.shorter.first < part.shorter.end <= shorter.size
+  require every rest in part.shorter.of(shorter) { part.passes_start == is_a_round(course, rest) }
+
+  spec more = tails + each_after(part.throw, part.shorter.of(shorter))
+  claim make_up(parts + [part], more, shorter, course)
+
+  prove every earlier in parts { earlier.makes(more, shorter, course) }
+  prove part.makes(more, shorter, course)
+}
+
+proof fn more_shorter_tails(
+  parts: [Part],
+  tails: [List<Throw>],
+  shorter: [List<Throw>],
+  more: [List<Throw>],
+  course: Course,
+) {
+  require make_up(parts, tails, shorter, course), shorter.is_prefix_of(more)
+  claim make_up(parts, tails, more, course)
+
+  prove every part in parts { part.makes(tails, more, course) }
+}
+
+proof fn only_the_start_has_rounds(course: Course, state: State, size: TailSize) {
+  claim every tail in row_of(course, state, size) {
+    tail.size == size and is_a_round(course, tail) == (size > 0 and state == course.start)
+  } by {
+    rows.each_tail_once(course, state, size, tail)
+    prove tail.size == size and rows.is_tail(course, state, tail)
+    if is_a_round(course, tail) {
+      ways.only_one_start(course.query.limits.allowed(), state, course.start, tail, course.start, 0)
+    }
+  }
+}
