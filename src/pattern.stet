@@ -106,10 +106,33 @@ pub fn Pattern.is_ground(self) -> Bool { @states().has(State.ground(Throw(@balls
 // Returns one round of the pattern that begins with the given beat.
 pub fn Pattern.round_from(self, beat: Size) -> List<Throw> { @throws[beat..] + @throws[..beat] }
 
-pub inline fn symbol_of(throw: Throw) -> u8 { symbols[throw] }
+pub inline fn symbol_of(throw: Throw) -> u8 {
+  claim result == digit(throw)
+
+  symbols[throw]
+}
+
+pub spec fn digit(throw: Throw) -> u8 {
+  if throw < 10 { '0' + throw } else { 'a' + throw - 10 }
+}
+
+pub spec fn written(throws: [Throw]) -> [u8] {
+  claim result.size == throws.size
+    and every beat, symbol in result { symbol == digit(throws[beat]) }
+
+  throws.map(throw => digit(throw))
+}
+
+// The symbols are words of one size with nothing between them, and this one is these throws.
+pub spec fn has_word(words: [u8], index: Int, throws: [Throw]) -> Bool {
+  at = index * throws.size
+  index >= 0 and at + throws.size <= words.size and words[at..at + throws.size] == written(throws)
+}
 
 pub fn notation(throws: [Throw]) -> Text {
+  claim result.bytes == written(throws)
+
   var text = ""
-  for throw in throws { text.push(symbols[throw]) }
+  for throw in throws { text.push(symbol_of(throw)) }
   text
 }

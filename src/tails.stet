@@ -3,13 +3,13 @@
 part proofs/tails
 
 import ./cycles { Course }
-import ./pattern { symbol_of }
+import ./pattern { has_word, symbol_of, written }
 import ./proofs/bits
 import ./proofs/rows { count_down_to, each_after, is_choice, row_down_to, row_of }
 import ./proofs/ways
 import ./readings { comes_after }
 import ./scoring { rest_throws }
-import ./state { State, Throw, ThrowSet, has, leads }
+import ./state { State, Throw, ThrowSet, has, leads, max_throw }
 
 pub const max_tail_size = 6
 
@@ -38,6 +38,8 @@ const opening_size = 5
 const bits_per_throw = 6
 
 pub inline fn opening_of(throws: [u8]) -> Opening {
+  claim if every throw in throws { throw <= max_throw } { result == opening_number(throws) }
+
   var opening: Opening = 0
   for beat in 0..opening_size {
     // A reading that's cut short comes after all of those that begin with it.
@@ -45,6 +47,25 @@ pub inline fn opening_of(throws: [u8]) -> Opening {
   }
 
   opening
+}
+
+pub spec fn opening_number(throws: [u8]) -> Int {
+  opaque
+
+  (throws.get(0) else 63) * (1 << 24)
+    + (throws.get(1) else 63) * (1 << 18)
+    + (throws.get(2) else 63) * (1 << 12)
+    + (throws.get(3) else 63) * (1 << 6)
+    + (throws.get(4) else 63)
+}
+
+// Of the readings that begin at the start inside the tail, the highest, or 0 if there are none.
+pub spec fn highest_rival(course: Course, tail: [Throw]) -> Int {
+  if tail.is_empty() { return 0 }
+  max(
+    highest_rival(course, tail[1..]),
+    if is_a_round(course, tail[1..]) { opening_number(tail[1..]) } else { 0 },
+  )
 }
 
 // Some tails that are made by putting a throw before each of a shorter row.
@@ -209,16 +230,34 @@ pub type Tails {
   pub readonly heights: List<List<u8>>,  // a bit for each throw that isn't a rest, 8 to a column
   pub readonly highest: List<Throw>,
   pub readonly rests: List<RestCount>,
-  // Of the readings that begin at the start inside the tail, the highest, or 0 if there are none.
-  pub readonly rivals: List<Opening>,
+  pub readonly rivals: List<Opening>,  // each tail's highest rival
+}
+
+pub spec fn Tails.has_at(self, index: Int, tail: [Throw], course: Course) -> Bool {
+  has_word(@symbols, index, tail)
+    and index < @rivals.size
+    and @rivals[index] == highest_rival(course, tail)
+}
+
+pub spec fn Tails.begin_with(self, tails: [List<Throw>], size: Int, course: Course) -> Bool {
+  every index, tail in tails { tail.size == size and @has_at(index, tail, course) }
 }
 
 pub fn Plan.into_tails(take self, tail_size: TailSize) -> Tails {
-  var tails = Tails.blank(1, 0, @course.query.limits.height)
-  for size in 1..=tail_size {
-    var longer = Tails.blank(@counts[size], size, @course.query.limits.height), at = 0
-    for part in @parts[size] {
-      longer.fill(at, part, tails, size)
+  claim result.begin_with((old self).tails[tail_size], tail_size, old @course)
+
+  height = @course.query.limits.height
+  var tails = Tails.blank(1, 0, height)
+  for size in 1..tail_size + 1 {
+    invariant tails.begin_with(@tails[size - 1], size - 1, @course)
+
+    var longer = Tails.blank(@counts[size], size, height), at = 0
+    proof unfold make_up(@parts[size], @tails[size], @tails[size - 1], @course)
+    for done, part in @parts[size] {
+      invariant at == (@parts[size].get(done - 1)?.end() else 0) and at <= @tails[size].size
+      invariant longer.begin_with(@tails[size][..at], size, @course)
+
+      longer.fill(at, part, tails, size, proof_only(self))
       at += part.shorter.size()
     }
 
@@ -241,11 +280,30 @@ fn Tails.blank(count: Size, size: TailSize, height: Throw) -> Tails {
 }
 
 // This writes whole vectors, so it runs over into the next part, which has to be filled later.
-simd fn Tails.fill(edit self, at: Size, part: Part, shorter: Tails, size: TailSize) {
+simd fn Tails.fill(
+  edit self,
+  at: Size,
+  part: Part,
+  shorter: Tails,
+  size: TailSize,
+  plan: ProofOnly<Plan>,
+) {
+  proved require size >= 1, at == part.first, at <= part.end() <= plan.tails[size].size
+  proved require part.makes(plan.tails[size], plan.tails[size - 1], plan.course)
+  proved require shorter.begin_with(plan.tails[size - 1], size - 1, plan.course)
+  proved require @begin_with(plan.tails[size][..at], size, plan.course)
+  claim @begin_with(plan.tails[size][..part.end()], size, plan.course)
+
   Part { throw, shorter: row, passes_start, .. } = part
   is_rest = u8(Int(has(rest_throws, throw)))
   height_bit = (u64(1) << Int(throw)) & ~rest_throws
   for done in 0..row.size() by 16 {
+    invariant @symbols == old @symbols and @rivals.size == old @rivals.size
+    invariant every index in 0..at { @rivals.get(index) == (old @rivals).get(index) }
+    invariant every index in at..at + done {
+      @rivals.get(index) == shorter.rivals.get(row.first + index - at)
+    }
+
     (from, to) = (row.first + done, at + done)
     for column, edit heights in @heights {
       bit = height_bit.le_bytes()[column]
@@ -257,22 +315,71 @@ simd fn Tails.fill(edit self, at: Size, part: Part, shorter: Tails, size: TailSi
     @rivals[to..to + 16].copy_from(shorter.rivals[from..from + 16])
   }
 
-  symbol = u64(symbol_of(throw))
+  proof unfold part.makes(plan.tails[size], plan.tails[size - 1], plan.course)
+  spec (tails, rests) = (plan.tails[size], row.of(plan.tails[size - 1]))
+  prove every index in 0..part.end() { tails[index].size == size }
   for index in 0..row.size() {
-    rest = shorter.symbols.load_le64((row.first + index) * (size - 1))
-    @symbols.store_le64((at + index) * size, (rest <<% 8) | symbol)
+    invariant every earlier in 0..at + index { has_word(@symbols, earlier, tails[earlier]) }
+
+    spec before = @symbols
+    put_word(
+      edit @symbols,
+      (at + index) * size,
+      symbol_of(throw),
+      shorter.symbols,
+      (row.first + index) * (size - 1),
+    )
+    proof a_word_is_put(
+      before,
+      @symbols,
+      at + index,
+      throw,
+      shorter.symbols,
+      row.first + index,
+      rests[index],
+    )
   }
 
-  if passes_start {
-    for index in 0..row.size() {
-      var throws = [u8(0); max_tail_size]
-      for beat, symbol_at in shorter.symbols.chunk(row.first + index, size - 1) {
-        throws[beat] = u8(symbol_at.to_digit(36) else panic("it's a throw"))
-      }
-
-      @rivals[at + index] = max(@rivals[at + index], opening_of(throws[..size - 1]))
+  if not passes_start { return }
+  spec copied = @rivals
+  for index in 0..row.size() {
+    invariant @rivals.size == copied.size and every other, rival in @rivals {
+      rival
+        == if at <= other < at + index {
+          highest_rival(plan.course, tails[other])
+        } else {
+          copied[other]
+        }
     }
+
+    opening =
+      opening_of_word(shorter.symbols.chunk(row.first + index, size - 1), proof_only(rests[index]))
+    @rivals[at + index] = max(@rivals[at + index], opening)
   }
+}
+
+// Writes the symbol, and then seven more from the other words.
+inline fn put_word(edit words: [u8], at: Int, symbol: u8, others: [u8], from: Int) {
+  require 0 <= from <= others.size - 8
+  claim is_put(old words, words, at, symbol, others, from)
+
+  proof loaded_word_has_bytes(others, from)
+  words.store_le64(at, (others.load_le64(from) <<% 8) | u64(symbol))
+}
+
+inline fn opening_of_word(word: [u8], tail: ProofOnly<List<Throw>>) -> Opening {
+  proved require word == written(tail)
+  claim result == opening_number(tail)
+
+  var throws = [u8(0); max_tail_size]
+  for beat, symbol in word {
+    invariant beat <= max_tail_size
+      and every earlier in 0..beat { throws[earlier] == tail[earlier] }
+
+    throws[beat] = u8(symbol.to_digit(36) else panic("it's a throw"))
+  }
+
+  opening_of(throws[..word.size])
 }
 
 inline fn map_16<T: Plain>(source: [T], from: Size, edit target: [T], to: Size, f: fn(T) -> T) {

@@ -78,3 +78,40 @@ proof fn only_the_start_has_rounds(course: Course, state: State, size: TailSize)
     }
   }
 }
+
+spec fn is_put(before: [u8], words: [u8], at: Int, symbol: u8, others: [u8], from: Int) -> Bool {
+  words.size == before.size
+    and 0 <= at <= words.size - 8
+    and 0 <= from <= others.size - 8
+    and words[..at] == before[..at]
+    and words[at] == symbol
+    and every offset in 0..7 { words[at + 1 + offset] == others[from + offset] }
+}
+
+proof fn a_word_is_put(
+  before: [u8],
+  words: [u8],
+  index: Int,
+  throw: Throw,
+  others: [u8],
+  other: Int,
+  rest: [Throw],
+) {
+  require index >= 0, rest.size < max_tail_size, has_word(others, other, rest)
+  require is_put(
+    before,
+    words,
+    index * (rest.size + 1),
+    pattern.digit(throw),
+    others,
+    other * rest.size,
+  )
+  claim has_word(words, index, [throw] + rest)
+  claim every earlier in 0..index {
+    every tail: List<Throw> {
+      if tail.size == rest.size + 1 and has_word(before, earlier, tail) {
+        has_word(words, earlier, tail)
+      }
+    }
+  }
+}
