@@ -177,7 +177,7 @@ pub spec fn Walk.has_ahead(self, path: [Throw], length: Int) -> Bool {
 }
 
 pub fn Walk.state(self) -> State {
-  claim leads(@course.query.limits.allowed(), @course.start, @throws, result)
+  claim can_begin(@course, @throws) and result == state_at(@course.start, @throws, @throws.size)
 
   prove @steps[@throws.size].follows(@course, @throws)
   @steps[@throws.size].state
@@ -186,7 +186,16 @@ pub fn Walk.state(self) -> State {
 pub fn Walk.tally(self) -> Tally { @steps[@throws.size].tally }
 
 // Returns the beat on which the path's rival begins, if it has one.
-pub fn Walk.rival(self) -> Size? { @steps[@throws.size].rival }
+pub fn Walk.rival(self) -> Size? {
+  claim if @throws.size == @course.period {
+    result is none
+  } else {
+    is_rival(@course.start, @throws, result)
+  }
+
+  prove @steps[@throws.size].follows(@course, @throws)
+  @steps[@throws.size].rival
+}
 
 // Returns false only if no pattern of this period, from any start, has that score or more.
 pub fn Walk.may_score(self, lowest_score: Int?) -> Bool {

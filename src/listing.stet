@@ -3,10 +3,12 @@
 // The patterns are never sorted. Each page knows how many it has of each score, which says where in
 // the text their lines go, and so any piece of the text can be written by itself, on any core.
 import parallel
-import ./cycles { Period, Query, Walk }
+import ./cycles { Course, Period, Query, Walk }
 import ./pages { Draft, Group, Level, Lines, Page, Shape }
+import ./proofs/joins { beats_the_tail, repeat_of }
+import ./proofs/rows
 import ./starts { Starts, is_start }
-import ./state { Limits, State }
+import ./state { Limits, State, Throw }
 import ./tails { Plan, Row, TailSize, max_tail_size }
 
 const pattern_column = 12
@@ -45,6 +47,8 @@ fn Sheet.of(query: Query, period: Period, start: State, page_cells: Size) -> She
   walk.begin(start)
   var plan = Plan.new(walk.course)
   while walk.next_path(period - tail_size) {
+    invariant walk.course == Course { query, period, start } and plan.course == walk.course
+
     row = tails_after(walk, edit plan, tail_size)
     if row.size() == 0 { continue }
 
@@ -65,11 +69,51 @@ fn Sheet.of(query: Query, period: Period, start: State, page_cells: Size) -> She
 
 // Returns the tails that can follow the path, and put it ahead of any rival that begins in it.
 inline fn tails_after(walk: Walk, edit plan: Plan, tail_size: TailSize) -> Row {
-  rival = walk.rival() else return plan.row(walk.state(), tail_size)
+  spec course = walk.course
+  proved require plan.course == course, walk.throws.size + tail_size == course.period
+  proved require walk.throws.size > 0,
+    tail_size <= walk.throws.size + 1,
+    tail_size == 0 or not course.query.only_prime
+  claim plan.extends(old plan, tail_size) and result.is_in(plan.tails[tail_size])
+  claim every tail: List<Throw> {
+    times = result.of(plan.tails[tail_size]).count_of(tail)
+    (tail.size == tail_size or times == 0)
+      and Int(course.wants(walk.throws + tail, none))
+        == if beats_the_tail(course, walk.throws, tail) { times } else { 0 }
+  }
 
-  // The rival keeps up for as long as the path repeats the throws that came before the rival.
-  repeat = List.filled_by(tail_size, beat => walk.throws[(walk.throws.size + beat) % rival])
-  plan.row_below(walk.state(), repeat)
+  (state, rival) = (walk.state(), walk.rival())
+  row = if rival is some(first) {
+    // The rival keeps up for as long as the path repeats the throws that came before the rival.
+    repeat = List.filled_by(tail_size, beat => walk.throws[(walk.throws.size + beat) % first])
+    prove repeat == repeat_of(walk.throws, first, tail_size)
+    plan.row_below(state, repeat)
+  } else {
+    plan.row(state, tail_size)
+  }
+
+  prove every tail: List<Throw> {
+    row.of(plan.tails[tail_size]).count_of(tail) == Int(
+      tail.size == tail_size
+        and rows.is_tail(course, state, tail)
+        and joins.beats_the_rival(walk.throws, rival, tail)
+    )
+  } by {
+    rows.each_tail_once(course, state, tail_size, tail)
+  }
+
+  prove every tail: List<Throw> {
+    if tail.size == tail_size {
+      course.wants(walk.throws + tail, none)
+        == (rows.is_tail(course, state, tail)
+          and joins.beats_the_rival(walk.throws, rival, tail)
+          and beats_the_tail(course, walk.throws, tail))
+    }
+  } by {
+    joins.a_head_and_a_tail(course, walk.throws, rival, tail)
+  }
+
+  row
 }
 
 // Returns the sheets in the order that their patterns are listed in when scores tie.

@@ -7,6 +7,7 @@ spec fn Step.follows(self, course: Course, path: [Throw]) -> Bool {
   can_begin(course, path)
     and @state == state_at(course.start, path, path.size)
     and @tally.is_of(path)
+    and (path.size < course.period or @rival is none)
     and (path.size == course.period
       or is_rival(course.start, path, @rival) and every throw: Throw {
         if has(@untried, throw) { is_choice(course, path, @rival, throw) }

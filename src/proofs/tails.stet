@@ -29,7 +29,7 @@ spec fn make_up(
 }
 
 // Planning a row only adds tails, and none that are longer than its own.
-spec fn Plan.extends(self, before: Plan, size: Int) -> Bool {
+pub spec fn Plan.extends(self, before: Plan, size: Int) -> Bool {
   @course == before.course and every other in 0..max_tail_size + 1 {
     before.tails[other].is_prefix_of(@tails[other])
       and (other <= size or @tails[other] == before.tails[other])

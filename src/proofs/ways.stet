@@ -348,3 +348,15 @@ pub proof fn only_one_start(
     before_undoes_after(state_at(other, throws, beat), throws[beat])
   }
 }
+
+pub proof fn cut_in_two(allowed: ThrowSet, start: State, throws: [Throw], end: State, beat: Int) {
+  require leads(allowed, start, throws, end), 0 <= beat < throws.size
+
+  spec middle = state_at(start, throws, beat)
+  claim leads(allowed, middle, throws[beat..], end)
+
+  each_beat(allowed, start, throws, end, beat)
+  later_throws_are_ignored(start, throws, throws[..beat], beat)
+  prove throws[..beat] + throws[beat..] == throws
+  the_second_part(allowed, start, throws[..beat], middle, throws[beat..], end)
+}
