@@ -230,8 +230,10 @@ pub fn Walk.next_path(edit self, length: Period, lowest_score: Int? = none) -> B
   claim if result and length == @course.period { @course.wants(@throws, lowest_score) }
 
   // No path comes twice.
-  claim if result {
-    (old self).has_ahead(@throws, length) and not @has_ahead(@throws, length)
+  claim every path: List<Throw> {
+    if result and @throws.is_prefix_of(path) {
+      (old self).has_ahead(path, length) and not @has_ahead(path, length)
+    }
   }
 
   claim every path: List<Throw> {

@@ -2,13 +2,17 @@
 //
 // The patterns are never sorted. Each page knows how many it has of each score, which says where in
 // the text their lines go, and so any piece of the text can be written by itself, on any core.
+part proofs/listing
+
 import parallel
 import ./cycles { Course, Period, Query, Walk }
-import ./pages { Draft, Group, Level, Lines, Page, Shape }
-import ./proofs/joins { beats_the_tail, repeat_of }
+import ./pages { Draft, Group, Level, Lines, Page, Shape, times_kept, times_made }
+import ./proofs/joins { repeat_of }
+import ./proofs/paths
 import ./proofs/rows
+import ./readings { comes_after }
 import ./starts { Starts, is_start }
-import ./state { Limits, State, Throw }
+import ./state { Limits, State, Throw, state_at }
 import ./tails { Plan, Row, TailSize, max_tail_size }
 
 const pattern_column = 12
@@ -33,21 +37,70 @@ pub data Sizes {
 }
 
 // The patterns that have the same period and start, and so can share their tails.
-type Sheet { shape: Shape, is_ground: Bool, pages: List<Page>, tail_symbols: List<u8> }
+type Sheet { shape: Shape, start: State, pages: List<Page>, tail_symbols: List<u8> }
+  claim every page in @pages { page.is_spelled_by(@shape, @tail_symbols) }
+
+spec fn Sheet.times_listed(self, throws: [Throw]) -> Int {
+  @pages.sum(page => page.times_listed(throws))
+}
+
+fn Sheet.is_ground(self) -> Bool { @start == State.ground(@shape.balls) }
 
 // Returns none if no pattern has this start.
 fn Sheet.of(query: Query, period: Period, start: State, page_cells: Size) -> Sheet? {
   proved require is_start(start, query.limits, period)
+  claim if result is some(sheet) { sheet.start == start }
+  claim every throws: List<Throw> {
+    (result?.times_listed(throws) else 0)
+      == Int(throws.size == period and query.lists(start, throws))
+  }
 
   // A prime pattern's tail has to miss all of its head's states, so there's nothing to share.
   is_whole = query.only_prime or period == 1
   tail_size = if is_whole { 0 } else { min(period.ceil_div(2), max_tail_size) }
 
+  course = Course { query, period, start }
+  var plan = Plan.new(course)
+  drafts = drafts_for(edit plan, tail_size, page_cells)
+  if drafts.is_empty() { return none }
+
+  shape = Shape { balls: query.limits.balls, head_size: u32(period - tail_size), tail_size }
+  tails = plan.into_tails(tail_size)
+  pages = parallel.map(drafts, draft => Page.new(draft, tails, shape, course))
+  prove every throws: List<Throw> {
+    pages.sum(page => page.times_listed(throws)) == times_drafted(drafts, course, throws)
+  } by {
+    pages_list_their_drafts(pages, drafts, course, throws)
+  }
+
+  Sheet { shape, start, pages, tail_symbols: tails.into_symbols() }
+}
+
+// Finds every head, and plans the tails that can follow it.
+fn drafts_for(edit plan: Plan, tail_size: TailSize, page_cells: Size) -> List<Draft> {
+  spec course = old plan.course
+  proved require is_start(course.start, course.query.limits, course.period)
+  proved require tail_size == 0
+    or not course.query.only_prime
+      and tail_size < course.period
+      and 2 * tail_size <= course.period + 1
+  claim plan.course == course and are_drafts_for(result, plan, tail_size)
+  claim every throws: List<Throw> {
+    times_drafted(result, course, throws) == Int(course.wants(throws, none))
+  }
+
+  Course { query, period, start } = plan.course
+  head_size = period - tail_size
   var walk = Walk.new(query, period), drafts = List<Draft>()
   walk.begin(start)
-  var plan = Plan.new(walk.course)
-  while walk.next_path(period - tail_size) {
-    invariant walk.course == Course { query, period, start } and plan.course == walk.course
+  while walk.next_path(head_size) {
+    invariant walk.course == course
+      and plan.course == course
+      and are_drafts_for(drafts, plan, tail_size)
+    invariant every throws: List<Throw> {
+      times_drafted(drafts, course, throws)
+        == Int(course.wants(throws, none) and not walk.has_ahead(throws, head_size))
+    }
 
     row = tails_after(walk, edit plan, tail_size)
     if row.size() == 0 { continue }
@@ -55,16 +108,11 @@ fn Sheet.of(query: Query, period: Period, start: State, page_cells: Size) -> She
     score = walk.tally().score(query.limits.balls, period)
     has_room =
       drafts.last() is some(last) and last.cell_count < page_cells and last.has_levels_for(score)
-    if not has_room { drafts.push(Draft.around(score)) }
-    drafts[drafts.size - 1].add(walk.throws, row)
+    if not has_room { drafts.push(Draft.around(score, head_size)) }
+    drafts[drafts.size - 1].add(walk.throws, row, proof_only(plan.tails[tail_size]))
   }
 
-  if drafts.is_empty() { return none }
-  shape = Shape { balls: query.limits.balls, head_size: u32(period - tail_size), tail_size }
-  tails = plan.into_tails(tail_size)
-  pages = parallel.map(drafts, draft => Page.new(draft, tails, shape))
-  is_ground = start == State.ground(shape.balls)
-  Sheet { shape, is_ground, pages, tail_symbols: tails.into_symbols() }
+  drafts
 }
 
 // Returns the tails that can follow the path, and put it ahead of any rival that begins in it.
@@ -75,11 +123,10 @@ inline fn tails_after(walk: Walk, edit plan: Plan, tail_size: TailSize) -> Row {
     tail_size <= walk.throws.size + 1,
     tail_size == 0 or not course.query.only_prime
   claim plan.extends(old plan, tail_size) and result.is_in(plan.tails[tail_size])
-  claim every tail: List<Throw> {
-    times = result.of(plan.tails[tail_size]).count_of(tail)
-    (tail.size == tail_size or times == 0)
-      and Int(course.wants(walk.throws + tail, none))
-        == if beats_the_tail(course, walk.throws, tail) { times } else { 0 }
+  claim every tail in result.of(plan.tails[tail_size]) { tail.size == tail_size }
+  claim every throws: List<Throw> {
+    times_made(walk.throws, result.of(plan.tails[tail_size]), course, throws)
+      == Int(walk.throws.is_prefix_of(throws) and course.wants(throws, none))
   }
 
   (state, rival) = (walk.state(), walk.rival())
@@ -92,27 +139,13 @@ inline fn tails_after(walk: Walk, edit plan: Plan, tail_size: TailSize) -> Row {
     plan.row(state, tail_size)
   }
 
-  prove every tail: List<Throw> {
-    row.of(plan.tails[tail_size]).count_of(tail) == Int(
-      tail.size == tail_size
-        and rows.is_tail(course, state, tail)
-        and joins.beats_the_rival(walk.throws, rival, tail)
-    )
-  } by {
-    rows.each_tail_once(course, state, tail_size, tail)
-  }
-
-  prove every tail: List<Throw> {
-    if tail.size == tail_size {
-      course.wants(walk.throws + tail, none)
-        == (rows.is_tail(course, state, tail)
-          and joins.beats_the_rival(walk.throws, rival, tail)
-          and beats_the_tail(course, walk.throws, tail))
-    }
-  } by {
-    joins.a_head_and_a_tail(course, walk.throws, rival, tail)
-  }
-
+  proof a_row_finishes_each_pattern_once(
+    course,
+    walk.throws,
+    rival,
+    tail_size,
+    row.of(plan.tails[tail_size]),
+  )
   row
 }
 
@@ -245,7 +278,7 @@ fn Listing.fill(self, edit piece: Piece, number: Size) {
   while position < to {
     run = @runs[index]
     sheet = @sheets[run.sheet]
-    text = line_ending(sheet.shape.period(), sheet.is_ground, run.score(@sheets))
+    text = line_ending(sheet.shape.period(), sheet.is_ground(), run.score(@sheets))
     var ending = [u8('\n'); 32]
     ending[..text.size].copy_from(text.bytes)
 

@@ -2,10 +2,15 @@
 //
 // A pattern is a head, which the search finds, and one tail from the row that can follow that head.
 // Each such pair has a cell, which holds only its score. The cells are in the search's order.
+part proofs/pages
+
 import masks
-import ./pattern { symbol_of }
+import ./cycles { Course }
+import ./pattern { has_word, symbol_of, written }
+import ./proofs/bits
+import ./proofs/joins { beats_the_tail }
 import ./scoring { Tally, ceiling_cost, height_reward, rest_cost, score_step }
-import ./state { Throw, max_throw }
+import ./state { Throw, has, max_throw }
 import ./tails { Opening, Row, TailSize, Tails, lanes, max_tail_size, opening_of }
 
 // How the patterns of a page are made up.
@@ -23,28 +28,87 @@ const lowest_head = 1 + (rest_cost * max_tail_size + ceiling_cost * max_throw) /
 const highest_head = 255 - height_reward * max_tail_size / score_step
 type HeadLevel = u8 where lowest_head <= it <= highest_head
 
+// What a cell stands for.
+pub spec data Pair { head: List<Throw>, tail: List<Throw>, head_number: Int, tail_number: Int }
+
+pub spec fn times_kept(pairs: [Pair], course: Course, throws: [Throw]) -> Int {
+  pairs.count(
+    pair => pair.head + pair.tail == throws and beats_the_tail(course, pair.head, pair.tail)
+  )
+}
+
 // The heads of a page, before its cells are filled.
 pub type Draft {
   pub readonly cell_count: Size = 0,
+  pub readonly head_size: Size,
   base_score: Int,
-  heads: List<u8> = [],
+  heads: List<Throw> = [],
   rows: List<Row> = [],
+  pub readonly pairs: ProofOnly<List<Pair>> = proof_only([]),  // for each cell
+  first_cells: ProofOnly<List<Int>> = proof_only([0]),  // for each head, and the next to be added
+}
+  claim @pairs.size == @cell_count and @heads.size == @rows.size * @head_size
+  claim are_first_cells(@first_cells, @rows, @cell_count)
+  claim every cell, pair in @pairs {
+    pair.is_in_cell(cell, @heads, @head_size, @rows, @first_cells)
+  }
+
+// Its rows are ranges of these tails, which all have that size.
+pub spec fn Draft.refers_to(self, tails: [List<Throw>], size: Int) -> Bool {
+  every pair in @pairs {
+    pair.tail.size == size and tails.get(pair.tail_number) == pair.tail
+  }
 }
 
-pub fn Draft.around(head_score: Int) -> Draft {
-  Draft { base_score: head_score - score_step * ((lowest_head + highest_head) / 2) }
+pub fn Draft.around(head_score: Int, head_size: Size) -> Draft {
+  claim result.pairs.is_empty() and result.head_size == head_size
+
+  Draft { head_size, base_score: head_score - score_step * ((lowest_head + highest_head) / 2) }
 }
 
 pub fn Draft.has_levels_for(self, head_score: Int) -> Bool {
   lowest_head <= (head_score - @base_score) / score_step <= highest_head
 }
 
-pub fn Draft.add(edit self, head: [Throw], row: Row) {
+pub fn Draft.add(edit self, head: [Throw], row: Row, tails: ProofOnly<List<List<Throw>>>) {
   require row.size() > 0
+  proved require head.size == @head_size, row.is_in(tails)
+  claim @head_size == old @head_size
+  claim every size: Int {
+    if (old self).refers_to(tails, size) and every tail in row.of(tails) { tail.size == size } {
+      @refers_to(tails, size)
+    }
+  }
 
+  claim every course: Course {
+    every throws: List<Throw> {
+      times_kept(@pairs, course, throws)
+        == times_kept(old @pairs, course, throws) + times_made(head, row.of(tails), course, throws)
+    }
+  } by {
+    pairs_are_counted(head, row.of(tails), old @rows.size, row.first, course, throws)
+  }
+
+  @pairs = proof_only(@pairs + pairs_of(head, row.of(tails), @rows.size, row.first))
   for throw in head { @heads.push(throw) }
   @rows.push(row)
   @cell_count += row.size()
+  @first_cells = proof_only(@first_cells + [@cell_count])
+}
+
+// How many of the tails give these throws when they follow the head, and are kept.
+pub spec fn times_made(
+  head: [Throw],
+  tails: [List<Throw>],
+  course: Course,
+  throws: [Throw],
+) -> Int {
+  if not head.is_prefix_of(throws) { return 0 }
+  if beats_the_tail(course, head, throws[head.size..]) {
+    tails.count_of(throws[head.size..])
+  } else {
+    0
+  }
 }
 
 // The cells of a page that have the same level.
@@ -60,30 +124,74 @@ pub type Page {
   blocks: List<Block>,
   head_symbols: List<u8>,  // each head in notation, and 8 spare bytes
   tail_shifts: List<i32>,  // for each head: the number of a tail, less that of its cell
+  pairs: ProofOnly<List<Pair>>,
+}
+  claim every cell in @pairs.size..@cells.size { @cells[cell] == not_listed }
+  claim @pairs.size <= 64 * @blocks.size <= @cells.size
+
+spec fn Page.throws_in(self, cell: Int) -> [Throw] {
+  pair = @pairs.get(cell) else return []
+  pair.head + pair.tail
+}
+
+pub spec fn Page.times_listed(self, throws: [Throw]) -> Int {
+  range_list(0, @pairs.size)
+    .count(cell => @cells.get(cell) != not_listed and @throws_in(cell) == throws)
+}
+
+// Each cell leads to the symbols of its own head and tail.
+pub spec fn Page.is_spelled_by(self, shape: Shape, tail_symbols: [u8]) -> Bool {
+  opaque
+
+  every cell, pair in @pairs {
+    head = head_of(@blocks, cell)
+    pair.head.size == shape.head_size
+      and pair.tail.size == shape.tail_size
+      and has_word(@head_symbols, head, pair.head)
+      and has_word(tail_symbols, cell + (@tail_shifts.get(head) else 0), pair.tail)
+  }
 }
 
 pub fn Page.score_of(self, level: Level) -> Int { @base_score + score_step * Int(level) }
 
-pub simd fn Page.new(draft: Draft, tails: Tails, shape: Shape) -> Page {
+pub simd fn Page.new(draft: Draft, tails: Tails, shape: Shape, course: Course) -> Page {
+  proved require draft.head_size == shape.head_size
+  proved require every pair in draft.pairs {
+    pair.tail.size == shape.tail_size and tails.has_at(pair.tail_number, pair.tail, course)
+  }
+
+  claim result.is_spelled_by(shape, tails.symbols)
+  claim every throws: List<Throw> {
+    result.times_listed(throws) == times_kept(draft.pairs, course, throws)
+  }
+
   var cells = List.filled(draft.cell_count + lanes, not_listed)
-  var blocks = List.filled(draft.cell_count.ceil_div(64), Block { firsts: 0, heads_before: 0 })
-  var head_symbols = List.filled(draft.heads.size + 8, u8(0))
   var tail_shifts = List.filled(draft.rows.size, i32(0)), cell = 0
   for index, row in draft.rows {
-    head = draft.heads.chunk(index, shape.head_size)
-    var tally = Tally {}
-    for beat, throw in head {
-      tally = tally.plus(Throw(throw))
-      head_symbols[index * shape.head_size + beat] = symbol_of(Throw(throw))
+    invariant cell == draft.first_cells[index] and cells.size == draft.cell_count + lanes
+    invariant tail_shifts.size == draft.rows.size
+    invariant every head in 0..index {
+      tail_shifts[head] == draft.rows[head].first - draft.first_cells[head]
     }
 
-    blocks[cell / 64].firsts |= u64(1) << (cell % 64)
+    invariant are_marked(cells, draft.pairs, course, cell)
+
+    head = draft.heads.chunk(index, shape.head_size)
+    var tally = Tally {}
+    for throw in head { tally = tally.plus(throw) }
     tail_shifts[index] = i32(row.first - cell)
 
     // The last pass runs over into the next head's cells, which are filled later.
     level = HeadLevel((tally.score(shape.balls, shape.period()) - draft.base_score) / score_step)
     opening = opening_of(head)
+    prove every other in cell..cell + row.size() {
+      draft.pairs[other].head == head and draft.pairs[other].tail_number == row.first + other - cell
+    }
+
     for done in 0..row.size() by lanes {
+      invariant cells.size == draft.cell_count + lanes
+      invariant are_marked(cells, draft.pairs, course, cell + min(done, row.size()))
+
       edit some_cells = cells[cell + done..cell + done + lanes]
       fill_cells(edit some_cells, tails, row.first + done, tally, level, opening)
     }
@@ -92,13 +200,59 @@ pub simd fn Page.new(draft: Draft, tails: Tails, shape: Shape) -> Page {
   }
 
   cells[cell..].fill(not_listed)
+  blocks = blocks_of(draft)
+  groups = groups_of(cells[..64 * blocks.size])
+  head_symbols = head_symbols_of(draft)
+  Page {
+    groups,
+    base_score: draft.base_score,
+    cells,
+    blocks,
+    head_symbols,
+    tail_shifts,
+    pairs: draft.pairs,
+  }
+}
+
+inline fn head_symbols_of(draft: Draft) -> List<u8> {
+  claim every pair in draft.pairs { has_word(result, pair.head_number, pair.head) }
+
+  var symbols = List.filled(draft.heads.size + 8, u8(0))
+  for at, throw in draft.heads { symbols[at] = symbol_of(throw) }
+  symbols
+}
+
+inline fn blocks_of(draft: Draft) -> List<Block> {
+  claim result.size == draft.cell_count.ceil_div(64)
+  claim every cell, pair in draft.pairs { head_of(result, cell) == pair.head_number } by {
+    firsts_count_the_heads(result, draft, cell)
+  }
+
+  var blocks = List.filled(draft.cell_count.ceil_div(64), Block { firsts: 0, heads_before: 0 })
+  var cell = 0
+  for index, row in draft.rows {
+    invariant cell == draft.first_cells[index] and blocks.size == draft.cell_count.ceil_div(64)
+    invariant every block in blocks { block.heads_before == 0 }
+    invariant every other in 0..draft.cell_count {
+      is_first(blocks, other) == (other < cell and draft.first_cells.has(other))
+    }
+
+    proof bits.with_one_more(blocks[cell / 64].firsts, cell % 64)
+    blocks[cell / 64].firsts |= u64(1) << (cell % 64)
+    cell += row.size()
+  }
+
   for index in 1..blocks.size {
+    invariant blocks.size == draft.cell_count.ceil_div(64) and are_counted(blocks, index)
+    invariant every other in 0..draft.cell_count {
+      is_first(blocks, other) == draft.first_cells.has(other)
+    }
+
     before = blocks[index - 1]
     blocks[index].heads_before = before.heads_before + u32(before.firsts.count_ones())
   }
 
-  groups = groups_of(cells[..64 * blocks.size])
-  Page { groups, base_score: draft.base_score, cells, blocks, head_symbols, tail_shifts }
+  blocks
 }
 
 // Scores a head with each of the tails from `first` on.
@@ -111,21 +265,30 @@ inline fn fill_cells(
   opening: Opening,
 ) {
   require cells.size == lanes
+  claim every k in 0..lanes {
+    (cells[k] != not_listed) == (tails.rivals[first + k] < opening)
+  }
 
   var levels = [u8(0); lanes]
   ceiling = Throw(head.highest())
   highest = tails.highest[first..first + lanes]
   rests = tails.rests[first..first + lanes]
   for k in 0..lanes {
+    invariant every done in 0..k { levels[done] > 0 }
+
     rise = max(highest[k], ceiling) - ceiling
     levels[k] =
       head_level - rise * (ceiling_cost / score_step) - rests[k] * (rest_cost / score_step)
   }
 
   for index, column in tails.heights {
+    invariant every level in levels { level > 0 }
+
     unused = ~head.throws.le_bytes()[index]
     heights = column[first..first + lanes]
     for k in 0..lanes {
+      invariant every level in levels { level > 0 }
+
       levels[k] += u8((heights[k] & unused).count_ones()) * (height_reward / score_step)
     }
   }

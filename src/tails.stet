@@ -9,7 +9,7 @@ import ./proofs/rows { count_down_to, each_after, is_choice, row_down_to, row_of
 import ./proofs/ways
 import ./readings { comes_after }
 import ./scoring { rest_throws }
-import ./state { State, Throw, ThrowSet, has, leads, max_throw }
+import ./state { State, Throw, ThrowSet, has, leads }
 
 pub const max_tail_size = 6
 
@@ -37,8 +37,8 @@ pub type Opening = u32
 const opening_size = 5
 const bits_per_throw = 6
 
-pub inline fn opening_of(throws: [u8]) -> Opening {
-  claim if every throw in throws { throw <= max_throw } { result == opening_number(throws) }
+pub inline fn opening_of(throws: [Throw]) -> Opening {
+  claim result == opening_number(throws)
 
   var opening: Opening = 0
   for beat in 0..opening_size {
@@ -49,7 +49,7 @@ pub inline fn opening_of(throws: [u8]) -> Opening {
   opening
 }
 
-pub spec fn opening_number(throws: [u8]) -> Int {
+pub spec fn opening_number(throws: [Throw]) -> Int {
   opaque
 
   (throws.get(0) else 63) * (1 << 24)
@@ -371,12 +371,12 @@ inline fn opening_of_word(word: [u8], tail: ProofOnly<List<Throw>>) -> Opening {
   proved require word == written(tail)
   claim result == opening_number(tail)
 
-  var throws = [u8(0); max_tail_size]
+  var throws = [Throw(0); max_tail_size]
   for beat, symbol in word {
     invariant beat <= max_tail_size
       and every earlier in 0..beat { throws[earlier] == tail[earlier] }
 
-    throws[beat] = u8(symbol.to_digit(36) else panic("it's a throw"))
+    throws[beat] = Throw(symbol.to_digit(36) else panic("it's a throw"))
   }
 
   opening_of(throws[..word.size])

@@ -200,3 +200,16 @@ pub proof fn without_highest(word: u64) {
     has(word ^ (u64(1) << highest), index) == (has(word, index) and index != highest)
   } by bits
 }
+
+pub proof fn count_up_to(word: u64, index: Int) {
+  require 0 <= index < 64
+
+  spec below = if index == 0 { u64(0) } else { word <<% (64 - index) }
+  claim (word <<% (63 - index)).count_ones() == below.count_ones() + Int(has(word, index))
+
+  prove below & 1 == 0 and not has(below >> 1, 63) by bits
+  prove word <<% (63 - index)
+    == if has(word, index) { (below >> 1) | (u64(1) << 63) } else { below >> 1 } by bits
+  count_by_halving(below)
+  sums_with_one_more(below >> 1, 63)
+}
