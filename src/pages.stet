@@ -119,7 +119,7 @@ type Block { firsts: u64, heads_before: u32 }
 
 pub type Page {
   pub readonly groups: List<Group>,
-  base_score: Int,
+  pub readonly base_score: Int,
   cells: List<Level>,
   blocks: List<Block>,
   head_symbols: List<u8>,  // each head in notation, and 8 spare bytes
@@ -128,6 +128,25 @@ pub type Page {
 }
   claim every cell in @pairs.size..@cells.size { @cells[cell] == not_listed }
   claim @pairs.size <= 64 * @blocks.size <= @cells.size
+  claim are_groups_of(@groups, @cells, 64 * @blocks.size)
+
+// The patterns that have this level, in order.
+pub spec fn Page.listed_at(self, level: Level) -> [List<Throw>] {
+  cells_at(@cells, level, 0, 64 * @blocks.size).map(cell => @throws_in(cell))
+}
+
+pub proof fn each_pattern_is_in_one_group(page: Page, throws: [Throw]) {
+  claim page.groups.sum(group => page.listed_at(group.level).count_of(throws))
+    == page.times_listed(throws)
+
+  groups_share_out_the_cells(page, throws, 64 * page.blocks.size)
+}
+
+pub proof fn a_group_knows_its_lines(page: Page, group: Group, shape: Shape, tail_symbols: [u8]) {
+  require page.groups.has(group), page.is_spelled_by(shape, tail_symbols)
+  claim group.level != not_listed and group.count == page.listed_at(group.level).size
+  claim every throws in page.listed_at(group.level) { throws.size == shape.period() }
+}
 
 spec fn Page.throws_in(self, cell: Int) -> [Throw] {
   pair = @pairs.get(cell) else return []
@@ -201,7 +220,7 @@ pub simd fn Page.new(draft: Draft, tails: Tails, shape: Shape, course: Course) -
 
   cells[cell..].fill(not_listed)
   blocks = blocks_of(draft)
-  groups = groups_of(cells[..64 * blocks.size])
+  groups = groups_of(cells, blocks.size)
   head_symbols = head_symbols_of(draft)
   Page {
     groups,
@@ -302,18 +321,39 @@ inline fn fill_cells(
 }
 
 // A vector pass for each level is quicker than counting the cells one by one.
-simd fn groups_of(cells: [Level]) -> List<Group> {
+simd fn groups_of(cells: [Level], block_count: Size) -> List<Group> {
+  claim are_groups_of(result, cells, 64 * block_count)
+
   var lowest: Level = 255, highest = not_listed
-  for level in cells {
+  for done, level in cells[..64 * block_count] {
+    invariant lowest > 0 and every cell in 0..done {
+      cells[cell] == not_listed or lowest <= cells[cell] <= highest
+    }
+
     lowest = min(lowest, if level == not_listed { 255 } else { level })
     highest = max(highest, level)
   }
 
   var groups = List<Group>()
-  for number in Int(lowest)..=Int(highest) {
+  for number in Int(lowest)..Int(highest) + 1 {
+    invariant every group in groups {
+      0 < group.level < number
+        and group.count == cells_at(cells, group.level, 0, 64 * block_count).size
+    }
+
+    invariant every cell in 0..64 * block_count {
+      groups_at(groups, cells[cell]) == Int(0 < cells[cell] < number)
+    }
+
     level = Level(number)
     var count = 0
-    for block in 0..cells.size / 64 { count += matches(cells, block, level).count_ones() }
+    for block in 0..block_count {
+      invariant count == cells_at(cells, level, 0, 64 * block).size
+
+      proof cells_in_two_parts(cells, level, 0, 64 * block, 64 * block + 64)
+      count += matches(cells, block, level).count_ones()
+    }
+
     if count > 0 { groups.push(Group { level, count: u32(count) }) }
   }
 
@@ -321,8 +361,13 @@ simd fn groups_of(cells: [Level]) -> List<Group> {
 }
 
 inline fn matches(cells: [Level], block: Size, level: Level) -> u64 {
+  spec matching = cells_at(cells, level, 64 * block, 64 * block + 64)
+  claim set_bits(result, 64 * block) == matching and result.count_ones() == matching.size
+
   some_cells = cells.chunk(block, 64)
-  masks.bitmask_x64(k => some_cells[k] == level)
+  hits = masks.bitmask_x64(k => some_cells[k] == level)
+  proof a_mask_has_its_cells(hits, cells, level, 64 * block, 0)
+  hits
 }
 
 // What follows the pattern on each line. All of it is written, and the next line covers the excess.
@@ -333,6 +378,16 @@ pub const overrun = 32
 
 // Some lines of a group: those from number `first` up to `end`.
 pub data Lines { level: Level, first: Size, end: Size, ending: Ending, width: u32 }
+
+pub spec fn Lines.fit(self, shape: Shape) -> Bool { 0 <= @width - shape.period() <= 32 }
+
+pub spec fn Lines.ending_for(self, shape: Shape) -> [u8] {
+  if @fit(shape) { @ending[..@width - shape.period()] } else { [] }
+}
+
+pub spec fn lines_of(patterns: [List<Throw>], ending: [u8]) -> [u8] {
+  patterns.flat_map(throws => written(throws) + ending)
+}
 
 const blocks_at_once = 64
 
@@ -349,15 +404,33 @@ pub fn Page.write(
   edit found: Found,
   edit out: [u8],
 ) {
+  spec all = @listed_at(lines.level)
+  proved require @is_spelled_by(shape, tail_symbols), lines.fit(shape), lines.level != not_listed
+  proved require lines.first <= lines.end <= all.size
+  claim lines_of(all[lines.first..lines.end], lines.ending_for(shape)).is_prefix_of(out)
+
   var seen = 0, block = 0
+  spec var done = all[..0]
   while seen < lines.end {
+    invariant 0 <= block <= @blocks.size
+      and seen == cells_at(@cells, lines.level, 0, 64 * block).size
+    invariant done == all[lines.first..seen.clamp(lines.first, lines.end)]
+    invariant lines_of(done, lines.ending_for(shape)).is_prefix_of(out)
+    invariant lines_of(done, lines.ending_for(shape)).size == done.size * lines.width
+
     if block == @blocks.size { panic("the group has fewer lines than that") }
     end = min(block + blocks_at_once, @blocks.size)
     count = find_cells(@cells[64 * block..64 * end], lines.level, edit found)
+    proof the_next_cells(@cells, lines.level, 64 * block, 64 * end, 64 * @blocks.size)
     if seen + count > lines.first {
       wanted = found[max(lines.first - seen, 0)..min(lines.end - seen, count)]
       at = max(seen - lines.first, 0) * lines.width
+      spec more = @throws_in_each(64 * block, wanted)
+      prove more == all[max(seen, lines.first)..min(seen + count, lines.end)]
       @write_cells(u32(block), wanted, lines, shape, tail_symbols, edit out[at..])
+      prove lines_of(done + more, lines.ending_for(shape))
+        == lines_of(done, lines.ending_for(shape)) + lines_of(more, lines.ending_for(shape))
+      spec done = done + more
     }
 
     seen += count
@@ -368,17 +441,29 @@ pub fn Page.write(
 // Lists the cells that have the level, and returns how many there are.
 simd fn find_cells(cells: [Level], level: Level, edit found: Found) -> Size {
   require cells.size <= 64 * blocks_at_once
+  spec all = cells_at(cells, level, 0, cells.size / 64 * 64)
+  claim result == all.size and has_found(found, all, result)
 
   var count = 0
   for block in 0..cells.size / 64 {
+    invariant count == cells_at(cells, level, 0, 64 * block).size
+      and has_found(found, cells_at(cells, level, 0, 64 * block), count)
+
     cells.prefetch(64 * (block + blocks_at_once))
     var hits = matches(cells, block, level)
     end = count + hits.count_ones()
+    spec so_far = cells_at(cells, level, 0, 64 * block + 64)
+    proof cells_in_two_parts(cells, level, 0, 64 * block, 64 * block + 64)
 
     // How many match is hard to predict, so it's quicker to take four even if there are fewer.
     loop {
+      invariant has_found(found, so_far, count) and set_bits(hits, 64 * block) == so_far[count..]
+
       edit slots = found[count..count + 4]
       for k in 0..4 {
+        invariant set_bits(hits, 64 * block) == so_far[min(count + k, end)..]
+        invariant every slot in 0..min(k, end - count) { slots[slot] == so_far[count + slot] }
+
         slots[k] = u16(64 * block + hits.trailing_zeros())
         hits = masks.clear_first_set_bit(hits)
       }
@@ -403,24 +488,59 @@ simd fn Page.write_cells(
   tail_symbols: [u8],
   edit out: [u8],
 ) {
+  spec text = lines_of(@throws_in_each(64 * first_block, cells), lines.ending_for(shape))
+  proved require @is_spelled_by(shape, tail_symbols), lines.fit(shape)
+  proved require every cell in cells { 64 * first_block + cell < @pairs.size }
+  claim text.is_prefix_of(out) and text.size == cells.size * lines.width
+
   (blocks, heads, shifts) = (@blocks[first_block..], @head_symbols[..], @tail_shifts[..])
   (head_size, tail_size, width) = (Int(shape.head_size), shape.tail_size, Int(lines.width))
   var ending = [u8(0); 32], at = 0
   for k in 0..32 { ending[k] = lines.ending[k] }
-  for cell in cells {
+  proof unfold @is_spelled_by(shape, tail_symbols)
+  for done, cell in cells {
+    invariant at == done * width and at <= out.size
+    invariant out[..at]
+      == lines_of(@throws_in_each(64 * first_block, cells)[..done], lines.ending_for(shape))
+
     Block { firsts, heads_before } = blocks[cell / 64]
     head = Int(heads_before) + (firsts <<% (63 - Int(cell % 64))).count_ones() - 1
     tail = 64 * Int(first_block) + Int(cell) + Int(shifts[head])
+    spec pair = @pairs[64 * first_block + cell]
+    prove head == head_of(@blocks, 64 * first_block + cell)
+    prove has_word(heads, head, pair.head) and has_word(tail_symbols, tail, pair.tail)
     edit line = out[at..at + head_size + tail_size + 32]
-    if head_size <= 8 {
-      line.store_le64(0, heads.load_le64(head * head_size))
-    } else {
-      line[..head_size].copy_from(heads.chunk(head, head_size))
-    }
-
-    line.store_le64(head_size, tail_symbols.load_le64(tail * tail_size))
-    edit rest = line[head_size + tail_size..]
-    for k in 0..32 { rest[k] = ending[k] }
+    write_line(
+      edit line,
+      Word { symbols: heads, index: head, size: head_size },
+      Word { symbols: tail_symbols, index: tail, size: tail_size },
+      ending,
+    )
+    prove written(pair.head + pair.tail) == written(pair.head) + written(pair.tail)
+    prove out[at..at + width] == written(pair.head + pair.tail) + lines.ending_for(shape)
     at += width
   }
+}
+
+// One of some words that have the same size, and nothing between them.
+type Word { symbols: [u8], index: Int, size: Int }
+
+spec fn Word.bytes(self) -> [u8] {
+  at = @index * @size
+  if 0 <= at <= at + @size <= @symbols.size { @symbols[at..at + @size] } else { [] }
+}
+
+inline fn write_line(edit line: [u8], head: Word, tail: Word, ending: Ending) {
+  proved require head.size >= 0, 0 <= tail.size <= 8, line.size == head.size + tail.size + 32
+  claim line == head.bytes() + tail.bytes() + ending[..]
+
+  if head.size <= 8 {
+    line.store_le64(0, head.symbols.load_le64(head.index * head.size))
+  } else {
+    line[..head.size].copy_from(head.symbols.chunk(head.index, head.size))
+  }
+
+  line.store_le64(head.size, tail.symbols.load_le64(tail.index * tail.size))
+  edit rest = line[head.size + tail.size..]
+  for k in 0..32 { rest[k] = ending[k] }
 }
