@@ -1,7 +1,10 @@
 // These tests run the real main on a simulated machine.
+import sim
 import tasks
 import extra/tui
 import server/scenarios { CommandResult, HostProcess, becomes_true, run_command, start_command }
+import ./model
+import ./plain
 
 fn with_tool(scene: fn()) { scenarios.run(main, autostart: false, scene) }
 
@@ -43,6 +46,30 @@ test "find puts the best first, with its kind and its score" with scenarios {
   })
 }
 
+// The claims begin at a query and end at its answer, so this covers the code on either side.
+test "each kind of list prints what the plain version does, for any options" (_run: u16)
+    with scenarios {
+  (query, longest) = plain.any_search()
+  Limits { balls, height, avoided } = query.limits
+  shortest = 1 + Sim.below(longest)
+  var command = "find {balls} {height} -p {shortest}-{longest}"
+  throws = model.up_to(height).filter(throw => (avoided >> throw) & 1 == 1)
+  if not throws.is_empty() { command.add(" --avoid {model.written(throws)}") }
+  if query.only_prime { command.add(" --prime") }
+
+  ranked = plain.ranked(query, shortest, longest)
+  with_tool(() => {
+    expect run_command(command) == list_of(ranked)
+    expect run_command("{command} --top 7") == list_of(ranked.first_items(7))
+    expect run_command("{command} --unranked") == list_of(plain.patterns(query, shortest, longest))
+  })
+}
+
+fn list_of(patterns: [Pattern]) -> CommandResult {
+  if patterns.is_empty() { return refused(1, "there's no such pattern") }
+  CommandResult { stdout: patterns.map(found => "{plain.line(found)}\n").join("") }
+}
+
 test "find says when there's nothing to find" with scenarios {
   with_tool(() => {
     expect run_command("find 3 3 -p 2") == refused(1, "there's no such pattern")
@@ -78,6 +105,8 @@ test "link prints the way from each pattern into the next" with scenarios {
     expect run_command("link 3 51 441 531")
       == printed(["3 [4] 51  (1 throw)", "51 [] 414  (0 throws)", "441 [] 531  (0 throws)"])
     expect run_command("link 51 3 --avoid 2") == printed(["51 [41] 3  (2 throws)"])
+    expect run_command("link 3 51 --avoid 45").exit_code == 1
+    expect run_command("link 3 51 --avoid 45 --height 6") == printed(["3 [63] 15  (2 throws)"])
   })
 }
 
