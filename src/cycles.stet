@@ -145,10 +145,6 @@ pub fn Walk.new(query: Query, period: Period) -> Walk {
 
   course = Course { query, period, start: State.ground(query.limits.balls) }
   step = Step { state: course.start, untried: 0, rival: none, tally: Tally {} }
-  proof {
-    the_ground_state_comes_back(query.limits.balls, period)
-    a_first_step(course, step)
-  }
 
   Walk { course, steps: [step], allowed: query.limits.allowed() }
 }
@@ -179,7 +175,6 @@ pub spec fn Walk.has_ahead(self, path: [Throw], length: Int) -> Bool {
 pub fn Walk.state(self) -> State {
   claim can_begin(@course, @throws) and result == state_at(@course.start, @throws, @throws.size)
 
-  prove @steps[@throws.size].follows(@course, @throws)
   @steps[@throws.size].state
 }
 
@@ -193,7 +188,6 @@ pub fn Walk.rival(self) -> Size? {
     is_rival(@course.start, @throws, result)
   }
 
-  prove @steps[@throws.size].follows(@course, @throws)
   @steps[@throws.size].rival
 }
 
@@ -207,7 +201,6 @@ pub fn Walk.may_score(self, lowest_score: Int?) -> Bool {
     meets_its_target(Course { ..@course, start }, throws, lowest_score)
   }
 
-  prove Tally {}.is_of([])
   @is_promising(Tally {}, @course.period, lowest_score)
 }
 
@@ -249,7 +242,6 @@ pub fn Walk.next_path(edit self, length: Period, lowest_score: Int? = none) -> B
 
   if @throws.size == length { @step_back(proof_only(length)) }
   loop {
-    invariant @course == old @course and @throws.size < length
     invariant every path: List<Throw> {
       if @has_ahead(path, length) { (old self).has_ahead(path, length) }
     }
@@ -294,7 +286,6 @@ inline fn Walk.take_highest_untried(edit self, length: ProofOnly<Int>) -> Throw 
       == (@has_ahead(path, length) or (@throws + [result]).is_prefix_of(path))
   }
 
-  prove @throws[..@throws.size] == @throws
   edit step = @steps[@throws.size]
   proof bits.without_highest(step.untried)
   throw = Throw(step.untried.bit_width() - 1)
@@ -358,7 +349,6 @@ inline fn Walk.step_after(self, throw: Throw, lowest_score: Int?) -> Step? {
   beats_left = @course.period - beat - 1
   proof {
     prove step.follows(@course, @throws)
-    unfold step.follows(@course, @throws)
     steps_have_the_states(self)
     paths.one_more_throw(@course, @throws, step.rival, throw)
     wanted_patterns_can_begin(@course, longer, lowest_score)

@@ -39,8 +39,6 @@ fn each_layer_by_sets(limits: Limits, origin: State, room: Size, visit: fn(Layer
   origins = sets.of([origin])
   var reached = origins, newest = origins, depth = 0
   while sets.lowest(newest) is some(lowest) {
-    invariant sets.has_set(origins) and sets.has_set(reached) and sets.has_set(newest)
-
     visit(Layer { depth, count: sets.count(newest), lowest })
 
     // Throwing from all that's been reached is quicker than from the newest, which is less regular.
@@ -72,7 +70,6 @@ fn way_by_states(limits: Limits, starts: [State], goals: [State]) -> (State, Lis
   spec allowed = limits.allowed()
   var search = Search.new(limits, starts)
   while search.lowest_newest() is not none {
-    invariant search.allowed == allowed and search.origins == starts
     invariant every goal in goals {
       search.numbering.covers(goal) and not is_nearer(allowed, starts, goal, search.depth)
     }
@@ -88,7 +85,6 @@ fn way_by_states(limits: Limits, starts: [State], goals: [State]) -> (State, Lis
     }
 
     proof no_state_is_dropped(search, search.depth + 1)
-    prove every goal in goals { not search.is_marked(goal) }
     search.advance()
   }
 
@@ -98,7 +94,6 @@ fn way_by_states(limits: Limits, starts: [State], goals: [State]) -> (State, Lis
     no_state_is_dropped(search, beats)
   }
 
-  proof ways.no_goal_is_nearer(allowed, starts, goals, none)
   none
 }
 
@@ -118,8 +113,10 @@ fn way_by_sets(
     invariant sets.allowed == allowed and sets.has_set(reached) and is_set_of(sets, origins, starts)
     invariant (earlier.first() else reached) == origins
       and every set in earlier { sets.has_set(set) }
-    invariant has_all_nearer(sets, reached, starts, earlier.size + 1)
     invariant every goal in goals { not is_nearer(allowed, starts, goal, earlier.size) }
+
+    // The sets have dropped no state, so a goal that isn't in them is really further away.
+    invariant has_all_nearer(sets, reached, starts, earlier.size + 1)
 
     if goals.first_where(goal => sets.contains(reached, goal)) is some(goal) {
       way = way_back(sets, earlier, goal, limits)
@@ -128,7 +125,6 @@ fn way_by_sets(
     }
 
     spec (sets_before, reached_before) = (sets, reached)
-    prove every goal in goals { not sets.holds(reached, goal.landings) }
     earlier.push(reached)
     thrown = sets.after_a_throw(reached)
     reached = sets.union(origins, thrown)
@@ -155,20 +151,13 @@ fn way_back(sets: Sets, earlier: [SetId], goal: State, limits: Limits) -> (State
   }
 
   var state = goal, throws = List<Throw>()
-  proof ways.no_throws(limits.allowed(), goal, goal)
   for depth, reached in reverse earlier {
     invariant throws.size == earlier.size - depth
       and leads(limits.allowed(), state, throws.reversed(), goal)
-    invariant if depth == earlier.size {
-      state == goal
-    } else {
-      sets.holds(earlier[depth], state.landings)
-    }
 
     throw = highest_throw_into(state, sets, reached, limits)
     state = state.before(throw)
     proof ways.add_first(limits.allowed(), state, throw, throws.reversed(), goal)
-    prove (throws + [throw]).reversed() == [throw] + throws.reversed()
     throws.push(throw)
   }
 

@@ -126,9 +126,6 @@ fn drafts_for(edit plan: Plan, tail_size: TailSize, page_cells: Size) -> List<Dr
   var walk = Walk.new(query, period), drafts = List<Draft>()
   walk.begin(start)
   while walk.next_path(head_size) {
-    invariant walk.course == course
-      and plan.course == course
-      and are_drafts_for(drafts, plan, tail_size)
     invariant every throws: List<Throw> {
       times_drafted(drafts, course, throws)
         == Int(course.wants(throws, none) and not walk.has_ahead(throws, head_size))
@@ -194,7 +191,6 @@ fn all_sheets(query: Query, shortest: Period, longest: Period, sizes: Sizes) -> 
 
   // The longest period is the most work, so the cores share it best if it goes first.
   for period in reverse shortest..longest + 1 {
-    invariant are_starts(jobs, query.limits)
     invariant every state: State {
       every throws: List<Throw> {
         times_in_hand(sheets, jobs, query, state, throws)
@@ -240,9 +236,6 @@ fn add_period(
 
   var walk = Walk.new(query, period), starts = Starts.new(query.limits, period)
   while starts.next() is some(start) {
-    invariant walk.course.query == query
-      and walk.course.period == period
-      and are_starts(jobs, query.limits)
     invariant every state: State {
       starts.times_to_come(state) <= Int(is_start(state, query.limits, period))
     }
@@ -376,8 +369,6 @@ fn lay_end_to_end(edit runs: List<Run>, sheets: [Sheet]) {
     every throws: List<Throw> {
       times_in_runs(runs, sheets, start, throws) == times_in_runs(old runs, sheets, start, throws)
     }
-  } by {
-    ends_are_ignored(runs, old runs, sheets, start, throws)
   }
 
   var end = 0
@@ -388,12 +379,10 @@ fn lay_end_to_end(edit runs: List<Run>, sheets: [Sheet]) {
       runs[done].end == text_of_runs(runs[..done + 1], sheets).size
     }
 
-    spec before = runs
     run = runs[index]
     proof a_run_has_even_lines(run, sheets)
     end += Int(run.count) * line_width(sheets[run.sheet].shape.period(), run.score(sheets))
     runs[index].end = end
-    prove every size in 0..index + 1 { runs[..size] == before[..size] }
     proof a_run_in_the_text(runs, sheets, index)
   }
 }
@@ -488,8 +477,6 @@ fn Listing.fill(self, edit piece: Piece, number: Size) {
     if position == from { piece.first = (from - begin) % width }
     (first, end) = ((position - begin) / width, (min(run.end, to) - begin).ceil_div(width))
     prove 0 <= first <= end <= run.count
-    prove from - piece.first + at == begin + first * width
-      and min(run.end, to) <= begin + end * width <= run.end
 
     // A second width covers any later piece's first line, so the buffer seldom has to grow again.
     if piece.buffer.size < piece.first + piece.size + width + pages.overrun {
@@ -537,7 +524,6 @@ inline fn Listing.write_lines(
     a_run_has_even_lines(run, @sheets)
     a_run_in_the_text(@runs, @sheets, index)
     some_even_lines(run.patterns(@sheets), run.ending(@sheets), run.width(@sheets), first, end)
-    prove lines.ending_for(sheet.shape) == run.ending(@sheets)
   }
 
   sheet.pages[run.page].write(lines, sheet.shape, sheet.tail_symbols, edit found, edit out)

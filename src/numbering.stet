@@ -67,7 +67,6 @@ pub proof fn every_state_has_its_own_number(numbering: Numbering, state: State, 
 
   is_in_its_block(numbering, state)
   is_in_its_block(numbering, other)
-  bits.equal_by_halves(state.landings, other.landings, numbering.near_bits)
 }
 
 pub inline fn Numbering.number_of(self, state: State) -> Int {

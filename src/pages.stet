@@ -251,21 +251,16 @@ inline fn blocks_of(draft: Draft) -> List<Block> {
   var cell = 0
   for index, row in draft.rows {
     invariant cell == draft.first_cells[index] and blocks.size == draft.cell_count.ceil_div(64)
-    invariant every block in blocks { block.heads_before == 0 }
     invariant every other in 0..draft.cell_count {
       is_first(blocks, other) == (other < cell and draft.first_cells.has(other))
     }
 
-    proof bits.with_one_more(blocks[cell / 64].firsts, cell % 64)
     blocks[cell / 64].firsts |= u64(1) << (cell % 64)
     cell += row.size()
   }
 
   for index in 1..blocks.size {
     invariant blocks.size == draft.cell_count.ceil_div(64) and are_counted(blocks, index)
-    invariant every other in 0..draft.cell_count {
-      is_first(blocks, other) == draft.first_cells.has(other)
-    }
 
     before = blocks[index - 1]
     blocks[index].heads_before = before.heads_before + u32(before.firsts.count_ones())
@@ -306,8 +301,6 @@ inline fn fill_cells(
     unused = ~head.throws.le_bytes()[index]
     heights = column[first..first + lanes]
     for k in 0..lanes {
-      invariant every level in levels { level > 0 }
-
       levels[k] += u8((heights[k] & unused).count_ones()) * (height_reward / score_step)
     }
   }
@@ -336,11 +329,6 @@ simd fn groups_of(cells: [Level], block_count: Size) -> List<Group> {
 
   var groups = List<Group>()
   for number in Int(lowest)..Int(highest) + 1 {
-    invariant every group in groups {
-      0 < group.level < number
-        and group.count == cells_at(cells, group.level, 0, 64 * block_count).size
-    }
-
     invariant every cell in 0..64 * block_count {
       groups_at(groups, cells[cell]) == Int(0 < cells[cell] < number)
     }
@@ -428,8 +416,6 @@ pub fn Page.write(
       spec more = @throws_in_each(64 * block, wanted)
       prove more == all[max(seen, lines.first)..min(seen + count, lines.end)]
       @write_cells(u32(block), wanted, lines, shape, tail_symbols, edit out[at..])
-      prove lines_of(done + more, lines.ending_for(shape))
-        == lines_of(done, lines.ending_for(shape)) + lines_of(more, lines.ending_for(shape))
       spec done = done + more
     }
 

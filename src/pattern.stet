@@ -90,8 +90,6 @@ pub fn Pattern.states(self) -> List<State> {
   var states = List<State>(), state = @start
   for beat, throw in @throws {
     invariant played(@start, @throws, beat) == state
-    invariant states.size == beat
-      and every earlier in 0..beat { states[earlier] == @state_at(earlier) }
 
     states.push(state)
     state = state.after(throw)

@@ -75,7 +75,6 @@ fn best_from(
 
   var ranking = Ranking { limit, lowest_score, lowest_wanted: lowest_score }
   for period in shortest..longest + 1 {
-    invariant ranking.limit == limit and ranking.lowest_score == lowest_score
     invariant every entry in ranking.entries {
       is_listed(entry.pattern, query, shortest, period - 1)
     }

@@ -66,10 +66,12 @@ pub proof fn no_other_reading_is_kept(
   differences_land(state_at(start, throws, beat), other_start, other, other.size)
   prove other_start == state_at(start, throws, beat)
   if beat > 0 {
-    readings_add_up(throws, beat, throws.size - beat)
     prove state_at(other_start, other, throws.size - beat) == start
-    prove comes_after(throws, other) and comes_after(other, throws)
-    dictionary_order(throws, other, throws)
+
+    // Each reading would have to come after the other.
+    prove comes_after(throws, other) and comes_after(other, throws) by {
+      readings_add_up(throws, beat, throws.size - beat)
+    }
   }
 }
 

@@ -51,8 +51,6 @@ pub spec fn Tally.is_of(self, throws: [Throw]) -> Bool {
 pub proof fn tally_of_one_more(tally: Tally, throws: [Throw], throw: Throw) {
   require tally.is_of(throws)
   claim if tally.plus(throw) returns more { more.is_of(throws + [throw]) }
-
-  prove has(rest_throws, throw) == (throw == 0 or throw == 2) by bits
 }
 
 pub inline fn Tally.plus(self, throw: Throw) -> Tally {

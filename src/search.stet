@@ -52,7 +52,6 @@ pub fn Search.new(limits: Limits, origins: [State]) -> Search {
   words = numbering.size.ceil_div(64)
   var marks = List.filled(numbering.size, unreached), newest = List.filled(words, u64(0))
   for done, state in origins {
-    invariant marks.size == numbering.size and newest.size == words
     invariant every number, mark in marks {
       mark == if has_number(newest, number) { origin } else { unreached }
     }
@@ -110,7 +109,6 @@ pub fn Search.advance(edit self) {
 
     var left = @newest[index]
     while left != 0 {
-      invariant @continues(old self)
       invariant every state: State {
         bit = @numbering.number(state) - 64 * index
         if @is_within(state, @depth) and bit < 64 and not has(left, bit) { @is_thrown_from(state) }
@@ -140,9 +138,7 @@ inline fn Search.throw_from(edit self, state: State) {
   claim @continues(old self) and @is_thrown_from(state)
 
   var left = state.throws() & @allowed
-  proof bits.in_both(state.throws(), @allowed)
   while left != 0 {
-    invariant @continues(old self)
     invariant every throw in 0..64 {
       if has(left, throw) { has(state.throws(), throw) and has(@allowed, throw) }
     }
@@ -155,7 +151,6 @@ inline fn Search.throw_from(edit self, state: State) {
       }
     }
 
-    proof bits.without_lowest(left)
     @reach(state, Throw(left.trailing_zeros()))
     left &= left - 1
   }
@@ -195,7 +190,6 @@ pub fn Search.way_to(self, goal: State) -> (State, List<Throw>) {
   claim result.1.size == @depth_of(goal)
 
   var state = goal, throws = List<Throw>()
-  proof ways.no_throws(@allowed, goal, goal)
   loop {
     invariant @is_marked(state) and throws.size + @depth_of(state) == @depth_of(goal)
     invariant leads(@allowed, state, throws.reversed(), goal)
@@ -210,7 +204,6 @@ pub fn Search.way_to(self, goal: State) -> (State, List<Throw>) {
 
     state = state.before(mark - 1)
     proof ways.add_first(@allowed, state, mark - 1, throws.reversed(), goal)
-    prove (throws + [mark - 1]).reversed() == [mark - 1] + throws.reversed()
     throws.push(mark - 1)
   }
 
@@ -259,6 +252,5 @@ inline fn set_bit(edit words: [u64], number: Size) {
     has_number(words, other) == (other == number or has_number(old words, other))
   }
 
-  proof bits.with_one_more(words.get(number / 64) else 0, number % 64)
   words[number / 64] |= u64(1) << (number % 64)
 }

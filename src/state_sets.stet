@@ -101,7 +101,6 @@ pub fn Sets.lowest(self, set: SetId) -> State? {
     if @holds(set, landings) { result is some(state) and state.landings <= landings }
   }
 
-  prove knows_lowest(@splits, set)
   if set == no_states { none } else { State { landings: @splits[set].lowest } }
 }
 
@@ -114,13 +113,9 @@ pub fn Sets.contains(self, set: SetId, state: State) -> Bool {
   for beat in 0..state.landings.bit_width() {
     invariant @has_set(rest) and @holds(rest, state.landings >> beat) == @holds(set, state.landings)
 
-    proof is_its_halves(@splits, rest)
-    prove (state.landings >> beat) >> 1 == state.landings >> (beat + 1) by bits
     rest = if state.lands_on(beat) { @splits[rest].if_landing } else { @splits[rest].if_free }
   }
 
-  prove state.landings >> state.landings.bit_width() == 0 by bits
-  prove knows_lowest(@splits, rest)
   rest != no_states and @splits[rest].lowest == 0
 }
 
@@ -152,7 +147,6 @@ fn Sets.only(edit self, state: State) -> SetId {
   }
 
   var set = empty_schedule
-  prove state.landings >> state.landings.bit_width() == 0 by bits
   for beat in reverse 0..state.landings.bit_width() {
     invariant @allowed == old @allowed and extends(@splits, old @splits) and @has_set(set)
     invariant every landings: u64 {
@@ -230,7 +224,6 @@ pub fn Sets.after_a_throw(edit self, set: SetId) -> SetId {
     }
   }
 
-  proof is_its_halves(@splits, set)
   prove every state: State {
     @reaches(set, state)
       == (has(@allowed, 0) and @holds(@splits[set].if_free, state.landings)
@@ -347,5 +340,4 @@ pub proof fn every_throw_is_made(sets: Sets, set: SetId, state: State, throw: Th
   claim sets.reaches(set, state.after(throw))
 
   prove landings_before(state.after(throw), throw) == state.landings by bits
-  prove sets.reaches_by(set, state.after(throw), throw)
 }

@@ -202,7 +202,6 @@ fn Plan.count_not_below(edit self, state: State, bound: [Throw]) -> Int {
   spec higher = row_down_to(@course, state, bound.size, limit + 1).size
   end = max(choices.bit_width(), limit + 1)
   for throw in Int(limit) + 1..end {
-    invariant @extends(old self, bound.size)
     invariant count + row_down_to(@course, state, bound.size, throw).size == higher
 
     if has(choices, throw) {
@@ -210,10 +209,7 @@ fn Plan.count_not_below(edit self, state: State, bound: [Throw]) -> Int {
     }
   }
 
-  proof {
-    bits.none_past_width(choices)
-    rows.no_choice_between(@course, state, bound.size, end, 64)
-  }
+  proof rows.no_choice_between(@course, state, bound.size, end, 64)
 
   if has(choices, limit) { count += @count_not_below(state.after(limit), bound[1..]) }
   count
@@ -252,7 +248,6 @@ pub fn Plan.into_tails(take self, tail_size: TailSize) -> Tails {
     invariant tails.begin_with(@tails[size - 1], size - 1, @course)
 
     var longer = Tails.blank(@counts[size], size, height), at = 0
-    proof unfold make_up(@parts[size], @tails[size], @tails[size - 1], @course)
     for done, part in @parts[size] {
       invariant at == (@parts[size].get(done - 1)?.end() else 0) and at <= @tails[size].size
       invariant longer.begin_with(@tails[size][..at], size, @course)
@@ -363,7 +358,6 @@ inline fn put_word(edit words: [u8], at: Int, symbol: u8, others: [u8], from: In
   require 0 <= from <= others.size - 8
   claim is_put(old words, words, at, symbol, others, from)
 
-  proof loaded_word_has_bytes(others, from)
   words.store_le64(at, (others.load_le64(from) <<% 8) | u64(symbol))
 }
 

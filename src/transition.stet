@@ -123,13 +123,11 @@ fn bridge(gap: Gap, height: Throw) -> List<Throw> {
   claim every throw in result { throw <= height }
 
   var state = gap.start, throws = List<Throw>()
-  proof ways.no_throws(any_throw, state, state)
   for beat in 0..gap.beats {
+    // What's left of the gap can always be bridged too.
     invariant can_be_bridged(state, gap.goal, gap.beats - beat, height)
-    invariant leads(any_throw, gap.start, throws, state)
 
     throw = bridging_throw(state, gap.goal, gap.beats - beat, height)
-    prove has(any_throw, throw) by bits
     proof ways.add_last(any_throw, gap.start, throws, state, throw)
     throws.push(throw)
     state = state.after(throw)
@@ -166,7 +164,6 @@ fn bridging_throw(state: State, goal: State, beats_left: Size, height: Throw) ->
 
   prove if to_goal > height { 0 <= within_gap <= height } by bits
   throw = Throw(if to_goal <= height { to_goal } else { within_gap })
-  proof bits.lowest_from(useful, beats_left)
   proof bits.highest_in_mask(useful, (u64(1) << beats_left) - 1)
   prove has(useful, throw)
   proof only_hopeless_throws_are_skipped(state, goal, beats_left, throw)

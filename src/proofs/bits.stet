@@ -27,9 +27,7 @@ pub proof fn count_past_low_ones(word: u64, size: Int) {
   claim (word >> size).count_ones() == word.count_ones() - size
 
   if size > 0 {
-    prove ~word & ((u64(1) << (size - 1)) - 1) == 0 by bits
     count_past_low_ones(word, size - 1)
-    count_by_halving(word >> (size - 1))
     prove (word >> (size - 1)) >> 1 == word >> size and (word >> (size - 1)) & 1 == 1 by bits
   }
 }
@@ -43,15 +41,9 @@ pub proof fn count_fits_span(word: u64) {
   count_by_halving(word)
   if word > 1 {
     count_fits_span(word >> 1)
-    prove word.bit_width() == (word >> 1).bit_width() + 1 by bits
     prove word.trailing_zeros()
       == if word & 1 == 1 { 0 } else { (word >> 1).trailing_zeros() + 1 } by bits
   }
-}
-
-pub proof fn lowest_from(word: u64, from: Int) {
-  require 0 <= from < 64
-  claim word >> from == 0 or has(word, from + (word >> from).trailing_zeros()) by bits
 }
 
 pub proof fn highest_in_mask(word: u64, mask: u64) {
@@ -68,17 +60,6 @@ pub proof fn equal_by_halving(word: u64, other: u64, shift: Int) {
   require 0 <= shift < 63
   claim (word == other >> shift)
     == (word >> 1 == other >> (shift + 1) and (word & 1 == 1) == has(other, shift)) by bits
-}
-
-pub proof fn value_by_halving(word: u64) {
-  claim word == 2 * (word >> 1) + (word & 1) and word & 1 <= 1
-}
-
-pub proof fn equal_by_halves(word: u64, other: u64, size: Int) {
-  require 0 <= size < 64
-
-  spec low = (u64(1) << size) - 1
-  claim (word == other) == (word >> size == other >> size and word & low == other & low) by bits
 }
 
 pub proof fn count_by_halves(word: u64, size: Int) {
@@ -122,11 +103,6 @@ pub proof fn in_both(word: u64, other: u64) {
   } by bits
 }
 
-pub proof fn fits_its_width(word: u64, size: Int) {
-  require 0 <= size < 64
-  claim (word >> size == 0) == (word.bit_width() <= size) by bits
-}
-
 // The sum of the positions of the set bits. For a set of throws, that's the sum of the throws.
 pub spec fn position_sum(word: u64) -> Int {
   opaque
@@ -146,23 +122,12 @@ pub proof fn sums_with_one_more(word: u64, added: Int) {
 
   count_by_halving(word)
   count_by_halving(more)
-  unfold position_sum(word)
-  unfold position_sum(more)
   if added == 0 {
     prove more >> 1 == word >> 1 and more & 1 == 1 and word & 1 == 0 by bits
   } else {
-    prove not has(word >> 1, added - 1) and more & 1 == word & 1 by bits
     prove more >> 1 == (word >> 1) | (u64(1) << (added - 1)) by bits
     sums_with_one_more(word >> 1, added - 1)
   }
-}
-
-pub proof fn count_of_part(part: u64, word: u64) {
-  require part & ~word == 0
-  claim part.count_ones() <= word.count_ones()
-
-  count_in_and_out_of_mask(word, part)
-  prove word & part == part by bits
 }
 
 pub proof fn width_of_part(part: u64, word: u64) {
@@ -177,12 +142,6 @@ pub proof fn in_just_one(word: u64, other: u64) {
 
   claim (word & ~other == 0)
     == every index in 0..64 { has(other, index) or not has(word, index) } by bits
-}
-
-pub proof fn in_either(word: u64, other: u64) {
-  claim every index in 0..64 {
-    has(word | other, index) == (has(word, index) or has(other, index))
-  } by bits
 }
 
 pub proof fn shifted(word: u64, shift: Int) {
@@ -206,10 +165,4 @@ pub proof fn count_up_to(word: u64, index: Int) {
 
   spec below = if index == 0 { u64(0) } else { word <<% (64 - index) }
   claim (word <<% (63 - index)).count_ones() == below.count_ones() + Int(has(word, index))
-
-  prove below & 1 == 0 and not has(below >> 1, 63) by bits
-  prove word <<% (63 - index)
-    == if has(word, index) { (below >> 1) | (u64(1) << 63) } else { below >> 1 } by bits
-  count_by_halving(below)
-  sums_with_one_more(below >> 1, 63)
 }

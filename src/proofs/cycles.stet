@@ -59,15 +59,7 @@ proof fn wanted_patterns_can_begin(course: Course, path: [Throw], lowest_score: 
 proof fn steps_have_the_states(walk: Walk) {
   claim every beat, step in walk.steps {
     step.state == state_at(walk.course.start, walk.throws, beat)
-  } by {
-    unfold step.follows(walk.course, walk.throws[..beat])
-    paths.same_so_far(walk.course.start, walk.throws[..beat], walk.throws)
   }
-}
-
-proof fn the_ground_state_comes_back(balls: Throw, period: Period) {
-  spec ground = State.ground(balls)
-  claim ground.balls() == balls and ground.can_become(ground, period) by bits
 }
 
 proof fn a_first_step(course: Course, step: Step) {
@@ -86,7 +78,6 @@ proof fn a_first_step(course: Course, step: Step) {
   }
 
   ways.no_throws(course.query.limits.allowed(), start, start)
-  prove can_begin(course, []) and is_rival(start, [], none) and step.tally.is_of([])
   if step.untried == all { a_new_step(course, [], step) }
 }
 
@@ -114,12 +105,9 @@ proof fn a_new_step(course: Course, path: [Throw], step: Step) {
     paths.one_more_throw(course, path, step.rival, throws[path.size])
   }
 
-  unfold can_begin(course, path)
   prove every throw: Throw {
     has(step.untried, throw) == is_choice(course, path, step.rival, throw)
   } by {
-    bits.in_both(hopeful, course.query.limits.allowed())
-    bits.in_both(all, (u64(2) << Int(limit)) - 1)
     prove has((u64(2) << Int(limit)) - 1, throw) == (throw <= limit) by bits
     if step.state.can_throw(throw) {
       only_hopeless_throws_are_skipped(step.state, course.start, course.period - path.size, throw)

@@ -64,10 +64,7 @@ proof fn a_tied_path_repeats(start: State, throws: [Throw], rival: Int, end: Int
   decreases beat
   claim throws[beat] == throws[beat % rival]
 
-  if beat >= rival {
-    a_tied_path_repeats(start, throws, rival, end, beat - rival)
-    prove (beat - rival) % rival == beat % rival
-  }
+  if beat >= rival { a_tied_path_repeats(start, throws, rival, end, beat - rival) }
 }
 
 proof fn tied_while_it_repeats(start: State, head: [Throw], tail: [Throw], rival: Int, beats: Int) {
@@ -89,7 +86,6 @@ proof fn tied_while_it_repeats(start: State, head: [Throw], tail: [Throw], rival
   if beats > 0 { tied_while_it_repeats(start, head, tail, rival, beats - 1) }
   if is_tied(start, throws, rival, end) {
     a_tied_path_repeats(start, throws, rival, end, end - rival)
-    prove (end - rival) % rival == end % rival
   }
 }
 
@@ -107,13 +103,6 @@ proof fn the_rival_is_out_below_its_repeat(start: State, head: [Throw], tail: [T
   } by {
     tied_while_it_repeats(start, head, tail, rival, beats)
   }
-
-  prove every end in rival..throws.size {
-    if falls_behind_at(start, throws, rival, end) { comes_after(repeat, tail) }
-  } by {
-    prove end >= head.size
-    tied_while_it_repeats(start, head, tail, rival, end - head.size)
-  }
 }
 
 // A later reading goes the way of the one that began a rival's length sooner.
@@ -130,12 +119,7 @@ proof fn out_with_the_rival(
   claim is_out(start, throws, later)
 
   last = min(end, other_end + rival)
-  prove every beat in later..last { throws[beat] == throws[beat - later] } by {
-    prove throws[beat] == throws[beat - rival]
-  }
-
-  prove throws[last] <= throws[last - rival] <= throws[last - later]
-  if state_at(start, throws, later) == start { prove falls_behind_at(start, throws, later, last) }
+  prove every beat in later..last { throws[beat] == throws[beat - later] }
 }
 
 proof fn the_head_is_out_with_its_rival(
@@ -154,7 +138,6 @@ proof fn the_head_is_out_with_its_rival(
 
   if first > rival and state_at(start, throws, first) == start {
     the_head_is_out_with_its_rival(allowed, start, throws, head_size, rival, first - rival)
-    ways.each_beat(allowed, start, throws, start, first)
     paths.tied_states(start, throws, rival, head_size, first)
     prove every end in rival..throws.size {
       every other_end in first - rival..throws.size {
@@ -171,9 +154,7 @@ proof fn the_head_is_out_with_its_rival(
 
 proof fn openings_compare_as_readings(rest: [Throw], head: [Throw]) {
   require rest.size <= min(head.size, 5)
-  claim (opening_number(rest) < opening_number(head)) == comes_after(head, rest) by {
-    cases rest.size
-  }
+  claim (opening_number(rest) < opening_number(head)) == comes_after(head, rest)
 }
 
 proof fn every_rival_is_below(course: Course, tail: [Throw], opening: Int) {
@@ -182,11 +163,7 @@ proof fn every_rival_is_below(course: Course, tail: [Throw], opening: Int) {
       if is_a_round(course, tail[beat..]) { opening_number(tail[beat..]) < opening }
     })
 
-  if tail.size > 0 {
-    every_rival_is_below(course, tail[1..], opening)
-    prove every beat in 1..tail.size { tail[1..][beat - 1..] == tail[beat..] }
-    prove every beat in 1..tail.size - 1 { tail[1..][beat..] == tail[beat + 1..] }
-  }
+  if tail.size > 0 { every_rival_is_below(course, tail[1..], opening) }
 }
 
 proof fn a_reading_from_the_tail(course: Course, head: [Throw], tail: [Throw], beat: Int) {
@@ -203,7 +180,6 @@ proof fn a_reading_from_the_tail(course: Course, head: [Throw], tail: [Throw], b
   (start, first) = (course.start, head.size + beat)
   state = state_at(start, throws, first)
   ways.cut_in_two(allowed, start, throws, start, first)
-  prove throws[first..] == rest
   if is_a_round(course, rest) { ways.only_one_start(allowed, state, start, rest, start, 0) }
   prove is_a_round(course, rest) == (state == start)
   openings_compare_as_readings(rest, head)
@@ -216,12 +192,6 @@ proof fn a_reading_from_the_tail(course: Course, head: [Throw], tail: [Throw], b
 
     prove every end in first..throws.size {
       if falls_behind_at(start, throws, first, end) { comes_after(head, rest) }
-    } by {
-      prove every earlier in 0..end - first { head[earlier] == rest[earlier] } by {
-        prove throws[first + earlier] == throws[earlier]
-      }
-
-      prove head[end - first] > rest[end - first]
     }
   }
 }
@@ -235,7 +205,6 @@ proof fn an_opening_is_above_zero(course: Course, head: [Throw], tail: [Throw]) 
   claim opening_number(head) > 0
 
   (allowed, start) = (course.query.limits.allowed(), course.start)
-  unfold course.query.lists(start, throws)
   paths.a_listed_pattern_has_a_start(course, throws)
   ways.each_beat(allowed, start, throws, start, 0)
   if start.balls() == 0 and throws.size > 1 {
@@ -258,7 +227,6 @@ proof fn readings_from_the_head(course: Course, head: [Throw], rival: Size?, tai
     == beats_the_rival(head, rival, tail)
 
   paths.same_so_far(start, head, throws)
-  unfold is_rival(start, head, rival)
   prove every first in 1..head.size + 1 {
     is_out(start, throws, first) or is_tied(start, head, first, head.size)
   } by {
@@ -306,20 +274,15 @@ pub proof fn a_head_and_a_tail(course: Course, head: [Throw], rival: Size?, tail
   allowed = course.query.limits.allowed()
   unfold can_begin(course, head)
   unfold course.query.lists(start, throws)
-  unfold is_tail(course, middle, tail)
   ways.the_second_part(allowed, start, head, middle, tail, start)
   every_rival_is_below(course, tail, opening_number(head))
   if course.query.lists(start, throws) { an_opening_is_above_zero(course, head, tail) }
-  if tail.is_empty() {
-    prove throws == head
-    paths.a_whole_path_is_listed(course, head)
-  } else if leads(allowed, start, throws, start) {
+  if tail.is_empty() {} else if leads(allowed, start, throws, start) {
     paths.same_so_far(start, head, throws)
     prove every beat in head.size..throws.size + 1 {
       state_at(start, throws, beat) == state_at(middle, tail, beat - head.size)
     }
 
-    prove stays_above(start, throws) == is_tail(course, middle, tail)
     kept_if_the_others_are_out(start, throws)
     readings_from_the_head(course, head, rival, tail)
     prove every beat in 1..tail.size {

@@ -45,7 +45,6 @@ proof fn a_row_finishes_each_pattern_once(
   } by {
     if head.is_prefix_of(throws) {
       tail = throws[head.size..]
-      prove head + tail == throws
       rows.each_tail_once(course, middle, size, tail)
       if tail.size == size { joins.a_head_and_a_tail(course, head, rival, tail) }
     }
@@ -177,21 +176,6 @@ spec fn differ_only_in_ends(runs: [Run], others: [Run]) -> Bool {
     and every index, run in runs { run == Run { ..others[index], end: run.end } }
 }
 
-proof fn ends_are_ignored(
-  runs: [Run],
-  others: [Run],
-  sheets: [Sheet],
-  start: State,
-  throws: [Throw],
-) {
-  require differ_only_in_ends(runs, others)
-  claim times_in_runs(runs, sheets, start, throws) == times_in_runs(others, sheets, start, throws)
-
-  if runs.size > 0 {
-    ends_are_ignored(runs[1..], others[1..], sheets, start, throws)
-  }
-}
-
 proof fn lines_are_counted_by_runs(runs: [Run], sheets: [Sheet], start: State, throws: [Throw]) {
   claim times_in_lines(runs.flat_map(run => run.lines(sheets)), start, throws)
     == times_in_runs(runs, sheets, start, throws)
@@ -218,7 +202,6 @@ proof fn runs_are_their_lines(runs: [Run], sheets: [Sheet]) {
 
   if runs.first() is some(first) {
     runs_are_their_lines(runs[1..], sheets)
-    a_run_has_even_lines(first, sheets)
     lines_with_one_ending(first.lines(sheets), first.patterns(sheets), first.ending(sheets))
   }
 }
@@ -241,10 +224,6 @@ proof fn some_even_lines(patterns: [List<Throw>], ending: [u8], width: Int, firs
   size_of_even_lines(patterns[..first], ending, width)
   size_of_even_lines(patterns[first..end], ending, width)
   prove patterns == patterns[..first] + patterns[first..end] + patterns[end..]
-  prove text
-    == lines_of(patterns[..first], ending)
-      + lines_of(patterns[first..end], ending)
-      + lines_of(patterns[end..], ending)
 }
 
 proof fn a_run_has_even_lines(run: Run, sheets: [Sheet]) {
@@ -253,13 +232,6 @@ proof fn a_run_has_even_lines(run: Run, sheets: [Sheet]) {
   claim every throws in run.patterns(sheets) { throws.size == sheets[run.sheet].shape.period() }
   claim run.text(sheets).size == run.count * run.width(sheets)
 
-  sheet = sheets[run.sheet]
-  pages.a_group_knows_its_lines(
-    sheet.pages[run.page],
-    Group { level: run.level, count: run.count },
-    sheet.shape,
-    sheet.tail_symbols,
-  )
   size_of_even_lines(run.patterns(sheets), run.ending(sheets), run.width(sheets))
 }
 
@@ -270,10 +242,4 @@ proof fn a_run_in_the_text(runs: [Run], sheets: [Sheet], index: Int) {
   spec from = text_of_runs(runs[..index], sheets).size
   spec to = text_of_runs(runs[..index + 1], sheets).size
   claim from <= to <= text.size and text[from..to] == runs[index].text(sheets)
-
-  prove runs[..index + 1] == runs[..index] + [runs[index]]
-    and runs == runs[..index + 1] + runs[index + 1..]
-  prove text_of_runs(runs[..index + 1], sheets)
-    == text_of_runs(runs[..index], sheets) + runs[index].text(sheets)
-  prove text == text_of_runs(runs[..index + 1], sheets) + text_of_runs(runs[index + 1..], sheets)
 }

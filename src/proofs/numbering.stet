@@ -54,7 +54,6 @@ proof fn halves_are_split(landings: Landings, near_bits: NearBits, height: Throw
   claim Int(far).count_ones() + Int(near).count_ones() == landings.count_ones()
 
   bits.count_by_halves(landings, near_bits)
-  prove Int(far).count_ones() == far.count_ones() and Int(near).count_ones() == near.count_ones()
 }
 
 proof fn halves_are_joined(far: Int, near: u32, near_bits: NearBits, height: Throw) {

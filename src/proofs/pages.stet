@@ -50,8 +50,6 @@ proof fn pairs_are_counted(
 
   if tails.last() is some(tail) {
     pairs_are_counted(head, tails[..tails.size - 1], head_number, first_tail, course, throws)
-    prove tails == tails[..tails.size - 1] + [tail]
-    prove (head + tail == throws) == (head.is_prefix_of(throws) and throws[head.size..] == tail)
   }
 }
 
@@ -138,7 +136,6 @@ proof fn the_next_cells(cells: [Level], level: Level, first: Int, end: Int, coun
 
   cells_of_a_slice(cells, level, first, end, end - first)
   cells_in_two_parts(cells, level, 0, first, end)
-  cells_in_two_parts(cells, level, 0, end, count)
 }
 
 // The positions of the set bits, from the lowest up, if bit 0 is at `base`.

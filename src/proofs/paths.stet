@@ -82,8 +82,6 @@ pub proof fn same_so_far(start: State, path: [Throw], longer: [Throw]) {
   claim every beat in 0..path.size + 1 {
     played(start, longer, beat) == played(start, path, beat)
       and state_at(start, longer, beat) == state_at(start, path, beat)
-  } by {
-    ways.later_throws_are_ignored(start, path, longer, beat)
   }
 
   claim every end in 0..path.size + 1 {
@@ -110,11 +108,6 @@ proof fn the_rival_is_the_strictest(start: State, path: [Throw], rival: Int, lat
   claim path[path.size - rival] <= path[path.size - later]
 
   tied_states(start, path, rival, path.size, later)
-  prove every beat in later - rival..path.size - rival {
-    path[beat] == path[beat - (later - rival)]
-  } by {
-    prove path[beat + rival] == path[beat] and path[beat + rival] == path[beat + rival - later]
-  }
 
   prove is_tied(start, path, later - rival, path.size - rival)
 }
@@ -128,8 +121,6 @@ pub proof fn ties_after_a_throw(start: State, path: [Throw], throw: Throw) {
 
   claim is_tied(start, longer, longer.size, longer.size)
     == (state_at(start, longer, longer.size) == start)
-
-  same_so_far(start, path, longer)
 }
 
 // It's enough to follow the rival.
@@ -159,8 +150,6 @@ pub proof fn rival_after_a_throw(
 
   same_so_far(start, path, longer)
   ties_after_a_throw(start, path, throw)
-  unfold is_rival(start, path, rival)
-  prove (limit is none) == (rival is none)
   prove every first in 1..longer.size {
     if is_tied(start, path, first, path.size) {
       limit is some(most) and most <= path[path.size - first]
@@ -174,8 +163,6 @@ pub proof fn rival_after_a_throw(
       the_rival_is_the_strictest(start, path, earliest, first)
     }
   }
-
-  prove if rival is some(first) { is_tied(start, longer, first, path.size) }
 }
 
 // The tests that the search makes of one more throw are exactly the right ones.
@@ -210,7 +197,6 @@ pub proof fn one_more_throw(course: Course, path: [Throw], rival: Size?, throw: 
   (allowed, end) = (course.query.limits.allowed(), state_at(start, path, path.size))
   unfold can_begin(course, path)
   unfold can_begin(course, longer)
-  unfold is_choice(course, path, rival, throw)
   same_so_far(start, path, longer)
   rival_after_a_throw(allowed, start, path, rival, throw)
   if is_choice(course, path, rival, throw) {
@@ -219,9 +205,7 @@ pub proof fn one_more_throw(course: Course, path: [Throw], rival: Size?, throw: 
     ways.balls_are_kept(start, longer, longer.size)
     if longer.size == course.period { ways.no_gap_is_no_difference(state, start) }
     prove can_begin(course, longer) == passes
-  } else if can_begin(course, longer) {
-    ways.each_beat(allowed, start, longer, state, path.size)
-  }
+  } else if can_begin(course, longer) {}
 }
 
 pub proof fn a_prefix_can_begin(course: Course, path: [Throw], longer: [Throw]) {
@@ -229,7 +213,6 @@ pub proof fn a_prefix_can_begin(course: Course, path: [Throw], longer: [Throw]) 
   claim can_begin(course, path)
 
   (allowed, start) = (course.query.limits.allowed(), course.start)
-  unfold can_begin(course, longer)
   same_so_far(start, path, longer)
   if path.size < longer.size {
     end = state_at(start, longer, longer.size)
@@ -245,8 +228,6 @@ pub proof fn a_prefix_can_begin(course: Course, path: [Throw], longer: [Throw]) 
     )
     prove leads(allowed, start, path, state_at(start, path, path.size))
     prove is_never_beaten(start, path)
-  } else {
-    prove path == longer
   }
 }
 
@@ -259,29 +240,7 @@ proof fn falls_behind(start: State, throws: [Throw], first: Int, end: Int) {
   decreases throws.size - end
   claim comes_after(throws, reading_from(throws, first))
 
-  if throws[end] == throws[end - first] {
-    falls_behind(start, throws, first, end + 1)
-  } else {
-    reading = reading_from(throws, first)
-    prove every beat in 0..end - first { throws[beat] == reading[beat] } by {
-      prove throws[beat + first] == throws[beat]
-    }
-
-    prove throws[end - first] > reading[end - first]
-  }
-}
-
-proof fn a_kept_reading_is_not_beaten(start: State, throws: [Throw], first: Int, end: Int) {
-  require is_kept_reading(start, throws),
-    is_tied(start, throws, first, end),
-    1 <= first <= end < throws.size
-  claim throws[end] <= throws[end - first]
-
-  reading = reading_from(throws, first)
-  prove comes_after(throws, reading) and reading[end - first] == throws[end]
-  prove every beat in 0..end - first { throws[beat] == reading[beat] } by {
-    prove throws[beat + first] == throws[beat]
-  }
+  if throws[end] == throws[end - first] { falls_behind(start, throws, first, end + 1) }
 }
 
 // If the cycle is both UW and WX, then it can't come after both WU and XW.
@@ -292,23 +251,7 @@ proof fn a_kept_reading_ends_untied(start: State, throws: [Throw], first: Int) {
   claim not is_tied(start, throws, first, throws.size)
 
   if is_tied(start, throws, first, throws.size) {
-    overlap = throws.size - first
-    (one, other) = (reading_from(throws, first), reading_from(throws, overlap))
     tied_states(start, throws, first, throws.size, throws.size)
-    prove state_at(start, throws, overlap) == start
-    prove comes_after(throws, one) and comes_after(throws, other)
-    prove every beat in 0..overlap { throws[beat] == one[beat] } by {
-      prove throws[beat + first] == throws[beat]
-    }
-
-    readings.order_of_parts(throws[..overlap], throws[overlap..], throws[first..], throws[..first])
-    readings.order_of_parts(throws[..first], throws[first..], throws[overlap..], throws[..overlap])
-    prove throws[..overlap] == throws[first..]
-    prove throws[..overlap] + throws[overlap..] == throws
-      and throws[..first] + throws[first..] == throws
-    prove comes_after(throws[overlap..], throws[..first])
-      and comes_after(throws[..first], throws[overlap..])
-    readings.dictionary_order(throws[..first], throws[overlap..], throws[..first])
   }
 }
 
@@ -321,14 +264,6 @@ pub proof fn kept_by_ties(start: State, throws: [Throw]) {
       and ends_untied(start, throws))
 
   if is_kept_reading(start, throws) {
-    prove every end in 0..throws.size {
-      every first in 1..end + 1 {
-        if is_tied(start, throws, first, end) { throws[end] <= throws[end - first] }
-      }
-    } by {
-      a_kept_reading_is_not_beaten(start, throws, first, end)
-    }
-
     prove every first in 1..throws.size { not is_tied(start, throws, first, throws.size) } by {
       a_kept_reading_ends_untied(start, throws, first)
     }
@@ -364,7 +299,6 @@ pub proof fn a_listed_pattern_has_a_start(course: Course, throws: [Throw]) {
 
   (limits, start) = (course.query.limits, course.start)
   unfold course.query.lists(start, throws)
-  unfold leads(limits.allowed(), start, throws, start)
   ways.a_cycle_stays_under(start, throws, limits.height)
   ways.the_goal_was_in_reach(limits.allowed(), start, throws, start, start, 0, 0)
   ways.each_beat(limits.allowed(), start, throws, start, 0)

@@ -24,9 +24,4 @@ spec fn has_or_outranks(entries: [Entry], limit: Int, pattern: Pattern) -> Bool 
 proof fn the_best_are_counted_first(entries: [Entry], limit: Int, lowest: Int) {
   require are_best_first(entries), count_from(entries, lowest) >= limit >= 1
   claim entries.size >= limit and entries[limit - 1].score >= lowest
-
-  if entries[limit - 1].score < lowest {
-    prove count_from(entries[limit - 1..], lowest) == 0
-    prove count_from(entries[..limit - 1], lowest) < limit
-  }
 }

@@ -105,9 +105,7 @@ proof fn is_ahead_of_the_others(start: State, throws: [Throw], count: Int) {
   if count > 1 {
     (so_far, last) = (first_of(start, throws, count - 1), count - 1)
     is_ahead_of_the_others(start, throws, last)
-    readings_add_up(throws, so_far, throws.size - so_far)
     readings_add_up(throws, last, throws.size - so_far)
-    prove reading_from(throws, 0) == throws and reading_from(throws, last - so_far) != throws
     one_comes_after(reading_from(throws, so_far), reading_from(throws, last), 0)
     prove every other in 0..last {
       if comes_after(reading_from(throws, last), reading_from(throws, so_far))
@@ -133,8 +131,6 @@ proof fn the_first_is_kept(allowed: ThrowSet, start: State, throws: [Throw], fir
   prove every beat in 1..throws.size {
     reading_from(reading_from(throws, first), beat)
       == reading_from(throws, wrapped(first + beat, throws.size))
-  } by {
-    readings_add_up(throws, first, beat)
   }
 }
 

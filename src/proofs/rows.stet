@@ -81,20 +81,14 @@ proof fn a_tail_by_its_first_throw(course: Course, state: State, first: Throw, r
       and is_tail(course, state.after(first), rest))
 
   (allowed, start, tail) = (course.query.limits.allowed(), course.start, [first] + rest)
-  bits.in_both(state.throws_toward(start, tail.size), allowed)
   unfold is_tail(course, state, tail)
   prove state_at(state, tail, 0) == state
   if is_tail(course, state, tail) {
     ways.each_beat(allowed, state, tail, start, 0)
-    ways.the_goal_was_in_reach(allowed, state, tail, start, start, 0, 0)
     ways.the_goal_was_in_reach(allowed, state, tail, start, start, 0, 1)
-    only_hopeless_throws_are_skipped(state, start, tail.size, first)
-    prove is_choice(course, state, tail.size, first)
   }
 
   if is_choice(course, state, tail.size, first) {
-    ways.no_throws(allowed, state, state)
-    ways.add_last(allowed, state, [], state, first)
     ways.the_second_part(allowed, state, [first], state.after(first), rest, start)
     unfold is_tail(course, state.after(first), rest)
   }
@@ -107,9 +101,6 @@ proof fn count_after(throw: Throw, tails: [List<Throw>], tail: [Throw]) {
   if tails.last() is some(last) {
     others = tails[..tails.size - 1]
     count_after(throw, others, tail)
-    prove each_after(throw, tails) == each_after(throw, others) + [[throw] + last]
-      and tails == others + [last]
-    prove ([throw] + last == tail) == (tail.first() == throw and last == tail[1..])
   }
 }
 
@@ -120,9 +111,7 @@ pub proof fn each_tail_once(course: Course, state: State, size: Size, tail: [Thr
   claim row_of(course, state, size).count_of(tail)
     == Int(tail.size == size and is_tail(course, state, tail))
 
-  if size == 0 {
-    ways.no_throws(course.query.limits.allowed(), state, course.start)
-  } else if state.landings >= course.start.landings {
+  if size == 0 {} else if state.landings >= course.start.landings {
     each_tail_once_down_to(course, state, size, 0, tail)
   } else {
     prove state_at(state, tail, 0) == state
@@ -144,10 +133,7 @@ proof fn each_tail_once_down_to(
   if lowest <= max_throw {
     throw = Throw(lowest)
     each_tail_once_down_to(course, state, size, lowest + 1, tail)
-    if tail.size == size {
-      prove [tail[0]] + tail[1..] == tail
-      a_tail_by_its_first_throw(course, state, tail[0], tail[1..])
-    }
+    if tail.size == size { a_tail_by_its_first_throw(course, state, tail[0], tail[1..]) }
 
     if is_choice(course, state, size, lowest) {
       count_after(throw, row_of(course, state.after(throw), size - 1), tail)
@@ -208,6 +194,4 @@ pub proof fn the_lower_tails_come_last(course: Course, state: State, bound: [Thr
 
   a_row_is_in_order(course, state, bound)
   prove row == row[..cut] + row[cut..]
-  prove row[..cut].filter(tail => comes_after(bound, tail)) == []
-  prove row[cut..].filter(tail => comes_after(bound, tail)) == row[cut..]
 }

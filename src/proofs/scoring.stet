@@ -58,7 +58,6 @@ proof fn sets_of_throws(throws: [Throw], done: Int, allowed: ThrowSet) {
   if throws.last() is some(last) {
     others = throws[..throws.size - 1]
     sets_of_throws(others, min(done, others.size), allowed)
-    prove others[..min(done, others.size)] == throws[..min(done, others.size)]
     a_set_grows(set_of(throws[..min(done, others.size)]), set_of(others), last, allowed)
   }
 }
@@ -107,7 +106,6 @@ proof fn a_finish_adds_up(throws: [Throw], done: Int, ceiling: Size, target: Tar
   if done < throws.size {
     (others, last) = (throws[..throws.size - 1], throws[throws.size - 1])
     a_finish_adds_up(others, done, ceiling, target)
-    prove others[..done] == throws[..done] and others[done..] + [last] == throws[done..]
     a_height_is_new_or_not(set_of(throws[..done]), set_of(others), last)
     a_finish_grows(
       finish_of(others, done, ceiling),
@@ -145,7 +143,6 @@ proof fn old_and_new_heights(first: u64, set: u64, allowed: ThrowSet) {
   claim (first | 1).bit_width() <= (set | 1).bit_width()
     and (set | 1).bit_width() == max(set.bit_width(), 1) by bits
 
-  bits.count_in_and_out_of_mask(set & ~rest_throws, first)
   prove set & ~rest_throws & first == first & ~rest_throws by bits
 }
 
@@ -197,8 +194,6 @@ proof fn every_pattern_has_a_finish(tally: Tally, target: Target, beats: Size, s
     if shortfall > 0 and finish.meets(tally, target, beats, shortfall) {
       1 <= finish.count() <= min(beats, choices_after(tally, target).count_ones())
     }
-  } by {
-    bits.count_of_part(finish.heights, choices_after(tally, target))
   }
 }
 
@@ -241,7 +236,6 @@ proof fn none_is_lower(part: u64, set: u64, count: Int, floor: Int) {
   claim count == 0 or without_lowest(set, count - 1).trailing_zeros() < part.bit_width()
 
   if part != 0 {
-    prove set != 0 by bits
     (part_left, set_left) = (part & (part - 1), set & (set - 1))
     lowest = part.trailing_zeros()
     prove part_left & ~set_left == 0
@@ -291,16 +285,12 @@ proof fn limits_on_every_finish(
         and (finish.count() > count or excess <= finish.rests * saved)
     }
   } by {
-    unfold finish.meets(tally, target, beats, shortfall)
-    prove target.allowed.trailing_zeros() <= choices_after(tally, target).trailing_zeros()
-      and saved >= 0 by bits
     none_is_lower(
       finish.heights,
       choices_after(tally, target),
       count,
       target.allowed.trailing_zeros(),
     )
-    prove (beats - finish.count() - finish.rests) * saved >= 0
   }
 }
 
@@ -325,7 +315,5 @@ proof fn a_finish_fits_under(
   unfold finish.meets(tally, target, beats, shortfall)
   none_is_lower(finish.heights, choices, finish.count(), 0)
   prove finish.heights & ~choices == 0 and finish.heights.bit_width() - 1 <= ceiling
-  prove finish.heights & ~affordable == 0 by bits
   none_is_higher(finish.heights, affordable)
-  prove (beats - finish.count()) * (ceiling - finish.ceiling) >= 0
 }

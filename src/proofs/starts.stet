@@ -57,7 +57,6 @@ proof fn the_first_covers_every_start(
   claim partial.covers(state, lanes) == is_start(state, limits, period)
 
   bits.count_by_halving(state.landings)
-  prove state.can_become(state, period) == are_earliest(state.landings, lanes.stride) by bits
   if limits.balls > 0 {
     prove (state.landings & ~partial.open == 1)
       == (state.lands_on(0) and state.landings >> Int(limits.height) == 0) by bits
@@ -67,9 +66,6 @@ proof fn the_first_covers_every_start(
 proof fn earliest_by_beats(beats: u64, stride: Stride) {
   claim are_earliest(beats, stride)
     == every beat in 0..64 { has(beats, beat) or not has(beats, beat + stride) }
-
-  bits.in_just_one(beats >> stride, beats)
-  bits.shifted(beats, stride)
 }
 
 proof fn a_lane_by_beats(lanes: Lanes, beat: Size, later: Int) {
@@ -79,8 +75,6 @@ proof fn a_lane_by_beats(lanes: Lanes, beat: Size, later: Int) {
   claim has(lane, later) == (later == beat or has(lane, later - lanes.stride))
 
   bits.shifted(lanes.first, beat)
-  bits.shifted(lanes.first, lanes.stride)
-  bits.with_one_more(lanes.first <<% lanes.stride, 0)
 }
 
 proof fn a_later_beat_is_free(beats: Landings, lanes: Lanes, beat: Size, later: Int) {
@@ -142,13 +136,6 @@ proof fn closing_leaves_the_earliest(beats: u64, lanes: Lanes, beat: Size) {
   claim are_earliest(beats & ~lane, lanes.stride)
 
   earliest_by_beats(beats, lanes.stride)
-  earliest_by_beats(beats & ~lane, lanes.stride)
-  bits.in_just_one(beats, lane)
-  prove every earlier in 0..64 - lanes.stride {
-    has(lane, earlier + lanes.stride) or not has(lane, earlier)
-  } by {
-    a_lane_by_beats(lanes, beat, earlier + lanes.stride)
-  }
 }
 
 proof fn the_first_open_beat_is_next(landings: u64, open: u64, stride: Stride) {
@@ -156,13 +143,6 @@ proof fn the_first_open_beat_is_next(landings: u64, open: u64, stride: Stride) {
 
   spec beat = open.trailing_zeros()
   claim open == 0 or has(open, beat) and (beat < stride or has(landings, beat - stride))
-
-  if open != 0 {
-    bits.without_lowest(open)
-    bits.in_either(landings, open)
-    earliest_by_beats(landings | open, stride)
-    prove beat < stride or has(landings | open, beat - stride)
-  }
 }
 
 proof fn one_choice_covers_it(partial: Partial, lanes: Lanes, state: State) {
@@ -178,26 +158,10 @@ proof fn one_choice_covers_it(partial: Partial, lanes: Lanes, state: State) {
   prove has(lanes.first <<% partial.beat, partial.beat) by bits
   prove (state.landings & ~fuller.open == fuller.landings)
     == (agrees and state.lands_on(partial.beat)) by bits
-  if state.lands_on(partial.beat) {
-    prove state.landings & ~closed.open != closed.landings by bits
-  } else if are_earliest(state.landings, lanes.stride) {
+  if state.lands_on(partial.beat) {} else if are_earliest(state.landings, lanes.stride) {
     a_lane_ends_at_a_free_beat(state.landings, lanes, partial.beat)
     prove (state.landings & ~closed.open == closed.landings) == agrees by bits
   }
-}
-
-proof fn the_open_beats_have_the_other_balls(partial: Partial, lanes: Lanes, state: State) {
-  require partial.covers(state, lanes)
-
-  spec balls_left = lanes.balls - partial.landings.count_ones()
-  claim balls_left <= partial.open.count_ones()
-    and (balls_left != 0 or state.landings == partial.landings)
-
-  chosen = state.landings & partial.open
-  bits.count_in_and_out_of_mask(state.landings, partial.open)
-  bits.count_of_part(chosen, partial.open)
-  bits.count_by_halving(chosen)
-  prove chosen != 0 or state.landings & ~partial.open == state.landings by bits
 }
 
 proof fn what_a_partial_covers(partial: Partial, lanes: Lanes) {
@@ -226,11 +190,7 @@ proof fn what_a_partial_covers(partial: Partial, lanes: Lanes) {
     if not has_choice {
       partial.covers(state, lanes) == (balls_left == 0 and state.landings == partial.landings)
     }
-  } by {
-    if partial.covers(state, lanes) { the_open_beats_have_the_other_balls(partial, lanes, state) }
   }
 
-  bits.count_by_halving(partial.open)
-  prove partial.open == 0 or partial.beat < max_throw by bits
   prove partial.landings & ~partial.open == partial.landings by bits
 }

@@ -82,24 +82,9 @@ proof fn is_its_halves(splits: [Split], set: SetId) {
   }
 }
 
-proof fn set_is_kept(splits: [Split], more: [Split], set: Int, landings: u64) {
-  require splits.is_prefix_of(more), 0 <= set < splits.size
-  decreases set
-  claim is_in(more, set, landings) == is_in(splits, set, landings)
-
-  half = splits[set].half_for(landings)
-  if half < set { set_is_kept(splits, more, half, landings >> 1) }
-}
-
 proof fn sets_are_kept(splits: [Split], more: [Split]) {
   require splits.is_prefix_of(more)
   claim extends(more, splits)
-
-  prove every set in 0..splits.size {
-    every landings: u64 { is_in(more, set, landings) == is_in(splits, set, landings) }
-  } by {
-    set_is_kept(splits, more, set, landings)
-  }
 }
 
 proof fn placing_is_kept(
@@ -150,8 +135,6 @@ proof fn placed_here_or_later(
   claim has_ball_placed(splits, allowed, set, throw, landings)
     == (is_here or has_ball_placed(splits, allowed, half, throw + 1, landings >> 1))
 
-  is_its_halves(splits, set)
-  prove (landings ^ 1) >> 1 == landings >> 1 and (landings ^ 1) & 1 != landings & 1 by bits
   prove is_placed_on(splits, allowed, set, throw, landings, 0) == is_here
   prove every beat in 0..64 {
     is_placed_on(splits, allowed, half, throw + 1, landings >> 1, beat)
@@ -159,15 +142,6 @@ proof fn placed_here_or_later(
   } by {
     placed_on_a_later_beat(splits, allowed, set, throw, landings, beat)
   }
-
-  prove every beat in 1..64 {
-    is_placed_on(splits, allowed, set, throw, landings, beat)
-      == is_placed_on(splits, allowed, half, throw + 1, landings >> 1, beat - 1)
-  } by {
-    placed_on_a_later_beat(splits, allowed, set, throw, landings, beat - 1)
-  }
-
-  prove not is_placed_on(splits, allowed, set, throw, landings, 64)
 }
 
 proof fn placed_on_a_later_beat(
@@ -188,8 +162,6 @@ proof fn placed_on_a_later_beat(
     beat,
   ) == is_placed_on(splits, allowed, set, throw, landings, beat + 1)
 
-  is_its_halves(splits, set)
-  prove has(landings >> 1, beat) == has(landings, beat + 1) by bits
   if beat < 63 {
     without = landings ^ (u64(1) << (beat + 1))
     prove without >> 1 == (landings >> 1) ^ (u64(1) << beat) and without & 1 == landings & 1 by bits
@@ -223,9 +195,7 @@ proof fn throw_from_a_half(sets: Sets, set: SetId, state: State, throw: Throw) {
 
   is_its_halves(sets.splits, set)
   earlier = landings_before(state, throw)
-  if throw == 0 {
-    prove earlier & 1 == 0 and earlier >> 1 == state.landings by bits
-  } else {
+  if throw == 0 {} else {
     prove earlier & 1 == 1 and earlier >> 1 == state.landings ^ (u64(1) << (Int(throw) - 1)) by bits
   }
 }
@@ -245,16 +215,6 @@ proof fn throws_from_the_halves(sets: Sets, set: SetId, state: State) {
     }
   } by {
     throw_from_a_half(sets, set, state, throw)
-  }
-
-  prove every beat in 0..64 {
-    if is_placed_on(sets.splits, sets.allowed, split.if_landing, 1, state.landings, beat) {
-      sets.reaches(set, state)
-    }
-  } by {
-    prove has(state.landings, beat)
-    prove beat < 35 by bits
-    throw_from_a_half(sets, set, state, Throw(beat + 1))
   }
 }
 
@@ -276,19 +236,4 @@ proof fn the_lower_half_has_the_lowest(splits: [Split], more: [Split], is_free_l
   require newest.lowest == if is_free_lower { 2 * free.lowest } else { 2 * landing.lowest + 1 }
 
   claim every set in 0..more.size { knows_lowest(more, set) }
-
-  prove every set in 0..splits.size { knows_lowest(more, set) }
-  prove knows_lowest(more, newest.if_free) and knows_lowest(more, newest.if_landing)
-  unfold knows_lowest(more, newest.if_free)
-  unfold knows_lowest(more, newest.if_landing)
-  bits.value_by_halving(newest.lowest)
-  prove is_in(more, splits.size, newest.lowest)
-  prove every landings: u64 {
-    if is_in(more, splits.size, landings) { newest.lowest <= landings }
-  } by {
-    bits.value_by_halving(landings)
-    prove is_in(more, newest.half_for(landings), landings >> 1)
-  }
-
-  prove knows_lowest(more, splits.size)
 }

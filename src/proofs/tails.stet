@@ -49,9 +49,6 @@ proof fn one_more_part(
 
   spec more = tails + each_after(part.throw, part.shorter.of(shorter))
   claim make_up(parts + [part], more, shorter, course)
-
-  prove every earlier in parts { earlier.makes(more, shorter, course) }
-  prove part.makes(more, shorter, course)
 }
 
 proof fn more_shorter_tails(
@@ -63,8 +60,6 @@ proof fn more_shorter_tails(
 ) {
   require make_up(parts, tails, shorter, course), shorter.is_prefix_of(more)
   claim make_up(parts, tails, more, course)
-
-  prove every part in parts { part.makes(tails, more, course) }
 }
 
 proof fn only_the_start_has_rounds(course: Course, state: State, size: TailSize) {
@@ -72,7 +67,6 @@ proof fn only_the_start_has_rounds(course: Course, state: State, size: TailSize)
     tail.size == size and is_a_round(course, tail) == (size > 0 and state == course.start)
   } by {
     rows.each_tail_once(course, state, size, tail)
-    prove tail.size == size and rows.is_tail(course, state, tail)
     if is_a_round(course, tail) {
       ways.only_one_start(course.query.limits.allowed(), state, course.start, tail, course.start, 0)
     }

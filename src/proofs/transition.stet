@@ -10,10 +10,6 @@ proof fn a_full_gap_has_a_landing_in_reach(state: State, goal: State, beats: Siz
   staying = state.landings >> beats
   lacking = goal.landings & ~staying
   bits.count_past_low_ones(state.landings, beats)
-  bits.count_in_and_out_of_mask(goal.landings, staying)
-  prove goal.landings & staying == staying by bits
-  prove lacking.count_ones() == beats
-  bits.count_by_halving(lacking)
   bits.count_fits_span(lacking)
   prove lacking.bit_width() <= height by bits
 }

@@ -19,8 +19,6 @@ pub proof fn no_throws(allowed: ThrowSet, start: State, end: State) {
 pub proof fn add_last(allowed: ThrowSet, start: State, throws: [Throw], end: State, last: Throw) {
   require leads(allowed, start, throws, end), has(allowed, last), end.can_throw(last)
   claim leads(allowed, start, throws + [last], end.after(last))
-
-  later_throws_are_ignored(start, throws, throws + [last], throws.size)
 }
 
 pub proof fn each_beat(allowed: ThrowSet, start: State, throws: [Throw], end: State, beat: Int) {
@@ -43,11 +41,7 @@ proof fn played_in_two_parts(
   require played(start, first, first.size) == middle, 0 <= beats <= second.size
   claim played(start, first + second, first.size + beats) == played(middle, second, beats)
 
-  if beats == 0 {
-    later_throws_are_ignored(start, first, first + second, first.size)
-  } else {
-    played_in_two_parts(start, first, middle, second, beats - 1)
-  }
+  if beats == 0 {} else { played_in_two_parts(start, first, middle, second, beats - 1) }
 }
 
 pub proof fn join(
@@ -70,8 +64,6 @@ pub proof fn add_first(allowed: ThrowSet, start: State, first: Throw, throws: [T
     leads(allowed, start.after(first), throws, end)
   claim leads(allowed, start, [first] + throws, end)
 
-  no_throws(allowed, start, start)
-  add_last(allowed, start, [], start, first)
   join(allowed, start, [first], start.after(first), throws, end)
 }
 
@@ -149,7 +141,6 @@ pub proof fn no_goal_is_nearer(
       }
     }
   } by {
-    prove state_at(start, other, other.size) == goal
     a_way_is_near(
       allowed,
       starts,
@@ -182,7 +173,6 @@ proof fn landings_come_closer(start: State, throws: [Throw], height: Throw, beat
     landings_come_closer(start, throws, height, beat - 1)
     last = state_at(start, throws, beat - 1)
     throw = throws[beat - 1]
-    prove last.can_throw(throw)
     prove last.after(throw).landings.bit_width()
       <= max(Int(throw), last.landings.bit_width() - 1) by bits
   }
@@ -197,21 +187,7 @@ pub proof fn a_cycle_stays_under(start: State, throws: [Throw], height: Throw) {
   } by {
     landings_come_closer(start, throws, height, throws.size)
     prove state_at(start, throws, throws.size) == start
-    prove start.landings.bit_width() <= height
-    bits.fits_its_width(state_at(start, throws, beat).landings, height)
   }
-}
-
-pub proof fn other_throws_allowed(
-  allowed: ThrowSet,
-  others: ThrowSet,
-  start: State,
-  throws: [Throw],
-  end: State,
-) {
-  require leads(allowed, start, throws, end)
-  claim played(start, throws, throws.size) == end
-  claim leads(others, start, throws, end) == every throw in throws { has(others, throw) }
 }
 
 pub proof fn balls_are_kept(start: State, throws: [Throw], beat: Int) {
@@ -227,9 +203,6 @@ pub proof fn no_gap_is_no_difference(state: State, goal: State) {
 
   bits.count_in_and_out_of_mask(goal.landings, state.landings)
   bits.count_by_halving(goal.landings & ~state.landings)
-  prove goal.landings & state.landings == state.landings by bits
-  prove goal.landings & ~state.landings == 0
-  prove goal.landings == state.landings by bits
 }
 
 // If the goal is in reach at the end of some throws, then it was on each of their beats.
@@ -263,13 +236,7 @@ proof fn in_reach_a_beat_sooner(state: State, throw: Throw, goal: State, beats: 
   require beats >= 1, state.can_throw(throw), state.after(throw).can_become(goal, beats - 1)
   claim state.can_become(goal, beats)
 
-  if beats < 35 {
-    next = state.after(throw).landings
-    bits.shifted(state.landings, beats)
-    bits.shifted(next, beats - 1)
-    bits.in_just_one(state.landings >> beats, goal.landings)
-    bits.in_just_one(next >> (beats - 1), goal.landings)
-  }
+  if beats < 35 { bits.in_just_one(state.landings >> beats, goal.landings) }
 }
 
 // A throw adds its height to the sum of the landings, and a beat takes 1 off it for each ball.
@@ -292,7 +259,6 @@ proof fn a_throw_adds_up(state: State, throw: Throw) {
     == bits.position_sum(state.landings) + throw - state.balls()
 
   bits.sums_with_one_more(state.landings, throw)
-  unfold bits.position_sum(state.landings | (u64(1) << Int(throw)))
 }
 
 pub proof fn throws_average_the_balls(allowed: ThrowSet, start: State, throws: [Throw]) {
@@ -357,6 +323,5 @@ pub proof fn cut_in_two(allowed: ThrowSet, start: State, throws: [Throw], end: S
 
   each_beat(allowed, start, throws, end, beat)
   later_throws_are_ignored(start, throws, throws[..beat], beat)
-  prove throws[..beat] + throws[beat..] == throws
   the_second_part(allowed, start, throws[..beat], middle, throws[beat..], end)
 }
