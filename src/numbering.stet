@@ -80,6 +80,7 @@ pub fn Numbering.state_at(self, number: Size) -> State {
   require number < @size
 
   // Every number is a state's, so there are no gaps.
+  claim never panics
   claim @covers(result) and @number(result) == number
 
   // An empty block starts where the next one does, so it's the last match that holds the number.

@@ -24,11 +24,13 @@ spec fn block_size(far: Int, balls: Throw, near_halves: [List<u32>]) -> Int {
   near_halves.get(balls - far.count_ones())?.size else 0
 }
 
-// Each block ends before any later one starts.
+// The blocks fill the numbers below `size`, and each ends before any later one starts.
 spec fn are_end_to_end(starts: [Size], size: Int, balls: Throw, near_halves: [List<u32>]) -> Bool {
-  every far, start in starts {
+  (starts.first() else size) == 0 and every far, start in starts {
     end = start + block_size(far, balls, near_halves)
-    end <= size and every later in far + 1..starts.size { end <= starts[later] }
+    end == (starts.get(far + 1) else size)
+      and end <= size
+      and every later in far + 1..starts.size { end <= starts[later] }
   }
 }
 
