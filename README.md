@@ -64,21 +64,28 @@ These are on four cores, with the output going to a file. It takes most of a mil
 | `juggle map 13 26`, with only the throws 0, g and p | 10 million states, searched one by one | 0.3 s | 11 MB |
 
 - **The whole ranked list** is kept as the patterns' first and last halves, which many of them share, and a byte for each one's score. That comes to a few bytes a pattern, or some tens with `--prime`, where nothing is shared. It uses every core, unless you set `STET_CORES`.
-- **`--top`** searches only where a better pattern could still be, so it can take periods that are far too long to list.
+- **`--top`** searches only where a better pattern could still be, so it can take periods that are far too long to list. That doesn't help if the search finds too few to set a score to beat, as it may with `--prime` at a long period.
 - **`map` and `link`** throw from a whole set of states at once. If only a few scattered throws are allowed, the sets grow too irregular for that, and the search goes a state at a time. That takes 1.25 bytes for each state, and a few MB besides. `link` searches only if the shortest transition has a throw that you avoid.
 
 ## What's proved, and what isn't
-**Proved**
-- A throw to a free beat keeps the number of balls, and brings each of the others one beat closer. No sequence of such throws puts two balls on one beat, or gains or loses one.
-- The bit masks give exactly the throws that are legal, and exactly those that the height and `--avoid` allow. Throwing from a whole set of states at once is only tested.
-- No sequence of throws between two sets of states is shorter than the transition that's worked out without a search. Finding a pattern's states is only tested.
+**Proved,** for any balls, height, period and avoided throws
+- **Throws.** A throw to a free beat keeps the number of balls, and brings each of the others one beat closer. No sequence of such throws puts two balls on one beat, or gains or loses one (`State.after_all`).
+- **Patterns.** All three kinds of list have only patterns that can be juggled, end in the state that they began in, and have the balls, period and throws that you asked for. With `--prime`, none repeats a state. A pattern is listed from exactly one of its beats, unless it only repeats a shorter one (src/readings.stet).
+  - The whole ranked list has one line for each such pattern, and no other lines (`Listing.new`). Each piece that's written has just the bytes of its part of those lines (`Listing.fill`).
+  - The search for `--unranked` finds each one once, and misses none (`Patterns.next`).
+  - `--top` has none twice, and puts the best first. It only leaves a pattern out if the list is full of others that score at least as much (`ranking.best`).
+- **Transitions.** A transition leads from the one pattern into the other, by allowed throws, and no shorter one does, between any two of their beats. The search only says that there's none if there is none (`transition.shortest`). That covers the direct way, the sets of states, the numbering of states and the search by states.
 
-**Checked on every call,** by playing the throws out
-- Every pattern that's listed or animated can be juggled, and ends in the state that it began in. In the whole ranked list, each half is played out once for all the patterns that share it, and joining the halves into lines is only tested.
-- Every transition leads from the one pattern into the other, by allowed throws.
+The proofs stop at those functions, and are about the answers that they give. They don't say that a search ends, or that it can't panic in place of answering. Their lemmas are in src/proofs/.
+
+**Checked on every call**
+- The pieces of the whole ranked list are passed on in order, with none missing.
+- A pattern that you type, and the routine that's animated, can be juggled and end in the state that they began in.
 
 **Only tested**
-- Each pattern is listed once, none is missed, and none has a throw that you ruled out. Small cases are compared with trying every throw sequence, and larger ones with the known formula for their number.
-- A transition around avoided throws is the shortest, and is found if there is one. All kinds of transition are compared with trying every sequence, on small cases.
-- The fast searches give the same answers, in the same order, as plain ones that try every path or visit every state. So `--top` skips no pattern that belongs in its list.
-- The ranking, the map, the notation, and the animation, in which no ball jumps or leaves the picture.
+- Reading the command line and the patterns that you type, and printing the answers. All three kinds of list are compared with a plain version, from the command line to the output.
+- The scores in the whole ranked list, and so its order. In any list, the order of patterns that tie, and the word *ground* or *excited*.
+- The map's layers, counts and lowest states, though the sets and the search that they come from are proved.
+- The animation, in which the balls land where the state says, and none jumps or leaves the picture.
+- That the searches do answer. Small cases are compared with trying every throw sequence, and larger ones with plain searches and the known formula for the number of patterns.
+- Time and memory. A script runs the built program at the sizes in SPEC.md, with a time limit. Tests count the bytes that are allocated: under 1 MB for the sets of the largest graph, under a byte a state for sets that run out of room on 10 million states, and 1.25 bytes a state and under 100 KB more for a million states searched one by one. The memory of the whole ranked list was only measured by hand.

@@ -20,6 +20,10 @@ expect "prime patterns" "$(wc -l < primes)" 26
 # This list would never end, but its first lines come at once.
 expect "a stream" "$(run find 3 5 --period 200 --unranked | head -n 1000 | wc -l)" 1000
 
+# This period is far too long to list. The best has all six heights, so it scores 60 - 800 - 8.
+expect "a long period" "$(run find 3 7 --period 200 --top 1 | awk '{ print length($1), $3 }')" \
+  "200 -748"
+
 run map 11 23 > map
 expect "a million states" "$(tail -n 1 map)" \
   "1,352,078 of 1,352,078 states can be reached from the ground state"
