@@ -70,6 +70,13 @@ fn list_of(patterns: [Pattern]) -> CommandResult {
   CommandResult { stdout: patterns.map(found => "{plain.line(found)}\n").join("") }
 }
 
+test "a second --avoid adds to the first" with scenarios {
+  with_tool(() => {
+    expect listed("3 5 -p 3 --avoid 0 --avoid 2") == ["531", "441"]
+    expect run_command("link 3 51 --avoid 4 --avoid 0") == printed(["3 [52] 51  (2 throws)"])
+  })
+}
+
 test "find says when there's nothing to find" with scenarios {
   with_tool(() => {
     expect run_command("find 3 3 -p 2") == refused(1, "there's no such pattern")
