@@ -77,6 +77,27 @@ test "a second --avoid adds to the first" with scenarios {
   })
 }
 
+test "every command avoids all that it's asked to, however that's written" (_run: u16)
+    with scenarios {
+  command = sim.one_of([
+    "find 3 7",
+    "find 3 7 --top 9",
+    "find 3 7 --unranked",
+    "find 3 7 --show",
+    "link 3 711 51 3",
+    "show 3 711",
+    "map 3 7",
+  ])
+
+  groups = List.filled_by(2 + Sim.below(2), _ => List.filled_by(Sim.below(3), _ => Sim.below(8)))
+  apart = groups.map(throws => " --avoid={model.written(throws)}").join("")
+  together = model.written(model.up_to(7).filter(throw => groups.any(group => group.has(throw))))
+  with_tool(() => {
+    result = run_command("{command}{apart}")
+    expect result.exit_code != 2 and result == run_command("{command} --avoid={together}")
+  })
+}
+
 test "find says when there's nothing to find" with scenarios {
   with_tool(() => {
     expect run_command("find 3 3 -p 2") == refused(1, "there's no such pattern")
