@@ -20,4 +20,5 @@
 - In `link` and `show`, `--avoid` is about the transitions, so the patterns themselves may have those throws.
 - `show` goes from its last trick back to its first, and refuses to start if any of its transitions is impossible. Each trick lasts at least 18 beats, and at least twice its highest throw.
 - `find --show` has the best 5 patterns, unless there's a `--top`.
+- If `--avoid` is given more than once, all of its throws are avoided. For any other option, the last one counts.
 - Throws may be typed in capitals.

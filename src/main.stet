@@ -8,7 +8,7 @@ import system
 import ./cycles { Query }
 import ./distances
 import ./listing { Listing, Sizes, line_ending }
-import ./options { Avoided, Command, Find, Link, Number, Periods }
+import ./options { Avoided, Command, Find, Link, Number, Periods, all_avoided }
 import ./pattern { Pattern }
 import ./player
 import ./ranking
@@ -22,12 +22,12 @@ const tricks_in_a_show = 5
 // Each of these holds the message for the user.
 type Failure = nothing_found(Text) | bad_request(Text)
 
-fn limits_of(balls: Number, height: Number, avoided: Avoided) -> Limits {
+fn limits_of(balls: Number, height: Number, avoided: [Avoided]) -> Limits {
   if height < balls {
     fail Failure.bad_request("the highest throw has to be at least the number of balls, {balls}")
   }
 
-  Limits { balls: Throw(balls), height: Throw(height), avoided: avoided.throws }
+  Limits { balls: Throw(balls), height: Throw(height), avoided: all_avoided(avoided) }
 }
 
 fn find(limits: Limits, options: Find) {

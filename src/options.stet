@@ -21,7 +21,7 @@ pub type Number = Int where 0 <= it <= max_throw
 
 pub data Find {
   period: Periods = Periods { shortest: 1, longest: 5 },  // how many throws, such as 4 or 3-7
-  avoid: Avoided = Avoided { throws: 0 },  // throws to do without, such as 012
+  avoid: List<Avoided>,  // throws to do without, such as 012
   prime: Bool,  // only those that never repeat a state
   top: Count?,  // only the best N
   unranked: Bool,  // print each as it's found, and keep none in memory
@@ -33,12 +33,12 @@ pub type Count = Int where it >= 1
 pub type Patterns = List<Text> where it.size > 0
 
 pub data Link {
-  height: Number?,                         // the highest throw, if it's above the patterns' own
-  avoid: Avoided = Avoided { throws: 0 },  // throws to keep out of the transitions, such as 012
+  height: Number?,       // the highest throw, if it's above the patterns' own
+  avoid: List<Avoided>,  // throws to keep out of the transitions, such as 012
 }
 
 pub data Survey {
-  avoid: Avoided = Avoided { throws: 0 },  // throws to do without, such as 012
+  avoid: List<Avoided>,  // throws to do without, such as 012
 }
 
 pub Command is cli.Cli
@@ -65,7 +65,14 @@ pub Periods is Shown, FromText {
   }
 }
 
-pub data Avoided { throws: ThrowSet }
+// The throws of one --avoid.
+pub type Avoided { throws: ThrowSet }
+
+pub fn all_avoided(options: [Avoided]) -> ThrowSet {
+  var throws: ThrowSet = 0
+  for option in options { throws |= option.throws }
+  throws
+}
 
 pub Avoided is Shown, FromText {
   misfit = "must be throws with nothing between them, such as 012"
