@@ -24,6 +24,10 @@ expect "a stream" "$(run find 3 5 --period 200 --unranked | head -n 1000 | wc -l
 expect "a long period" "$(run find 3 7 --period 200 --top 1 | awk '{ print length($1), $3 }')" \
   "200 -748"
 
+# The throws 1 to h would score the most at period 17, if one of them weren't a 2.
+expect "a score that's just out of reach" "$(run find 9 20 -p 1-20 --top 1)" \
+  "ighdbf841131eca7569 ground    76"
+
 run map 11 23 > map
 expect "a million states" "$(tail -n 1 map)" \
   "1,352,078 of 1,352,078 states can be reached from the ground state"
