@@ -28,6 +28,18 @@ expect "a long period" "$(run find 3 7 --period 200 --top 1 | awk '{ print lengt
 expect "a score that's just out of reach" "$(run find 9 20 -p 1-20 --top 1)" \
   "ighdbf841131eca7569 ground    76"
 
+# No period is much harder than its neighbors.
+for balls in $(seq 3 13); do
+  for height in $((2 * balls - 1)) 35; do
+    for period in $(seq 5 30); do
+      for avoid in "" 2 02; do
+        request="find $balls $height -p $period --avoid=$avoid --top 1"
+        expect "$request" "$(run $request | wc -l)" 1
+      done
+    done
+  done
+done
+
 run map 11 23 > map
 expect "a million states" "$(tail -n 1 map)" \
   "1,352,078 of 1,352,078 states can be reached from the ground state"
