@@ -102,7 +102,8 @@ pub spec fn Target.is_met_by(self, throws: [Throw]) -> Bool {
 // Returns false only if no pattern that has these throws, and `beats_left` more, meets the target.
 //
 // A pattern's throws average its number of balls, so the sum of those to come is known. For each
-// number of new heights among them, that sum may force some rests, or a higher ceiling.
+// number of new heights among them, that sum may force some rests, or a higher ceiling. Or it may
+// fall in a gap, as when the repeats are all 1s, and the sum needs one of them to be a 2.
 pub fn Tally.may_meet(self, target: Target, beats_left: Size) -> Bool {
   claim every throws: List<Throw> {
     if target.is_met_by(throws)
@@ -154,24 +155,49 @@ pub fn Tally.may_meet(self, target: Target, beats_left: Size) -> Bool {
     }
 
     // And the highest that it can afford may add up to too little.
+    can_rest = spare - ceiling_cost * max(newest - @highest(), 0) >= rest_cost
     spare -= rest_cost * rests
     if spare < 0 { continue }
     ceiling = min(@highest() + spare / ceiling_cost, highest_allowed)
     affordable = choices & ((u64(2) << ceiling) - 1)
+    repeat_sum = target.highest_repeat_sum(repeats, ceiling, -excess, can_rest)
     prove every finish: Finish {
       if finish.meets(self, target, beats_left, shortfall) and finish.count() == new_count {
-        newest <= ceiling and highest_sum(affordable, new_count) + repeats * ceiling >= sum_left
+        newest <= ceiling and highest_sum(affordable, new_count) + repeat_sum >= sum_left
       }
     } by {
+      a_finish_is_affordable(self, target, beats_left, shortfall, finish, spare)
       a_finish_fits_under(self, target, beats_left, shortfall, finish, ceiling)
+      spec sum = sum_left - position_sum(finish.heights)
+      prove finish.repeats_can_add_up_to(sum, target, repeats)
+      prove finish.ceiling <= ceiling
+      prove sum - repeats * target.lowest_busy() <= -excess
+      prove can_rest or finish.rests == 0
+      repeats_fit_under(finish, sum, target, repeats, ceiling, -excess, can_rest)
     }
 
-    if newest <= ceiling and sum_of_highest(affordable, new_count) + repeats * ceiling >= sum_left {
+    if newest <= ceiling and sum_of_highest(affordable, new_count) + repeat_sum >= sum_left {
       return true
     }
   }
 
   false
+}
+
+// Returns the most that `count` repeats can add up to. There's `room` for them to add up to that
+// much more than they would if each were the lowest throw that isn't a rest.
+inline fn Target.highest_repeat_sum(
+  self,
+  count: Int,
+  ceiling: Int,
+  room: Int,
+  can_rest: Bool,
+) -> Int {
+  (busy, rests) = (@allowed & ~rest_throws, @allowed & rest_throws)
+  (lowest, second_lowest) = (busy.trailing_zeros(), (busy & (busy -% 1)).trailing_zeros())
+  with_no_rest = count * if second_lowest - lowest <= room { ceiling } else { lowest }
+  if not can_rest or rests == 0 { return with_no_rest }
+  max(with_no_rest, (count - 1) * ceiling + rests.bit_width() - 1)
 }
 
 inline fn sum_of_highest(throws: ThrowSet, count: Size) -> Int {

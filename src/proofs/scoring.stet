@@ -14,6 +14,14 @@ spec fn sum_after(tally: Tally, target: Target) -> Int { target.balls * target.p
 
 spec fn Target.lowest_busy(self) -> Int { (@allowed & ~rest_throws).trailing_zeros() }
 
+spec fn Target.second_busy(self) -> Int {
+  busy = @allowed & ~rest_throws
+  (busy & (busy -% 1)).trailing_zeros()
+}
+
+// It's -1 if no rest is allowed.
+spec fn Target.highest_rest(self) -> Int { (@allowed & rest_throws).bit_width() - 1 }
+
 // What its throws can add up to, if there are that many.
 spec fn Finish.can_add_up_to(self, sum: Int, target: Target, beats: Int) -> Bool {
   repeats = beats - @count()
@@ -22,7 +30,21 @@ spec fn Finish.can_add_up_to(self, sum: Int, target: Target, beats: Int) -> Bool
       >= position_sum(@heights)
         + (repeats - @rests) * target.lowest_busy()
         + @rests * target.allowed.trailing_zeros()
-    and sum <= position_sum(@heights) + repeats * @ceiling
+    and @repeats_can_add_up_to(sum - position_sum(@heights), target, repeats)
+}
+
+// A repeat is a rest, or the lowest busy throw, or at least the second lowest.
+spec fn Finish.repeats_can_add_up_to(self, sum: Int, target: Target, repeats: Int) -> Bool {
+  opaque
+
+  rise = sum - repeats * target.lowest_busy()
+  @rests <= repeats
+    and sum <= repeats * @ceiling
+    and if @rests > 0 {
+      target.highest_rest() >= 0 and sum <= (repeats - 1) * @ceiling + target.highest_rest()
+    } else {
+      rise == 0 or rise >= target.second_busy() - target.lowest_busy()
+    }
 }
 
 spec fn Finish.meets(self, tally: Tally, target: Target, beats: Int, shortfall: Int) -> Bool {
@@ -70,6 +92,16 @@ proof fn a_set_grows(first: u64, set: u64, throw: Throw, allowed: ThrowSet) {
   claim throw < more.bit_width() and set.bit_width() <= more.bit_width() by bits
 }
 
+proof fn a_throw_misses_the_gaps(allowed: ThrowSet, throw: Throw) {
+  require has(allowed, throw)
+
+  spec busy = allowed & ~rest_throws
+  claim if throw == 0 or throw == 2 { throw < (allowed & rest_throws).bit_width() } by bits
+  claim if throw != 0 and throw != 2 {
+    throw == busy.trailing_zeros() or throw >= (busy & (busy -% 1)).trailing_zeros()
+  } by bits
+}
+
 proof fn a_finish_grows(
   finish: Finish,
   longer: Finish,
@@ -93,6 +125,8 @@ proof fn a_finish_grows(
 
   prove target.allowed.trailing_zeros() <= throw
     and (is_rest or target.lowest_busy() <= throw) by bits
+  a_throw_misses_the_gaps(target.allowed, throw)
+
   if longer.heights != finish.heights { bits.sums_with_one_more(finish.heights, throw) }
 }
 
@@ -294,6 +328,21 @@ proof fn limits_on_every_finish(
   }
 }
 
+// What's spare after its rests pays for its ceiling.
+proof fn a_finish_is_affordable(
+  tally: Tally,
+  target: Target,
+  beats: Size,
+  shortfall: Int,
+  finish: Finish,
+  spare: Int,
+) {
+  require finish.meets(tally, target, beats, shortfall)
+  require spare >= height_reward * finish.count() - shortfall - rest_cost * finish.rests
+  claim finish.ceiling <= tally.highest() + spare / ceiling_cost
+  claim finish.ceiling < target.allowed.bit_width()
+}
+
 proof fn a_finish_fits_under(
   tally: Tally,
   target: Target,
@@ -308,12 +357,28 @@ proof fn a_finish_fits_under(
 
   spec choices = choices_after(tally, target)
   spec affordable = choices & ((u64(2) << ceiling) - 1)
-  claim without_lowest(choices, finish.count() - 1).trailing_zeros() <= ceiling
-  claim highest_sum(affordable, finish.count()) + (beats - finish.count()) * ceiling
-    >= sum_after(tally, target)
+  spec repeat_sum = sum_after(tally, target) - position_sum(finish.heights)
+  claim without_lowest(choices, finish.count() - 1).trailing_zeros() <= finish.ceiling
+  claim lowest_sum(choices, finish.count()) <= position_sum(finish.heights)
+  claim position_sum(finish.heights) <= highest_sum(affordable, finish.count())
+  claim finish.repeats_can_add_up_to(repeat_sum, target, beats - finish.count())
 
   unfold finish.meets(tally, target, beats, shortfall)
   none_is_lower(finish.heights, choices, finish.count(), 0)
   prove finish.heights & ~choices == 0 and finish.heights.bit_width() - 1 <= ceiling
   none_is_higher(finish.heights, affordable)
+}
+
+proof fn repeats_fit_under(
+  finish: Finish,
+  sum: Int,
+  target: Target,
+  count: Int,
+  ceiling: Int,
+  room: Int,
+  can_rest: Bool,
+) {
+  require finish.repeats_can_add_up_to(sum, target, count), finish.ceiling <= ceiling
+  require sum - count * target.lowest_busy() <= room, can_rest or finish.rests == 0
+  claim if target.highest_repeat_sum(count, ceiling, room, can_rest) returns most { sum <= most }
 }
