@@ -17,6 +17,9 @@ expect "different patterns" "$(cut -d ' ' -f 1 patterns | sort -u | wc -l)" 3651
 run find 3 5 --prime --period 1-1000 > primes
 expect "prime patterns" "$(wc -l < primes)" 26
 
+run find 3 7 --prime --period 1-1000000 > primes
+expect "every prime pattern" "$(wc -l < primes)" 29693
+
 # This list would never end, but its first lines come at once.
 expect "a stream" "$(run find 3 5 --period 200 --unranked | head -n 1000 | wc -l)" 1000
 
