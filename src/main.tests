@@ -65,6 +65,25 @@ test "each kind of list prints what the plain version does, for any options" (_r
   })
 }
 
+// A prime pattern is in each state once at most, so a longer period has nothing more to search.
+test "prime patterns take no longer for any period beyond the number of states" with scenarios {
+  (balls, height, states) = each((0, 3, 1), (3, 3, 1), (1, 6, 6), (2, 5, 10), (4, 6, 15))
+  kind = each("", " --top 7", " --unranked")
+  command = "find {balls} {height} --prime{kind}"
+  query = Query { limits: Limits { balls: Throw(balls), height: Throw(height) }, only_prime: true }
+  with_tool(() => {
+    expected = if kind == " --unranked" {
+      plain.patterns(query, 1, states + 3)
+    } else {
+      plain.ranked(query, 1, states + 3)
+    }
+
+    expect run_command("{command} -p 1-{1 << 56}")
+      == list_of(if kind == " --top 7" { expected.first_items(7) } else { expected[..] })
+    expect run_command("{command} -p {states + 1}-{1 << 56}") == list_of([])
+  })
+}
+
 fn list_of(patterns: [Pattern]) -> CommandResult {
   if patterns.is_empty() { return refused(1, "there's no such pattern") }
   CommandResult { stdout: patterns.map(found => "{plain.line(found)}\n").join("") }
