@@ -2,6 +2,7 @@
 // Of each it finds one reading, as readings.stet explains.
 part proofs/cycles
 
+import ./numbering { Numbering, every_state_has_its_own_number }
 import ./pattern { Pattern }
 import ./proofs/bits
 import ./proofs/paths { can_begin, is_choice, is_rival }
@@ -25,6 +26,30 @@ pub spec fn Query.lists(self, start: State, throws: [Throw]) -> Bool {
     and leads(@limits.allowed(), start, throws, start)
     and is_kept_reading(start, throws)
     and (is_prime(start, throws) or not @only_prime)
+}
+
+// Returns the longest period that's worth searching, up to `longest`. A prime pattern can't have
+// more beats than there are states.
+pub fn Query.last_period(self, longest: Period) -> Period {
+  claim result <= longest
+  claim every start: State {
+    every throws: List<Throw> {
+      if @lists(start, throws) and throws.size <= longest { throws.size <= result }
+    }
+  }
+
+  // It's the numbering that's proved to have every state, but that's slower to make than the count.
+  if not @only_prime or longest <= @limits.state_count() { return longest }
+  numbering = Numbering.new(@limits.balls, @limits.height)
+  prove every start: State {
+    every throws: List<Throw> {
+      if @lists(start, throws) { throws.size <= numbering.size }
+    }
+  } by {
+    each_beat_has_its_own_number(self, start, throws, numbering)
+  }
+
+  min(longest, numbering.size)
 }
 
 // The patterns of a query that have the same period, and the same lowest state.

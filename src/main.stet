@@ -8,7 +8,7 @@ import system
 import ./cycles { Query }
 import ./distances
 import ./listing { Listing, Sizes, line_ending }
-import ./options { Avoided, Command, Find, Link, Number, Periods, all_avoided }
+import ./options { Avoided, Command, Find, Link, Number, all_avoided }
 import ./pattern { Pattern }
 import ./player
 import ./ranking
@@ -32,7 +32,8 @@ fn limits_of(balls: Number, height: Number, avoided: [Avoided]) -> Limits {
 
 fn find(limits: Limits, options: Find) {
   query = Query { limits, only_prime: options.prime }
-  Periods { shortest, longest } = options.period
+  shortest = options.period.shortest
+  longest = query.last_period(options.period.longest)
   limit: Int? = if options.show { options.top else tricks_in_a_show } else { options.top }
   var is_empty = true
   if limit is some(count) {

@@ -114,3 +114,29 @@ proof fn a_new_step(course: Course, path: [Throw], step: Step) {
     }
   }
 }
+
+proof fn each_beat_has_its_own_number(
+  query: Query,
+  start: State,
+  throws: [Throw],
+  numbering: Numbering,
+) {
+  require query.only_prime, query.lists(start, throws)
+  require numbering.balls == query.limits.balls, numbering.height == query.limits.height
+  claim throws.size <= numbering.size
+
+  unfold query.lists(start, throws)
+  if throws.size == 0 { return }
+  ways.a_cycle_stays_under(start, throws, query.limits.height)
+  states = range_list(0, throws.size).map(beat => state_at(start, throws, beat))
+  prove every beat, state in states {
+    every other in 0..states.size {
+      0 <= numbering.number(state) < numbering.size
+        and (other == beat or numbering.number(state) != numbering.number(states[other]))
+    }
+  } by {
+    every_state_has_its_own_number(numbering, state, states[other])
+  }
+
+  pigeonhole_in_range(states, state => numbering.number(state), 0, numbering.size)
+}
