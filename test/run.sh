@@ -51,6 +51,11 @@ code=0
 run find 3 3 --period 2 2> error || code=$?
 expect "nothing found" "$code $(cat error)" "1 juggle: there's no such pattern"
 
+# Even throws can't add up to 3 times 41.
+code=0
+run find 3 9 --period 41 --avoid 13579 2> error || code=$?
+expect "the wrong remainder" "$code $(cat error)" "1 juggle: there's no such pattern"
+
 # The checksums are of what the first, plain version of the program printed.
 same() {
   checksum=$1
