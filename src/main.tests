@@ -125,6 +125,20 @@ test "find says when there's nothing to find" with scenarios {
   })
 }
 
+// These periods are far too long to search, so each kind of list has to see it from the throws.
+test "find says so at once if evenly spaced throws can't average the balls" (_run: u16)
+    with scenarios {
+  step = 2 + Sim.below(4)
+  lowest = Sim.below(step)
+  balls = lowest + step + 1 + Sim.below(step - 1)
+  period = step * (100 + Sim.below(100)) + 1
+  avoided = model.written(model.up_to(35).filter(throw => throw % step != lowest))
+  kind = sim.one_of(["", " --top 3", " --unranked", " --prime"])
+  with_tool(() => {
+    expect run_command("find {balls} 35 -p {period} --avoid {avoided}{kind}") == list_of([])
+  })
+}
+
 test "a number that's out of range is refused" with scenarios {
   arguments = each("3 36", "-1 5", "3 5 -p 0", "3 5 -p 4-3", "3 5 -p 2-", "3 5 --avoid 1,2")
   with_tool(() => {
