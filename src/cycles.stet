@@ -226,7 +226,8 @@ pub fn Walk.may_score(self, lowest_score: Int?) -> Bool {
     meets_its_target(Course { ..@course, start }, throws, lowest_score)
   }
 
-  @is_promising(Tally {}, @course.period, lowest_score)
+  @course.query.limits.can_average(@course.period)
+    and @is_promising(Tally {}, @course.period, lowest_score)
 }
 
 inline fn Walk.is_promising(self, tally: Tally, beats_left: Size, wanted: Int?) -> Bool {

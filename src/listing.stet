@@ -235,6 +235,7 @@ fn add_period(
   }
 
   var walk = Walk.new(query, period), starts = Starts.new(query.limits, period)
+  if not walk.may_score(none) { return }
   while starts.next() is some(start) {
     invariant every state: State {
       starts.times_to_come(state) <= Int(is_start(state, query.limits, period))

@@ -6,7 +6,7 @@ part proofs/scoring
 
 import ./pattern { Pattern }
 import ./proofs/bits { position_sum }
-import ./state { Throw, ThrowSet, has }
+import ./state { Throw, ThrowSet, has, second_lowest }
 
 pub const height_reward = 10  // for each different throw that isn't a rest
 pub const beat_cost = 4
@@ -194,8 +194,8 @@ inline fn Target.highest_repeat_sum(
   can_rest: Bool,
 ) -> Int {
   (busy, rests) = (@allowed & ~rest_throws, @allowed & rest_throws)
-  (lowest, second_lowest) = (busy.trailing_zeros(), (busy & (busy -% 1)).trailing_zeros())
-  with_no_rest = count * if second_lowest - lowest <= room { ceiling } else { lowest }
+  lowest = busy.trailing_zeros()
+  with_no_rest = count * if second_lowest(busy) - lowest <= room { ceiling } else { lowest }
   if not can_rest or rests == 0 { return with_no_rest }
   max(with_no_rest, (count - 1) * ceiling + rests.bit_width() - 1)
 }

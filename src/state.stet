@@ -47,6 +47,55 @@ pub fn Limits.allows_all(self, throws: [Throw]) -> Bool {
   throws.all(throw => has(@allowed(), throw))
 }
 
+// Returns false only if no `period` allowed throws average the number of balls, as a pattern's do.
+// If the throws all leave one remainder, as the even ones do, that decides their sum's remainder.
+pub fn Limits.can_average(self, period: Size) -> Bool {
+  claim every throws: List<Throw> {
+    if throws.size == period
+        and (every throw in throws { has(@allowed(), throw) })
+        and throws.sum() == @balls * period {
+      result
+    }
+  }
+
+  allowed = @allowed()
+  lowest = allowed.trailing_zeros()
+  for step in 2..=second_lowest(allowed) - lowest {
+    if (Int(@balls) - lowest) * period % step != 0 and are_spaced(allowed, lowest, step) {
+      prove every throws: List<Throw> {
+        if every throw in throws { has(allowed, throw) } {
+          (throws.sum() - lowest * throws.size) % step == 0
+        }
+      } by {
+        remainders_add_up(throws, lowest, step)
+      }
+
+      return false
+    }
+  }
+
+  true
+}
+
+fn are_spaced(throws: ThrowSet, lowest: Int, step: Int) -> Bool {
+  for throw in 0..=max_throw {
+    if has(throws, throw) and (throw - lowest) % step != 0 { return false }
+  }
+
+  true
+}
+
+proof fn remainders_add_up(throws: [Throw], lowest: Int, step: Int) {
+  require step >= 2, every throw in throws { (throw - lowest) % step == 0 }
+  decreases throws.size
+  claim (throws.sum() - lowest * throws.size) % step == 0
+
+  if throws.size > 0 { remainders_add_up(throws[..throws.size - 1], lowest, step) }
+}
+
+// Returns 64 if there aren't two.
+pub inline fn second_lowest(throws: ThrowSet) -> Int { (throws & (throws -% 1)).trailing_zeros() }
+
 pub inline fn has(bits: u64, index: Int) -> Bool { 0 <= index < 64 and (bits >> index) & 1 == 1 }
 
 // The state of the plain cascade or fountain, in which the balls land on the very next beats.

@@ -37,6 +37,11 @@ proof fn meets_its_target(course: Course, throws: [Throw], lowest_score: Int?) {
     course.target(lowest_score).is_met_by(throws)
   }
 
+  claim if course.wants(throws, lowest_score) {
+    throws.sum() == course.query.limits.balls * course.period
+      and every throw in throws { has(course.query.limits.allowed(), throw) }
+  }
+
   if course.wants(throws, lowest_score) {
     ways.throws_average_the_balls(course.query.limits.allowed(), course.start, throws)
   }
