@@ -3,6 +3,8 @@
 ## Open questions about the spec
 - **Is a pattern any cycle, or only one that never repeats a state?** Here it's any cycle, since that's what trying every throw sequence finds. `--prime` keeps just those that never repeat a state.
 - **Where may a transition start and end?** Here it may leave the first trick on any beat and join the second on any beat, so two tricks that share a state need no throws between them.
+- **Does "in seconds" cover `--top` at any period?** Here it doesn't. The answer is always exact, so `find 3 9 -p 30 --prime --top 5` takes 8 s, and longer periods far more. The alternative is to stop at a time limit, and print the best so far with a warning.
+- **Should `find --show` play what it can, if `--avoid` leaves no way between two of its tricks?** Here it prints the list and exits with 1, as `find 3 5 --avoid 024 --show` does. The alternative is to leave such tricks out of the show.
 
 ## Rules that must always hold
 1. Two balls never land on the same beat.

@@ -18,8 +18,8 @@ Those are the best patterns for 3 balls with no throw above 7. A ground pattern 
 | Option | What it does |
 |-|-|
 | `--period 3-7` | Sets how many throws a pattern has. It's 1-5 by default. |
-| `--avoid 012` | Does without those throws. The other commands take it too. |
-| `--prime` | Keeps only the patterns that never repeat a state, and so aren't made of shorter ones. |
+| `--avoid 012` | Does without those throws. You can give it more than once, and the other commands take it too. |
+| `--prime` | Keeps only the patterns that never repeat a state, and so aren't made of shorter ones. For all of them, give a period such as 1-1000. |
 | `--show` | Animates the list as one routine. |
 | `--unranked` | Prints each pattern as it's found. Their number grows exponentially with the period, so use this for a list that wouldn't fit in memory. |
 
@@ -64,13 +64,13 @@ These are on four cores, with the output going to a file. It takes most of a mil
 | `juggle map 13 26`, with only the throws 0, g and p | 10 million states, searched one by one | 0.3 s | 11 MB |
 
 - **The whole ranked list** is kept as the patterns' first and last halves, which many of them share, and a byte for each one's score. That comes to a few bytes a pattern, or some tens with `--prime`, where nothing is shared. It uses every core, unless you set `STET_CORES`.
-- **`--top`** searches only where a better pattern could still be, so it can take periods that are far too long to list. That doesn't help if the search finds too few to set a score to beat, as it may with `--prime` at a long period.
+- **`--top`** searches only where a better pattern could still be, so it can take periods that are far too long to list. It can still be very slow where a high score looks possible, but few patterns or none have it. That's common with `--prime` from about period 25, and happens now and then with 13 balls or more, or with some avoided throws.
 - **`map` and `link`** throw from a whole set of states at once. If only a few scattered throws are allowed, the sets grow too irregular for that, and the search goes a state at a time. That takes 1.25 bytes for each state, and a few MB besides. `link` searches only if the shortest transition has a throw that you avoid.
 
 ## What's proved, and what isn't
 **Proved,** for any balls, height, period and avoided throws
 - **Throws.** A throw to a free beat keeps the number of balls, and brings each of the others one beat closer. No sequence of such throws puts two balls on one beat, or gains or loses one (`State.after_all`).
-- **Patterns.** All three kinds of list have only patterns that can be juggled, end in the state that they began in, and have the balls, period and throws that you asked for. With `--prime`, none repeats a state. A pattern is listed from exactly one of its beats, unless it only repeats a shorter one (src/readings.stet).
+- **Patterns.** All three kinds of list have only patterns that can be juggled, end in the state that they began in, and have the balls, period and throws that you asked for. With `--prime`, none repeats a state. A pattern is listed from exactly one of its beats, unless it only repeats a shorter one (src/readings.stet). The periods that are skipped have no patterns (`Query.last_period`, `Walk.may_score`).
   - The whole ranked list has one line for each such pattern, and no other lines (`Listing.new`). Each piece that's written has just the bytes of its part of those lines (`Listing.fill`).
   - The search for `--unranked` finds each one once, and misses none (`Patterns.next`).
   - `--top` has none twice, and puts the best first. It only leaves a pattern out if the list is full of others that score at least as much (`ranking.best`).
@@ -88,4 +88,4 @@ The proofs stop at those functions, and are about the answers that they give. Th
 - The map's layers, counts and lowest states, though the sets and the search that they come from are proved.
 - The animation, in which the balls land where the state says, and none jumps or leaves the picture.
 - That the searches do answer. Small cases are compared with trying every throw sequence, and larger ones with plain searches and the known formula for the number of patterns.
-- Time and memory. A script runs the built program at the sizes in SPEC.md, with a time limit. Tests count the bytes that are allocated: under 1 MB for the sets of the largest graph, under a byte a state for sets that run out of room on 10 million states, and 1.25 bytes a state and under 100 KB more for a million states searched one by one. The memory of the whole ranked list was only measured by hand.
+- Time and memory. A script runs the built program at the sizes in SPEC.md, and `--top` at every period from 5 to 30, with a time limit. Tests count the bytes that are allocated: under 1 MB for the sets of the largest graph, under a byte a state for sets that run out of room on 10 million states, and 1.25 bytes a state and under 100 KB more for a million states searched one by one. The memory of the whole ranked list was only measured by hand.
