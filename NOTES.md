@@ -1,20 +1,22 @@
 # Notes
 
 ## Open questions about the spec
-- **Is a pattern any cycle, or only one that never repeats a state?** Here it's any cycle, since that's what trying every throw sequence finds. `--prime` keeps just those that never repeat a state.
-- **Where may a transition start and end?** Here it may leave the first trick on any beat and join the second on any beat, so two tricks that share a state need no throws between them.
-- **Does "in seconds" cover `--top` at any period?** Here it doesn't. The answer is always exact, so `find 3 9 -p 30 --prime --top 5` takes 8 s, and longer periods far more. The alternative is to stop at a time limit, and print the best so far with a warning.
-- **Should `find --show` play what it can, if `--avoid` leaves no way between two of its tricks?** Here it prints the list and exits with 1, as `find 3 5 --avoid 024 --show` does. The alternative is to leave such tricks out of the show.
+None.
 
 ## Rules that must always hold
-1. Two balls never land on the same beat.
+These hold for usual and synchronous patterns alike.
+1. Two balls never land on the same beat, or in a synchronous pattern, in the same hand on the same beat.
 2. No ball appears or vanishes, in a pattern, in a transition or on the screen.
-3. Each pattern is listed once, whichever beat it starts on, and none is missed.
+3. Each pattern is listed once, whichever beat it starts on, and none is missed. For a synchronous one, that's whichever pair or hand it starts on.
 4. A transition really leads from one trick into the other, and no shorter one does.
 5. No throw is higher than I allowed, or one that I asked to avoid.
 6. A million states, or tens of thousands of patterns, take seconds at most, and a state costs only a few bytes.
 
 ## Other rules
+- A pattern is any cycle, even one that repeats a state.
+- A transition may leave the first trick on any beat and join the second on any beat, so two tricks that share a state need no throws between them.
+- `--top` is always exact, and has no time limit.
+- If `--avoid` leaves no way between two of its tricks, `find --show` prints the list and exits with 1.
 - A pattern that only repeats a shorter one, such as 5151, isn't listed. `link` and `show` accept one.
 - HEIGHT is a ceiling, so a pattern needn't reach it. It's at most 35, where the notation ends, and at least the number of balls, which may be 0.
 - A pattern is listed from its lowest state (the one whose last landing is soonest, and so on back). If it's there more than once, the reading that comes last in a dictionary is used.
@@ -24,3 +26,16 @@
 - `find --show` has the best 5 patterns, unless there's a `--top`.
 - If `--avoid` is given more than once, all of its throws are avoided. For any other option, the last one counts.
 - Throws may be typed in capitals.
+
+### Synchronous patterns
+- A text that begins with `(` is read as a synchronous pattern. An odd throw, `0x`, a malformed pair or a pattern that can't be juggled is refused with exit 2 and the reason. Patterns are always printed in full, in lower case.
+- A state is the beats and hands on which balls will land, before a pair. `--prime` tells the hands apart, so the box is prime.
+- A mere repeat, such as `(4,4)(4,4)`, isn't listed. The box isn't a repeat.
+- Of a pattern's starting pairs, in both mirror images, the list uses one whose state is lowest by beats alone, and of those the greatest. Throws are compared as they're written: the higher is greater, and at equal heights the crossing one.
+- A pattern is `ground` if, in one of its states, the balls land as soon as they can, two on each pair's beat, with an odd one last in either hand.
+- In the score, `4` and `4x` are different throws of one height, and `2x` isn't a rest. Of patterns that tie, the shorter comes first, and then the greater. `--top N` is the first N lines of that list, and `--unranked` has the shorter first, and then the greater.
+- The list pads a pattern to 28 characters.
+- An odd HEIGHT or `--height` allows the even throws below it. So `find 5 5 --sync` has no patterns, and exits with 1.
+- A transition is made of whole pairs, and may leave and join at any pair. Its count is of throws.
+- In `--avoid`, an odd throw changes nothing. An `x` that isn't straight after an even throw above 0, in the same `--avoid`, is the odd throw 33. So `--avoid 0x` avoids 0.
+- In the picture, the left hand is on the left, and a `2` is held.
