@@ -1,30 +1,49 @@
 // A pattern is a sequence of throws that can be repeated forever. It's written in siteswap
-// notation, with a character for each throw, as in 531 or db97531.
+// notation, with a character for each throw, as in 531 or db97531, or else in pairs, as in (4,2x).
+import ./pairs
 import ./proofs/ways
-import ./state { Limits, State, Throw, max_throw, played, state_at }
+import ./state { Hand, Limits, State, Throw, Timing, max_throw, played, state_at }
 
 const symbols = "0123456789abcdefghijklmnopqrstuvwxyz"
 
-pub type Pattern { pub readonly start: State, pub readonly throws: List<Throw> }
+pub type Pattern {
+  pub readonly start: State,
+  pub readonly throws: List<Throw>,
+  pub readonly timing: Timing,
+}
   // Every pattern can be juggled, and ends in the state that it began in.
   claim @throws.size > 0
   claim @start.after_all(@throws) == @start
+  claim @timing is :usual or pairs.are_pairs(@throws)
 
 // Positions count from 1, as a person would count them.
-pub type ParseError = empty | not_a_throw(position: Int) | collision(first: Int, second: Int)
+pub type ParseError =
+  | empty
+  | not_a_throw(position: Int)
+  | collision(first: Int, second: Int)
+  | not_a_pair(pair: Int)
+  | odd_throw(pair: Int)
+  | crossing_zero(pair: Int)
+  | collision_in_a_hand(first: Int, second: Int)
 
 pub fn ParseError.message(self) -> Text {
   match self {
     :empty => "it has no throws"
     :not_a_throw(position) => "character {position} isn't a throw (0 to 9, or a to z for 10 to 35)"
     :collision(first, second) => "throws {first} and {second} would land on the same beat"
+    :not_a_pair(pair) => "pair {pair} isn't written as (left,right)"
+    :odd_throw(pair) => "pair {pair} has an odd throw, but synchronous throws are even"
+    :crossing_zero(pair) => "pair {pair} has 0x, but an empty hand has nothing to throw across"
+    :collision_in_a_hand(first, second) =>
+      "throws {first} and {second} would land in the same hand on the same beat"
   }
 }
 
 // Makes a pattern of throws that are known to lead from the state back to itself.
-pub fn Pattern.of_cycle(start: State, throws: [Throw]) -> Pattern {
+pub fn Pattern.of_cycle(start: State, throws: [Throw], timing: Timing = :usual) -> Pattern {
   if throws.is_empty() or start.after_all(throws) != start { panic("the throws aren't a cycle") }
-  Pattern { start, throws }
+  if timing is :synchronous and not pairs.are_pairs(throws) { panic("the throws aren't pairs") }
+  Pattern { start, throws, timing }
 }
 
 pub fn Pattern.parse(text: Str) -> Pattern {
@@ -34,17 +53,31 @@ pub fn Pattern.parse(text: Str) -> Pattern {
     throws.push(Throw(digit))
   }
 
+  Pattern.of_throws(throws, :usual)
+}
+
+pub fn Pattern.parse_pairs(text: Str) -> Pattern {
+  Pattern.of_throws(pairs.read(text), :synchronous)
+}
+
+fn Pattern.of_throws(throws: [Throw], timing: Timing) -> Pattern {
   if throws.is_empty() { fail ParseError.empty }
 
   // The pattern repeats, so two throws collide if they land on the same beat of any round.
   var landed_from = List<Int?>.filled(throws.size, none)
   for beat, throw in throws {
     edit earlier = landed_from[(beat + throw) % throws.size]
-    if earlier is some(other) { fail ParseError.collision(other + 1, beat + 1) }
+    if earlier is some(other) {
+      fail match timing {
+        :usual => ParseError.collision(other + 1, beat + 1)
+        :synchronous => ParseError.collision_in_a_hand(other + 1, beat + 1)
+      }
+    }
+
     earlier = beat
   }
 
-  Pattern.of_cycle(state_after_many_rounds(throws), throws)
+  Pattern.of_cycle(state_after_many_rounds(throws), throws, timing)
 }
 
 // Looks back from the end of a round, for the throws that haven't landed yet.
@@ -64,9 +97,13 @@ pub fn Pattern.period(self) -> Size { @throws.size }
 
 pub fn Pattern.balls(self) -> Int { @start.balls() }
 
-pub fn Pattern.height(self) -> Throw { @throws.max() else panic("a pattern has a throw") }
+pub fn Pattern.height(self) -> Throw {
+  var highest: Throw = 0
+  for beat, throw in @throws { highest = max(highest, height_of(throw, beat, @timing)) }
+  highest
+}
 
-pub fn Pattern.text(self) -> Text { notation(@throws) }
+pub fn Pattern.text(self) -> Text { notation_for(@throws, @timing) }
 
 // Whether it has the limits' balls, and no throw above their height. It may have avoided throws.
 pub fn Pattern.fits(self, limits: Limits) -> Bool {
@@ -99,10 +136,31 @@ pub fn Pattern.states(self) -> List<State> {
 }
 
 // Whether it passes through the plain pattern's state, and so needs no transition from that.
-pub fn Pattern.is_ground(self) -> Bool { @states().has(State.ground(Throw(@balls()))) }
+pub fn Pattern.is_ground(self) -> Bool {
+  ground = State.ground(Throw(@balls()))
+  match @timing {
+    :usual => @states().has(ground)
+    :synchronous => @states().chunks(2).any(pair => pairs.rank(pair[0]) == pairs.rank(ground))
+  }
+}
 
 // Returns one round of the pattern that begins with the given beat.
 pub fn Pattern.round_from(self, beat: Size) -> List<Throw> { @throws[beat..] + @throws[..beat] }
+
+// The number that's written for the throw, on this beat of a pattern.
+pub inline fn height_of(throw: Throw, beat: Int, timing: Timing) -> Throw {
+  match timing {
+    :usual => throw
+    :synchronous => pairs.height_of(pairs.name_of(throw, Hand.on(beat)))
+  }
+}
+
+pub fn notation_for(throws: [Throw], timing: Timing) -> Text {
+  match timing {
+    :usual => notation(throws)
+    :synchronous => pairs.notation(throws)
+  }
+}
 
 pub inline fn symbol_of(throw: Throw) -> u8 {
   claim result == digit(throw)

@@ -16,6 +16,20 @@ pub type Landings = u64 where it < 1 << max_throw
 // Bit i is set if a ball lands i beats from now. Bit 0 is the beat that's about to be played.
 pub data State { landings: Landings }
 
+// Whether the hands take turns, or throw together as pairs.stet explains. A move is what's thrown
+// at one time: a single throw, or a pair.
+pub table Timing | move_size: Size {
+  usual          | 1
+  synchronous    | 2
+}
+
+pub type Hand = left | right
+
+// The hand that has this beat of a synchronous pattern.
+pub inline fn Hand.on(beat: Int) -> Hand {
+  if beat % 2 == 0 { :left } else { :right }
+}
+
 // The part of the state graph that a search may use.
 pub data Limits { balls: Throw, height: Throw, avoided: ThrowSet = 0 } where balls <= height
 

@@ -1,0 +1,96 @@
+// A slow and plain model of synchronous juggling for the tests. It follows balls from hand to hand,
+// and knows nothing of how the program keeps a pair as two usual throws.
+import ./model
+
+// A throw is its height, and whether it crosses. In a list of them, the left hand's come first in
+// each pair.
+pub type Toss = (Int, Bool)
+
+// Every throw up to the height, from the least to the greatest.
+pub fn up_to(height: Int) -> List<Toss> {
+  var all: List<Toss> = [(0, false)]
+  for even in 2..=height by 2 { all.extend([(even, false), (even, true)]) }
+  all
+}
+
+pub fn each_sequence(size: Int, choices: [Toss], visit: fn([Toss])) {
+  model.each_sequence(size, model.up_to(choices.size - 1), picks => {
+    visit(picks.map(pick => choices[pick]))
+  })
+}
+
+pub fn symbols(toss: Toss) -> Text {
+  model.written([toss.0]) + if toss.1 { "x" } else { "" }
+}
+
+pub fn written(tosses: [Toss]) -> Text {
+  tosses.chunks(2).map(pair => "({symbols(pair[0])},{symbols(pair[1])})").join("")
+}
+
+pub fn read(text: Str) -> List<Toss> {
+  words = text.replace("(", " ").replace(",", " ").replace(")", " ")
+  words.words().map(word => (model.read(word[..1])[0], word.size == 2))
+}
+
+// The beat and the hand on which a throw lands, given its place in the list.
+fn landing(place: Int, toss: Toss) -> (Int, Int) {
+  hand = place % 2
+  (place - hand + toss.0, if toss.1 { 1 - hand } else { hand })
+}
+
+fn repeated(tosses: [Toss], beats: Int) -> List<Toss> {
+  var all = List<Toss>()
+  while all.size < beats { all.extend(tosses) }
+  all
+}
+
+pub fn height(tosses: [Toss]) -> Int { tosses.map(toss => toss.0).max() else panic("no throws") }
+
+// Plays the throws, and checks that a hand catches one ball for each throw, and none for a 0. That
+// isn't asked of the first `highest` beats, whose balls may have been thrown before the start.
+fn can_be_played(tosses: [Toss], highest: Int) -> Bool {
+  var caught = List.filled(tosses.size + highest + 1, [0, 0])
+  for place, toss in tosses {
+    (beat, hand) = landing(place, toss)
+    if toss.0 > 0 { caught[beat][hand] += 1 }
+    now = place - place % 2
+    if now >= highest and caught[now][place % 2] != Int(toss.0 > 0) { return false }
+  }
+
+  true
+}
+
+pub fn is_pattern(tosses: [Toss]) -> Bool {
+  can_be_played(repeated(tosses, height(tosses) + tosses.size), height(tosses))
+}
+
+test "the model knows a synchronous pattern when it sees one" {
+  expect is_pattern(read(each("(0,0)", "(4,4)", "(4x,2x)", "(4,2x)(2x,4)", "(6x,4)(4,6x)")))
+  expect not is_pattern(read(each("(4,4x)", "(4,2x)", "(2x,0)", "(4,4)(2,2)")))
+}
+
+// The pattern from each of its pairs.
+pub fn rotations(tosses: [Toss]) -> List<List<Toss>> {
+  List.filled_by(tosses.size / 2, pair => tosses[2 * pair..] + tosses[..2 * pair])
+}
+
+// The beats and hands on which balls will land before the first pair, with the last landing first.
+fn state(tosses: [Toss]) -> List<(Int, Int)> {
+  played = repeated(tosses, height(tosses))
+  var landings = List<(Int, Int)>()
+  for place, toss in played {
+    (beat, hand) = landing(place, toss)
+    if beat >= played.size { landings.push((beat - played.size, hand)) }
+  }
+
+  landings.sorted().reversed()
+}
+
+fn beats(tosses: [Toss]) -> List<Int> { state(tosses).map(landing => landing.0) }
+
+pub fn balls(tosses: [Toss]) -> Int { state(tosses).size }
+
+pub fn is_ground(tosses: [Toss]) -> Bool {
+  soonest = List.filled_by(balls(tosses), ball => ball / 2 * 2).reversed()
+  rotations(tosses).any(rotation => beats(rotation) == soonest)
+}
