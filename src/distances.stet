@@ -1,15 +1,16 @@
-// Finds how many throws it takes to reach states, by a breadth-first search.
+// Finds how many moves it takes to reach states, by a breadth-first search.
 //
 // The search goes a whole set of states at a time. If only a few scattered throws are allowed, the
 // sets can grow too irregular for that to pay, and it starts again a state at a time.
 part proofs/distances
 
-import ./proofs/ways { is_nearer, is_step }
+import ./moves { Move, Moves, is_shortest_way }
+import ./proofs/steps { is_nearer, is_step }
 import ./search { Search, no_state_is_dropped }
-import ./state { Limits, State, Throw, has, is_shortest_way, leads }
+import ./state { Hand, Limits, State, Throw, has }
 import ./state_sets { SetId, Sets }
 
-// The states that take the same number of throws to reach.
+// The states that take the same number of moves to reach.
 pub data Layer { depth: Size, count: Size, lowest: State }
 
 // Returns how many answers the sets may keep, so that they never take much more time or memory
@@ -35,14 +36,14 @@ pub fn each_layer(limits: Limits, origin: State, room: Size, visit: fn(Layer)) {
 }
 
 fn each_layer_by_sets(limits: Limits, origin: State, room: Size, visit: fn(Layer)) {
-  var sets = Sets.new(limits.allowed(), room)
+  var sets = Sets.new(Moves.of(limits), room)
   origins = sets.of([origin])
   var reached = origins, newest = origins, depth = 0
   while sets.lowest(newest) is some(lowest) {
     visit(Layer { depth, count: sets.count(newest), lowest })
 
     // Throwing from all that's been reached is quicker than from the newest, which is less regular.
-    thrown = sets.after_a_throw(reached)
+    thrown = after_a_move(edit sets, reached)
     newest = sets.difference(thrown, reached)
     reached = sets.union(origins, thrown)
     depth += 1
@@ -50,7 +51,7 @@ fn each_layer_by_sets(limits: Limits, origin: State, room: Size, visit: fn(Layer
 }
 
 // Returns one of the starts, and the fewest throws from there to one of the goals. If there's a
-// tie, it takes the first goal, and the lowest state on each beat, counting back from the goal.
+// tie, it takes the first goal, and the lowest state before each move, counting back from the goal.
 pub fn shortest_way(
   limits: Limits,
   starts: [State],
@@ -58,20 +59,20 @@ pub fn shortest_way(
   room: Size,
 ) -> (State, List<Throw>)? {
   proved require every goal in goals { limits.has_state(goal) }
-  claim is_shortest_way(limits.allowed(), starts, goals, result)
+  claim is_shortest_way(Moves.of(limits), starts, goals, result)
 
   way_by_sets(limits, starts, goals, room) catch _ { way_by_states(limits, starts, goals) }
 }
 
 fn way_by_states(limits: Limits, starts: [State], goals: [State]) -> (State, List<Throw>)? {
   proved require every goal in goals { limits.has_state(goal) }
-  claim is_shortest_way(limits.allowed(), starts, goals, result)
+  claim is_shortest_way(Moves.of(limits), starts, goals, result)
 
-  spec allowed = limits.allowed()
+  spec moves = Moves.of(limits)
   var search = Search.new(limits, starts)
   while search.lowest_newest() is not none {
     invariant every goal in goals {
-      search.numbering.covers(goal) and not is_nearer(allowed, starts, goal, search.depth)
+      search.numbering.covers(goal) and not is_nearer(moves, starts, goal, search.depth)
     }
 
     invariant every goal in goals {
@@ -80,7 +81,7 @@ fn way_by_states(limits: Limits, starts: [State], goals: [State]) -> (State, Lis
 
     if goals.first_where(goal => search.has_reached(goal)) is some(goal) {
       way = search.way_to(goal)
-      proof ways.no_goal_is_nearer(allowed, starts, goals, way)
+      proof steps.no_goal_is_nearer(moves, starts, goals, way, search.depth)
       return way
     }
 
@@ -89,9 +90,9 @@ fn way_by_states(limits: Limits, starts: [State], goals: [State]) -> (State, Lis
   }
 
   prove every goal in goals {
-    every beats: Int { not is_nearer(allowed, starts, goal, beats) }
+    every count: Int { not is_nearer(moves, starts, goal, count) }
   } by {
-    no_state_is_dropped(search, beats)
+    no_state_is_dropped(search, count)
   }
 
   none
@@ -103,47 +104,64 @@ fn way_by_sets(
   goals: [State],
   room: Size,
 ) -> (State, List<Throw>)? {
-  claim if succeeds { is_shortest_way(limits.allowed(), starts, goals, result) }
+  claim if succeeds { is_shortest_way(Moves.of(limits), starts, goals, result) }
 
-  allowed = limits.allowed()
-  var sets = Sets.new(allowed, room)
+  moves = Moves.of(limits)
+  var sets = Sets.new(moves, room)
   origins = sets.of(starts)
   var reached = origins, earlier = List<SetId>()
   loop {
-    invariant sets.allowed == allowed and sets.has_set(reached) and is_set_of(sets, origins, starts)
+    invariant sets.moves == moves and sets.has_set(reached) and is_set_of(sets, origins, starts)
     invariant (earlier.first() else reached) == origins
       and every set in earlier { sets.has_set(set) }
-    invariant every goal in goals { not is_nearer(allowed, starts, goal, earlier.size) }
+    invariant every goal in goals { not is_nearer(moves, starts, goal, earlier.size) }
 
     // The sets have dropped no state, so a goal that isn't in them is really further away.
     invariant has_all_nearer(sets, reached, starts, earlier.size + 1)
 
     if goals.first_where(goal => sets.contains(reached, goal)) is some(goal) {
-      way = way_back(sets, earlier, goal, limits)
-      proof ways.no_goal_is_nearer(allowed, starts, goals, way)
+      way = way_back(sets, earlier, goal)
+      proof steps.no_goal_is_nearer(moves, starts, goals, way, earlier.size)
       return way
     }
 
     spec (sets_before, reached_before) = (sets, reached)
     earlier.push(reached)
-    thrown = sets.after_a_throw(reached)
+    thrown = after_a_move(edit sets, reached)
     reached = sets.union(origins, thrown)
-    proof one_throw_further(sets_before, reached_before, sets, reached, starts, earlier.size)
+    proof one_move_further(sets_before, reached_before, sets, reached, starts, earlier.size)
     if earlier.last() == reached {
-      prove every beats: Int { has_all_nearer(sets_before, reached, starts, beats) } by {
-        nothing_is_further(sets_before, reached, starts, beats)
+      prove every count: Int { has_all_nearer(sets_before, reached, starts, count) } by {
+        nothing_is_further(sets_before, reached, starts, count)
       }
 
-      proof ways.no_goal_is_nearer(allowed, starts, goals, none)
+      proof steps.no_goal_is_nearer(moves, starts, goals, none, 0)
       return none
     }
   }
 }
 
-// earlier[n] has the states that take at most n throws, and the goal takes one more than the last.
-fn way_back(sets: Sets, earlier: [SetId], goal: State, limits: Limits) -> (State, List<Throw>) {
+// Returns every state that an allowed move leads to from one in the set.
+fn after_a_move(edit sets: Sets, set: SetId) -> SetId {
+  proved require sets.has_set(set)
+  claim sets.moves == old sets.moves and sets.keeps_all_of(old sets)
+  claim if succeeds {
+    sets.has_set(result) and has_every_step(old sets, set, sets, result)
+  }
+
+  spec before = sets
+  thrown = sets.after_a_throw(set, :left)
+  proof each_throw_is_made(before, set, :left)
+  if sets.moves.second is none { return thrown }
+  proof each_throw_is_made(sets, thrown, :right)
+  sets.after_a_throw(thrown, :right)
+}
+
+// earlier[n] has the states that take at most n moves, and the goal takes one more than the last.
+fn way_back(sets: Sets, earlier: [SetId], goal: State) -> (State, List<Throw>) {
   proved require every set in earlier { sets.has_set(set) }
-  claim result.1.size == earlier.size and leads(limits.allowed(), result.0, result.1, goal)
+  claim result.1.size == sets.moves.throws_in(earlier.size)
+    and sets.moves.lead(result.0, result.1, goal)
   claim if earlier.is_empty() {
     result.0 == goal
   } else {
@@ -152,33 +170,25 @@ fn way_back(sets: Sets, earlier: [SetId], goal: State, limits: Limits) -> (State
 
   var state = goal, throws = List<Throw>()
   for depth, reached in reverse earlier {
-    invariant throws.size == earlier.size - depth
-      and leads(limits.allowed(), state, throws.reversed(), goal)
+    invariant throws.size == sets.moves.throws_in(earlier.size - depth)
+      and sets.moves.lead(state, throws, goal)
 
-    throw = highest_throw_into(state, sets, reached, limits)
-    state = state.before(throw)
-    proof ways.add_first(limits.allowed(), state, throw, throws.reversed(), goal)
-    throws.push(throw)
+    move = move_into(state, sets, reached)
+    proof steps.add_first(sets.moves, move.undo(state), move, state, throws, goal)
+    (state, throws) = (move.undo(state), move.throws() + throws)
   }
 
-  throws.reverse()
   (state, throws)
 }
 
-// The highest throw is the one from the lowest state.
-fn highest_throw_into(state: State, sets: Sets, from: SetId, limits: Limits) -> Throw {
+// Returns a move from the lowest state in the set that has one.
+fn move_into(state: State, sets: Sets, from: SetId) -> Move {
   proved require sets.has_set(from)
-  claim has(limits.allowed(), result) and (result == 0 or state.lands_on(result - 1))
-  claim sets.holds(from, state.before(result).landings)
+  claim is_step(sets.moves, result.undo(state), result, state)
+  claim sets.holds(from, result.undo(state).landings)
 
-  // A ball that lands on the last beat of all has only just been thrown.
-  height = Int(limits.height)
-  lowest = if state.lands_on(height - 1) { height } else { 0 }
-  for number in reverse lowest..height + 1 {
-    throw = Throw(number)
-    is_possible = has(limits.allowed(), throw) and (throw == 0 or state.lands_on(throw - 1))
-    if is_possible and sets.contains(from, state.before(throw)) { return throw }
-  }
-
-  panic("no throw leads to a state that was reached")
+  sets.moves.all()
+      .filter(move => move.can_lead_to(state) and sets.contains(from, move.undo(state)))
+      .min_by(move => move.undo(state).landings)
+    else panic("no move leads to a state that was reached")
 }

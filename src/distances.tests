@@ -1,5 +1,6 @@
 import sim
 import ./numbering { Numbering }
+import ./pairs
 import ./pattern { Pattern }
 import ./state { ThrowSet, any_throw }
 import ./state_sets { OutOfRoom }
@@ -96,4 +97,31 @@ test "a search of a million states, one by one, takes 1.25 bytes for each and li
   })
 
   expect bytes < limits.state_count() * 5 / 4 + 100_000
+}
+
+test "by pairs too, sets give the very way that the search by states does" (size: u8, room: u8) {
+  height = Throw(sim.one_of([Int(size % 6 * 2), 34]))
+  balls = Throw(if height == 34 { sim.one_of([1, 2, 33]) } else { Sim.below(height + 1) })
+  numbering = Numbering.new(balls, height)
+  for _ in 0..4 {
+    avoided = u64(Sim.below(4 << Int(height)))
+    limits = Limits { balls, height, avoided, timing: :synchronous }
+    (starts, goals) = (any_states(numbering), any_states(numbering))
+    expected = way_by_states(limits, starts, goals)
+    expect way_by_sets(limits, starts, goals, ample_room) == expected
+    expect shortest_way(limits, starts, goals, room) == expected
+    if expected is some((start, throws)) {
+      expect goals.any(goal => start.after_all(throws) == goal) and pairs.are_pairs(throws)
+      expect pairs.names_of(throws).all(name => name <= height + 1 and not has(avoided, name))
+    }
+  }
+}
+
+test "a search of a million states by pairs takes 2.25 bytes for each and little more" {
+  limits = Limits { balls: 9, height: 24, avoided: any_throw ^ 0x4201, timing: :synchronous }
+  bytes = sim.bytes_allocated(() => {
+    expect way_by_states(limits, [State.ground(9)], [State { landings: 0xff_8000 }]) is none
+  })
+
+  expect bytes < limits.state_count() * 9 / 4 + 100_000
 }

@@ -50,7 +50,7 @@ test "find puts the best first, with its kind and its score" with scenarios {
 test "each kind of list prints what the plain version does, for any options" (_run: u16)
     with scenarios {
   (query, longest) = plain.any_search()
-  Limits { balls, height, avoided } = query.limits
+  Limits { balls, height, avoided, .. } = query.limits
   shortest = 1 + Sim.below(longest)
   var command = "find {balls} {height} -p {shortest}-{longest}"
   throws = model.up_to(height).filter(throw => (avoided >> throw) & 1 == 1)

@@ -4,7 +4,7 @@
 // the second. Then a pair is just two usual throws, and all that's known of states still holds. A 4
 // is a 4 from either hand, and a 4x is a 5 from the left hand but a 3 from the right.
 import ./pattern { symbol_of }
-import ./state { Hand, State, Throw, max_throw }
+import ./state { Hand, Limits, State, Throw, ThrowSet, max_throw }
 
 // A throw as it's written, whichever hand makes it. It's the height, plus 1 if there's an x. So
 // names are in the order that throws are compared in.
@@ -23,6 +23,13 @@ pub inline fn throw_of(name: Name, hand: Hand) -> Throw {
 
 pub inline fn name_of(throw: Throw, hand: Hand) -> Name {
   if hand is :right and crosses(throw) { throw + 2 } else { throw }
+}
+
+// There's no 0x, whose name would be 1.
+pub fn allowed_names(limits: Limits) -> ThrowSet {
+  require limits.timing is :synchronous
+
+  ((u64(4) << Int(limits.height)) - 1) & ~limits.avoided & ~0b10
 }
 
 pub fn throws_of(names: [Name]) -> List<Throw> {

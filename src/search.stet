@@ -3,23 +3,26 @@
 //
 // The byte is the throw that first led to the state. That's enough to find the way back, since a
 // state and the throw into it decide the state before. The bits take the place of a queue: one
-// marks the states that the last beat reached, and the other those that this beat does.
+// marks the states that the last beat reached, and the other those that this beat does. A search by
+// pairs has a second byte, for the pair's second throw.
 part proofs/search
 
+import ./moves { Move, Moves }
 import ./numbering { Numbering, every_state_has_its_own_number }
 import ./proofs/bits
-import ./proofs/ways { is_nearer, is_step }
-import ./state { Limits, State, Throw, ThrowSet, before_undoes_after, has, leads }
+import ./proofs/steps { is_nearer, is_step, stay_under }
+import ./state { Limits, State, Throw, has }
 
-// The other marks are a throw plus 1.
+// The other marks are a move's first throw plus 1.
 const unreached: u8 = 0
 const origin: u8 = 255
 
 pub type Search {
-  pub readonly depth: Size = 0,  // how many throws it takes to reach the newest states
-  pub readonly allowed: ThrowSet,
+  pub readonly depth: Size = 0,  // how many moves it takes to reach the newest states
+  pub readonly moves: Moves,
   pub readonly numbering: Numbering,
   marks: List<u8>,
+  second_throws: List<Throw>,
   newest: List<u64>,
   upcoming: List<u64>,
   pub readonly origins: ProofOnly<List<State>>,
@@ -27,24 +30,25 @@ pub type Search {
 }
   claim @marks.size == @numbering.size and @depths.size == @numbering.size
   claim @newest.size == @upcoming.size and @numbering.size <= 64 * @newest.size
-  claim @allowed >> (Int(@numbering.height) + 1) == 0
+  claim @second_throws.size == if @moves.second is none { 0 } else { @numbering.size }
+  claim stay_under(@moves, @numbering.height)
   claim every state in @origins { @is_within(state, 0) }
   claim every number in 0..@marks.size { @has_right_bits(number) }
-  // Each mark leads back by an allowed throw, to a state that was reached a beat sooner.
+  // Each mark leads back by an allowed move, to a state that was reached a move sooner.
   claim every state: State {
     if @is_marked(state) { @has_way_back(state) }
   }
-  // Every throw has been made from all but the newest states.
+  // Every move has been made from all but the newest states.
   claim every state: State {
     if @is_within(state, @depth - 1) { @is_thrown_from(state) }
   }
   claim every method {
-    @allowed == old @allowed and identical(@numbering, old @numbering) and @origins == old @origins
+    @moves == old @moves and identical(@numbering, old @numbering) and @origins == old @origins
   }
 
 pub fn Search.new(limits: Limits, origins: [State]) -> Search {
   require origins.all(state => limits.has_state(state))
-  claim result.allowed == limits.allowed() and result.origins == origins and result.depth == 0
+  claim result.moves == Moves.of(limits) and result.origins == origins and result.depth == 0
   claim every state: State { result.depth_of(state) == 0 }
   claim result.numbering.balls == limits.balls and result.numbering.height == limits.height
 
@@ -66,9 +70,11 @@ pub fn Search.new(limits: Limits, origins: [State]) -> Search {
   }
 
   proof numbers_are_distinct(numbering)
-  prove limits.allowed() >> (Int(limits.height) + 1) == 0 by bits
+  proof steps.allowed_moves_stay_under(limits)
+  moves = Moves.of(limits)
   Search {
-    allowed: limits.allowed(),
+    moves,
+    second_throws: List.filled(if moves.second is none { 0 } else { numbering.size }, Throw(0)),
     origins: proof_only(origins),
     depths: proof_only(marks.map(_ => 0)),
     numbering,
@@ -88,7 +94,7 @@ pub fn Search.lowest_newest(self) -> State? {
   @numbering.state_at(64 * index + @newest[index].trailing_zeros())
 }
 
-// Reaches the states that are one throw further away.
+// Reaches the states that are one move further away.
 pub fn Search.advance(edit self) {
   claim @depth == old @depth + 1
   claim every state: State {
@@ -137,40 +143,77 @@ inline fn Search.throw_from(edit self, state: State) {
   proved require @is_marked(state) and @depth_of(state) == @depth
   claim @continues(old self) and @is_thrown_from(state)
 
-  var left = state.throws() & @allowed
+  var left = state.throws() & @moves.first
   while left != 0 {
     invariant every throw in 0..64 {
-      if has(left, throw) { has(state.throws(), throw) and has(@allowed, throw) }
+      if has(left, throw) { has(state.throws(), throw) and has(@moves.first, throw) }
     }
 
-    invariant every throw: Throw {
+    invariant every move: Move {
       every next: State {
-        if is_step(@allowed, state, throw, next) and not has(left, throw) {
+        if is_step(@moves, state, move, next) and not has(left, move.first) {
           @is_within(next, @depth + 1)
         }
       }
     }
 
-    @reach(state, Throw(left.trailing_zeros()))
+    first = Throw(left.trailing_zeros())
+    if @moves.second is none {
+      @reach(state.after(first), Move { first }, proof_only(state))
+    } else {
+      @finish_pairs(state, first)
+    }
+
     left &= left - 1
   }
 }
 
-inline fn Search.reach(edit self, from: State, throw: Throw) {
-  proved require @is_marked(from) and @depth_of(from) == @depth
-  proved require has(@allowed, throw) and from.can_throw(throw)
-  claim @continues(old self) and @is_within(from.after(throw), @depth + 1)
-
-  state = from.after(throw)
-  prove state.landings >> Int(@numbering.height) == 0 by {
-    ways.stays_under(@allowed, @numbering.height, from, throw)
+// Makes each pair that begins with this throw.
+fn Search.finish_pairs(edit self, state: State, first: Throw) {
+  proved require @is_marked(state) and @depth_of(state) == @depth
+  proved require @moves.second is not none, has(@moves.first, first) and state.can_throw(first)
+  claim @continues(old self)
+  claim every move: Move {
+    every next: State {
+      if move.first == first and is_step(@moves, state, move, next) { @is_within(next, @depth + 1) }
+    }
   }
 
-  prove is_step(@allowed, from, throw, state)
+  between = state.after(first)
+  var left = between.throws() & @moves.by(:right)
+  while left != 0 {
+    invariant every throw in 0..64 {
+      if has(left, throw) {
+        has(between.throws(), throw) and has(@moves.by(:right), throw)
+      }
+    }
+
+    invariant every move: Move {
+      every next: State {
+        if move.first == first
+            and is_step(@moves, state, move, next)
+            and not has(left, move.second else 0) {
+          @is_within(next, @depth + 1)
+        }
+      }
+    }
+
+    second = Throw(left.trailing_zeros())
+    @reach(between.after(second), Move { first, second }, proof_only(state))
+    left &= left - 1
+  }
+}
+
+inline fn Search.reach(edit self, state: State, move: Move, from: ProofOnly<State>) {
+  proved require @is_marked(from) and @depth_of(from) == @depth, is_step(@moves, from, move, state)
+  claim @continues(old self) and @is_within(state, @depth + 1)
+
+  proof steps.a_step_stays_under(@moves, @numbering.height, from, move, state)
   proof numbers_are_distinct(@numbering)
   number = @numbering.number_of(state)
   if @marks[number] == unreached {
-    @marks[number] = throw + 1
+    @marks[number] = move.first + 1
+    if move.second is some(second) { @second_throws[number] = second }
     @depths = proof_only(@depths.with_item_at(number, @depth + 1))
     set_bit(edit @upcoming, number)
   }
@@ -186,49 +229,44 @@ pub fn Search.has_reached(self, state: State) -> Bool {
 pub fn Search.way_to(self, goal: State) -> (State, List<Throw>) {
   require @has_reached(goal)
   proved require @is_marked(goal)
-  claim @origins.has(result.0) and leads(@allowed, result.0, result.1, goal)
-  claim result.1.size == @depth_of(goal)
+  claim @origins.has(result.0) and @moves.lead(result.0, result.1, goal)
+  claim result.1.size == @moves.throws_in(@depth_of(goal))
 
   var state = goal, throws = List<Throw>()
   loop {
-    invariant @is_marked(state) and throws.size + @depth_of(state) == @depth_of(goal)
-    invariant leads(@allowed, state, throws.reversed(), goal)
+    invariant @is_marked(state) and @moves.lead(state, throws, goal)
+    invariant throws.size == @moves.throws_in(@depth_of(goal) - @depth_of(state))
 
-    mark = @marks[@numbering.number_of(state)]
-    if mark == origin { break }
+    number = @numbering.number_of(state)
+    if @marks[number] == origin { return (state, throws) }
+    move = Move { first: @marks[number] - 1, second: @second_throws.get(number) }
     prove every earlier: State {
-      if is_step(@allowed, earlier, mark - 1, state) { state.before(mark - 1) == earlier }
+      if is_step(@moves, earlier, move, state) { move.undo(state) == earlier }
     } by {
-      before_undoes_after(earlier, mark - 1)
+      steps.undo_goes_back(@moves, earlier, move, state)
     }
 
-    state = state.before(mark - 1)
-    proof ways.add_first(@allowed, state, mark - 1, throws.reversed(), goal)
-    throws.push(mark - 1)
+    proof steps.add_first(@moves, move.undo(state), move, state, throws, goal)
+    (state, throws) = (move.undo(state), move.throws() + throws)
   }
-
-  throws.reverse()
-  (state, throws)
 }
 
 // The search drops no state. It has all that are within its depth, and once it has run out, all
 // that can be reached.
-pub proof fn no_state_is_dropped(search: Search, beats: Int) {
-  require beats <= search.depth + 1 or search.has_run_out()
-  decreases max(beats, 0)
+pub proof fn no_state_is_dropped(search: Search, count: Int) {
+  require count <= search.depth + 1 or search.has_run_out()
+  decreases max(count, 0)
   claim every state: State {
-    if is_nearer(search.allowed, search.origins, state, beats) {
-      search.is_within(state, beats - 1)
-    }
+    if is_nearer(search.moves, search.origins, state, count) { search.is_within(state, count - 1) }
   }
 
   claim every state: State {
-    if is_nearer(search.allowed, search.origins, state, beats) and search.has_run_out() {
+    if is_nearer(search.moves, search.origins, state, count) and search.has_run_out() {
       search.is_within(state, search.depth - 1)
     }
   }
 
-  if beats > 0 { no_state_is_dropped(search, beats - 1) }
+  if count > 0 { no_state_is_dropped(search, count - 1) }
 }
 
 pub spec fn Search.is_marked(self, state: State) -> Bool {

@@ -30,11 +30,13 @@ pub inline fn Hand.on(beat: Int) -> Hand {
   if beat % 2 == 0 { :left } else { :right }
 }
 
-// The part of the state graph that a search may use.
-pub data Limits { balls: Throw, height: Throw, avoided: ThrowSet = 0 } where balls <= height
+// The part of the state graph that a search may use. Synchronous throws are avoided by their names.
+pub data Limits { balls: Throw, height: Throw, avoided: ThrowSet = 0, timing: Timing = :usual }
+  where balls <= height and (timing is :usual or height % 2 == 0)
 
 pub const any_throw: ThrowSet = (1 << (max_throw + 1)) - 1
 
+// The usual throws that are allowed. `Moves.of` has those of either timing.
 pub fn Limits.allowed(self) -> ThrowSet {
   claim every throw in 0..64 {
     has(result, throw) == (throw <= @height and not has(@avoided, throw))
@@ -53,12 +55,6 @@ pub fn Limits.state_count(self) -> Size {
 // Whether the state has these balls, and none of them is still to land at the height or above.
 pub inline fn Limits.has_state(self, state: State) -> Bool {
   state.balls() == @balls and state.landings >> Int(@height) == 0
-}
-
-pub fn Limits.allows_all(self, throws: [Throw]) -> Bool {
-  claim result == every throw in throws { has(@allowed(), throw) }
-
-  throws.all(throw => has(@allowed(), throw))
 }
 
 // Returns false only if no `period` allowed throws average the number of balls, as a pattern's do.
@@ -211,31 +207,6 @@ pub spec fn leads(allowed: ThrowSet, start: State, throws: [Throw], end: State) 
   opaque
 
   played(start, throws, throws.size) == end and every throw in throws { has(allowed, throw) }
-}
-
-// What a search for a transition has to return: a start, and allowed throws from there to a goal.
-// Any other way from a start to a goal is at least as long, and it's none only if there's no way.
-pub spec fn is_shortest_way(
-  allowed: ThrowSet,
-  starts: [State],
-  goals: [State],
-  found: (State, List<Throw>)?,
-) -> Bool {
-  opaque
-
-  (found is none
-      or found is some(way)
-        and starts.has(way.0)
-        and any goal in goals { leads(allowed, way.0, way.1, goal) })
-    and every start in starts {
-      every goal in goals {
-        every other: List<Throw> {
-          if leads(allowed, start, other, goal) {
-            found is some(best) and best.1.size <= other.size
-          }
-        }
-      }
-    }
 }
 
 // Whether every ball that stays in the air for that many beats lands where the goal has one. The

@@ -5,8 +5,9 @@
 // can reach are so alike that a few hundred splits usually describe them all.
 part proofs/state_sets
 
+import ./moves { Moves }
 import ./proofs/bits
-import ./state { State, Throw, ThrowSet, has }
+import ./state { Hand, State, Throw, ThrowSet, has }
 
 // Two sets are equal just if their ids are.
 pub type SetId = u32
@@ -17,13 +18,13 @@ const empty_schedule: SetId = 1  // Its one member has no landings.
 type Split { if_free: SetId, if_landing: SetId, count: Size, lowest: u64 }
 
 type Operation = split | union | difference | place_ball
-data Question { operation: Operation, first: u32, second: u32 }
+data Question { operation: Operation, hand: Hand = :left, first: u32, second: u32 }
 
 // The sets have outgrown the room that they were given.
 pub data OutOfRoom {}
 
 pub type Sets {
-  pub readonly allowed: ThrowSet,
+  pub readonly moves: Moves,
   room: Size,  // how many answers may be kept
   splits: List<Split>,
   answers: Map<Question, SetId> = Map(),
@@ -31,8 +32,8 @@ pub type Sets {
   claim is_diagram(@splits)
   claim every set in 0..@splits.size { knows_lowest(@splits, set) }
   // No answer that's kept is wrong, or goes out of date.
-  claim every question, answer in @answers { is_answer(@splits, @allowed, question, answer) }
-  claim every method { @allowed == old @allowed and extends(@splits, old @splits) }
+  claim every question, answer in @answers { is_answer(@splits, @moves, question, answer) }
+  claim every method { @moves == old @moves and extends(@splits, old @splits) }
 
 // What an id means: whether its set has this schedule.
 spec fn is_in(splits: [Split], set: Int, landings: u64) -> Bool {
@@ -54,21 +55,23 @@ spec fn extends(more: [Split], splits: [Split]) -> Bool {
   }
 }
 
+pub spec fn Sets.keeps_all_of(self, earlier: Sets) -> Bool { extends(@splits, earlier.splits) }
+
 pub spec fn Sets.has_set(self, set: SetId) -> Bool { set < @splits.size }
 
 pub spec fn Sets.holds(self, set: SetId, landings: u64) -> Bool { is_in(@splits, set, landings) }
 
-// Whether an allowed throw leads to the state from one in the set.
-pub spec fn Sets.reaches(self, set: SetId, state: State) -> Bool {
+// Whether an allowed throw by that hand leads to the state from one in the set.
+pub spec fn Sets.reaches(self, set: SetId, hand: Hand, state: State) -> Bool {
   opaque
 
-  any throw: Throw { @reaches_by(set, state, throw) }
+  any throw: Throw { @reaches_by(set, hand, state, throw) }
 }
 
-pub spec fn Sets.reaches_by(self, set: SetId, state: State, throw: Throw) -> Bool {
+pub spec fn Sets.reaches_by(self, set: SetId, hand: Hand, state: State, throw: Throw) -> Bool {
   opaque
 
-  has(@allowed, throw)
+  has(@moves.by(hand), throw)
     and (throw == 0 or state.lands_on(throw - 1))
     and @holds(set, landings_before(state, throw))
 }
@@ -81,15 +84,15 @@ pub spec fn landings_before(state: State, throw: Throw) -> u64 {
   }
 }
 
-pub fn Sets.new(allowed: ThrowSet, room: Size) -> Sets {
-  claim result.allowed == allowed
+pub fn Sets.new(moves: Moves, room: Size) -> Sets {
+  claim result.moves == moves
 
   splits: List<Split> = [
     Split { if_free: no_states, if_landing: no_states, count: 0, lowest: 0 },
     Split { if_free: empty_schedule, if_landing: no_states, count: 1, lowest: 0 },
   ]
 
-  Sets { allowed, room, splits }
+  Sets { moves, room, splits }
 }
 
 pub fn Sets.count(self, set: SetId) -> Size { @splits[set].count }
@@ -128,7 +131,7 @@ pub fn Sets.of(edit self, states: [State]) -> SetId {
 
   var all = no_states
   for done, state in states {
-    invariant @allowed == old @allowed and extends(@splits, old @splits) and @has_set(all)
+    invariant @moves == old @moves and extends(@splits, old @splits) and @has_set(all)
     invariant every landings: u64 {
       @holds(all, landings) == any index in 0..done { states[index].landings == landings }
     }
@@ -148,7 +151,7 @@ fn Sets.only(edit self, state: State) -> SetId {
 
   var set = empty_schedule
   for beat in reverse 0..state.landings.bit_width() {
-    invariant @allowed == old @allowed and extends(@splits, old @splits) and @has_set(set)
+    invariant @moves == old @moves and extends(@splits, old @splits) and @has_set(set)
     invariant every landings: u64 {
       @holds(set, landings) == (landings == state.landings >> beat)
     }
@@ -214,61 +217,62 @@ pub fn Sets.difference(edit self, first: SetId, second: SetId) -> SetId {
   @remember(question, @join(if_free, if_landing))
 }
 
-// Returns every state that an allowed throw leads to from one in the set. Each half of a split
-// begins a beat later, so the schedules need no shifting.
-pub fn Sets.after_a_throw(edit self, set: SetId) -> SetId {
+// Returns every state that the hand's allowed throws lead to from one in the set. Each half of a
+// split begins a beat later, so the schedules need no shifting.
+pub fn Sets.after_a_throw(edit self, set: SetId, hand: Hand) -> SetId {
   proved require @has_set(set)
   claim if succeeds {
     @has_set(result) and every state: State {
-      @holds(result, state.landings) == (old self).reaches(set, state)
+      @holds(result, state.landings) == (old self).reaches(set, hand, state)
     }
   }
 
   prove every state: State {
-    @reaches(set, state)
-      == (has(@allowed, 0) and @holds(@splits[set].if_free, state.landings)
-        or has_ball_placed(@splits, @allowed, @splits[set].if_landing, 1, state.landings))
+    @reaches(set, hand, state)
+      == (has(@moves.by(hand), 0) and @holds(@splits[set].if_free, state.landings)
+        or has_ball_placed(@splits, @moves.by(hand), @splits[set].if_landing, 1, state.landings))
   } by {
-    throws_from_the_halves(self, set, state)
+    throws_from_the_halves(self, set, hand, state)
   }
 
-  after_waiting = if has(@allowed, 0) { @splits[set].if_free } else { no_states }
-  after_throwing = @place_ball(@splits[set].if_landing, 1)
+  after_waiting = if has(@moves.by(hand), 0) { @splits[set].if_free } else { no_states }
+  after_throwing = @place_ball(@splits[set].if_landing, hand, 1)
   @union(after_waiting, after_throwing)
 }
 
 // Adds one landing to each schedule, in every way that's allowed. The schedules begin with the beat
 // that `throw` would land on.
-fn Sets.place_ball(edit self, set: SetId, throw: Size) -> SetId {
+fn Sets.place_ball(edit self, set: SetId, hand: Hand, throw: Size) -> SetId {
   proved require @has_set(set)
   claim if succeeds {
     @has_set(result) and every landings: u64 {
-      @holds(result, landings) == has_ball_placed(old @splits, @allowed, set, throw, landings)
+      @holds(result, landings)
+        == has_ball_placed(old @splits, @moves.by(hand), set, throw, landings)
     }
   }
 
-  if set == no_states or throw >= @allowed.bit_width() {
-    proof nothing_is_placed(@splits, @allowed, set, throw)
+  if set == no_states or throw >= @moves.by(hand).bit_width() {
+    proof nothing_is_placed(@splits, @moves.by(hand), set, throw)
     return no_states
   }
 
-  question = Question { operation: :place_ball, first: set, second: u32(throw) }
+  question = Question { operation: :place_ball, hand, first: set, second: u32(throw) }
   if @recall(question) is some(known) { return known }
 
   proof is_its_halves(@splits, set)
-  placed_here = if has(@allowed, throw) { @splits[set].if_free } else { no_states }
-  placed_later = @place_ball(@splits[set].if_landing, throw + 1)
+  placed_here = if has(@moves.by(hand), throw) { @splits[set].if_free } else { no_states }
+  placed_later = @place_ball(@splits[set].if_landing, hand, throw + 1)
   if_landing = @union(placed_here, placed_later)
-  proof placing_is_kept(old @splits, @splits, @allowed, @splits[set].if_free, throw + 1)
-  if_free = @place_ball(@splits[set].if_free, throw + 1)
+  proof placing_is_kept(old @splits, @splits, @moves.by(hand), @splits[set].if_free, throw + 1)
+  if_free = @place_ball(@splits[set].if_free, hand, throw + 1)
   answer = @join(if_free, if_landing)
   prove every landings: u64 {
-    @holds(answer, landings) == has_ball_placed(old @splits, @allowed, set, throw, landings)
+    @holds(answer, landings) == has_ball_placed(old @splits, @moves.by(hand), set, throw, landings)
   } by {
-    placed_here_or_later(old @splits, @allowed, set, throw, landings)
+    placed_here_or_later(old @splits, @moves.by(hand), set, throw, landings)
     prove @holds(if_free, landings >> 1) == has_ball_placed(
       old @splits,
-      @allowed,
+      @moves.by(hand),
       (old @splits)[set].if_free,
       throw + 1,
       landings >> 1,
@@ -277,7 +281,7 @@ fn Sets.place_ball(edit self, set: SetId, throw: Size) -> SetId {
       == ((old self).holds(placed_here, landings >> 1)
         or has_ball_placed(
           old @splits,
-          @allowed,
+          @moves.by(hand),
           (old @splits)[set].if_landing,
           throw + 1,
           landings >> 1,
@@ -285,7 +289,7 @@ fn Sets.place_ball(edit self, set: SetId, throw: Size) -> SetId {
     cases landings & 1 == 1
   }
 
-  proof placing_is_kept(old @splits, @splits, @allowed, set, throw)
+  proof placing_is_kept(old @splits, @splits, @moves.by(hand), set, throw)
   @remember(question, answer)
 }
 
@@ -310,8 +314,8 @@ fn Sets.join(edit self, if_free: SetId, if_landing: SetId) -> SetId {
   proof {
     sets_are_kept(old @splits, @splits)
     the_lower_half_has_the_lowest(old @splits, @splits, is_free_lower)
-    prove every asked, answer in @answers { is_answer(@splits, @allowed, asked, answer) } by {
-      answer_is_kept(old @splits, @splits, @allowed, asked, answer)
+    prove every asked, answer in @answers { is_answer(@splits, @moves, asked, answer) } by {
+      answer_is_kept(old @splits, @splits, @moves, asked, answer)
     }
   }
 
@@ -319,13 +323,13 @@ fn Sets.join(edit self, if_free: SetId, if_landing: SetId) -> SetId {
 }
 
 inline fn Sets.recall(self, question: Question) -> SetId? {
-  claim if result is some(answer) { is_answer(@splits, @allowed, question, answer) }
+  claim if result is some(answer) { is_answer(@splits, @moves, question, answer) }
 
   @answers.get(question)
 }
 
 fn Sets.remember(edit self, question: Question, answer: SetId) -> SetId {
-  proved require is_answer(@splits, @allowed, question, answer)
+  proved require is_answer(@splits, @moves, question, answer)
   claim @splits == old @splits
   claim if succeeds { result == answer }
 
@@ -335,9 +339,9 @@ fn Sets.remember(edit self, question: Question, answer: SetId) -> SetId {
 }
 
 // So `after_a_throw` drops no state.
-pub proof fn every_throw_is_made(sets: Sets, set: SetId, state: State, throw: Throw) {
-  require sets.holds(set, state.landings), has(sets.allowed, throw), state.can_throw(throw)
-  claim sets.reaches(set, state.after(throw))
+pub proof fn every_throw_is_made(sets: Sets, set: SetId, hand: Hand, state: State, throw: Throw) {
+  require sets.holds(set, state.landings), has(sets.moves.by(hand), throw), state.can_throw(throw)
+  claim sets.reaches(set, hand, state.after(throw))
 
   prove landings_before(state.after(throw), throw) == state.landings by bits
 }

@@ -2,12 +2,12 @@
 part proofs/transition
 
 import ./distances
+import ./moves { Moves, is_shortest_way }
 import ./pattern { Pattern, notation }
 import ./proofs/bits
 import ./proofs/ways
 import ./state {
-  Limits, State, Throw, any_throw, has, is_shortest_way, leads, max_throw,
-  only_hopeless_throws_are_skipped,
+  Limits, State, Throw, any_throw, has, leads, max_throw, only_hopeless_throws_are_skipped,
 }
 
 // The throws take the place of the first pattern's beat `leaves_at`, and are followed by the second
@@ -22,19 +22,15 @@ pub fn shortest(from: Pattern, to: Pattern, limits: Limits) -> Transition? {
   claim if result is some(found) {
     found.leaves_at < from.period()
       and found.joins_at < to.period()
-      and leads(
-        limits.allowed(),
-        from.state_at(found.leaves_at),
-        found.throws,
-        to.state_at(found.joins_at),
-      )
+      and Moves.of(limits)
+        .lead(from.state_at(found.leaves_at), found.throws, to.state_at(found.joins_at))
   }
 
   // If any allowed throws lead from any beat to any beat, it finds a way that's no longer.
   claim every leaves_at in 0..from.period() {
     every joins_at in 0..to.period() {
       every other: List<Throw> {
-        if leads(limits.allowed(), from.state_at(leaves_at), other, to.state_at(joins_at)) {
+        if Moves.of(limits).lead(from.state_at(leaves_at), other, to.state_at(joins_at)) {
           result is some(found) and found.throws.size <= other.size
         }
       }
@@ -62,10 +58,10 @@ pub fn Transition.text(self, from: Pattern, to: Pattern) -> Text {
 // only if that way has a throw that's to be avoided.
 fn shortest_way(starts: [State], goals: [State], limits: Limits) -> (State, List<Throw>)? {
   proved require every state in starts + goals { limits.has_state(state) }
-  claim is_shortest_way(limits.allowed(), starts, goals, result)
+  claim is_shortest_way(Moves.of(limits), starts, goals, result)
 
   direct = direct_way(starts, goals, limits)
-  if limits.allows_all(direct.1) { return direct }
+  if Moves.of(limits).allow_all(direct.1) { return direct }
   distances.shortest_way(limits, starts, goals, distances.room_for(limits))
 }
 

@@ -15,25 +15,26 @@ spec fn Search.has_right_bits(self, number: Int) -> Bool {
 spec fn Search.has_way_back(self, state: State) -> Bool {
   mark = @marks.get(@numbering.number(state)) else unreached
   if mark == origin { return @origins.has(state) and @depth_of(state) == 0 }
-  throw = Throw.of(Int(mark) - 1) else return false
+  first = Throw.of(Int(mark) - 1) else return false
+  move = Move { first, second: @second_throws.get(@numbering.number(state)) }
   any earlier: State {
-    is_step(@allowed, earlier, throw, state)
+    is_step(@moves, earlier, move, state)
       and @is_marked(earlier)
       and @depth_of(earlier) + 1 == @depth_of(state)
   }
 }
 
 spec fn Search.is_thrown_from(self, state: State) -> Bool {
-  every throw: Throw {
+  every move: Move {
     every next: State {
-      if is_step(@allowed, state, throw, next) { @is_within(next, @depth_of(state) + 1) }
+      if is_step(@moves, state, move, next) { @is_within(next, @depth_of(state) + 1) }
     }
   }
 }
 
 // All that has changed is that more states are marked for the next depth.
 spec fn Search.continues(self, before: Search) -> Bool {
-  @allowed == before.allowed
+  @moves == before.moves
     and identical(@numbering, before.numbering)
     and @origins == before.origins
     and @depth == before.depth

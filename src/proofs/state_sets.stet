@@ -21,25 +21,25 @@ spec fn knows_lowest(splits: [Split], set: Int) -> Bool {
   }
 }
 
-spec fn is_answer(splits: [Split], allowed: ThrowSet, question: Question, answer: SetId) -> Bool {
+spec fn is_answer(splits: [Split], moves: Moves, question: Question, answer: SetId) -> Bool {
   opaque
 
   answer < splits.size
     and question.first < splits.size
     and (question.operation is :place_ball or question.second < splits.size)
     and every landings: u64 {
-      is_in(splits, answer, landings) == belongs(splits, allowed, question, landings)
+      is_in(splits, answer, landings) == belongs(splits, moves, question, landings)
     }
 }
 
 // Whether the schedule belongs in the answer.
-spec fn belongs(splits: [Split], allowed: ThrowSet, question: Question, landings: u64) -> Bool {
-  Question { operation, first, second } = question
+spec fn belongs(splits: [Split], moves: Moves, question: Question, landings: u64) -> Bool {
+  Question { operation, hand, first, second } = question
   match operation {
     :split => is_in(splits, if landings & 1 == 1 { second } else { first }, landings >> 1)
     :union => is_in(splits, first, landings) or is_in(splits, second, landings)
     :difference => is_in(splits, first, landings) and not is_in(splits, second, landings)
-    :place_ball => has_ball_placed(splits, allowed, first, second, landings)
+    :place_ball => has_ball_placed(splits, moves.by(hand), first, second, landings)
   }
 }
 
@@ -109,14 +109,14 @@ proof fn placing_is_kept(
 proof fn answer_is_kept(
   splits: [Split],
   more: [Split],
-  allowed: ThrowSet,
+  moves: Moves,
   question: Question,
   answer: SetId,
 ) {
-  require extends(more, splits), is_answer(splits, allowed, question, answer)
-  claim is_answer(more, allowed, question, answer)
+  require extends(more, splits), is_answer(splits, moves, question, answer)
+  claim is_answer(more, moves, question, answer)
 
-  placing_is_kept(splits, more, allowed, question.first, question.second)
+  placing_is_kept(splits, more, moves.by(question.hand), question.first, question.second)
 }
 
 // A ball is placed on the first beat, or else somewhere in the half that the schedule is in.
@@ -177,15 +177,15 @@ proof fn nothing_is_placed(splits: [Split], allowed: ThrowSet, set: SetId, throw
 
 // A throw leads to a state from the set just if the state is in the free half, after a 0, or is in
 // the other half with that ball placed.
-proof fn throw_from_a_half(sets: Sets, set: SetId, state: State, throw: Throw) {
+proof fn throw_from_a_half(sets: Sets, set: SetId, hand: Hand, state: State, throw: Throw) {
   require sets.has_set(set)
-  claim sets.reaches_by(set, state, throw)
+  claim sets.reaches_by(set, hand, state, throw)
     == if throw == 0 {
-      has(sets.allowed, 0) and is_in(sets.splits, sets.splits[set].if_free, state.landings)
+      has(sets.moves.by(hand), 0) and is_in(sets.splits, sets.splits[set].if_free, state.landings)
     } else {
       is_placed_on(
         sets.splits,
-        sets.allowed,
+        sets.moves.by(hand),
         sets.splits[set].if_landing,
         1,
         state.landings,
@@ -200,21 +200,21 @@ proof fn throw_from_a_half(sets: Sets, set: SetId, state: State, throw: Throw) {
   }
 }
 
-proof fn throws_from_the_halves(sets: Sets, set: SetId, state: State) {
+proof fn throws_from_the_halves(sets: Sets, set: SetId, hand: Hand, state: State) {
   require sets.has_set(set)
 
   spec split = sets.splits[set]
-  claim sets.reaches(set, state)
-    == (has(sets.allowed, 0) and is_in(sets.splits, split.if_free, state.landings)
-      or has_ball_placed(sets.splits, sets.allowed, split.if_landing, 1, state.landings))
+  claim sets.reaches(set, hand, state)
+    == (has(sets.moves.by(hand), 0) and is_in(sets.splits, split.if_free, state.landings)
+      or has_ball_placed(sets.splits, sets.moves.by(hand), split.if_landing, 1, state.landings))
 
-  throw_from_a_half(sets, set, state, 0)
+  throw_from_a_half(sets, set, hand, state, 0)
   prove every throw: Throw {
-    if throw > 0 and sets.reaches_by(set, state, throw) {
-      has_ball_placed(sets.splits, sets.allowed, split.if_landing, 1, state.landings)
+    if throw > 0 and sets.reaches_by(set, hand, state, throw) {
+      has_ball_placed(sets.splits, sets.moves.by(hand), split.if_landing, 1, state.landings)
     }
   } by {
-    throw_from_a_half(sets, set, state, throw)
+    throw_from_a_half(sets, set, hand, state, throw)
   }
 }
 

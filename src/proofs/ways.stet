@@ -1,8 +1,6 @@
 // Lemmas about sequences of throws, and where they lead.
 import ./bits
-import ../state {
-  State, Throw, ThrowSet, before_undoes_after, has, is_shortest_way, leads, played, state_at,
-}
+import ../state { State, Throw, ThrowSet, before_undoes_after, has, leads, played, state_at }
 
 pub proof fn later_throws_are_ignored(start: State, these: [Throw], those: [Throw], beats: Int) {
   require 0 <= beats <= these.size, beats <= those.size
@@ -56,107 +54,6 @@ pub proof fn join(
   claim leads(allowed, start, first + second, end)
 
   played_in_two_parts(start, first, middle, second, second.size)
-}
-
-pub proof fn add_first(allowed: ThrowSet, start: State, first: Throw, throws: [Throw], end: State) {
-  require has(allowed, first),
-    start.can_throw(first),
-    leads(allowed, start.after(first), throws, end)
-  claim leads(allowed, start, [first] + throws, end)
-
-  join(allowed, start, [first], start.after(first), throws, end)
-}
-
-// Whether it takes fewer than `beats` throws to get to the state from one of the starts.
-pub spec fn is_nearer(allowed: ThrowSet, starts: [State], state: State, beats: Int) -> Bool {
-  opaque
-
-  decreases max(beats, 0)
-
-  beats > 0
-    and (starts.has(state) or any earlier: State {
-      any throw: Throw {
-        is_step(allowed, earlier, throw, state) and is_nearer(allowed, starts, earlier, beats - 1)
-      }
-    })
-}
-
-pub spec fn is_step(allowed: ThrowSet, from: State, throw: Throw, to: State) -> Bool {
-  opaque
-
-  has(allowed, throw) and from.can_throw(throw) and from.after(throw) == to
-}
-
-proof fn a_way_is_near(
-  allowed: ThrowSet,
-  starts: [State],
-  start: State,
-  throws: [Throw],
-  end: State,
-  beat: Int,
-  beats: Int,
-) {
-  require starts.has(start),
-    leads(allowed, start, throws, end),
-    0 <= beat <= throws.size,
-    beat < beats
-  decreases beat
-  claim is_nearer(allowed, starts, state_at(start, throws, beat), beats)
-
-  if beat > 0 {
-    a_way_is_near(allowed, starts, start, throws, end, beat - 1, beats - 1)
-    each_beat(allowed, start, throws, end, beat - 1)
-    prove is_step(
-      allowed,
-      state_at(start, throws, beat - 1),
-      throws[beat - 1],
-      state_at(start, throws, beat),
-    )
-  }
-}
-
-// A way is the shortest if no goal is nearer, and there's none if no goal is ever reached.
-pub proof fn no_goal_is_nearer(
-  allowed: ThrowSet,
-  starts: [State],
-  goals: [State],
-  found: (State, List<Throw>)?,
-) {
-  require if found is some(way) {
-    starts.has(way.0)
-      and (any goal in goals { leads(allowed, way.0, way.1, goal) })
-      and every goal in goals { not is_nearer(allowed, starts, goal, way.1.size) }
-  } else {
-    every goal in goals {
-      every beats: Int { not is_nearer(allowed, starts, goal, beats) }
-    }
-  }
-
-  claim is_shortest_way(allowed, starts, goals, found)
-
-  prove every start in starts {
-    every goal in goals {
-      every other: List<Throw> {
-        if leads(allowed, start, other, goal) { found is some(best) and best.1.size <= other.size }
-      }
-    }
-  } by {
-    a_way_is_near(
-      allowed,
-      starts,
-      start,
-      other,
-      goal,
-      other.size,
-      if found is some(way) { way.1.size } else { other.size + 1 },
-    )
-  }
-}
-
-pub proof fn stays_under(allowed: ThrowSet, height: Throw, state: State, throw: Throw) {
-  require allowed >> (Int(height) + 1) == 0, state.landings >> Int(height) == 0
-  require has(allowed, throw), state.can_throw(throw)
-  claim state.after(throw).landings >> Int(height) == 0 by bits
 }
 
 // The last landing comes a beat closer each time, unless a throw lands later.
