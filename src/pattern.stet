@@ -105,16 +105,31 @@ pub fn Pattern.height(self) -> Throw {
 
 pub fn Pattern.text(self) -> Text { notation_for(@throws, @timing) }
 
-// Whether it has the limits' balls, and no throw above their height. It may have avoided throws.
+// Whether it has the limits' timing and balls, and no throw above their height. It may have avoided
+// throws.
 pub fn Pattern.fits(self, limits: Limits) -> Bool {
-  claim result == (@balls() == limits.balls and every throw in @throws { throw <= limits.height })
+  claim result
+    == (@timing == limits.timing
+      and @balls() == limits.balls
+      and every beat, throw in @throws { height_of(throw, beat, @timing) <= limits.height })
   claim if result {
-    every beat in 0..@period() { limits.has_state(@state_at(beat)) }
+    every beat in 0..@period() {
+      if @has_move_on(beat) { limits.has_state(@state_at(beat)) }
+    }
   } by {
-    ways.a_cycle_stays_under(@start, @throws, limits.height)
+    if @timing is :usual {
+      ways.a_cycle_stays_under(@start, @throws, limits.height)
+    } else {
+      ways.a_cycle_of_pairs_stays_under(@start, @throws, limits.height)
+    }
   }
 
-  @balls() == limits.balls and @height() <= limits.height
+  @timing == limits.timing and @balls() == limits.balls and @height() <= limits.height
+}
+
+// Whether a move begins on the beat, which it doesn't in the middle of a pair.
+pub spec fn Pattern.has_move_on(self, beat: Int) -> Bool {
+  0 <= beat < @period() and @timing.has_whole_moves(beat)
 }
 
 pub spec fn Pattern.state_at(self, beat: Int) -> State { state_at(@start, @throws, beat) }
@@ -135,12 +150,21 @@ pub fn Pattern.states(self) -> List<State> {
   states
 }
 
+// Returns the state before each move.
+pub fn Pattern.states_before_moves(self) -> List<State> {
+  claim result.size * @timing.move_size == @period()
+  claim every move, state in result { state == @state_at(move * @timing.move_size) }
+
+  states = @states()
+  List.filled_by(@period() / @timing.move_size, move => states[move * @timing.move_size])
+}
+
 // Whether it passes through the plain pattern's state, and so needs no transition from that.
 pub fn Pattern.is_ground(self) -> Bool {
   ground = State.ground(Throw(@balls()))
   match @timing {
     :usual => @states().has(ground)
-    :synchronous => @states().chunks(2).any(pair => pairs.rank(pair[0]) == pairs.rank(ground))
+    :synchronous => @states_before_moves().any(state => pairs.rank(state) == pairs.rank(ground))
   }
 }
 

@@ -23,6 +23,8 @@ pub table Timing | move_size: Size {
   synchronous    | 2
 }
 
+pub inline fn Timing.has_whole_moves(self, beats: Int) -> Bool { self is :usual or beats % 2 == 0 }
+
 pub type Hand = left | right
 
 // The hand that has this beat of a synchronous pattern.

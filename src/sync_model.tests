@@ -94,3 +94,40 @@ pub fn is_ground(tosses: [Toss]) -> Bool {
   soonest = List.filled_by(balls(tosses), ball => ball / 2 * 2).reversed()
   rotations(tosses).any(rotation => beats(rotation) == soonest)
 }
+
+// Whether one can juggle the first pattern, then the throws, and then the second pattern.
+pub fn joins(from: [Toss], tosses: [Toss], to: [Toss]) -> Bool {
+  highest = height(from + tosses + to)
+  can_be_played(repeated(from, highest) + tosses + repeated(to, highest), highest)
+}
+
+// Tries every sequence between every two pairs of the patterns, and returns the shortest's length.
+pub fn transition_size(from: [Toss], to: [Toss], choices: [Toss], longest: Int) -> Int? {
+  for size in 0..=longest by 2 {
+    var is_found = false
+    for before in rotations(from) {
+      for after in rotations(to) {
+        each_sequence(size, choices, tosses => {
+          is_found = is_found or joins(before, tosses, after)
+        })
+      }
+    }
+
+    if is_found { return size }
+  }
+
+  none
+}
+
+// Tries every sequence, and returns those that can be juggled, from every pair and in either hand.
+pub fn readings(count: Int, period: Int, choices: [Toss]) -> List<List<Toss>> {
+  var all = List<List<Toss>>()
+  each_sequence(period, choices, tosses => {
+    if tosses.sum(toss => toss.0) == count * period and is_pattern(tosses) { all.push(tosses) }
+  })
+
+  all
+}
+
+// The throw's bit in a set of avoided throws.
+pub fn bit(toss: Toss) -> u64 { u64(1) << (toss.0 + Int(toss.1)) }

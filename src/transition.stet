@@ -3,11 +3,11 @@ part proofs/transition
 
 import ./distances
 import ./moves { Moves, is_shortest_way }
-import ./pattern { Pattern, notation }
+import ./pattern { Pattern, notation_for }
 import ./proofs/bits
 import ./proofs/ways
 import ./state {
-  Limits, State, Throw, any_throw, has, leads, max_throw, only_hopeless_throws_are_skipped,
+  Limits, State, Throw, Timing, any_throw, has, leads, max_throw, only_hopeless_throws_are_skipped,
 }
 
 // The throws take the place of the first pattern's beat `leaves_at`, and are followed by the second
@@ -18,44 +18,46 @@ pub data Transition { leaves_at: Size, throws: List<Throw>, joins_at: Size }
 pub fn shortest(from: Pattern, to: Pattern, limits: Limits) -> Transition? {
   require from.fits(limits), to.fits(limits)
 
-  // It really leads from the one pattern into the other, by allowed throws.
+  // It really leads from the one pattern into the other, by whole moves that are allowed.
   claim if result is some(found) {
-    found.leaves_at < from.period()
-      and found.joins_at < to.period()
+    from.has_move_on(found.leaves_at)
+      and to.has_move_on(found.joins_at)
       and Moves.of(limits)
         .lead(from.state_at(found.leaves_at), found.throws, to.state_at(found.joins_at))
   }
 
-  // If any allowed throws lead from any beat to any beat, it finds a way that's no longer.
+  // If any allowed moves lead from any move to any move, it finds a way that's no longer.
   claim every leaves_at in 0..from.period() {
     every joins_at in 0..to.period() {
       every other: List<Throw> {
-        if Moves.of(limits).lead(from.state_at(leaves_at), other, to.state_at(joins_at)) {
+        if from.has_move_on(leaves_at)
+            and to.has_move_on(joins_at)
+            and Moves.of(limits).lead(from.state_at(leaves_at), other, to.state_at(joins_at)) {
           result is some(found) and found.throws.size <= other.size
         }
       }
     }
   }
 
-  starts = from.states()
-  goals = to.states()
+  starts = from.states_before_moves()
+  goals = to.states_before_moves()
   (start, throws) = try shortest_way(Set.of(starts).keys(), Set.of(goals).keys(), limits)
   end = start.after_all(throws) else panic("the transition can't be juggled")
-  Transition {
-    leaves_at: starts.find(start) else panic("the transition starts outside the pattern"),
-    throws,
-    joins_at: goals.find(end) else panic("the transition ends outside the pattern"),
-  }
+  leaves = starts.find(start) else panic("the transition starts outside the pattern")
+  joins = goals.find(end) else panic("the transition ends outside the pattern")
+  move_size = limits.timing.move_size
+  Transition { leaves_at: leaves * move_size, throws, joins_at: joins * move_size }
 }
 
 // Writes each pattern from the beat where the transition meets it, as in 3 [4] 51.
 pub fn Transition.text(self, from: Pattern, to: Pattern) -> Text {
-  before = notation(from.round_from(@leaves_at))
-  "{before} [{notation(@throws)}] {notation(to.round_from(@joins_at))}"
+  before = notation_for(from.round_from(@leaves_at), from.timing)
+  after = notation_for(to.round_from(@joins_at), to.timing)
+  "{before} [{notation_for(@throws, from.timing)}] {after}"
 }
 
 // The shortest way of all can be worked out directly, however large the graph is. It takes a search
-// only if that way has a throw that's to be avoided.
+// only if that way has a throw that's to be avoided, or a 0x.
 fn shortest_way(starts: [State], goals: [State], limits: Limits) -> (State, List<Throw>)? {
   proved require every state in starts + goals { limits.has_state(state) }
   claim is_shortest_way(Moves.of(limits), starts, goals, result)
@@ -74,32 +76,39 @@ fn direct_way(starts: [State], goals: [State], limits: Limits) -> (State, List<T
   claim any goal in goals { leads(any_throw, result.0, result.1, goal) }
   claim every throw in result.1 { throw <= limits.height }
 
-  // No throws at all lead from one of the starts to one of the goals in fewer beats.
+  // No moves at all lead from one of the starts to one of the goals in fewer beats.
   claim every start in starts {
     every other: List<Throw> {
-      if start.after_all(other) is some(end) and goals.has(end) { other.size >= result.1.size }
+      if limits.timing.has_whole_moves(other.size)
+          and start.after_all(other) is some(end)
+          and goals.has(end) {
+        other.size >= result.1.size
+      }
     }
   }
 
-  gap = smallest_gap(starts, goals)
+  gap = smallest_gap(starts, goals, limits.timing)
   prove gap.start.can_become(gap.goal, limits.height)
   (gap.start, bridge(gap, limits.height))
 }
 
 type Gap { start: State, goal: State, beats: Size }
 
-// Finds the start and the goal that are the fewest beats apart.
-fn smallest_gap(starts: [State], goals: [State]) -> Gap {
+// Finds the start and the goal that are the fewest moves apart.
+fn smallest_gap(starts: [State], goals: [State], timing: Timing = :usual) -> Gap {
   require starts.size > 0, goals.size > 0
   claim starts.has(result.start) and goals.has(result.goal)
-  claim result.start.can_become(result.goal, result.beats)
+  claim timing.has_whole_moves(result.beats) and result.start.can_become(result.goal, result.beats)
   claim every beats in 0..result.beats {
     every start in starts {
-      every goal in goals { not start.can_become(goal, beats) }
+      every goal in goals {
+        not (timing.has_whole_moves(beats) and start.can_become(goal, beats))
+      }
     }
   }
 
   for beats in 0..max_throw {
+    if not timing.has_whole_moves(beats) { continue }
     for start in starts {
       for goal in goals {
         if start.can_become(goal, beats) { return Gap { start, goal, beats } }
@@ -107,7 +116,8 @@ fn smallest_gap(starts: [State], goals: [State]) -> Gap {
     }
   }
 
-  Gap { start: starts[0], goal: goals[0], beats: max_throw }  // By now every ball has been caught.
+  // By now every ball has been caught.
+  Gap { start: starts[0], goal: goals[0], beats: max_throw.round_up(timing.move_size) }
 }
 
 // Fills the gap with no search.

@@ -1,7 +1,9 @@
+import sim
 import ./model
 import ./numbering { Numbering }
 import ./search { Search }
 import ./state { Landings }
+import ./sync_model { Toss }
 
 fn link(from: Str, to: Str, height: Throw) -> Text {
   (first, second) = (Pattern.parse(from), Pattern.parse(to))
@@ -105,4 +107,84 @@ test "graphs of over a hundred million states are searched" {
 
   // An even throw stays in its hand, and these two share the balls between the hands differently.
   expect checked_size("b", "l1", Limits { balls: 11, height: 32, avoided: 0xaaaa_aaaa }) is none
+}
+
+// Returns the size of the transition, after checking with the model that what it prints can be
+// juggled.
+fn checked_pairs(from: [Toss], to: [Toss], height: Int, avoided: [Toss]) -> Int? {
+  first = Pattern.parse_pairs(sync_model.written(from))
+  second = Pattern.parse_pairs(sync_model.written(to))
+  limits = Limits {
+    balls: Throw(first.balls()),
+    height: Throw(height),
+    avoided: avoided.sum(toss => sync_model.bit(toss)),
+    timing: :synchronous,
+  }
+
+  found = try shortest(first, second, limits)
+  parts =
+    found.text(first, second).split(' ').map(part => sync_model.read(part.trim_chars(brackets)))
+  expect sync_model.rotations(from).has(parts[0]) and sync_model.rotations(to).has(parts[2])
+  expect sync_model.joins(parts[0], parts[1], parts[2])
+  expect parts[1].all(toss => sync_model.up_to(height).has(toss) and not avoided.has(toss))
+  parts[1].size
+}
+
+const brackets = ascii_set("[]")
+
+fn small_pairs(balls: Int, height: Int) -> List<List<Toss>> {
+  [2, 4].flat_map(period => sync_model.readings(balls, period, sync_model.up_to(height)))
+}
+
+test "a transition of pairs is as short as the shortest of all sequences" (_run: u16) {
+  (balls, height) = sim.one_of([(1, 4), (1, 6), (2, 4), (2, 6), (3, 4), (3, 6), (4, 6), (5, 6)])
+  patterns = small_pairs(balls, height)
+  for _ in 0..8 {
+    (from, to) = (sim.one_of(patterns), sim.one_of(patterns))
+    size = checked_pairs(from, to, height, []) else panic("there's always a way")
+    expect sync_model.transition_size(from, to, sync_model.up_to(height), size - 2) is none
+  }
+}
+
+// With 1 or 3 balls up to a height of 4 there are 4 states, so no shortest way has over 3 pairs.
+test "with throws to avoid, a transition of pairs is still the shortest, or else there's none" {
+  mask = each(1..32)
+  all = sync_model.up_to(4)
+  avoided = model.up_to(4).filter(index => (mask >> index) & 1 == 1).map(index => all[index])
+  choices = all.filter(toss => not avoided.has(toss))
+  for balls in [1, 3] {
+    patterns = sync_model.readings(balls, 2, all)
+    for from in patterns {
+      for to in patterns {
+        expect checked_pairs(from, to, 4, avoided)
+          == sync_model.transition_size(from, to, choices, 6)
+      }
+    }
+  }
+}
+
+test "every two states are as many pairs apart as a full search takes" {
+  height = each(0, 2, 4, 6, 8)
+  for balls in 0..=height {
+    limits = Limits { balls: Throw(balls), height: Throw(height), timing: :synchronous }
+    numbering = Numbering.new(limits.balls, limits.height)
+    states = List.filled_by(numbering.size, number => numbering.state_at(number))
+    for start in states {
+      var search = Search.new(limits, [start])
+      while search.newest_count() > 0 { search.advance() }
+      for goal in states {
+        (_, throws) = shortest_way([start], [goal], limits) else panic("there's always a way")
+        expect start.after_all(throws) == goal and throws.size == search.way_to(goal).1.size
+      }
+    }
+  }
+}
+
+test "graphs of billions of states are searched by pairs" {
+  (fountain, shower) = (sync_model.read("(i,g)"), sync_model.read("(wx,2x)"))
+  expect checked_pairs(fountain, shower, 34, []) == 16
+  expect checked_pairs(fountain, shower, 34, [(18, true), (20, false)]) == 16
+
+  // With no crossing throws, no ball can change hands.
+  expect checked_pairs(fountain, shower, 34, sync_model.up_to(34).filter(toss => toss.1)) is none
 }

@@ -87,6 +87,38 @@ pub proof fn a_cycle_stays_under(start: State, throws: [Throw], height: Throw) {
   }
 }
 
+// The same goes for pairs, whose first throw may be one higher, since a second beat follows it.
+proof fn landings_come_closer_by_pairs(start: State, throws: [Throw], height: Throw, beat: Int) {
+  require played(start, throws, beat) is not none, 0 <= beat <= throws.size
+  require every at, throw in throws { throw <= height + 1 - at % 2 }
+  claim every earlier in 0..beat + 1 {
+    state = state_at(start, throws, earlier)
+    state.balls() == start.balls()
+      and state.landings.bit_width()
+        <= max(height + earlier % 2, start.landings.bit_width() - earlier)
+  }
+
+  if beat > 0 {
+    landings_come_closer_by_pairs(start, throws, height, beat - 1)
+    last = state_at(start, throws, beat - 1)
+    throw = throws[beat - 1]
+    prove last.after(throw).landings.bit_width()
+      <= max(Int(throw), last.landings.bit_width() - 1) by bits
+  }
+}
+
+pub proof fn a_cycle_of_pairs_stays_under(start: State, throws: [Throw], height: Throw) {
+  require throws.size > 0, throws.size % 2 == 0, played(start, throws, throws.size) == start
+  require every at, throw in throws { throw <= height + 1 - at % 2 }
+  claim every beat in 0..throws.size {
+    state = state_at(start, throws, beat)
+    state.balls() == start.balls() and (beat % 2 == 1 or state.landings >> Int(height) == 0)
+  } by {
+    landings_come_closer_by_pairs(start, throws, height, throws.size)
+    prove state_at(start, throws, throws.size) == start
+  }
+}
+
 pub proof fn balls_are_kept(start: State, throws: [Throw], beat: Int) {
   decreases max(beat, 0)
   claim state_at(start, throws, beat).balls() == start.balls()
