@@ -14,7 +14,7 @@ import ./player
 import ./ranking
 import ./routine { Routine }
 import ./scoring { score }
-import ./state { Limits, State, Throw }
+import ./state { Limits, State, Throw, Timing }
 import ./transition { Transition }
 
 const tricks_in_a_show = 5
@@ -22,12 +22,22 @@ const tricks_in_a_show = 5
 // Each of these holds the message for the user.
 type Failure = nothing_found(Text) | bad_request(Text)
 
-fn limits_of(balls: Number, height: Number, avoided: [Avoided]) -> Limits {
+fn no_such_pattern() -> Failure { :nothing_found("there's no such pattern") }
+
+fn limits_of(balls: Number, height: Number, avoided: [Avoided], timing: Timing) -> Limits {
   if height < balls {
     fail Failure.bad_request("the highest throw has to be at least the number of balls, {balls}")
   }
 
-  Limits { balls: Throw(balls), height: Throw(height), avoided: all_avoided(avoided) }
+  // Synchronous throws are even, and no pattern has more balls than its highest throw.
+  highest = height - height % timing.move_size
+  if highest < balls { fail no_such_pattern() }
+  Limits {
+    balls: Throw(balls),
+    height: Throw(highest),
+    avoided: all_avoided(avoided, timing),
+    timing,
+  }
 }
 
 fn find(limits: Limits, options: Find) {
@@ -54,7 +64,7 @@ fn find(limits: Limits, options: Find) {
     all.write(piece => Stdout.write(piece))
   }
 
-  if is_empty { fail Failure.nothing_found("there's no such pattern") }
+  if is_empty { fail no_such_pattern() }
 }
 
 fn print_pattern(found: Pattern) {
@@ -70,6 +80,12 @@ fn read_patterns(texts: [Text]) -> List<Pattern> {
 // Returns the limits for the transitions between the patterns.
 fn shared_limits(patterns: [Pattern], options: Link) -> Limits {
   first = patterns[0]
+  if patterns.first_where(other => other.timing != first.timing) is some(other) {
+    fail Failure.bad_request(
+      "{first.text()} and {other.text()} can't be mixed, as only one is synchronous"
+    )
+  }
+
   if patterns.first_where(other => other.balls() != first.balls()) is some(other) {
     balls = first.balls().with_noun("ball", "balls")
     fail Failure.bad_request("{first.text()} has {balls}, but {other.text()} has {other.balls()}")
@@ -81,7 +97,7 @@ fn shared_limits(patterns: [Pattern], options: Link) -> Limits {
     fail Failure.bad_request("{highest.text()} has a throw above {height}")
   }
 
-  limits_of(Number(first.balls()), height, options.avoid)
+  limits_of(Number(first.balls()), height, options.avoid, first.timing)
 }
 
 fn transition_between(from: Pattern, to: Pattern, limits: Limits) -> Transition {
@@ -126,13 +142,13 @@ fn print_map(limits: Limits) {
 
 fn run(command: Command) {
   match command {
-    :find(balls, height, options) => find(limits_of(balls, height, options.avoid), options)
+    :find(balls, height, options) => find(limits_of(balls, height, options.avoid, :usual), options)
     :link(from, to, options) => link(read_patterns([from] + to), options)
     :show(texts, options) => {
       tricks = read_patterns(texts)
       show(tricks, shared_limits(tricks, options))
     }
-    :map(balls, height, options) => print_map(limits_of(balls, height, options.avoid))
+    :map(balls, height, options) => print_map(limits_of(balls, height, options.avoid, :usual))
   }
 }
 

@@ -235,3 +235,57 @@ test "without a terminal, show prints one picture" with scenarios {
       == refused(1, "the allowed throws don't lead from 51 into 3")
   })
 }
+
+test "link takes synchronous patterns, and keeps their hands as typed" with scenarios {
+  with_tool(() => {
+    expect run_command("link (4,2x)* (4x,2x) (2x,4x) --avoid 2")
+      == printed(["(4,2x)(2x,4) [] (4x,2x)  (0 throws)", "(4x,2x) [(4,2x)] (2x,4x)  (2 throws)"])
+    expect run_command("link (6X,4)* (8x,2x) --avoid 4x --avoid 6x")
+      == printed(["(4,6x)(6x,4) [(8x,6)] (8x,2x)  (2 throws)"])
+    expect run_command("link (4x,2x) (2x,4x) --avoid 022x")
+      == refused(1, "the allowed throws don't lead from (4x,2x) into (2x,4x)")
+  })
+}
+
+test "--height allows a synchronous transition the even throws up to it" with scenarios {
+  command = "link (4x,2x) (2x,4x) --avoid 44x --height"
+  with_tool(() => {
+    expect run_command("{command} 3") == refused(2, "(4x,2x) has a throw above 3")
+    expect run_command("{command} {each(4, 5)}").exit_code == 1
+    expect run_command("{command} {each(6, 7, 35)}").exit_code == 0
+  })
+}
+
+test "a wrong synchronous pattern is refused, and so is a mixture" with scenarios {
+  command = each("link", "show")
+  with_tool(() => {
+    expect run_command("{command} (4,4x) (4,4)") == refused(
+      2,
+      "\"(4,4x)\" isn't a pattern: throws 1 and 2 would land in the same hand on the same beat",
+    )
+    expect run_command("{command} 3 (4,2x)*")
+      == refused(2, "3 and (4,2x)(2x,4) can't be mixed, as only one is synchronous")
+    expect run_command("{command} (4,4) (4,4) 3")
+      == refused(2, "(4,4) and 3 can't be mixed, as only one is synchronous")
+    expect run_command("{command} (4,4) (4,2)") == refused(2, "(4,4) has 4 balls, but (4,2) has 3")
+  })
+}
+
+test "show plays synchronous tricks, and the transitions between them" with scenarios {
+  with_tool(() => {
+    expect run_command("show (4,2x)*").stdout.starts_with(" 3 balls  (4,2x)(2x,4)\n")
+    app = start_command("show (4x,2x) (2x,4x)", has_terminal: true)
+    expect title_after(app, 1s) == "3 balls  (4x,2x)"
+    expect title_after(app, 5300ms) == "3 balls  into (2x,4x)"
+    expect title_after(app, 1s) == "3 balls  (2x,4x)"
+    app.type_text("q")
+    expect app.wait_for_exit(1s) == 0
+  })
+}
+
+test "in a usual request, an x in --avoid is still 33" with scenarios {
+  with_tool(() => {
+    expect run_command("find 3 4 --period 3 --avoid 2x") == printed(["441          ground     6"])
+    expect listed("33 34 -p 1-2 --avoid 2x") == ["yw"]
+  })
+}

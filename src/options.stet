@@ -2,10 +2,10 @@
 import cli
 import ./cycles { Period }
 import ./pattern
-import ./state { Throw, ThrowSet, each_throw, max_throw }
+import ./state { Throw, ThrowSet, Timing, max_throw }
 
 // Invents juggling patterns. A throw is the number of beats until its ball is thrown again, written
-// as 0 to 9 and then a to z.
+// as 0 to 9 and then a to z. A synchronous pattern is in pairs, such as (4,2x)(2x,4).
 pub type Command =
   // list patterns with no throw above HEIGHT, best first
   | find(balls: Number, height: Number, Find)
@@ -65,27 +65,35 @@ pub Periods is Shown, FromText {
   }
 }
 
-// The throws of one --avoid.
-pub type Avoided { throws: ThrowSet }
+// The characters of one --avoid, each read as a usual throw.
+pub type Avoided { symbols: List<Throw> }
 
-pub fn all_avoided(options: [Avoided]) -> ThrowSet {
+const x: Throw = 33
+
+pub fn all_avoided(options: [Avoided], timing: Timing) -> ThrowSet {
   var throws: ThrowSet = 0
-  for option in options { throws |= option.throws }
+  for Avoided { symbols } in options {
+    for at, symbol in symbols {
+      if timing is :usual {
+        throws |= u64(1) << Int(symbol)
+      } else if symbol % 2 == 0 {
+        crosses = symbol > 0 and symbols.get(at + 1) == x
+        throws |= u64(1) << (Int(symbol) + Int(crosses))
+      }
+    }
+  }
+
   throws
 }
 
 pub Avoided is Shown, FromText {
   misfit = "must be throws with nothing between them, such as 012"
 
-  fn text(self) -> Text {
-    var throws = List<Throw>()
-    each_throw(@throws, throw => throws.push(throw))
-    pattern.notation(throws)
-  }
+  fn text(self) -> Text { pattern.notation(@symbols) }
 
   fn read(text: Str) -> Avoided? {
-    var throws: ThrowSet = 0
-    for symbol in text.bytes { throws |= u64(1) << Int(try symbol.to_digit(max_throw + 1)) }
-    Avoided { throws }
+    var symbols = List<Throw>()
+    for symbol in text.bytes { symbols.push(Throw(try symbol.to_digit(max_throw + 1))) }
+    Avoided { symbols }
   }
 }

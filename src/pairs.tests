@@ -7,33 +7,33 @@ test "a pair is two usual throws" {
 }
 
 test "a pattern is printed in full, in lower case" {
-  expect Pattern.parse_pairs("(4,2x)*").text() == "(4,2x)(2x,4)"
-  expect Pattern.parse_pairs("(AX,2X)").text() == "(ax,2x)"
-  expect Pattern.parse_pairs("(4x,2x)(4,2x)*").text() == "(4x,2x)(4,2x)(2x,4x)(2x,4)"
+  expect Pattern.parse("(4,2x)*").text() == "(4,2x)(2x,4)"
+  expect Pattern.parse("(AX,2X)").text() == "(ax,2x)"
+  expect Pattern.parse("(4x,2x)(4,2x)*").text() == "(4x,2x)(4,2x)(2x,4x)(2x,4)"
 }
 
 test "a crossing throw is as high as its number" {
-  box = Pattern.parse_pairs("(4,2x)*")
+  box = Pattern.parse("(4,2x)*")
   expect box.balls() == 3 and box.period() == 4 and box.is_ground()
-  expect Pattern.parse_pairs(each("(4x,2x)", "(2x,4x)")).height() == 4
-  expect Pattern.parse_pairs("(yx,yx)").balls() == 34
+  expect Pattern.parse(each("(4x,2x)", "(2x,4x)")).height() == 4
+  expect Pattern.parse("(yx,yx)").balls() == 34
 }
 
 test "what isn't a synchronous pattern is refused, with the reason" {
-  expect Pattern.parse_pairs(each("(3,3)", "(4,x)", "(4,z)", "(xx,2)")) fails :odd_throw(1)
-  expect Pattern.parse_pairs("(4,4)(0x,4)") fails :crossing_zero(2)
-  expect Pattern.parse_pairs("(4,4x)") fails :collision_in_a_hand(1, 2)
+  expect Pattern.parse(each("(3,3)", "(4,x)", "(4,z)", "(xx,2)")) fails :odd_throw(1)
+  expect Pattern.parse("(4,4)(0x,4)") fails :crossing_zero(2)
+  expect Pattern.parse("(4,4x)") fails :collision_in_a_hand(1, 2)
 }
 
 test "a malformed pair is refused" {
   first = each("(", "()", "(4)", "(4,", "(4,4", "(44)", "(4, 4)", "(4xx,4)", "(4,4,4)", "(é,4)")
-  expect Pattern.parse_pairs(first) fails :not_a_pair(1)
-  expect Pattern.parse_pairs("(4,4){each("4", " ", "**", "*(4,4)", ")")}") fails :not_a_pair(2)
+  expect Pattern.parse(first) fails :not_a_pair(1)
+  expect Pattern.parse("(4,4){each("4", " ", "**", "*(4,4)", ")")}") fails :not_a_pair(2)
 }
 
 fn check_against_model(tosses: [sync_model.Toss]) {
   text = sync_model.written(tosses)
-  found = Pattern.parse_pairs(text) catch _ {
+  found = Pattern.parse(text) catch _ {
     expect not sync_model.is_pattern(tosses)
     return
   }

@@ -47,6 +47,8 @@ pub fn Pattern.of_cycle(start: State, throws: [Throw], timing: Timing = :usual) 
 }
 
 pub fn Pattern.parse(text: Str) -> Pattern {
+  if text.starts_with("(") { return Pattern.of_throws(pairs.read(text), :synchronous) }
+
   var throws = List<Throw>()
   for index, symbol in text.bytes {
     digit = symbol.to_digit(max_throw + 1) else fail ParseError.not_a_throw(index + 1)
@@ -54,10 +56,6 @@ pub fn Pattern.parse(text: Str) -> Pattern {
   }
 
   Pattern.of_throws(throws, :usual)
-}
-
-pub fn Pattern.parse_pairs(text: Str) -> Pattern {
-  Pattern.of_throws(pairs.read(text), :synchronous)
 }
 
 fn Pattern.of_throws(throws: [Throw], timing: Timing) -> Pattern {

@@ -3,7 +3,9 @@ import math { tau }
 import extra/tui
 import ./dots { Dots, Pen }
 import ./motion { Juggler, Point, hand_position, peak }
+import ./pairs
 import ./pattern { notation }
+import ./state { Timing }
 
 const ball_colors: List<u8> = [196, 220, 39, 46, 201, 208, 51, 141, 211, 154, 27, 180]
 const dim = tui.Style { dim: true }
@@ -17,12 +19,19 @@ pub fn draw(edit frame: tui.Frame, juggler: Juggler, phase: F64) {
   rows = max(frame.rows - title_rows - schedule_rows, 0)
   stage = Stage.new(frame.columns, rows, peak(juggler.routine.pattern.height()))
   time = F64(juggler.beat) + phase
+  timing = juggler.routine.pattern.timing
   var dots = Dots.new(frame.columns, rows)
-  draw_body(edit dots, stage, time)
+  draw_body(edit dots, stage, time, timing)
   draw_balls(edit dots, stage, juggler, time)
   dots.put_on(edit frame, title_rows)
   draw_title(edit frame, juggler)
-  draw_schedule(edit frame, juggler, title_rows + rows)
+  top = title_rows + rows
+  frame.put(1, top, "throws", dim)
+  frame.put(1, top + 1, "landings", dim)
+  match timing {
+    :usual => draw_schedule(edit frame, juggler, top)
+    :synchronous => draw_pair_schedule(edit frame, juggler, top)
+  }
 }
 
 // Where the juggler stands, in dots. `unit` is the size of 1 in a Point.
@@ -49,13 +58,13 @@ fn Stage.place(self, point: Point) -> (F64, F64) {
   (@middle + point.x * @unit, @hands - point.y * @unit)
 }
 
-fn draw_body(edit dots: Dots, stage: Stage, time: F64) {
+fn draw_body(edit dots: Dots, stage: Stage, time: F64, timing: Timing) {
   dots.curve(2.0 * stage.unit, body_pen, done => {
     stage.place(Point { x: 0.24 * (tau * done).cos(), y: 1.22 + 0.3 * (tau * done).sin() })
   })
 
   for hand in 0..2 {
-    center = hand_position(hand, time)
+    center = hand_position(hand, time, timing)
     side = if center.x > 0.0 { 1.0 } else { -1.0 }
     shoulder = Point { x: side * 0.5, y: 0.75 }
     palm = Point { x: center.x, y: center.y - 0.2 }
@@ -111,16 +120,39 @@ fn beat_style(juggler: Juggler, beat: Int) -> tui.Style {
 
 // The throws scroll by, and below them is the state: which ball lands on each of the next beats.
 fn draw_schedule(edit frame: tui.Frame, juggler: Juggler, top: Int) {
-  frame.put(1, top, "throws", dim)
-  frame.put(1, top + 1, "landings", dim)
   for ahead in 0..(frame.columns - 11) / 2 {
     (column, beat) = (11 + 2 * ahead, juggler.beat + ahead)
     style = tui.Style { ..beat_style(juggler, beat), reverse: ahead == 0 }
     frame.put(column, top, notation([juggler.routine.throw_at(beat)]), style)
-    if juggler.ball_landing_on(beat) is some(index) {
-      frame.put(column, top + 1, "●", ball_style(index))
-    } else if 1 <= ahead <= juggler.routine.pattern.height() {
-      frame.put(column, top + 1, "·", dim)
+    if 1 <= ahead <= juggler.routine.pattern.height() {
+      draw_landing(edit frame, column, top + 1, juggler, beat)
     }
+  }
+}
+
+// Each hand's landing is below its own throw, as in (●,·) below (4,2).
+fn draw_pair_schedule(edit frame: tui.Frame, juggler: Juggler, top: Int) {
+  now = Timing.synchronous.move_start(juggler.beat)
+  var column = 11, beat = now
+  loop {
+    text = pairs.notation(juggler.routine.move_at(beat))
+    if column + text.size > frame.columns { return }
+    frame.put(column, top, text, tui.Style { ..beat_style(juggler, beat), reverse: beat == now })
+    if now < beat <= now + juggler.routine.pattern.height() {
+      comma = text.find(',') else panic("a pair has a comma")
+      for at in [0, comma, text.size - 1] { frame.put(column + at, top + 1, text[at..at + 1], dim) }
+      draw_landing(edit frame, column + 1, top + 1, juggler, beat)
+      draw_landing(edit frame, column + comma + 1, top + 1, juggler, beat + 1)
+    }
+
+    (column, beat) = (column + text.size, beat + 2)
+  }
+}
+
+fn draw_landing(edit frame: tui.Frame, column: Int, row: Int, juggler: Juggler, beat: Int) {
+  if juggler.ball_landing_on(beat) is some(index) {
+    frame.put(column, row, "●", ball_style(index))
+  } else {
+    frame.put(column, row, "·", dim)
   }
 }

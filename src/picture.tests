@@ -33,6 +33,18 @@ test "the schedule shows the throws to come, and a landing for each ball" {
   expect lines[11] == " landings    ● ● · ● ·"
 }
 
+test "the schedule shows the pairs to come, and each hand's landings, for both beats of a pair" {
+  var juggler = Juggler.new(routine_of(["(4x,2x)", "(2x,4x)"]))
+  for _ in 0..each(18, 19) { juggler.play_beat() }
+  lines = drawn(juggler, (42, 12)).lines().map(line => "{line.trim_end()}")
+  expect lines[0] == " 3 balls  into (2x,4x)"
+  expect lines[10] == " throws    (2,4x)(2x,4x)(2x,4x)(2x,4x)"
+  expect lines[11] == " landings        (● ,● )(● ,· )"
+}
+
 test "a tiny window is no trouble" {
-  expect drawn(Juggler.new(routine_of([each("0", "531")])), (each(0..4), each(0..6))) succeeds
+  expect drawn(
+    Juggler.new(routine_of([each("0", "531", "(4,2x)*")])),
+    (each(0..4), each(0..6)),
+  ) succeeds
 }

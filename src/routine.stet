@@ -31,12 +31,17 @@ pub fn Routine.new(tricks: [Pattern], transitions: [Transition]) -> Routine {
   }
 
   start = tricks[0].states()[transitions[tricks.size - 1].joins_at]
-  Routine { pattern: Pattern.of_cycle(start, throws), parts }
+  Routine { pattern: Pattern.of_cycle(start, throws, tricks[0].timing), parts }
 }
 
 // The routine repeats in both directions, so any beat will do.
 pub fn Routine.throw_at(self, beat: Int) -> Throw {
   @pattern.throws[beat.floor_mod(@pattern.period())]
+}
+
+// The throws of the move that begins on the beat.
+pub fn Routine.move_at(self, beat: Int) -> List<Throw> {
+  List.filled_by(@pattern.timing.move_size, later => @throw_at(beat + later))
 }
 
 pub fn Routine.part_at(self, beat: Int) -> read Part {

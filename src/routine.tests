@@ -5,7 +5,7 @@ import ./state { Limits }
 pub fn routine_of(texts: [Str]) -> Routine {
   tricks = texts.map(text => Pattern.parse(text))
   height = tricks.map(trick => trick.height()).max() else panic("no tricks")
-  limits = Limits { balls: Throw(tricks[0].balls()), height }
+  limits = Limits { balls: Throw(tricks[0].balls()), height, timing: tricks[0].timing }
   transitions = List.filled_by(tricks.size, index => {
     transition.shortest(tricks[index], tricks[(index + 1) % tricks.size], limits)
       else panic("no way")
@@ -36,4 +36,9 @@ test "any tricks make a routine that can be juggled" (first: u16, others: List<u
   routine = routine_of(texts)
   expect model.is_pattern(routine.pattern.throws.map(throw => Int(throw)))
   for text in texts { expect routine.pattern.text().contains(text.repeat(2)) }
+}
+
+test "a synchronous routine goes from trick to trick by whole pairs" {
+  expect routine_of(["(4x,2x)", "(2x,4x)"]).pattern.text()
+    == "(4x,2x)".repeat(9) + "(2,4x)" + "(2x,4x)".repeat(9) + "(2x,4)"
 }

@@ -25,6 +25,9 @@ pub table Timing | move_size: Size {
 
 pub inline fn Timing.has_whole_moves(self, beats: Int) -> Bool { self is :usual or beats % 2 == 0 }
 
+// When the move that has this beat's throw is made. Both of a pair's are made on its first beat.
+pub fn Timing.move_start(self, beat: Int) -> Int { beat - beat.floor_mod(@move_size) }
+
 pub type Hand = left | right
 
 // The hand that has this beat of a synchronous pattern.

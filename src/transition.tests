@@ -112,8 +112,8 @@ test "graphs of over a hundred million states are searched" {
 // Returns the size of the transition, after checking with the model that what it prints can be
 // juggled.
 fn checked_pairs(from: [Toss], to: [Toss], height: Int, avoided: [Toss]) -> Int? {
-  first = Pattern.parse_pairs(sync_model.written(from))
-  second = Pattern.parse_pairs(sync_model.written(to))
+  first = Pattern.parse(sync_model.written(from))
+  second = Pattern.parse(sync_model.written(to))
   limits = Limits {
     balls: Throw(first.balls()),
     height: Throw(height),
