@@ -15,9 +15,12 @@ import ./ranking
 import ./routine { Routine }
 import ./scoring { score }
 import ./state { Limits, State, Throw, Timing }
+import ./sync_cycles
+import ./sync_scoring
 import ./transition { Transition }
 
 const tricks_in_a_show = 5
+const pairs_column = 28
 
 // Each of these holds the message for the user.
 type Failure = nothing_found(Text) | bad_request(Text)
@@ -43,10 +46,23 @@ fn limits_of(balls: Number, height: Number, avoided: [Avoided], timing: Timing) 
 fn find(limits: Limits, options: Find) {
   query = Query { limits, only_prime: options.prime }
   shortest = options.period.shortest
-  longest = query.last_period(options.period.longest)
+  is_usual = limits.timing is :usual
+  longest = if is_usual {
+    query.last_period(options.period.longest)
+  } else {
+    sync_cycles.last_period(query, options.period.longest)
+  }
+
   limit: Int? = if options.show { options.top else tricks_in_a_show } else { options.top }
   var is_empty = true
-  if limit is some(count) {
+  if not is_usual {
+    for period in shortest..=longest {
+      sync_cycles.each_pattern(query, period, found => {
+        is_empty = false
+        print_pattern(found)
+      })
+    }
+  } else if limit is some(count) {
     best = ranking.best(query, shortest, longest, count)
     is_empty = best.is_empty()
     for found in best { print_pattern(found) }
@@ -68,7 +84,12 @@ fn find(limits: Limits, options: Find) {
 }
 
 fn print_pattern(found: Pattern) {
-  Console.print("{found.text()}{line_ending(found.period(), found.is_ground(), score(found))}")
+  (text, points) = match found.timing {
+    :usual => (found.text(), score(found))
+    :synchronous => (found.text().pad_end(pairs_column), sync_scoring.score(found))
+  }
+
+  Console.print("{text}{line_ending(text.size, found.is_ground(), points)}")
 }
 
 fn read_patterns(texts: [Text]) -> List<Pattern> {
@@ -142,7 +163,10 @@ fn print_map(limits: Limits) {
 
 fn run(command: Command) {
   match command {
-    :find(balls, height, options) => find(limits_of(balls, height, options.avoid, :usual), options)
+    :find(balls, height, options) => {
+      timing: Timing = if options.sync { :synchronous } else { :usual }
+      find(limits_of(balls, height, options.avoid, timing), options)
+    }
     :link(from, to, options) => link(read_patterns([from] + to), options)
     :show(texts, options) => {
       tricks = read_patterns(texts)

@@ -5,6 +5,7 @@ import extra/tui
 import server/scenarios { CommandResult, HostProcess, becomes_true, run_command, start_command }
 import ./model
 import ./plain
+import ./sync_model { Toss }
 
 fn with_tool(scene: fn()) { scenarios.run(main, autostart: false, scene) }
 
@@ -287,5 +288,52 @@ test "in a usual request, an x in --avoid is still 33" with scenarios {
   with_tool(() => {
     expect run_command("find 3 4 --period 3 --avoid 2x") == printed(["441          ground     6"])
     expect listed("33 34 -p 1-2 --avoid 2x") == ["yw"]
+  })
+}
+
+// Returns a `find --sync` that's small enough for the model, and its tricks by period. One with few
+// throws to choose from gets longer periods.
+fn any_sync_search() -> (Text, List<List<Toss>>) {
+  height = sim.one_of([Sim.below(5), 4 + Sim.below(6), 4 + Sim.below(6), 10 + Sim.below(26)])
+  all = sync_model.up_to(height)
+  kept = sim.one_of([3, 4, 6, all.size])
+  choices = all.filter(_ => Sim.below(all.size) < kept)
+  average = choices.sum(toss => toss.0) / max(choices.size, 1)
+  balls = sim.one_of([Sim.below(height + 1), average, average, min(height, 1 + Sim.below(4))])
+  var longest = 2
+  while max(choices.size, 2).pow(longest + 2) <= 70_000 { longest += 2 }
+  (shortest, only_prime) = (1 + Sim.below(longest), Sim.below(3) == 0)
+  longest += Sim.below(2)
+
+  avoided = all.filter(toss => not choices.has(toss)).map(toss => sync_model.symbols(toss)).join("")
+  prime = if only_prime { " --prime" } else { "" }
+  var tricks = List<List<Toss>>()
+  for period in shortest..=longest {
+    tricks.append(sync_model.tricks(balls, period, choices, only_prime))
+  }
+
+  ("find {balls} {height} --sync -p {shortest}-{longest} --avoid={avoided}{prime}", tricks)
+}
+
+fn sync_list_of(tricks: [List<Toss>]) -> CommandResult {
+  if tricks.is_empty() { return list_of([]) }
+  CommandResult { stdout: tricks.map(trick => "{sync_model.line(trick)}\n").join("") }
+}
+
+test "each kind of synchronous list has what trying every sequence finds" (_run: u16)
+    with scenarios {
+  (command, tricks) = any_sync_search()
+  with_tool(() => {
+    expect run_command("{command} --unranked") == sync_list_of(tricks)
+  })
+}
+
+test "odd periods have no synchronous patterns, and an odd height allows the throws below it"
+    with scenarios {
+  with_tool(() => {
+    expect run_command("find {each("3 6 -p 3", "5 5", "35 35")} --sync") == list_of([])
+    expect listed("4 5 --sync -p 1-3") == ["(4x,4x)", "(4,4)"]
+    expect listed("0 1 --sync") == ["(0,0)"]
+    expect run_command("find 5 4 --sync").exit_code == 2
   })
 }

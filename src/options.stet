@@ -20,6 +20,7 @@ pub type Command =
 pub type Number = Int where 0 <= it <= max_throw
 
 pub data Find {
+  sync: Bool,  // synchronous patterns, in which both hands throw at once
   period: Periods = Periods { shortest: 1, longest: 5 },  // how many throws, such as 4 or 3-7
   avoid: List<Avoided>,  // throws to do without, such as 012
   prime: Bool,  // only those that never repeat a state

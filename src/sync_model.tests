@@ -131,3 +131,39 @@ pub fn readings(count: Int, period: Int, choices: [Toss]) -> List<List<Toss>> {
 
 // The throw's bit in a set of avoided throws.
 pub fn bit(toss: Toss) -> u64 { u64(1) << (toss.0 + Int(toss.1)) }
+
+fn mirror_image(tosses: [Toss]) -> List<Toss> {
+  tosses.chunks(2).list().flat_map(pair => [pair[1], pair[0]])
+}
+
+// Of the starting pairs in both mirror images, the greatest of those whose state is lowest.
+pub fn listed_reading(tosses: [Toss]) -> List<Toss> {
+  all = rotations(tosses) + rotations(mirror_image(tosses))
+  lowest = all.map(reading => beats(reading)).min() else panic("no throws")
+  all.filter(reading => beats(reading) == lowest).max() else panic("one is the lowest")
+}
+
+pub fn is_repeat(tosses: [Toss]) -> Bool { Set.of(rotations(tosses)).size < tosses.size / 2 }
+
+pub fn is_prime(tosses: [Toss]) -> Bool {
+  Set.of(rotations(tosses).map(rotation => state(rotation))).size == tosses.size / 2
+}
+
+// The tricks of that period, each once, from the greatest down.
+pub fn tricks(count: Int, period: Int, choices: [Toss], only_prime: Bool) -> List<List<Toss>> {
+  if period % 2 == 1 { return [] }
+  wanted = readings(count, period, choices)
+    .filter(tosses => not is_repeat(tosses) and (is_prime(tosses) or not only_prime))
+  Set.of(wanted.map(tosses => listed_reading(tosses))).keys().sorted().reversed()
+}
+
+pub fn score(tosses: [Toss]) -> Int {
+  busy = tosses.filter(toss => toss != (0, false) and toss != (2, false))
+  rests = tosses.size - busy.size
+  10 * Set.of(busy).size - 4 * tosses.size - 6 * rests - 2 * (height(tosses) - balls(tosses))
+}
+
+pub fn line(tosses: [Toss]) -> Text {
+  kind = if is_ground(tosses) { "ground" } else { "excited" }
+  "{written(tosses).pad_end(28)} {kind.pad_end(7)} {"{score(tosses)}".pad_start(4)}"
+}

@@ -1,0 +1,172 @@
+// Finds the synchronous patterns of one period, from the greatest down.
+//
+// That order takes no account of where a pattern starts, so this doesn't try each start in turn, as
+// cycles.stet does. It chooses the throws, and learns from them what the start has to be.
+import ./cycles { Period, Query }
+import ./pairs { Name, rank }
+import ./pattern { Pattern }
+import ./state { Hand, Landings, Limits, State, Throw, ThrowSet, has, max_throw }
+import ./sync_scoring { Tally, Target }
+
+// Returns the longest period that's worth searching, up to `longest`. A prime pattern can't have
+// more pairs than there are states.
+pub fn last_period(query: Query, longest: Period) -> Period {
+  if query.only_prime { min(longest, 2 * query.limits.state_count()) } else { longest }
+}
+
+// Calls visit once with each pattern of that period, whichever pair or hand it starts on, unless it
+// just repeats a shorter one.
+pub fn each_pattern(query: Query, period: Period, visit: fn(Pattern)) {
+  var walk = Walk.new(query, period)
+  while walk.next() is some(found) { visit(found) }
+}
+
+// What's known of the start: it has all of the certain landings, and only possible ones. `lowest`
+// is the lowest state that does.
+type Start { certain: Landings, possible: Landings, lowest: State }
+
+// Returns none if no state has those landings.
+fn Start.new(certain: u64, possible: Landings, balls: Throw) -> Start? {
+  if certain & ~possible != 0 or not (certain.count_ones() <= balls <= possible.count_ones()) {
+    return none
+  }
+
+  var landings = certain
+  for _ in certain.count_ones()..Int(balls) {
+    landings |= u64(1) << (possible & ~landings).trailing_zeros()
+  }
+
+  Start { certain, possible, lowest: State { landings } }
+}
+
+fn Start.is_known(self) -> Bool {
+  @lowest.landings == @certain or @lowest.landings == @possible
+}
+
+// A beat of the path. `thrown` has the landings of the balls that the path has thrown so far, and
+// `untried` has the names of the throws that the search has yet to try here.
+type Step { start: Start, thrown: Landings, tally: Tally, untried: ThrowSet }
+
+// A depth-first search.
+pub type Walk {
+  query: Query,
+  target: Target,
+  names: List<Name> = [],  // names[i] leads from steps[i] to steps[i + 1]
+  steps: List<Step>,
+}
+
+pub fn Walk.new(query: Query, period: Period) -> Walk {
+  Limits { balls, height, .. } = query.limits
+  target = Target.new(query.limits, period)
+  start = Start.new(0, (u64(1) << Int(height)) - 1, balls) else panic("the balls fit the height")
+  untried = if period % 2 == 0 and Tally {}.may_meet(target, period) { target.allowed } else { 0 }
+  Walk { query, target, steps: [Step { start, thrown: 0, tally: Tally {}, untried }] }
+}
+
+pub fn Walk.next(edit self) -> Pattern? {
+  loop {
+    edit step = @steps[@names.size]
+    if step.untried == 0 {
+      if @names.is_empty() { return none }
+      @step_back()
+      continue
+    }
+
+    name = Name(step.untried.bit_width() - 1)
+    step.untried ^= u64(1) << Int(name)
+    next = @step_after(name) else continue
+    @names.push(name)
+    @steps.push(next)
+    if not @has_fitting_states() {
+      @step_back()
+    } else if @names.size == @target.period and @is_kept_reading() {
+      return Pattern.of_cycle(next.start.lowest, pairs.throws_of(@names), :synchronous)
+    }
+  }
+}
+
+inline fn Walk.step_back(edit self) {
+  _ = @steps.pop()
+  _ = @names.pop()
+}
+
+// Returns none if no pattern goes on with this throw.
+inline fn Walk.step_after(self, name: Name) -> Step? {
+  (beat, period) = (@names.size, @target.period)
+  step = @steps[beat]
+  throw = pairs.throw_of(name, Hand.on(beat))
+  if has(step.thrown, throw) { return none }
+  Start { certain, possible, .. } = step.start
+  var (needed, free) = (certain, possible)
+
+  // A ball that the path didn't throw was in the air at the start.
+  if throw > 0 and not has(step.thrown, 0) {
+    if beat >= max_throw { return none }
+    needed |= u64(1) << beat
+  }
+
+  // This throw is made in every round. Those of earlier rounds that land after the start are in it,
+  // and no other ball can land where those of this round and later ones do.
+  lands = beat + throw
+  for other in lands % period..max_throw by period {
+    if other < lands { needed |= u64(1) << other } else { free &= ~(u64(1) << other) }
+  }
+
+  start = try Start.new(needed, free, @target.balls)
+  tally = step.tally.plus(name)
+  beats_left = period - beat - 1
+  if not tally.may_meet(@target, beats_left) { return none }
+  thrown = (step.thrown | (u64(1) << Int(throw))) >> 1
+  Step { start, thrown, tally, untried: if beats_left > 0 { @target.allowed } else { 0 } }
+}
+
+// The state before that beat, if the path has the lowest start that it can.
+inline fn Walk.state_at(self, beat: Size) -> State {
+  start = @steps[@names.size].start.lowest
+  State {
+    landings: @steps[beat].thrown | if beat < max_throw { start.landings >> beat } else { 0 },
+  }
+}
+
+// Returns false if the path has a state below its start, or repeats one when it should be prime. If
+// a state is below the lowest start, then with any higher start it would be below that.
+inline fn Walk.has_fitting_states(self) -> Bool {
+  end = @names.size
+  (start, earlier_start) = (@steps[end].start, @steps[end - 1].start)
+
+  // The earlier states have been checked, unless the last throw said more about the start.
+  first = if start == earlier_start { end.round_up(2) } else { 2 }
+  for beat in first..=min(end, @target.period - 1) by 2 {
+    state = @state_at(beat)
+    if rank(state) < rank(start.lowest) { return false }
+    if @query.only_prime and start.is_known() {
+      for earlier in 0..beat by 2 {
+        if @state_at(earlier) == state { return false }
+      }
+    }
+  }
+
+  true
+}
+
+// Whether the whole path is the greatest of its readings from a state as low, in either mirror
+// image. A tie with a later pair, in the same hands, means that it repeats a shorter pattern.
+fn Walk.is_kept_reading(self) -> Bool {
+  for beat in 0..@names.size by 2 {
+    if rank(@state_at(beat)) != rank(@state_at(0)) { continue }
+    if beat > 0 and lead_over(@names, beat, is_mirrored: false) <= 0 { return false }
+    if lead_over(@names, beat, is_mirrored: true) < 0 { return false }
+  }
+
+  true
+}
+
+// Compares the throws with their reading from another beat. It's positive if they're the greater.
+fn lead_over(names: [Name], first: Size, is_mirrored: Bool) -> Int {
+  for beat, name in names {
+    other = names[((first + beat) % names.size) ^ Int(is_mirrored)]
+    if name != other { return Int(name) - Int(other) }
+  }
+
+  0
+}
