@@ -5,7 +5,7 @@
 import cli
 import io
 import system
-import ./cycles { Query }
+import ./cycles { Period, Query }
 import ./distances
 import ./listing { Listing, Sizes, line_ending }
 import ./options { Avoided, Command, Find, Link, Number, all_avoided }
@@ -16,6 +16,7 @@ import ./routine { Routine }
 import ./scoring { score }
 import ./state { Limits, State, Throw, Timing }
 import ./sync_cycles
+import ./sync_ranking
 import ./sync_scoring
 import ./transition { Transition }
 
@@ -45,35 +46,33 @@ fn limits_of(balls: Number, height: Number, avoided: [Avoided], timing: Timing) 
 
 fn find(limits: Limits, options: Find) {
   query = Query { limits, only_prime: options.prime }
+  is_sync = limits.timing is :synchronous
   shortest = options.period.shortest
-  is_usual = limits.timing is :usual
-  longest = if is_usual {
-    query.last_period(options.period.longest)
-  } else {
+  longest = if is_sync {
     sync_cycles.last_period(query, options.period.longest)
+  } else {
+    query.last_period(options.period.longest)
   }
 
   limit: Int? = if options.show { options.top else tricks_in_a_show } else { options.top }
   var is_empty = true
-  if not is_usual {
-    for period in shortest..=longest {
-      sync_cycles.each_pattern(query, period, found => {
-        is_empty = false
-        print_pattern(found)
-      })
-    }
-  } else if limit is some(count) {
+  if limit is some(count) and not is_sync {
     best = ranking.best(query, shortest, longest, count)
     is_empty = best.is_empty()
     for found in best { print_pattern(found) }
     if options.show and not is_empty { show(best, limits) }
   } else if options.unranked {
     for period in shortest..=longest {
-      cycles.each_pattern(query, period, found => {
+      each_pattern(query, period, found => {
         is_empty = false
         print_pattern(found)
       })
     }
+  } else if is_sync {
+    sync_ranking.each_ranked(query, shortest, longest, found => {
+      is_empty = false
+      print_pattern(found)
+    })
   } else {
     all = Listing.new(query, shortest, longest, Sizes {})
     is_empty = all.size() == 0
@@ -81,6 +80,13 @@ fn find(limits: Limits, options: Find) {
   }
 
   if is_empty { fail no_such_pattern() }
+}
+
+fn each_pattern(query: Query, period: Period, visit: fn(Pattern)) {
+  match query.limits.timing {
+    :usual => cycles.each_pattern(query, period, visit)
+    :synchronous => sync_cycles.each_pattern(query, period, visit)
+  }
 }
 
 fn print_pattern(found: Pattern) {

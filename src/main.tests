@@ -323,8 +323,10 @@ fn sync_list_of(tricks: [List<Toss>]) -> CommandResult {
 test "each kind of synchronous list has what trying every sequence finds" (_run: u16)
     with scenarios {
   (command, tricks) = any_sync_search()
+  ranked = tricks.sorted_by(trick => -sync_model.score(trick))
   with_tool(() => {
     expect run_command("{command} --unranked") == sync_list_of(tricks)
+    expect run_command(command) == sync_list_of(ranked)
   })
 }
 
@@ -335,5 +337,20 @@ test "odd periods have no synchronous patterns, and an odd height allows the thr
     expect listed("4 5 --sync -p 1-3") == ["(4x,4x)", "(4,4)"]
     expect listed("0 1 --sync") == ["(0,0)"]
     expect run_command("find 5 4 --sync").exit_code == 2
+  })
+}
+
+test "find --sync puts the best first, then the shorter, and then the greater" with scenarios {
+  with_tool(() => {
+    expect run_command("find 3 4 --sync") == printed([
+      "(4x,2x)                      ground    10",
+      "(4x,2x)(2,4)                 ground     6",
+      "(4x,2)(4,2x)                 ground     6",
+      "(4,2x)(2x,4)                 ground     2",
+      "(4x,4x)(4,0)                 ground    -4",
+      "(4,2)                        ground    -6",
+      "(4,4)(4,0)                   ground   -14",
+      "(4x,2)(2,4x)                 ground   -20",
+    ])
   })
 }

@@ -79,7 +79,7 @@ fn Pattern.of_throws(throws: [Throw], timing: Timing) -> Pattern {
 }
 
 // Looks back from the end of a round, for the throws that haven't landed yet.
-fn state_after_many_rounds(throws: [Throw]) -> State {
+pub fn state_after_many_rounds(throws: [Throw]) -> State {
   require throws.size > 0
 
   var landings: u64 = 0
