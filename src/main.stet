@@ -56,8 +56,13 @@ fn find(limits: Limits, options: Find) {
 
   limit: Int? = if options.show { options.top else tricks_in_a_show } else { options.top }
   var is_empty = true
-  if limit is some(count) and not is_sync {
-    best = ranking.best(query, shortest, longest, count)
+  if limit is some(count) {
+    best = if is_sync {
+      sync_ranking.best(query, shortest, longest, count)
+    } else {
+      ranking.best(query, shortest, longest, count)
+    }
+
     is_empty = best.is_empty()
     for found in best { print_pattern(found) }
     if options.show and not is_empty { show(best, limits) }

@@ -327,6 +327,9 @@ test "each kind of synchronous list has what trying every sequence finds" (_run:
   with_tool(() => {
     expect run_command("{command} --unranked") == sync_list_of(tricks)
     expect run_command(command) == sync_list_of(ranked)
+    for count in [1, 2 + Sim.below(30)] {
+      expect run_command("{command} --top {count}") == sync_list_of(ranked.first_items(count))
+    }
   })
 }
 
@@ -352,5 +355,19 @@ test "find --sync puts the best first, then the shorter, and then the greater" w
       "(4,4)(4,0)                   ground   -14",
       "(4x,2)(2,4x)                 ground   -20",
     ])
+  })
+}
+
+test "find --sync takes all of find's options" with scenarios {
+  with_tool(() => {
+    expect run_command("find 4 7 --sync --period 3-6 --avoid 0126x --prime --top 4") == printed([
+      "(6,4x)(2x,4)                 ground    20",
+      "(6,4)(4x,2x)                 ground    20",
+      "(6,4x)(2x,6)(2x,4x)          ground     2",
+      "(6,4)(6,2x)(2x,4)            ground     2",
+    ])
+    expect listed("3 4 --sync -p 2 --top {Int.max_value()}") == ["(4x,2x)", "(4,2)"]
+    lines = run_command("find 3 4 --sync --show").stdout.lines().map(line => "{line}")
+    expect lines[4].starts_with("(4x,4x)(4,0) ") and lines[5] == " 3 balls  (4x,2x)"
   })
 }

@@ -63,7 +63,8 @@ pub fn Walk.new(query: Query, period: Period) -> Walk {
   Walk { query, target, steps: [Step { start, thrown: 0, tally: Tally {}, untried }] }
 }
 
-pub fn Walk.next(edit self) -> Pattern? {
+// Skips the patterns that are below the lowest score.
+pub fn Walk.next(edit self, lowest_score: Int? = none) -> Pattern? {
   loop {
     edit step = @steps[@names.size]
     if step.untried == 0 {
@@ -74,7 +75,7 @@ pub fn Walk.next(edit self) -> Pattern? {
 
     name = Name(step.untried.bit_width() - 1)
     step.untried ^= u64(1) << Int(name)
-    next = @step_after(name) else continue
+    next = @step_after(name, lowest_score) else continue
     @names.push(name)
     @steps.push(next)
     if not @has_fitting_states() {
@@ -90,8 +91,8 @@ inline fn Walk.step_back(edit self) {
   _ = @names.pop()
 }
 
-// Returns none if no pattern goes on with this throw.
-inline fn Walk.step_after(self, name: Name) -> Step? {
+// Returns none if no pattern that's wanted goes on with this throw.
+inline fn Walk.step_after(self, name: Name, lowest_score: Int?) -> Step? {
   (beat, period) = (@names.size, @target.period)
   step = @steps[beat]
   throw = pairs.throw_of(name, Hand.on(beat))
@@ -115,7 +116,7 @@ inline fn Walk.step_after(self, name: Name) -> Step? {
   start = try Start.new(needed, free, @target.balls)
   tally = step.tally.plus(name)
   beats_left = period - beat - 1
-  if not tally.may_meet(@target, beats_left) { return none }
+  if not tally.may_meet(@target, beats_left, lowest_score) { return none }
   thrown = (step.thrown | (u64(1) << Int(throw))) >> 1
   Step { start, thrown, tally, untried: if beats_left > 0 { @target.allowed } else { 0 } }
 }

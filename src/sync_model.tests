@@ -157,10 +157,12 @@ pub fn tricks(count: Int, period: Int, choices: [Toss], only_prime: Bool) -> Lis
   Set.of(wanted.map(tosses => listed_reading(tosses))).keys().sorted().reversed()
 }
 
-pub fn score(tosses: [Toss]) -> Int {
+pub fn score(tosses: [Toss]) -> Int { score_with(tosses, balls(tosses)) }
+
+pub fn score_with(tosses: [Toss], count: Int) -> Int {
   busy = tosses.filter(toss => toss != (0, false) and toss != (2, false))
   rests = tosses.size - busy.size
-  10 * Set.of(busy).size - 4 * tosses.size - 6 * rests - 2 * (height(tosses) - balls(tosses))
+  10 * Set.of(busy).size - 4 * tosses.size - 6 * rests - 2 * (height(tosses) - count)
 }
 
 pub fn line(tosses: [Toss]) -> Text {
