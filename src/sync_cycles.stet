@@ -45,7 +45,22 @@ fn Start.is_known(self) -> Bool {
 
 // A beat of the path. `thrown` has the landings of the balls that the path has thrown so far, and
 // `untried` has the names of the throws that the search has yet to try here.
-type Step { start: Start, thrown: Landings, tally: Tally, untried: ThrowSet }
+type Step {
+  start: Start,
+  thrown: Landings,
+  tally: Tally,
+  untried: ThrowSet,
+  cycles_before: Size = 0,
+}
+
+// All that decides how a path can be finished, once its start is known and unless it has to be
+// prime. The throws and rests so far only count if there's a score to reach.
+data Position { start: State, state: State, beat: Size, names: ThrowSet = 0, rests: Size = 0 }
+
+// In a long period, a great many paths can lead to one position that has no finish. It's not worth
+// remembering those near the end, or more than this many at a time.
+const nearest_dead_end = 10
+const max_dead_ends = 1 << 15
 
 // A depth-first search.
 pub type Walk {
@@ -53,6 +68,8 @@ pub type Walk {
   target: Target,
   names: List<Name> = [],  // names[i] leads from steps[i] to steps[i + 1]
   steps: List<Step>,
+  cycles: Size = 0,  // how many paths have been finished, whether or not they were kept
+  dead_ends: Set<Position> = Set(),
 }
 
 pub fn Walk.new(query: Query, period: Period) -> Walk {
@@ -63,12 +80,17 @@ pub fn Walk.new(query: Query, period: Period) -> Walk {
   Walk { query, target, steps: [Step { start, thrown: 0, tally: Tally {}, untried }] }
 }
 
-// Skips the patterns that are below the lowest score.
+// Skips the patterns that are below the lowest score, which mustn't fall from one call to the next.
 pub fn Walk.next(edit self, lowest_score: Int? = none) -> Pattern? {
   loop {
     edit step = @steps[@names.size]
     if step.untried == 0 {
       if @names.is_empty() { return none }
+      if step.cycles_before == @cycles and @position(lowest_score) is some(position) {
+        if @dead_ends.size == max_dead_ends { @dead_ends.clear() }
+        @dead_ends.add(position)
+      }
+
       @step_back()
       continue
     }
@@ -78,12 +100,27 @@ pub fn Walk.next(edit self, lowest_score: Int? = none) -> Pattern? {
     next = @step_after(name, lowest_score) else continue
     @names.push(name)
     @steps.push(next)
-    if not @has_fitting_states() {
+    if not @has_fitting_states()
+        or @position(lowest_score) is some(position) and @dead_ends.has(position) {
       @step_back()
-    } else if @names.size == @target.period and @is_kept_reading() {
-      return Pattern.of_cycle(next.start.lowest, pairs.throws_of(@names), :synchronous)
+    } else if @names.size == @target.period {
+      @cycles += 1
+      if @is_kept_reading() {
+        return Pattern.of_cycle(next.start.lowest, pairs.throws_of(@names), :synchronous)
+      }
     }
   }
+}
+
+// Returns none if it's not one to remember.
+inline fn Walk.position(self, lowest_score: Int?) -> Position? {
+  beat = @names.size
+  if @query.only_prime or beat % 2 == 1 or @target.period - beat < nearest_dead_end { return none }
+  Step { start, tally, .. } = @steps[beat]
+  if not start.is_known() { return none }
+  position = Position { start: start.lowest, state: @state_at(beat), beat }
+  if lowest_score is none { return position }
+  Position { ..position, names: tally.names.throws, rests: tally.names.rests }
 }
 
 inline fn Walk.step_back(edit self) {
@@ -118,7 +155,13 @@ inline fn Walk.step_after(self, name: Name, lowest_score: Int?) -> Step? {
   beats_left = period - beat - 1
   if not tally.may_meet(@target, beats_left, lowest_score) { return none }
   thrown = (step.thrown | (u64(1) << Int(throw))) >> 1
-  Step { start, thrown, tally, untried: if beats_left > 0 { @target.allowed } else { 0 } }
+  Step {
+    start,
+    thrown,
+    tally,
+    untried: if beats_left > 0 { @target.allowed } else { 0 },
+    cycles_before: @cycles,
+  }
 }
 
 // The state before that beat, if the path has the lowest start that it can.

@@ -136,9 +136,13 @@ fn mirror_image(tosses: [Toss]) -> List<Toss> {
   tosses.chunks(2).list().flat_map(pair => [pair[1], pair[0]])
 }
 
+pub fn all_readings(tosses: [Toss]) -> List<List<Toss>> {
+  rotations(tosses) + rotations(mirror_image(tosses))
+}
+
 // Of the starting pairs in both mirror images, the greatest of those whose state is lowest.
 pub fn listed_reading(tosses: [Toss]) -> List<Toss> {
-  all = rotations(tosses) + rotations(mirror_image(tosses))
+  all = all_readings(tosses)
   lowest = all.map(reading => beats(reading)).min() else panic("no throws")
   all.filter(reading => beats(reading) == lowest).max() else panic("one is the lowest")
 }
