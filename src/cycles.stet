@@ -80,7 +80,8 @@ pub type Patterns { starts: Starts, walk: Walk }
 
 pub spec fn Patterns.has_to_come(self, pattern: Pattern) -> Bool {
   Course { query, period, start } = @walk.course
-  pattern.period() == period
+  pattern.timing is :usual
+    and pattern.period() == period
     and query.lists(pattern.start, pattern.throws)
     and (@starts.times_to_come(pattern.start) > 0
       or pattern.start == start and @walk.has_ahead(pattern.throws, period))
@@ -89,7 +90,9 @@ pub spec fn Patterns.has_to_come(self, pattern: Pattern) -> Bool {
 pub fn Patterns.new(query: Query, period: Period) -> Patterns {
   claim every pattern: Pattern {
     result.has_to_come(pattern)
-      == (pattern.period() == period and query.lists(pattern.start, pattern.throws))
+      == (pattern.timing is :usual
+        and pattern.period() == period
+        and query.lists(pattern.start, pattern.throws))
   }
 
   prove every pattern: Pattern {

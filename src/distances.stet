@@ -95,6 +95,7 @@ fn way_by_states(limits: Limits, starts: [State], goals: [State]) -> (State, Lis
     no_state_is_dropped(search, count)
   }
 
+  proof steps.no_goal_is_nearer(moves, starts, goals, none, 0)
   none
 }
 
@@ -173,22 +174,30 @@ fn way_back(sets: Sets, earlier: [SetId], goal: State) -> (State, List<Throw>) {
     invariant throws.size == sets.moves.throws_in(earlier.size - depth)
       and sets.moves.lead(state, throws, goal)
 
-    move = move_into(state, sets, reached)
-    proof steps.add_first(sets.moves, move.undo(state), move, state, throws, goal)
-    (state, throws) = (move.undo(state), move.throws() + throws)
+    (before, move) = step_into(state, sets, reached)
+    proof steps.add_first(sets.moves, before, move, state, throws, goal)
+    (state, throws) = (before, move.throws() + throws)
   }
 
   (state, throws)
 }
 
-// Returns a move from the lowest state in the set that has one.
-fn move_into(state: State, sets: Sets, from: SetId) -> Move {
+// Returns the lowest state in the set that has a move to this one, and that move.
+fn step_into(state: State, sets: Sets, from: SetId) -> (State, Move) {
   proved require sets.has_set(from)
-  claim is_step(sets.moves, result.undo(state), result, state)
-  claim sets.holds(from, result.undo(state).landings)
+  claim is_step(sets.moves, result.0, result.1, state) and sets.holds(from, result.0.landings)
 
-  sets.moves.all()
-      .filter(move => move.can_lead_to(state) and sets.contains(from, move.undo(state)))
-      .min_by(move => move.undo(state).landings)
-    else panic("no move leads to a state that was reached")
+  var lowest: (State, Move)? = none
+  for move in sets.moves.all() {
+    invariant if lowest is some(step) {
+      is_step(sets.moves, step.0, step.1, state) and sets.holds(from, step.0.landings)
+    }
+
+    if not move.can_lead_to(state) { continue }
+    earlier = move.undo(state)
+    is_lower = lowest is not some(step) or earlier.landings < step.0.landings
+    if is_lower and sets.contains(from, earlier) { lowest = (earlier, move) }
+  }
+
+  lowest else panic("no move leads to a state that was reached")
 }

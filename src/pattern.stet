@@ -152,6 +152,9 @@ pub fn Pattern.states(self) -> List<State> {
 pub fn Pattern.states_before_moves(self) -> List<State> {
   claim result.size * @timing.move_size == @period()
   claim every move, state in result { state == @state_at(move * @timing.move_size) }
+  claim every beat in 0..@period() {
+    if @has_move_on(beat) { result[beat / @timing.move_size] == @state_at(beat) }
+  }
 
   states = @states()
   List.filled_by(@period() / @timing.move_size, move => states[move * @timing.move_size])

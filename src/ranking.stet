@@ -22,7 +22,9 @@ pub fn best(query: Query, shortest: Period, longest: Period, limit: Int) -> List
 }
 
 spec fn is_listed(pattern: Pattern, query: Query, shortest: Int, longest: Int) -> Bool {
-  shortest <= pattern.period() <= longest and query.lists(pattern.start, pattern.throws)
+  pattern.timing is :usual
+    and shortest <= pattern.period() <= longest
+    and query.lists(pattern.start, pattern.throws)
 }
 
 spec fn worth(pattern: Pattern) -> Int { score_of(pattern.throws, pattern.balls()) }

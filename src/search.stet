@@ -240,14 +240,15 @@ pub fn Search.way_to(self, goal: State) -> (State, List<Throw>) {
     number = @numbering.number_of(state)
     if @marks[number] == origin { return (state, throws) }
     move = Move { first: @marks[number] - 1, second: @second_throws.get(number) }
-    prove every earlier: State {
-      if is_step(@moves, earlier, move, state) { move.undo(state) == earlier }
+    earlier = move.undo(state)
+    prove every other: State {
+      if is_step(@moves, other, move, state) { other == earlier }
     } by {
-      steps.undo_goes_back(@moves, earlier, move, state)
+      steps.undo_goes_back(@moves, other, move, state)
     }
 
-    proof steps.add_first(@moves, move.undo(state), move, state, throws, goal)
-    (state, throws) = (move.undo(state), move.throws() + throws)
+    proof steps.add_first(@moves, earlier, move, state, throws, goal)
+    (state, throws) = (earlier, move.throws() + throws)
   }
 }
 

@@ -41,11 +41,22 @@ pub fn shortest(from: Pattern, to: Pattern, limits: Limits) -> Transition? {
 
   starts = from.states_before_moves()
   goals = to.states_before_moves()
-  (start, throws) = try shortest_way(Set.of(starts).keys(), Set.of(goals).keys(), limits)
+  (distinct_starts, distinct_goals) = (Set.of(starts).keys(), Set.of(goals).keys())
+  prove every beat in 0..from.period() {
+    if from.has_move_on(beat) { distinct_starts.has(from.state_at(beat)) }
+  }
+
+  prove every beat in 0..to.period() {
+    if to.has_move_on(beat) { distinct_goals.has(to.state_at(beat)) }
+  }
+
+  (start, throws) = try shortest_way(distinct_starts, distinct_goals, limits)
   end = start.after_all(throws) else panic("the transition can't be juggled")
+  prove Moves.of(limits).lead(start, throws, end)
   leaves = starts.find(start) else panic("the transition starts outside the pattern")
   joins = goals.find(end) else panic("the transition ends outside the pattern")
   move_size = limits.timing.move_size
+  prove from.state_at(leaves * move_size) == start and to.state_at(joins * move_size) == end
   Transition { leaves_at: leaves * move_size, throws, joins_at: joins * move_size }
 }
 

@@ -28,7 +28,7 @@ pub spec fn is_nearer(moves: Moves, starts: [State], state: State, count: Int) -
 
 pub proof fn undo_goes_back(moves: Moves, from: State, move: Move, to: State) {
   require is_step(moves, from, move, to)
-  claim move.undo(to) == from
+  claim if move.undo(to) returns earlier { earlier == from }
 
   before_undoes_after(from, move.first)
   if move.second is some(second) { before_undoes_after(from.after(move.first), second) }
