@@ -3,8 +3,10 @@
 // That order takes no account of where a pattern starts, so this doesn't try each start in turn, as
 // cycles.stet does. It chooses the throws, and learns from them what the start has to be.
 import ./cycles { Period, Query }
+import ./moves { Moves }
 import ./pairs { Name, rank }
 import ./pattern { Pattern }
+import ./proofs/bits
 import ./state { Hand, Landings, Limits, State, Throw, ThrowSet, has, max_throw }
 import ./sync_scoring { Tally, Target }
 
@@ -27,12 +29,18 @@ type Start { certain: Landings, possible: Landings, lowest: State }
 
 // Returns none if no state has those landings.
 fn Start.new(certain: u64, possible: Landings, balls: Throw) -> Start? {
+  claim if result is some(start) { start.lowest.balls() == balls }
+
   if certain & ~possible != 0 or not (certain.count_ones() <= balls <= possible.count_ones()) {
     return none
   }
 
   var landings = certain
-  for _ in certain.count_ones()..Int(balls) {
+  for count in certain.count_ones()..Int(balls) {
+    invariant landings.count_ones() == count and landings & ~possible == 0
+
+    prove (landings | (u64(1) << (possible & ~landings).trailing_zeros())).count_ones()
+      == count + 1 by bits
     landings |= u64(1) << (possible & ~landings).trailing_zeros()
   }
 
@@ -64,15 +72,22 @@ const max_dead_ends = 1 << 15
 
 // A depth-first search.
 pub type Walk {
-  query: Query,
-  target: Target,
+  pub readonly query: Query,
+  pub readonly target: Target,
   names: List<Name> = [],  // names[i] leads from steps[i] to steps[i + 1]
   steps: List<Step>,
   cycles: Size = 0,  // how many paths have been finished, whether or not they were kept
   dead_ends: Set<Position> = Set(),
 }
+  claim @query.limits.timing is :synchronous and @target.balls == @query.limits.balls
+  claim @target.allowed == pairs.allowed_names(@query.limits)
+  claim every name in @names { has(@target.allowed, name) }
+  claim every step in @steps { step.untried & ~@target.allowed == 0 }
 
 pub fn Walk.new(query: Query, period: Period) -> Walk {
+  require query.limits.timing is :synchronous
+  claim result.query == query and result.target.period == period
+
   Limits { balls, height, .. } = query.limits
   target = Target.new(query.limits, period)
   start = Start.new(0, (u64(1) << Int(height)) - 1, balls) else panic("the balls fit the height")
@@ -82,6 +97,16 @@ pub fn Walk.new(query: Query, period: Period) -> Walk {
 
 // Skips the patterns that are below the lowest score, which mustn't fall from one call to the next.
 pub fn Walk.next(edit self, lowest_score: Int? = none) -> Pattern? {
+  claim @query == old @query and @target == old @target
+
+  // It has the balls and the period that were asked for, and only throws that are allowed.
+  claim if result is some(found) {
+    found.timing is :synchronous
+      and found.balls() == @query.limits.balls
+      and found.period() == @target.period
+      and Moves.of(@query.limits).have(found.throws)
+  }
+
   loop {
     edit step = @steps[@names.size]
     if step.untried == 0 {
@@ -130,6 +155,10 @@ inline fn Walk.step_back(edit self) {
 
 // Returns none if no pattern that's wanted goes on with this throw.
 inline fn Walk.step_after(self, name: Name, lowest_score: Int?) -> Step? {
+  claim if result is some(next) {
+    next.start.lowest.balls() == @target.balls and next.untried & ~@target.allowed == 0
+  }
+
   (beat, period) = (@names.size, @target.period)
   step = @steps[beat]
   throw = pairs.throw_of(name, Hand.on(beat))
