@@ -25,6 +25,11 @@ pub inline fn name_of(throw: Throw, hand: Hand) -> Name {
   if hand is :right and crosses(throw) { throw + 2 } else { throw }
 }
 
+// The names of these throws, when that hand makes them.
+pub inline fn names_in(throws: ThrowSet, hand: Hand) -> u64 {
+  if hand is :left { throws } else { (throws & even_bits) | ((throws & ~even_bits) << 2) }
+}
+
 // There's no 0x, whose name would be 1.
 pub fn allowed_names(limits: Limits) -> ThrowSet {
   require limits.timing is :synchronous

@@ -51,6 +51,11 @@ fn Start.is_known(self) -> Bool {
   @lowest.landings == @certain or @lowest.landings == @possible
 }
 
+// The state before that beat, if the start is the lowest, given the landings of the throws since.
+inline fn Start.state_at(self, beat: Size, thrown: Landings) -> State {
+  State { landings: thrown | if beat < max_throw { @lowest.landings >> beat } else { 0 } }
+}
+
 // A beat of the path. `thrown` has the landings of the balls that the path has thrown so far, and
 // `untried` has the names of the throws that the search has yet to try here.
 type Step {
@@ -184,21 +189,20 @@ inline fn Walk.step_after(self, name: Name, lowest_score: Int?) -> Step? {
   beats_left = period - beat - 1
   if not tally.may_meet(@target, beats_left, lowest_score) { return none }
   thrown = (step.thrown | (u64(1) << Int(throw))) >> 1
-  Step {
-    start,
-    thrown,
-    tally,
-    untried: if beats_left > 0 { @target.allowed } else { 0 },
-    cycles_before: @cycles,
+  var untried = if beats_left > 0 { @target.allowed } else { 0 }
+
+  // If the first pair's right throw were the greater, so would the mirror image be.
+  if beat == 0 { untried &= (u64(2) << Int(name)) - 1 }
+  if start.is_known() {
+    useful = start.state_at(beat + 1, thrown).throws_toward(start.lowest, beats_left)
+    untried &= pairs.names_in(useful, Hand.on(beat + 1))
   }
+
+  Step { start, thrown, tally, untried, cycles_before: @cycles }
 }
 
-// The state before that beat, if the path has the lowest start that it can.
 inline fn Walk.state_at(self, beat: Size) -> State {
-  start = @steps[@names.size].start.lowest
-  State {
-    landings: @steps[beat].thrown | if beat < max_throw { start.landings >> beat } else { 0 },
-  }
+  @steps[@names.size].start.state_at(beat, @steps[beat].thrown)
 }
 
 // Returns false if the path has a state below its start, or repeats one when it should be prime. If
