@@ -20,6 +20,7 @@ Those are the best patterns for 3 balls with no throw above 7. A ground pattern 
 | `--period 3-7` | Sets how many throws a pattern has. It's 1-5 by default. |
 | `--avoid 012` | Does without those throws. You can give it more than once, and the other commands take it too. |
 | `--prime` | Keeps only the patterns that never repeat a state, and so aren't made of shorter ones. For all of them, give a period such as 1-1000. |
+| `--sync` | Lists synchronous patterns in place of the usual ones. See below. |
 | `--show` | Animates the list as one routine. |
 | `--unranked` | Prints each pattern as it's found. Their number grows exponentially with the period, so use this for a list that wouldn't fit in memory. |
 
@@ -39,6 +40,24 @@ Finish the pattern on the left as it's written, make the throws in brackets, and
     juggle find 5 9 --avoid 02 --show
 
 Each trick plays for a while and leads into the next. Space pauses, the right arrow steps, up and down change the tempo, and q quits. If the output isn't a terminal, you get one still picture.
+
+## Throw with both hands at once
+A *synchronous* pattern is made of pairs, `(left,right)`, each of which takes two beats. Its throws are even, from 0 to y, and come back to the same hand unless they have an `x`. A final `*` repeats everything with the hands swapped, so `(4,2x)*` is the box, `(4,2x)(2x,4)`. Put quotes around one, for the shell.
+
+    $ juggle find 3 4 --sync --top 4
+    (4x,2x)                      ground    10
+    (4x,2x)(2,4)                 ground     6
+    (4x,2)(4,2x)                 ground     6
+    (4,2x)(2x,4)                 ground     2
+    $ juggle link '(4,2x)*' '(4x,2x)' '(2x,4x)' --avoid 2
+    (4,2x)(2x,4) [] (4x,2x)  (0 throws)
+    (4x,2x) [(4,2x)] (2x,4x)  (2 throws)
+    $ juggle show '(4,2x)*' '(4x,2x)'
+
+- `find --sync` takes all of `find`'s options. The period still counts throws, so it has to be even. A pattern and its mirror image are listed as one trick.
+- `link` and `show` keep the hands as you type them, so reversing a shower needs a transition.
+- `--avoid 2x` avoids the crossing throw, and `--avoid 2` the plain one. In a usual request, `x` is still 33.
+- **Synchronous and usual patterns can't be mixed** in one `link` or `show`, which refuses them with exit 2. `map` is only for usual patterns.
 
 ## Survey the states
 
@@ -62,30 +81,36 @@ These are on four cores, with the output going to a file. It takes most of a mil
 | `juggle map 17 35` | the largest graph, with 4.5 billion states | 1 ms | 2 MB |
 | `juggle link h x1 --height 35 --avoid i` | the same graph | 1 ms | 2 MB |
 | `juggle map 13 26`, with only the throws 0, g and p | 10 million states, searched one by one | 0.3 s | 11 MB |
+| `juggle find 5 10 --sync --period 1-10` | 360,000 patterns, in 16 MB of text | 0.5 s | 7 MB |
+| `juggle find 5 10 --sync --period 1-12 --top 20` | | 1 ms | 2 MB |
+| `juggle link '(i,g)' '(wx,2x)' --height 34 --avoid ix` | 2.3 billion states | 2 ms | 2 MB |
+| `juggle link '(e,c)' '(ox,2x)' --height 26`, with only the throws 2, 4x and qx | 10 million states, searched one by one | 0.4 s | 25 MB |
 
-- **The whole ranked list** is kept as the patterns' first and last halves, which many of them share, and a byte for each one's score. That comes to a few bytes a pattern, or some tens with `--prime`, where nothing is shared. It uses every core, unless you set `STET_CORES`.
-- **`--top`** searches only where a better pattern could still be, so it can take periods that are far too long to list. It can still be very slow where a high score looks possible, but few patterns or none have it. That's common with `--prime` from about period 25, and happens now and then with 13 balls or more, or with some avoided throws.
-- **`map` and `link`** throw from a whole set of states at once. If only a few scattered throws are allowed, the sets grow too irregular for that, and the search goes a state at a time. That takes 1.25 bytes for each state, and a few MB besides. `link` searches only if the shortest transition has a throw that you avoid.
+- **The whole ranked list** is kept as the patterns' first and last halves, which many of them share, and a byte for each one's score. That comes to a few bytes a pattern, or some tens with `--prime`, where nothing is shared. It uses every core, unless you set `STET_CORES`. A synchronous list takes a byte for each throw, and uses one core.
+- **`--top`** searches only where a better pattern could still be, so it can take periods that are far too long to list. It can still be very slow where a high score looks possible, but few patterns or none have it. That's common with `--prime` from about period 25, and happens now and then with 13 balls or more, or with some avoided throws. With `--sync`, it's also common for 16 balls or more, from about period 24.
+- **`map` and `link`** throw from a whole set of states at once. If only a few scattered throws are allowed, the sets grow too irregular for that, and the search goes a state at a time. That takes 1.25 bytes for each state, or 2.25 for synchronous patterns, and a few MB besides. `link` first works out a shortest transition directly, and searches only if that has a throw that isn't allowed.
 
 ## What's proved, and what isn't
 **Proved,** for any balls, height, period and avoided throws
 - **Throws.** A throw to a free beat keeps the number of balls, and brings each of the others one beat closer. No sequence of such throws puts two balls on one beat, or gains or loses one (`State.after_all`).
-- **Patterns.** All three kinds of list have only patterns that can be juggled, end in the state that they began in, and have the balls, period and throws that you asked for. With `--prime`, none repeats a state. A pattern is listed from exactly one of its beats, unless it only repeats a shorter one (src/readings.stet). The periods that are skipped have no patterns (`Query.last_period`, `Walk.may_score`).
+- **Usual patterns.** All three kinds of list have only patterns that can be juggled, end in the state that they began in, and have the balls, period and throws that you asked for. With `--prime`, none repeats a state. A pattern is listed from exactly one of its beats, unless it only repeats a shorter one (src/readings.stet). The periods that are skipped have no patterns (`Query.last_period`, `Walk.may_score`).
   - The whole ranked list has one line for each such pattern, and no other lines (`Listing.new`). Each piece that's written has just the bytes of its part of those lines (`Listing.fill`).
   - The search for `--unranked` finds each one once, and misses none (`Patterns.next`).
   - `--top` has none twice, and puts the best first. It only leaves a pattern out if the list is full of others that score at least as much (`ranking.best`).
-- **Transitions.** A transition leads from the one pattern into the other, by allowed throws, and no shorter one does, between any two of their beats. The search only says that there's none if there is none (`transition.shortest`). That covers the direct way, the sets of states, the numbering of states and the search by states.
+- **Synchronous patterns.** Each one that the search finds has the balls, period and throws that you asked for (`sync_cycles.Walk.next`). That it finds each trick once, and misses none, is only tested. A pair is kept as two usual throws, one on a beat for each hand (src/pairs.stet), so what's proved of throws says that no hand catches two balls at once.
+- **Transitions,** usual or synchronous. A transition leads from the one pattern into the other, by allowed throws, and no shorter one does, between any two of their beats. A synchronous one is made of whole pairs, and is the shortest between any two of their pairs. The search only says that there's none if there is none (`transition.shortest`). That covers the direct way, the sets of states, the numbering of states and the search by states.
 
 The proofs stop at those functions, and are about the answers that they give. They don't say that a search ends, or that it can't panic in place of answering. Their lemmas are in src/proofs/.
 
 **Checked on every call**
-- The pieces of the whole ranked list are passed on in order, with none missing.
-- A pattern that you type, and the routine that's animated, can be juggled and end in the state that they began in.
+- The pieces of the whole ranked list of usual patterns are passed on in order, with none missing.
+- A pattern that you type, each synchronous pattern that's listed, and the routine that's animated, can be juggled and end in the state that they began in.
 
 **Only tested**
 - Reading the command line and the patterns that you type, and printing the answers. All three kinds of list are compared with a plain version, from the command line to the output.
 - The scores in the whole ranked list, and so its order. In any list, the order of patterns that tie, and the word *ground* or *excited*.
+- The synchronous lists: that each trick is there once, from the right pair and hand, with its score, in order, and what `--prime` and `--top` keep. They're compared with trying every throw sequence, in a model that follows balls from hand to hand, and longer periods with a count of the graph's cycles. The same model checks how pairs are read, written and kept as usual throws.
 - The map's layers, counts and lowest states, though the sets and the search that they come from are proved.
 - The animation, in which the balls land where the state says, and none jumps or leaves the picture.
 - That the searches do answer. Small cases are compared with trying every throw sequence, and larger ones with plain searches and the known formula for the number of patterns.
-- Time and memory. A script runs the built program at the sizes in SPEC.md, and `--top` at every period from 5 to 30, with a time limit. Tests count the bytes that are allocated: under 1 MB for the sets of the largest graph, under a byte a state for sets that run out of room on 10 million states, and 1.25 bytes a state and under 100 KB more for a million states searched one by one. The memory of the whole ranked list was only measured by hand.
+- Time and memory. Scripts run the built program at the sizes in SPEC.md, and `--top` at every period from 5 to 30, with a time limit, for both kinds of pattern. Tests count the bytes that are allocated: under 1 MB for the sets of the largest graph, under a byte a state for sets that run out of room on 10 million states, and 1.25 bytes a state and under 100 KB more for a million states searched one by one, or 2.25 by pairs. The memory of the whole ranked lists was only measured by hand.

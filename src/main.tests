@@ -371,3 +371,9 @@ test "find --sync takes all of find's options" with scenarios {
     expect lines[4].starts_with("(4x,4x)(4,0) ") and lines[5] == " 3 balls  (4x,2x)"
   })
 }
+
+test "a prime synchronous pattern may have a pair for every state" with scenarios {
+  with_tool(() => {
+    expect listed("1 2 --sync --prime -p 1-{1 << 56}") == ["(2x,0)(0,2x)", "(2,0)"]
+  })
+}
