@@ -171,6 +171,7 @@ fn way_back(sets: Sets, earlier: [SetId], goal: State) -> (State, List<Throw>) {
 
   var state = goal, throws = List<Throw>()
   for depth, reached in reverse earlier {
+    // The throws so far lead from the state to the goal, with a move for each set that's done.
     invariant throws.size == sets.moves.throws_in(earlier.size - depth)
       and sets.moves.lead(state, throws, goal)
 

@@ -56,7 +56,6 @@ pub fn shortest(from: Pattern, to: Pattern, limits: Limits) -> Transition? {
   leaves = starts.find(start) else panic("the transition starts outside the pattern")
   joins = goals.find(end) else panic("the transition ends outside the pattern")
   move_size = limits.timing.move_size
-  prove from.state_at(leaves * move_size) == start and to.state_at(joins * move_size) == end
   Transition { leaves_at: leaves * move_size, throws, joins_at: joins * move_size }
 }
 

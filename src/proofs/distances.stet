@@ -59,8 +59,5 @@ proof fn nothing_is_further(sets: Sets, set: SetId, starts: [State], count: Int)
   decreases max(count, 0)
   claim has_all_nearer(sets, set, starts, count)
 
-  if count > 0 {
-    nothing_is_further(sets, set, starts, count - 1)
-    one_move_further(sets, set, sets, set, starts, count - 1)
-  }
+  if count > 0 { nothing_is_further(sets, set, starts, count - 1) }
 }

@@ -45,11 +45,7 @@ pub proof fn add_first(
   require is_step(moves, start, move, next), moves.lead(next, throws, end)
   claim moves.lead(start, move.throws() + throws, end)
 
-  ways.no_throws(any_throw, start, start)
   ways.add_last(any_throw, start, [], start, move.first)
-  if move.second is some(second) {
-    ways.add_last(any_throw, start, [move.first], start.after(move.first), second)
-  }
 
   ways.join(any_throw, start, move.throws(), next, throws, end)
 }
@@ -71,7 +67,6 @@ proof fn a_way_is_near(
   if made > 0 {
     a_way_is_near(moves, starts, start, throws, end, made - 1, count - 1)
     beat = moves.throws_in(made - 1)
-    prove leads(any_throw, start, throws, end)
     ways.each_beat(any_throw, start, throws, end, beat)
     if moves.second is not none { ways.each_beat(any_throw, start, throws, end, beat + 1) }
     second: Throw? = if moves.second is none { none } else { throws[beat + 1] }

@@ -115,7 +115,6 @@ pub proof fn a_cycle_of_pairs_stays_under(start: State, throws: [Throw], height:
     state.balls() == start.balls() and (beat % 2 == 1 or state.landings >> Int(height) == 0)
   } by {
     landings_come_closer_by_pairs(start, throws, height, throws.size)
-    prove state_at(start, throws, throws.size) == start
   }
 }
 
