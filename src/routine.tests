@@ -2,7 +2,7 @@ import ./cycles { Query }
 import ./model
 import ./state { Limits }
 
-pub fn routine_of(texts: [Str]) -> Routine {
+fn linked(texts: [Str]) -> (List<Pattern>, List<Transition>) {
   tricks = texts.map(text => Pattern.parse(text))
   height = tricks.map(trick => trick.height()).max() else panic("no tricks")
   limits = Limits { balls: Throw(tricks[0].balls()), height, timing: tricks[0].timing }
@@ -11,6 +11,11 @@ pub fn routine_of(texts: [Str]) -> Routine {
       else panic("no way")
   })
 
+  (tricks, transitions)
+}
+
+pub fn routine_of(texts: [Str]) -> Routine {
+  (tricks, transitions) = linked(texts)
   Routine.new(tricks, transitions)
 }
 
@@ -41,4 +46,27 @@ test "any tricks make a routine that can be juggled" (first: u16, others: List<u
 test "a synchronous routine goes from trick to trick by whole pairs" {
   expect routine_of(["(4x,2x)", "(2x,4x)"]).pattern.text()
     == "(4x,2x)".repeat(9) + "(2,4x)" + "(2x,4x)".repeat(9) + "(2x,4)"
+}
+
+fn line_of(texts: [Str], rounds: Rounds) -> Text {
+  (tricks, transitions) = linked(texts)
+  pattern.notation_for(written_out(tricks, transitions, rounds), tricks[0].timing)
+}
+
+test "a written routine has each trick's rounds, and then its way out" {
+  expect line_of(["3", "51"], 1) == "34512"
+  expect line_of(["15", "3"], 100) == "51".repeat(100) + "2" + "3".repeat(100) + "4"
+}
+
+test "a trick that's joined and left on different beats gets part of a round as well" {
+  expect line_of(["3", "51", "441"], 2) == "33" + "4" + "5151" + "41" + "441441"
+}
+
+test "if that's the first trick, the part comes last, so that the routine can be repeated" {
+  expect line_of(["441", "3", "51"], 2) == "441441" + "33" + "4" + "5151" + "41"
+}
+
+test "a trick gets its rounds as it was typed, and each time that it was typed" {
+  expect line_of(["3", "3"], 2) == "3333"
+  expect line_of(["3", "5151", "3"], 2) == "33" + "4" + "51515151" + "2" + "33"
 }
