@@ -34,6 +34,25 @@ Those are the best patterns for 3 balls with no throw above 7. A ground pattern 
 
 Finish the pattern on the left as it's written, make the throws in brackets, and begin the one on the right. `--height N` allows throws higher than the patterns' own.
 
+## Write out a routine
+
+    $ juggle link 3 51 --routine 2
+    3 [4] 51  (1 throw)
+    51 [2] 3  (1 throw)
+    routine: 33451512  (8 throws)
+
+`--routine N` also links the last trick back to the first, and then prints the whole routine on one line. That has each trick N times round, for N from 1 to 100, and after each the transition out of it. The line is itself a pattern, so you can repeat it, or give it to `show`. A synchronous one is written in pairs. If any transition is impossible, there's no such line.
+
+A trick may be joined on one beat and left on another. Then it also gets the part of a round between the two, or balls would collide:
+
+    $ juggle link 3 51 441 --routine 1
+    3 [4] 51  (1 throw)
+    51 [] 414  (0 throws)
+    441 [] 3  (0 throws)
+    routine: 345141441  (9 throws)
+
+That's `3 4 51 41 441`. The line always begins as the first line does, so if the first trick needs such a part, it comes at the very end.
+
 ## Watch them
 
     juggle show 3 51 441 531

@@ -9,10 +9,10 @@ import ./cycles { Period, Query }
 import ./distances
 import ./listing { Listing, Sizes, line_ending }
 import ./options { Avoided, Command, Find, Link, Number, all_avoided }
-import ./pattern { Pattern }
+import ./pattern { Pattern, notation_for }
 import ./player
 import ./ranking
-import ./routine { Routine }
+import ./routine { Rounds, Routine }
 import ./scoring { score }
 import ./state { Limits, State, Throw, Timing }
 import ./sync_cycles
@@ -138,14 +138,31 @@ fn transition_between(from: Pattern, to: Pattern, limits: Limits) -> Transition 
   )
 }
 
-fn link(patterns: [Pattern], options: Link) {
-  limits = shared_limits(patterns, options)
+fn link(tricks: [Pattern], options: Link, routine_rounds: Rounds?) {
+  limits = shared_limits(tricks, options)
+  if routine_rounds is some(rounds) {
+    transitions = print_transitions(tricks + tricks[..1], limits)
+    throws = routine.written_out(tricks, transitions, rounds)
+    Console.print("routine: {notation_for(throws, limits.timing)}  ({count_of(throws)})")
+  } else {
+    _ = print_transitions(tricks, limits)
+  }
+}
+
+// Prints each one as it's found, so those before an impossible one are printed too.
+fn print_transitions(patterns: [Pattern], limits: Limits) -> List<Transition> {
+  var transitions = List<Transition>()
   for index in 1..patterns.size {
     (from, to) = (patterns[index - 1], patterns[index])
     found = transition_between(from, to, limits)
-    Console.print("{found.text(from, to)}  ({found.throws.size.with_noun("throw", "throws")})")
+    Console.print("{found.text(from, to)}  ({count_of(found.throws)})")
+    transitions.push(found)
   }
+
+  transitions
 }
+
+fn count_of(throws: [Throw]) -> Text { throws.size.with_noun("throw", "throws") }
 
 fn show(tricks: [Pattern], limits: Limits) {
   var transitions = List<Transition>()
@@ -178,7 +195,8 @@ fn run(command: Command) {
       timing: Timing = if options.sync { :synchronous } else { :usual }
       find(limits_of(balls, height, options.avoid, timing), options)
     }
-    :link(from, to, options) => link(read_patterns([from] + to), options)
+    :link(from, to, options, practice) =>
+      link(read_patterns([from] + to), options, practice.routine)
     :show(texts, options) => {
       tricks = read_patterns(texts)
       show(tricks, shared_limits(tricks, options))

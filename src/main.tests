@@ -377,3 +377,90 @@ test "a prime synchronous pattern may have a pair for every state" with scenario
     expect listed("1 2 --sync --prime -p 1-{1 << 56}") == ["(2x,0)(0,2x)", "(2,0)"]
   })
 }
+
+test "link --routine goes back to the first trick, and then prints it all on one line"
+    with scenarios {
+  with_tool(() => {
+    expect run_command("link 3 51 --routine 2")
+      == printed(["3 [4] 51  (1 throw)", "51 [2] 3  (1 throw)", "routine: 33451512  (8 throws)"])
+    expect run_command("link 3 441 531 --routine 1") == printed([
+      "3 [] 441  (0 throws)",
+      "441 [] 531  (0 throws)",
+      "531 [] 3  (0 throws)",
+      "routine: 3441531  (7 throws)",
+    ])
+  })
+}
+
+test "a routine's transitions keep to --avoid and --height" with scenarios {
+  with_tool(() => {
+    expect run_command("link 15 3 --avoid 4 --routine 3") == printed([
+      "51 [2] 3  (1 throw)",
+      "3 [52] 51  (2 throws)",
+      "routine: 515151233352  (12 throws)",
+    ])
+    expect run_command("link 5 91 97531 --avoid 0 --routine 2") == printed([
+      "5 [678] 91  (3 throws)",
+      "91 [234] 97531  (3 throws)",
+      "97531 [] 5  (0 throws)",
+      "routine: 5567891912349753197531  (22 throws)",
+    ])
+    expect run_command("link 3 51 --avoid 45 --height 6 --routine 2") == printed([
+      "3 [63] 15  (2 throws)",
+      "51 [2] 3  (1 throw)",
+      "routine: 3363151512  (10 throws)",
+    ])
+  })
+}
+
+test "a synchronous routine is written in pairs, in full, and counted in throws" with scenarios {
+  with_tool(() => {
+    expect run_command("link (4x,2x) (2x,4x) --avoid 2 --routine 2") == printed([
+      "(4x,2x) [(4,2x)] (2x,4x)  (2 throws)",
+      "(2x,4x) [(2x,4)] (4x,2x)  (2 throws)",
+      "routine: (4x,2x)(4x,2x)(4,2x)(2x,4x)(2x,4x)(2x,4)  (12 throws)",
+    ])
+    expect run_command("link (4,2x)* (4x,2x) --routine 1") == printed([
+      "(4,2x)(2x,4) [] (4x,2x)  (0 throws)",
+      "(4x,2x) [] (4,2x)(2x,4)  (0 throws)",
+      "routine: (4,2x)(2x,4)(4x,2x)  (6 throws)",
+    ])
+  })
+}
+
+test "there's no routine if a transition is impossible, even the way back" with scenarios {
+  with_tool(() => {
+    expect run_command("link {each("3 51", "3 51 3 441")} --avoid 012 --routine 1")
+      == CommandResult {
+        ..refused(1, "the allowed throws don't lead from 51 into 3"),
+        stdout: "3 [4] 51  (1 throw)\n",
+      }
+  })
+}
+
+test "--routine takes 1 to 100 rounds of at least two patterns, and only in link" with scenarios {
+  command = each(
+    "link 3 51 --routine 0",
+    "link 3 51 --routine 101",
+    "link 3 51 --routine -1",
+    "link 3 51 --routine 1.5",
+    "link 3 51 --routine a",
+    "link 3 51 --routine",
+    "link 3 --routine 2",
+    "show 3 51 --routine 2",
+    "find 3 5 --routine 2",
+    "map 3 5 --routine 2",
+  )
+
+  with_tool(() => {
+    result = run_command(command)
+    expect result.exit_code == 2 and result.stdout == ""
+  })
+}
+
+test "only link's help has --routine" with scenarios {
+  command = each("find", "link", "show", "map")
+  with_tool(() => {
+    expect run_command("{command} --help").stdout.contains("--routine N") == (command == "link")
+  })
+}

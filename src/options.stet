@@ -2,6 +2,7 @@
 import cli
 import ./cycles { Period }
 import ./pattern
+import ./routine { Rounds }
 import ./state { Throw, ThrowSet, Timing, max_throw }
 
 // Invents juggling patterns. A throw is the number of beats until its ball is thrown again, written
@@ -10,7 +11,7 @@ pub type Command =
   // list patterns with no throw above HEIGHT, best first
   | find(balls: Number, height: Number, Find)
   // print the shortest transition from each pattern into the next
-  | link(from: Text, to: Patterns, Link)
+  | link(from: Text, to: Patterns, Link, Practice)
   // animate the patterns in turn, with the transitions between them
   | show(patterns: Patterns, Link)
   // count the states by their distance from the ground state
@@ -38,6 +39,10 @@ pub data Link {
   avoid: List<Avoided>,  // throws to keep out of the transitions, such as 012
 }
 
+pub data Practice {
+  routine: Rounds?,  // go back to the first, then print it all on one line, with N rounds of each
+}
+
 pub data Survey {
   avoid: List<Avoided>,  // throws to do without, such as 012
 }
@@ -49,6 +54,7 @@ pub Find is cli.Cli {
 }
 
 pub Link is cli.Cli { height as "--height N", avoid as "--avoid THROWS" }
+pub Practice is cli.Cli { routine as "--routine N" }
 pub Survey is cli.Cli { avoid as "--avoid THROWS" }
 
 pub data Periods { shortest: Period, longest: Period } where shortest <= longest
