@@ -25,7 +25,7 @@ These hold for usual and synchronous patterns alike.
 - The score is 10 for each different throw other than 0 and 2, less 4 for each beat, 6 for each 0 or 2, and 2 for each step that the highest throw is above the number of balls. Of patterns that tie, the shorter comes first.
 - In `link` and `show`, `--avoid` is about the transitions, so the patterns themselves may have those throws.
 - `show` goes from its last trick back to its first, and refuses to start if any of its transitions is impossible. Each trick lasts at least 18 beats, and at least twice its highest throw.
-- The line of `link --routine` is itself a pattern, and its count includes any parts of rounds. It isn't shortened if it repeats itself, and a trick that's typed twice gets its rounds twice, even as the first and the last.
+- The line of `link --routine` has its count in plain digits, as in `(1000 throws)`. It isn't shortened if it repeats itself, and a trick that's typed twice gets its rounds twice, even as the first and the last.
 - `find --show` has the best 5 patterns, unless there's a `--top`.
 - If `--avoid` is given more than once, all of its throws are avoided. For any other option, the last one counts.
 - Throws may be typed in capitals.

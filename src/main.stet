@@ -143,7 +143,7 @@ fn link(tricks: [Pattern], options: Link, routine_rounds: Rounds?) {
   if routine_rounds is some(rounds) {
     transitions = print_transitions(tricks + tricks[..1], limits)
     throws = routine.written_out(tricks, transitions, rounds)
-    Console.print("routine: {notation_for(throws, limits.timing)}  ({count_of(throws)})")
+    Console.print("routine: {notation_for(throws, limits.timing)}  ({throws.size} throws)")
   } else {
     _ = print_transitions(tricks, limits)
   }
@@ -155,14 +155,12 @@ fn print_transitions(patterns: [Pattern], limits: Limits) -> List<Transition> {
   for index in 1..patterns.size {
     (from, to) = (patterns[index - 1], patterns[index])
     found = transition_between(from, to, limits)
-    Console.print("{found.text(from, to)}  ({count_of(found.throws)})")
+    Console.print("{found.text(from, to)}  ({found.throws.size.with_noun("throw", "throws")})")
     transitions.push(found)
   }
 
   transitions
 }
-
-fn count_of(throws: [Throw]) -> Text { throws.size.with_noun("throw", "throws") }
 
 fn show(tricks: [Pattern], limits: Limits) {
   var transitions = List<Transition>()

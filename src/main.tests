@@ -392,6 +392,13 @@ test "link --routine goes back to the first trick, and then prints it all on one
   })
 }
 
+test "a routine may have 100 rounds, and its count is in plain digits" with scenarios {
+  with_tool(() => {
+    expect run_command("link 97531 66661 --routine 100").stdout
+      .ends_with("\nroutine: {"97531".repeat(100)}{"66661".repeat(100)}  (1000 throws)\n")
+  })
+}
+
 test "a routine's transitions keep to --avoid and --height" with scenarios {
   with_tool(() => {
     expect run_command("link 15 3 --avoid 4 --routine 3") == printed([
@@ -462,5 +469,58 @@ test "only link's help has --routine" with scenarios {
   command = each("find", "link", "show", "map")
   with_tool(() => {
     expect run_command("{command} --help").stdout.contains("--routine N") == (command == "link")
+  })
+}
+
+// Returns a few tricks with the same balls and timing, each written from any of its beats.
+fn any_tricks(is_sync: Bool) -> List<Text> {
+  balls = 1 + Sim.below(4)
+  List.filled_by(2 + Sim.below(4), _ => if is_sync {
+    period = 2 + 2 * Sim.below(2)
+    sync_model.written(sim.one_of(sync_model.readings(balls, period, sync_model.up_to(6))))
+  } else {
+    name = sim.one_of(model.patterns(balls, 1 + Sim.below(4), model.up_to(7)))
+    model.written(sim.one_of(model.rotations(model.read(name))))
+  })
+}
+
+// Copies link's lines together, as one would by hand. After a transition, the trick on the right
+// goes on until it reads as it does on the left of the next line.
+fn copied_together(lines: [Str], rounds: Int) -> Text {
+  var text = ""
+  for index, line in lines {
+    [left, way, right, ..] = line.words().list() else panic("not a transition")
+    next = lines[(index + 1) % lines.size].cut(' ').0
+    extra = right.repeat(2).find_bytes(next) else panic("not the same trick")
+    text.add("{left.repeat(rounds)}{way[1..way.size - 1]}{right[..extra]}")
+  }
+
+  text
+}
+
+test "any routine is link's own lines copied together, and can be juggled over and over" (_run: u16)
+    with scenarios {
+  is_sync = Sim.below(2) == 0
+  tricks = any_tricks(is_sync)
+  rounds = sim.one_of([1, 2, 1 + Sim.below(100)])
+  height = sim.one_of(["", " --height 9"])
+  avoided = model.written(model.up_to(9).filter(_ => Sim.below(6) == 0))
+  command = "link --avoid={avoided}{height} {tricks.join(" ")}"
+  with_tool(() => {
+    var expected = run_command("{command} {tricks[0]}")
+    expect expected.exit_code != 2
+    if expected.exit_code == 0 {
+      line = copied_together(expected.stdout.lines(), rounds)
+      count = if is_sync { sync_model.read(line).size } else { line.size }
+      expect if is_sync {
+        sync_model.is_pattern(sync_model.read(line))
+      } else {
+        model.is_pattern(model.read(line))
+      }
+
+      expected.stdout.add("routine: {line}  ({count} throws)\n")
+    }
+
+    expect run_command("{command} --routine {rounds}") == expected
   })
 }

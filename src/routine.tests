@@ -69,4 +69,5 @@ test "if that's the first trick, the part comes last, so that the routine can be
 test "a trick gets its rounds as it was typed, and each time that it was typed" {
   expect line_of(["3", "3"], 2) == "3333"
   expect line_of(["3", "5151", "3"], 2) == "33" + "4" + "51515151" + "2" + "33"
+  expect line_of(["3", "51", "441441"], 1) == "3" + "4" + "51" + "41441" + "441441"
 }
