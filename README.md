@@ -118,15 +118,16 @@ These are on four cores, with the output going to a file. It takes most of a mil
   - `--top` has none twice, and puts the best first. It only leaves a pattern out if the list is full of others that score at least as much (`ranking.best`).
 - **Synchronous patterns.** Each one that the search finds has the balls, period and throws that you asked for (`sync_cycles.Walk.next`). That it finds each trick once, and misses none, is only tested. A pair is kept as two usual throws, one on a beat for each hand (src/pairs.stet), so what's proved of throws says that no hand catches two balls at once.
 - **Transitions,** usual or synchronous. A transition leads from the one pattern into the other, by allowed throws, and no shorter one does, between any two of their beats. A synchronous one is made of whole pairs, and is the shortest between any two of their pairs. The search only says that there's none if there is none (`transition.shortest`). That covers the direct way, the sets of states, the numbering of states and the search by states.
+- **Written routines.** Given the tricks and their transitions, a routine has every trick in order, each with its N whole rounds as it's written on the left of its transition, and then that transition. Its only other throws take a trick from the beat where it's joined to the one where it's left (`routine.written_out`). That `link` hands it the tricks that you typed and the transitions that it printed is only tested.
 
 The proofs stop at those functions, and are about the answers that they give. They don't say that a search ends, or that it can't panic in place of answering. Their lemmas are in src/proofs/.
 
 **Checked on every call**
 - The pieces of the whole ranked list of usual patterns are passed on in order, with none missing.
-- A pattern that you type, each synchronous pattern that's listed, and the routine that's animated, can be juggled and end in the state that they began in.
+- A pattern that you type, each synchronous pattern that's listed, and a routine that's animated or written out, can be juggled and end in the state that they began in.
 
 **Only tested**
-- Reading the command line and the patterns that you type, and printing the answers. All three kinds of list are compared with a plain version, from the command line to the output.
+- Reading the command line and the patterns that you type, and printing the answers. All three kinds of list are compared with a plain version, from the command line to the output. A routine's line is compared with `link`'s own lines copied together, and juggled in a model.
 - The scores in the whole ranked list, and so its order. In any list, the order of patterns that tie, and the word *ground* or *excited*.
 - The synchronous lists: that each trick is there once, from the right pair and hand, with its score, in order, and what `--prime` and `--top` keep. They're compared with trying every throw sequence, in a model that follows balls from hand to hand, and longer periods with a count of the graph's cycles. The same model checks how pairs are read, written and kept as usual throws.
 - The map's layers, counts and lowest states, though the sets and the search that they come from are proved.

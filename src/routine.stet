@@ -1,7 +1,8 @@
 // A routine plays each of its tricks for a while, with a transition into the next, and then goes
 // back to the first. So it's one long pattern.
 import ./pattern { Pattern }
-import ./state { Throw }
+import ./readings
+import ./state { State, Throw, any_throw, leads }
 import ./transition { Transition }
 
 // In a show, each trick lasts at least this long, which is enough to see its shape.
@@ -21,14 +22,23 @@ pub fn Routine.new(
   transitions: [Transition],
   rounds: Rounds? = none,
 ) -> Routine {
-  require tricks.size > 0, transitions.size == tricks.size
+  require are_linked(tricks, transitions)
+  claim if rounds is some(count) {
+    result.pattern.throws + lead_in(tricks, transitions, 0)
+      == lead_in(tricks, transitions, 0) + line_before(tricks, transitions, count, tricks.size)
+  }
 
   var throws = List<Throw>(), parts = List<Part>()
   for index, trick in tricks {
+    invariant if rounds is some(count) {
+      throws + lead_in(tricks, transitions, index % tricks.size)
+        == lead_in(tricks, transitions, 0) + line_before(tricks, transitions, count, index)
+    }
+
     way_out = transitions[index]
     round = trick.round_from(way_out.leaves_at)
     throws.extend(round.last_items(extra_beats(tricks, transitions, index)))
-    for _ in 0..(rounds else rounds_in_a_show(trick)) { throws.extend(round) }
+    add_rounds(edit throws, round, rounds else rounds_in_a_show(trick))
     parts.push(Part { trick: trick.text(), is_transition: false, end: throws.size })
 
     throws.extend(way_out.throws)
@@ -40,20 +50,79 @@ pub fn Routine.new(
   Routine { pattern: Pattern.of_cycle(start, throws, tricks[0].timing), parts }
 }
 
+// Whether each trick has a way in and a way out, on beats that it has.
+fn are_linked(tricks: [Pattern], transitions: [Transition]) -> Bool {
+  tricks.size > 0 and transitions.size == tricks.size and every index, trick in tricks {
+    way_in(transitions, index).joins_at < trick.period()
+      and transitions[index].leaves_at < trick.period()
+  }
+}
+
+fn way_in(transitions: [Transition], index: Size) -> read Transition {
+  transitions[(index - 1).floor_mod(transitions.size)]
+}
+
+fn add_rounds(edit throws: List<Throw>, round: [Throw], count: Int) {
+  claim throws == old throws + repeated(round, count)
+
+  for _ in 0..count { throws.extend(round) }
+}
+
 fn rounds_in_a_show(trick: Pattern) -> Int {
   max(beats_per_trick, 2 * Int(trick.height())).ceil_div(trick.period())
 }
 
 // A trick that's joined on one beat and left on another needs this much of a round as well.
 fn extra_beats(tricks: [Pattern], transitions: [Transition], index: Size) -> Size {
-  way_in = transitions[(index - 1).floor_mod(tricks.size)]
-  (transitions[index].leaves_at - way_in.joins_at).floor_mod(tricks[index].period())
+  (transitions[index].leaves_at - way_in(transitions, index).joins_at).floor_mod(
+    tricks[index].period()
+  )
 }
 
 // The routine's throws, beginning with the first trick's whole rounds. So if that trick has extra
 // beats, they come last, and lead back to the beginning.
 pub fn written_out(tricks: [Pattern], transitions: [Transition], rounds: Rounds) -> List<Throw> {
-  Routine.new(tricks, transitions, rounds).pattern.round_from(extra_beats(tricks, transitions, 0))
+  require are_linked(tricks, transitions)
+  claim result == line_before(tricks, transitions, rounds, tricks.size)
+
+  // It can be juggled over and over, with no two balls landing together.
+  claim any start: State { leads(any_throw, start, result, start) }
+
+  whole = Routine.new(tricks, transitions, rounds).pattern
+  first = extra_beats(tricks, transitions, 0)
+  proof readings.a_reading_is_a_cycle(any_throw, whole.start, whole.throws, first)
+  whole.round_from(first)
+}
+
+// What's written before that trick's rounds. Each earlier trick has its own, in order, as it's
+// written on the left of its transition. Then come that transition and the next trick's lead-in.
+spec fn line_before(
+  tricks: [Pattern],
+  transitions: [Transition],
+  rounds: Int,
+  index: Int,
+) -> [Throw] {
+  require are_linked(tricks, transitions), 0 <= index <= tricks.size
+
+  if index == 0 { return [] }
+  (trick, way_out) = (tricks[index - 1].throws, transitions[index - 1])
+  line_before(tricks, transitions, rounds, index - 1)
+    + repeated(trick[way_out.leaves_at..] + trick[..way_out.leaves_at], rounds)
+    + way_out.throws
+    + lead_in(tricks, transitions, index % tricks.size)
+}
+
+// The trick's throws from the beat where it's joined to the one where it's left, if those differ.
+spec fn lead_in(tricks: [Pattern], transitions: [Transition], index: Int) -> [Throw] {
+  require are_linked(tricks, transitions), 0 <= index < tricks.size
+
+  from = transitions[if index == 0 { tricks.size - 1 } else { index - 1 }].joins_at
+  (trick, to) = (tricks[index].throws, transitions[index].leaves_at)
+  if from <= to { trick[from..to] } else { trick[from..] + trick[..to] }
+}
+
+spec fn repeated(round: [Throw], count: Int) -> [Throw] {
+  if count <= 0 { [] } else { repeated(round, count - 1) + round }
 }
 
 // The routine repeats in both directions, so any beat will do.

@@ -23,7 +23,7 @@ proof fn a_reading_is_played(
   }
 }
 
-proof fn a_reading_is_a_cycle(allowed: ThrowSet, start: State, throws: [Throw], first: Int) {
+pub proof fn a_reading_is_a_cycle(allowed: ThrowSet, start: State, throws: [Throw], first: Int) {
   require leads(allowed, start, throws, start), 0 <= first < throws.size
 
   spec state = state_at(start, throws, first)
