@@ -112,15 +112,14 @@ These are on four cores, with the output going to a file. It takes most of a mil
 ## What's proved, and what isn't
 **Proved,** for any balls, height, period and avoided throws
 - **Throws.** A throw to a free beat keeps the number of balls, and brings each of the others one beat closer. No sequence of such throws puts two balls on one beat, or gains or loses one (`State.after_all`).
-- **Usual patterns.** All three kinds of list have only patterns that can be juggled, end in the state that they began in, and have the balls, period and throws that you asked for. With `--prime`, none repeats a state. A pattern is listed from exactly one of its beats, unless it only repeats a shorter one (src/readings.stet). The periods that are skipped have no patterns (`Query.last_period`, `Walk.may_score`).
-  - The whole ranked list has one line for each such pattern, and no other lines (`Listing.new`). Each piece that's written has just the bytes of its part of those lines (`Listing.fill`).
-  - The search for `--unranked` finds each one once, and misses none (`Patterns.next`).
-  - `--top` has none twice, and puts the best first. It only leaves a pattern out if the list is full of others that score at least as much (`ranking.best`).
-- **Synchronous patterns.** Each one that the search finds has the balls, period and throws that you asked for (`sync_cycles.Walk.next`). That it finds each trick once, and misses none, is only tested. A pair is kept as two usual throws, one on a beat for each hand (src/pairs.stet), so what's proved of throws says that no hand catches two balls at once.
-- **Transitions,** usual or synchronous. A transition leads from the one pattern into the other, by allowed throws, and no shorter one does, between any two of their beats. A synchronous one is made of whole pairs, and is the shortest between any two of their pairs. The search only says that there's none if there is none (`transition.shortest`). That covers the direct way, the sets of states, the numbering of states and the search by states.
-- **Written routines.** Given the tricks and their transitions, a routine has every trick in order, each with its N whole rounds as it's written on the left of its transition, and then that transition. Its only other throws take a trick from the beat where it's joined to the one where it's left (`routine.written_out`). That `link` hands it the tricks that you typed and the transitions that it printed is only tested.
+- **Usual patterns.** The whole ranked list, `--unranked` and `--top` have only patterns that can be juggled over and over, with the balls, period and throws that you asked for. With `--prime`, none repeats a state. No pattern is listed twice, even from another beat, and a mere repeat such as `5151` isn't listed (src/readings.stet).
+  - The whole ranked list and `--unranked` miss no pattern (`Listing.new`, `Listing.fill`, `Patterns.next`, `Query.last_period`).
+  - `--top` puts the best first. It only leaves a pattern out if the list is full of others that score at least as much (`ranking.best`).
+- **Synchronous patterns.** Each one that the search finds has the balls, period and throws that you asked for (`sync_cycles.Walk.next`). The rest is only tested: that each trick is listed once and none is missed, and what `--prime` and `--top` keep.
+- **Transitions,** usual or synchronous. A transition leads from the one pattern into the other by allowed throws, which are those within the height that you haven't avoided. No shorter way by those throws joins any two of their beats, and the search only says that there's none if there is none (`transition.shortest`). For synchronous patterns, all of that is about whole pairs. In `link` and `show`, the height is your patterns' highest throw, and raising it with `--height` may find a way where there was none.
+- **Written routines.** Given the tricks and their transitions, a routine has every trick in order, each with its N whole rounds and then the transition out of it. Its only other throws take a trick from the beat where it's joined to the one where it's left (`routine.written_out`).
 
-The proofs stop at those functions, and are about the answers that they give. They don't say that a search ends, or that it can't panic in place of answering. Their lemmas are in src/proofs/.
+The proofs stop at those functions, and are about the answers that they give. Handing them what you typed and printing their answers is only tested. So is the way that a synchronous pair is kept as two usual throws, which all of the proofs about pairs rely on (src/pairs.stet). The proofs don't say that a search ends, or that it can't panic in place of answering. Their lemmas are in src/proofs/.
 
 **Checked on every call**
 - The pieces of the whole ranked list of usual patterns are passed on in order, with none missing.
