@@ -1,5 +1,44 @@
 # Reviews
 
+## 2027-01-07, at fa986ab
+I found two bugs, both of them stalls. I saw no wrong answer and no panic. The code is the same as at the review below, whose bug is still there: its first input printed nothing in 60 s.
+
+All times here are with up to four commands running at once, on four cores.
+
+### Bug 1: `find --prime -p 1-1000` takes minutes to list a few thousand patterns
+README.md says to give the period 1-1000 for all of the prime patterns. SPEC.md and rule 6 of NOTES.md say that tens of thousands of patterns take seconds. With some throws avoided, these much shorter lists take minutes, and none of them has more than 3,003 states. Unlike the earlier review's bug, each allows throws both below and above the number of balls.
+
+| `find … --prime -p 1-1000` | Right answer | What it did | With the period cut to its longest pattern |
+|-|-|-|-|
+| `6 14 --avoid 0123589a` | 2,094 patterns | those, after 152 s, and 185 s in a second run | 1.6 s, with `-p 1-39` |
+| `5 13 --avoid 012459` | 3,587 patterns | those, after 79 s | 0.9 s, with `-p 1-40` |
+| `7 13 --avoid 012346c` | 178 patterns | those, after 24 s | 0.1 s, with `-p 1-21` |
+| `4 12 --sync --avoid 0266x8aaxc` | 9,231 patterns | those, after 116 s | 1.9 s, with `-p 1-62` |
+| `8 14 --sync --avoid 022x44x88xccxe` | 11,730 patterns | nothing in 480 s | 20 s, with `-p 1-32` |
+
+A user can't cut the period like that, since they don't know the longest pattern until they have the list. A separate Python program counted all of the prime cycles, and found the longest, in under 0.4 s for each row. Of about 800 random requests that have at most 40,000 such cycles, 6 took over 8 s.
+
+### Bug 2: `find --top` takes over a minute if the period's upper end is huge
+This is a lesser one. There's no way to say "any period", so a user may type a row of nines, and README.md says that `--top` "can take periods that are far too long to list".
+
+- **Input:** `find 3 7 -p 1-999999999 --top 1`
+- **Right answer:** `6411531`, at once. It scores 16, and with throws up to 7, no pattern of more than 11 beats can score that much. It takes 6 ms with `-p 1-1000`, and the same row of nines with `--sync` answers at once.
+- **What it did:** printed that pattern after 100 s.
+
+### For the owner to decide
+The earlier review's three questions are still open.
+- **Should `link` say when a higher throw would be shorter?** `link 3 51 --avoid 24` gives 4 throws, and with `--height 6` it gives 2. Both are the shortest within their height, but nothing hints at the second.
+- **Should `map` warn before a long search?** With a few scattered throws and tens of millions of states or more, it can be slow, as README.md's figures imply. `map 15 32 --avoid 1234689bcefgijkmnorstuv` has 566 million states, and hadn't finished after 20 s.
+- **Should `show` work when its input isn't a terminal,** as under `xargs`? In a terminal, `show 3 < /dev/null` exits with 2, and says "can't use the terminal: the path or the operation is invalid".
+
+### What I tried
+- About 17,000 random `find` requests against a separate model, usual and synchronous, at heights up to 35, and with few allowed throws at periods up to 44. Each ran ranked, with `--unranked` and with `--top`. Every answer matched. I stopped 37 after 10 s, all with a height of 30 or more and only two or three throws allowed.
+- About 20,000 random `link --routine` requests at heights up to 35. Each transition and routine was juggled in a model, and 40,000 of the transitions, or their absence, were compared with a plain search.
+- The ranked list against `--unranked` and `--top`, and on one core against four, for eight long lists of up to 212 million patterns.
+- About 24,000 more `find` requests with up to 9 balls, and 1,000 large `map` and `link` requests, looking only for panics and stalls.
+- Malformed patterns and options, 0 and 35 balls, a full disk, and `--unranked` cut short by a signal, which kept the lines that it had found.
+- `show` and `find --show` in a terminal, with up to 20,000 tricks, ended by q, Escape, Ctrl-C or SIGTERM. Each restored the terminal. I read the still pictures of `531` and the box, but didn't watch the motion.
+
 ## 2027-01-06, at 045b1ee
 I found one bug, which is a stall. I saw no wrong answer and no panic.
 
