@@ -112,17 +112,19 @@ These are on four cores, with the output going to a file. It takes most of a mil
 ## What's proved, and what isn't
 **Proved,** for any balls, height, period and avoided throws
 - **Throws.** A throw to a free beat keeps the number of balls, and brings each of the others one beat closer. No sequence of such throws puts two balls on one beat, or gains or loses one (`State.after_all`).
-- **Usual patterns.** The whole ranked list, `--unranked` and `--top` have only patterns that can be juggled over and over, with the balls, period and throws that you asked for. With `--prime`, none repeats a state. No pattern is listed twice, even from another beat, and a mere repeat such as `5151` isn't listed (src/readings.stet).
+- **Usual patterns.** The whole ranked list (what plain `find` prints), `--unranked` and `--top` have only patterns that can be juggled over and over, with the balls, period and throws that you asked for. With `--prime`, none repeats a state. No pattern is listed twice, even from another beat, and a mere repeat such as `5151` isn't listed (src/readings.stet).
   - The whole ranked list and `--unranked` miss no pattern (`Listing.new`, `Listing.fill`, `Patterns.next`, `Query.last_period`).
   - `--top` puts the best first. It only leaves a pattern out if the list is full of others that score at least as much (`ranking.best`).
-- **Synchronous patterns.** Each one that the search finds has the balls, period and throws that you asked for (`sync_cycles.Walk.next`). The rest is only tested: that each trick is listed once and none is missed, and what `--prime` and `--top` keep.
-- **Transitions,** usual or synchronous. A transition leads from the one pattern into the other by allowed throws, which are those within the height that you haven't avoided. No shorter way by those throws joins any two of their beats, and the search only says that there's none if there is none (`transition.shortest`). For synchronous patterns, all of that is about whole pairs. In `link` and `show`, the height is your patterns' highest throw, and raising it with `--height` may find a way where there was none.
-- **Written routines.** Given the tricks and their transitions, a routine has every trick in order, each with its N whole rounds and then the transition out of it. Its only other throws take a trick from the beat where it's joined to the one where it's left (`routine.written_out`).
+- **Synchronous patterns.** Each one that the search finds has the balls, period and throws that you asked for (`sync_cycles.Walk.next`). Making a list of them is only tested: that each trick is there once and none is missed, their order, and what `--prime` and `--top` keep.
+- **Transitions,** usual or synchronous. A transition leads from the one pattern into the other, with no throw that's avoided or above the height. No way with those throws is shorter, wherever it leaves the one pattern and joins the other. The search only says that there's no way if there is none (`transition.shortest`).
+  - A synchronous transition is made of whole pairs, and is the shortest of those that are.
+  - In `link` and `show`, the height is your patterns' highest throw, unless you give `--height`. If you avoid some throws, raising it may find a shorter way, or one where there was none.
+- **Written routines.** Given the tricks and their transitions, a routine has every trick in order, each with its N whole rounds and then the transition out of it. Its only other throws are the part of a round that a trick needs if it's joined on one beat and left on another (`routine.written_out`).
 
 The proofs stop at those functions, and are about the answers that they give. Handing them what you typed and printing their answers is only tested. So is the way that a synchronous pair is kept as two usual throws, which all of the proofs about pairs rely on (src/pairs.stet). The proofs don't say that a search ends, or that it can't panic in place of answering. Their lemmas are in src/proofs/.
 
-**Checked on every call**
-- The pieces of the whole ranked list of usual patterns are passed on in order, with none missing.
+**Checked on every call,** so that the program stops if one is ever false
+- The whole ranked list of usual patterns is written in pieces, on several cores. They're printed in order, with none missing.
 - A pattern that you type, each synchronous pattern that's listed, and a routine that's animated or written out, can be juggled and end in the state that they began in.
 
 **Only tested**
