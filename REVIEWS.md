@@ -1,5 +1,27 @@
 # Reviews
 
+## 2027-01-07, at 688bb02
+I found no new bug. I looked where the two reviews below didn't: at the moving picture, long periods, large maps and memory. The code hasn't changed since them, so their three stalls and six questions are still open.
+
+All times here are with up to four commands running at once, on four cores.
+
+### For the owner to decide
+- **Should README.md say that a long period takes more memory?** It says that the whole ranked list takes "a few bytes a pattern". That held with nothing avoided, at 2 to 6 bytes. With a long period and few allowed throws, it's far more, though `--unranked` stays small.
+  - `find 3 6 -p 1-42 --avoid 023` takes 2.4 GB for 61 million patterns, or 40 bytes each.
+  - `find 1 3 -p 71 --avoid 1` takes 1 GB for 6.6 million, or 160 bytes each, which is twice the size of their text.
+- **Should the period have an upper limit?** Like the last review's bug 2, these need a period that no juggler would want, so I don't count them as bugs.
+  - `find 3 3 -p 1-100000` takes 90 s to print its one pattern, `3`.
+  - `find 0 0 -p 72057594037927936` had taken 13 GB when I stopped it after 10 s.
+
+### What I tried
+- **The motion.** I stepped through 81 random shows in a terminal, usual and synchronous, and read 23,000 frames by program. Every ball's color was in every picture. The landings row always moved the right ball to the right beat and hand, and the title named each trick. I also looked at frames of a dozen shows, with 0 to 35 balls.
+- **The terminal.** `show` survives Ctrl-Z and `fg`, ends when its terminal closes, and is idle while paused. It also runs with `TERM=dumb`, `NO_COLOR` or `LANG=C`.
+- **Long periods with short lists.** About 4,200 usual lists, at periods up to 100, matched an exact count, and had the right scores, best first. 3,500 synchronous requests, at periods from 24 to 120, matched a separate model, ranked and with `--top`. About 1,000 of those had any patterns.
+- **Large maps.** 5,000 maps, at heights from 11 to 35 and with up to 400,000 states, matched a plain search line for line.
+- **`--top` where README.md gives no warning:** up to 12 balls, nothing avoided, and periods up to 120, or about 22 with `--prime`. Of 180,000 random requests, none panicked or took 4 s.
+- **`link` with everyday avoided throws,** such as `012` or all the even ones, between tricks of up to 1,000 throws, looking only for panics and stalls. Of 115,000 requests, none panicked, and 13 took over 5 s. Each of those avoided about half of the throws, at a height near 30, from a trick of 40 throws or more. The four that I let finish took 6 to 7 s.
+- **Input and output.** Arguments that aren't UTF-8 or have escape codes, options in odd places, and odd values of `STET_CORES`. A list arrives whole through a pipe that's stalled for 40 s or is non-blocking, and a slow `--unranked` search passes its first line down a pipe at once.
+
 ## 2027-01-07, at fa986ab
 I found two bugs, both of them stalls. I saw no wrong answer and no panic. The code is the same as at the review below, whose bug is still there: its first input printed nothing in 60 s.
 
