@@ -237,6 +237,15 @@ test "without a terminal, show prints one picture" with scenarios {
   })
 }
 
+test "show prints one picture if its input isn't a terminal, though its output is" with scenarios {
+  command = each("show 531 441", "show 3", "find 3 7 --top 2 --show")
+  with_tool(() => {
+    app = start_command(command, piped_input: "", has_terminal: true)
+    expect app.wait_for_exit(1s) == 0
+    expect app.terminal_output().lines() == run_command(command).stdout.lines()
+  })
+}
+
 test "link takes synchronous patterns, and keeps their hands as typed" with scenarios {
   with_tool(() => {
     expect run_command("link (4,2x)* (4x,2x) (2x,4x) --avoid 2")
