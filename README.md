@@ -58,7 +58,7 @@ That's `3 4 51 41 441`. The line always begins as the first line does, so if the
     juggle show 3 51 441 531
     juggle find 5 9 --avoid 02 --show
 
-Each trick plays for a while and leads into the next. Space pauses, the right arrow steps, up and down change the tempo, and q quits. If the output isn't a terminal, you get one still picture.
+Each trick plays for a while and leads into the next. Space pauses, the right arrow steps, up and down change the tempo, and q quits. If the output isn't a terminal, you get one still picture. So you do if the input isn't, as in `echo 531 441 | xargs juggle show`.
 
 ## Throw with both hands at once
 A *synchronous* pattern is made of pairs, `(left,right)`, each of which takes two beats. Its throws are even, from 0 to y, and come back to the same hand unless they have an `x`. A final `*` repeats everything with the hands swapped, so `(4,2x)*` is the box, `(4,2x)(2x,4)`. Put quotes around one, for the shell.

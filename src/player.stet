@@ -20,10 +20,12 @@ type Player {
   is_paused: Bool = false,
 }
 
-// If the output isn't a terminal, this prints one still picture instead.
+// If the input or the output isn't a terminal, this prints one still picture instead.
 pub fn play(take routine: Routine) {
   var player = Player { juggler: Juggler.new(routine) }
-  if not Terminal.is_terminal(:output) { return print_still(player.juggler) }
+  if not (Terminal.is_terminal(:input) and Terminal.is_terminal(:output)) {
+    return print_still(player.juggler)
+  }
 
   options = ui.Options { uses_mouse: false }
   (_, received) = terminal.full_screen(2s, screen => with ScreenIo = screen.io() {
