@@ -444,6 +444,25 @@ test "a synchronous routine is written in pairs, in full, and counted in throws"
   })
 }
 
+test "a trick that's typed as a repeat gets no needless part of a round" with scenarios {
+  with_tool(() => {
+    expect run_command("link 3 51 441441 --routine 1") == printed([
+      "3 [4] 51  (1 throw)",
+      "51 [] 414414  (0 throws)",
+      "441441 [] 3  (0 throws)",
+      "routine: 345141441441  (12 throws)",
+    ])
+    expect run_command("link 003 120120 120120 --routine 1").stdout
+      .ends_with("\nroutine: 030012012012012030  (18 throws)\n")
+    expect run_command("link (4,4) (4x,2)(6,4x)(4x,2)(6,4x) (6,4x)(4x,2) --routine 1") == printed([
+      "(4,4) [] (6,4x)(4x,2)(6,4x)(4x,2)  (0 throws)",
+      "(4x,2)(6,4x)(4x,2)(6,4x) [] (4x,2)(6,4x)  (0 throws)",
+      "(6,4x)(4x,2) [] (4,4)  (0 throws)",
+      "routine: (4,4)(6,4x)(4x,2)(6,4x)(4x,2)(6,4x)(4x,2)(6,4x)(4x,2)  (18 throws)",
+    ])
+  })
+}
+
 test "there's no routine if a transition is impossible, even the way back" with scenarios {
   with_tool(() => {
     expect run_command("link {each("3 51", "3 51 3 441")} --avoid 012 --routine 1")
