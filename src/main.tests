@@ -500,16 +500,19 @@ test "only link's help has --routine" with scenarios {
   })
 }
 
-// Returns a few tricks with the same balls and timing, each written from any of its beats.
+// Returns a few tricks with the same balls and timing, each written from any of its beats, and some
+// of them as repeats.
 fn any_tricks(is_sync: Bool) -> List<Text> {
   balls = 1 + Sim.below(4)
-  List.filled_by(2 + Sim.below(4), _ => if is_sync {
+  rounds = List.filled_by(2 + Sim.below(4), _ => if is_sync {
     period = 2 + 2 * Sim.below(2)
     sync_model.written(sim.one_of(sync_model.readings(balls, period, sync_model.up_to(6))))
   } else {
     name = sim.one_of(model.patterns(balls, 1 + Sim.below(4), model.up_to(7)))
     model.written(sim.one_of(model.rotations(model.read(name))))
   })
+
+  rounds.map(round => round.repeat(1 + Sim.below(3)))
 }
 
 // Copies link's lines together, as one would by hand. After a transition, the trick on the right

@@ -1,8 +1,8 @@
 // A routine plays each of its tricks for a while, with a transition into the next, and then goes
 // back to the first. So it's one long pattern.
 import ./pattern { Pattern }
-import ./readings
-import ./state { State, Throw, any_throw, leads }
+import ./readings { reading_from }
+import ./state { State, Throw, Timing, any_throw, leads }
 import ./transition { Transition }
 
 // In a show, each trick lasts at least this long, which is enough to see its shape.
@@ -112,13 +112,22 @@ spec fn line_before(
     + lead_in(tricks, transitions, index % tricks.size)
 }
 
-// The trick's throws from the beat where it's joined to the one where it's left, if those differ.
+// The fewest throws that take the trick from how it's written where it's joined, to how it's
+// written where it's left.
 spec fn lead_in(tricks: [Pattern], transitions: [Transition], index: Int) -> [Throw] {
   require are_linked(tricks, transitions), 0 <= index < tricks.size
 
   from = transitions[if index == 0 { tricks.size - 1 } else { index - 1 }].joins_at
-  (trick, to) = (tricks[index].throws, transitions[index].leaves_at)
-  if from <= to { trick[from..to] } else { trick[from..] + trick[..to] }
+  trick = tricks[index]
+  joined = reading_from(trick.throws, from)
+  left = reading_from(trick.throws, transitions[index].leaves_at)
+  count = range_list(0, joined.size).find_where(beat => reads_as(joined, beat, left, trick.timing))
+  joined[..count else 0]
+}
+
+// After that many of the round's throws, which are whole moves, it reads as the other does.
+spec fn reads_as(round: [Throw], count: Int, other: [Throw], timing: Timing) -> Bool {
+  (timing is :usual or count % 2 == 0) and reading_from(round, count) == other
 }
 
 spec fn repeated(round: [Throw], count: Int) -> [Throw] {
