@@ -1,8 +1,7 @@
 # Notes
 
 ## Open questions about the spec
-- **What should `link --routine` do when a trick is joined on one beat and left on another?** The ticket has only whole rounds and transitions, but there they break rules 1 and 2. `link 3 51 441 --routine 1` joins 441 as `414` and leaves it as `441`, and neither `3451414` nor `3451441` can be juggled. For now the trick gets its N whole rounds and the part of a round between those beats, which gives `345141441`.
-- **And if that's the first trick?** Then the line can't begin as the first line does, end with the way back, and also be repeated. For now that part of a round comes last, after the way back, so `link 441 3 51 --routine 1` gives `441345141`. Without the last `41` it could be juggled once, but wouldn't be a pattern.
+None.
 
 ## Rules that must always hold
 These hold for usual and synchronous patterns alike.
@@ -24,7 +23,7 @@ These hold for usual and synchronous patterns alike.
 - A pattern is listed from its lowest state (the one whose last landing is soonest, and so on back). If it's there more than once, the reading that comes last in a dictionary is used.
 - The score is 10 for each different throw other than 0 and 2, less 4 for each beat, 6 for each 0 or 2, and 2 for each step that the highest throw is above the number of balls. Of patterns that tie, the shorter comes first.
 - In `link` and `show`, `--avoid` is about the transitions, so the patterns themselves may have those throws.
-- `show` goes from its last trick back to its first, and refuses to start if any of its transitions is impossible. Each trick lasts at least 18 beats, and at least twice its highest throw.
+- `show` goes from its last trick back to its first, and refuses to start if any of its transitions is impossible. Each trick lasts at least 18 beats, and at least twice its highest throw, and gets the same part of a round as in a written routine.
 - The line of `link --routine` has its count in plain digits, as in `(1000 throws)`. It isn't shortened if it repeats itself, and a trick that's typed twice gets its rounds twice, even as the first and the last.
 - `find --show` has the best 5 patterns, unless there's a `--top`.
 - If `--avoid` is given more than once, all of its throws are avoided. For any other option, the last one counts.

@@ -51,7 +51,7 @@ A trick may be joined on one beat and left on another. Then it also gets the par
     441 [] 3  (0 throws)
     routine: 345141441  (9 throws)
 
-That's `3 4 51 41 441`. The line always begins as the first line does, so if the first trick needs such a part, it comes at the very end.
+That's `3 4 51 41 441`. The part is the fewest throws that take the trick from how it's written where it's joined to how it's written where it's left. So `441441` would get just `41` too, though each of its whole rounds has all six throws. The line always begins as the first line does, so if the first trick needs such a part, it comes at the very end.
 
 ## Watch them
 
@@ -119,7 +119,7 @@ These are on four cores, with the output going to a file. It takes most of a mil
 - **Transitions,** usual or synchronous. A transition leads from the one pattern into the other, with no throw that's avoided or above the height. No way with those throws is shorter, wherever it leaves the one pattern and joins the other. The search only says that there's no way if there is none (`transition.shortest`).
   - A synchronous transition is made of whole pairs, and is the shortest of those that are.
   - In `link` and `show`, the height is your patterns' highest throw, unless you give `--height`. If you avoid some throws, raising it may find a shorter way, or one where there was none.
-- **Written routines.** Given the tricks and their transitions, a routine has every trick in order, each with its N whole rounds and then the transition out of it. Its only other throws are the part of a round that a trick needs if it's joined on one beat and left on another (`routine.written_out`).
+- **Written routines.** Given the tricks and their transitions, a routine has every trick in order, each with its N whole rounds and then the transition out of it. Its only other throws are the fewest, in whole pairs if it's synchronous, that take each trick from how it's written where it's joined to how it's written where it's left (`routine.written_out`).
 
 The proofs stop at those functions, and are about the answers that they give. Handing them what you typed and printing their answers is only tested. So is the way that a synchronous pair is kept as two usual throws, which all of the proofs about pairs rely on (src/pairs.stet). The proofs don't say that a search ends, or that it can't panic in place of answering. Their lemmas are in src/proofs/.
 

@@ -72,11 +72,47 @@ fn rounds_in_a_show(trick: Pattern) -> Int {
   max(beats_per_trick, 2 * Int(trick.height())).ceil_div(trick.period())
 }
 
-// A trick that's joined on one beat and left on another needs this much of a round as well.
+// A trick that reads one way where it's joined, and another where it's left, needs this much of a
+// round as well.
 fn extra_beats(tricks: [Pattern], transitions: [Transition], index: Size) -> Size {
-  (transitions[index].leaves_at - way_in(transitions, index).joins_at).floor_mod(
-    tricks[index].period()
-  )
+  require index < tricks.size
+  proved require are_linked(tricks, transitions)
+  spec round = reading_from(tricks[index].throws, transitions[index].leaves_at)
+  claim result < round.size and round[round.size - result..] == lead_in(tricks, transitions, index)
+
+  trick = tricks[index]
+  joined = trick.round_from(way_in(transitions, index).joins_at)
+  left = trick.round_from(transitions[index].leaves_at)
+  count = fewest_throws(joined, left, trick.timing)
+  prove joined == reading_from(trick.throws, way_in(transitions, index).joins_at) and left == round
+  prove lead_in(tricks, transitions, index) == joined[..count]
+  count
+}
+
+// Returns how soon the round reads as the other does. If it's a repeat, that happens several times.
+fn fewest_throws(round: [Throw], other: [Throw], timing: Timing) -> Size {
+  require other.size == round.size, round.size > 0
+  claim result < round.size and reads_as(round, result, other, timing)
+  claim every fewer in 0..result { not reads_as(round, fewer, other, timing) }
+
+  every_reading = (round + round[..round.size - 1]).map(throw => u8(throw))
+  wanted = other.map(throw => u8(throw))
+  var count = 0
+  loop {
+    invariant count <= round.size
+    invariant every fewer in 0..count { not reads_as(round, fewer, other, timing) }
+
+    prove every beat in count..round.size {
+      (reading_from(round, beat) == other)
+        == appears_at(every_reading[count..], wanted, beat - count)
+    } by {
+      prove every_reading[beat..beat + round.size] == reading_from(round, beat)
+    }
+
+    count += every_reading[count..].find_bytes(wanted) else panic("they're readings of one trick")
+    if timing.has_whole_moves(count) { return count }
+    count += 1
+  }
 }
 
 // The routine's throws, beginning with the first trick's whole rounds. So if that trick has extra
@@ -121,12 +157,25 @@ spec fn lead_in(tricks: [Pattern], transitions: [Transition], index: Int) -> [Th
   trick = tricks[index]
   joined = reading_from(trick.throws, from)
   left = reading_from(trick.throws, transitions[index].leaves_at)
-  count = range_list(0, joined.size).find_where(beat => reads_as(joined, beat, left, trick.timing))
-  joined[..count else 0]
+  joined[..first_count(joined, left, trick.timing, 0)]
+}
+
+// The first count of throws, from `least` up, after which the round reads as the other does.
+spec fn first_count(round: [Throw], other: [Throw], timing: Timing, least: Int) -> Int {
+  require 0 <= least <= round.size
+  decreases round.size - least
+  claim least <= result <= round.size
+  claim result == round.size or reads_as(round, result, other, timing)
+  claim every fewer in least..result { not reads_as(round, fewer, other, timing) }
+
+  if least == round.size or reads_as(round, least, other, timing) { return least }
+  first_count(round, other, timing, least + 1)
 }
 
 // After that many of the round's throws, which are whole moves, it reads as the other does.
 spec fn reads_as(round: [Throw], count: Int, other: [Throw], timing: Timing) -> Bool {
+  opaque
+
   (timing is :usual or count % 2 == 0) and reading_from(round, count) == other
 }
 

@@ -69,5 +69,11 @@ test "if that's the first trick, the part comes last, so that the routine can be
 test "a trick gets its rounds as it was typed, and each time that it was typed" {
   expect line_of(["3", "3"], 2) == "3333"
   expect line_of(["3", "5151", "3"], 2) == "33" + "4" + "51515151" + "2" + "33"
-  expect line_of(["3", "51", "441441"], 1) == "3" + "4" + "51" + "41441" + "441441"
+  expect line_of(["3", "51", "441441"], 1) == "3" + "4" + "51" + "41" + "441441"
+}
+
+// As usual throws this is 645645, which reads the same again in the middle of a pair.
+test "the part of a synchronous round is made of whole pairs" {
+  trick = Pattern.parse("(6,4)(4x,6)(4,6x)")
+  expect fewest_throws(trick.throws, trick.round_from(4), :synchronous) == 4
 }

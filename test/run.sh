@@ -79,10 +79,10 @@ run link b l1 --height 32 --avoid 13579bdfhjlnprtv 2> error || code=$?
 expect "no way" "$code $(cat error)" "1 juggle: the allowed throws don't lead from b into l1"
 
 # Each trick is about as long as an argument can be. Besides their rounds there's a 4 into the
-# shower, and all but one beat of the first trick at the end.
+# shower, and a 41 at the end that leads back to how the first trick was typed.
 long() { yes "$1" | head -n "$2" | tr -d '\n'; }
 run link "$(long 441 40000)" "$(long 3 120000)" "$(long 51 60000)" --routine 100 > routine
-expect "a long routine" "$(tail -n 1 routine | awk '{ print length($2), $3 }')" "36120000 (36120000"
+expect "a long routine" "$(tail -n 1 routine | awk '{ print length($2), $3 }')" "36000003 (36000003"
 
 # The ranked list ends quietly when its reader goes away.
 expect "a closed pipe" "$(run find 5 11 -p 1-11 2>&1 | head -n 1)" "a8951117463  ground    36"
