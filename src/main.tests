@@ -140,6 +140,16 @@ test "find says so at once if evenly spaced throws can't average the balls" (_ru
   })
 }
 
+test "with no throw below the number of balls, or none above, find answers at once" with scenarios {
+  with_tool(() => {
+    expect listed("9 20 --avoid 012345678 --prime -p 1-1000") == ["9"]
+    expect listed("3 3 -p 1-100000") == ["3"]
+    expect listed("10 35 -p 1-35 --avoid bcdefghijklmnopqrstuvwxyz") == ["a"]
+    expect run_command("find 12 35 -p 20 --avoid 0123456789ab") == list_of([])
+    expect run_command("find 0 0 -p 72057594037927936") == list_of([])
+  })
+}
+
 test "a number that's out of range is refused" with scenarios {
   arguments = each("3 36", "-1 5", "3 5 -p 0", "3 5 -p 4-3", "3 5 -p 2-", "3 5 --avoid 1,2")
   with_tool(() => {
