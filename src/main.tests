@@ -150,6 +150,35 @@ test "with no throw below the number of balls, or none above, find answers at on
   })
 }
 
+fn any_kind_of_list() -> Str { sim.one_of(["", " --unranked", " --top 3", " --top 100000"]) }
+
+// The throws average the number of balls, so with none on one side of that, they all equal it.
+test "throws that are all on one side of the balls give just the plain pattern, in any period" (
+  _run: u16,
+) with scenarios {
+  (balls, side, is_sync) = (Sim.below(36), sim.one_of([-1, 1]), Sim.below(2) == 0)
+  prime = sim.one_of(["", " --prime"])
+  shortest = sim.one_of([1, 1, 2, 3 + Sim.below(40), 1 << 56])
+  all = if is_sync { sync_model.up_to(35) } else { model.up_to(35).map(throw => (throw, false)) }
+  var kept = all.filter(toss => (toss.0 - balls).sign() != side and Sim.below(4) > 0)
+
+  // Pairs such as (4,4) and (4x,4x) can be mixed without end, unless a pattern has to be prime.
+  if prime == "" and kept.has((balls, true)) { kept.retain(toss => toss != (balls, false)) }
+  avoided = all.filter(toss => not kept.has(toss)).map(toss => sync_model.symbols(toss)).join("")
+  options = "{if is_sync { " --sync" } else { "" }}{prime}{any_kind_of_list()}"
+  plains = kept.filter(toss => toss.0 == balls).reversed()
+  expected = if is_sync and shortest <= 2 {
+    sync_list_of(plains.map(toss => [toss, toss]))
+  } else {
+    list_of(plains.filter(_ => shortest == 1).map(_ => Pattern.parse(model.written([balls]))))
+  }
+
+  with_tool(() => {
+    expect run_command("find {balls} 35 -p {shortest}-{1 << 56} --avoid={avoided}{options}")
+      == expected
+  })
+}
+
 test "a number that's out of range is refused" with scenarios {
   arguments = each("3 36", "-1 5", "3 5 -p 0", "3 5 -p 4-3", "3 5 -p 2-", "3 5 --avoid 1,2")
   with_tool(() => {
