@@ -1,7 +1,7 @@
 # Notes
 
 ## Open questions about the spec
-None.
+- **Should `find 4 4 --sync` list only one pattern?** The ticket says that only the plain pattern is possible if no throw is below the number of balls, or none is above it. But if both `4` and `4x` are allowed, `(4,4)` and `(4x,4x)` can be mixed without end, and rule 3 forbids missing those. So they're still listed, unless there's a `--prime`.
 
 ## Rules that must always hold
 These hold for usual and synchronous patterns alike.

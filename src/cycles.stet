@@ -13,6 +13,7 @@ import ./starts { Starts, is_start }
 import ./state {
   Limits, State, Throw, ThrowSet, has, leads, only_hopeless_throws_are_skipped, state_at,
 }
+import ./window { Window, a_one_sided_pattern_is_plain }
 
 pub type Period = Size where it >= 1
 
@@ -28,14 +29,28 @@ pub spec fn Query.lists(self, start: State, throws: [Throw]) -> Bool {
     and (is_prime(start, throws) or not @only_prime)
 }
 
-// Returns the longest period that's worth searching, up to `longest`. A prime pattern can't have
-// more beats than there are states.
+// Returns the longest period that's worth searching, up to `longest`. Some throws allow only short
+// patterns, and a prime pattern can't have more beats than there are states.
 pub fn Query.last_period(self, longest: Period) -> Period {
+  require @limits.timing is :usual
   claim result <= longest
   claim every start: State {
     every throws: List<Throw> {
       if @lists(start, throws) and throws.size <= longest { throws.size <= result }
     }
+  }
+
+  window = Window.of(@limits)
+  if window.is_one_sided() {
+    prove every start: State {
+      every throws: List<Throw> {
+        if @lists(start, throws) { throws.size <= 1 }
+      }
+    } by {
+      a_one_sided_pattern_is_plain(window, @limits.allowed(), start, throws)
+    }
+
+    return 1
   }
 
   // It's the numbering that's proved to have every state, but that's slower to make than the count.
