@@ -179,6 +179,12 @@ test "throws that are all on one side of the balls give just the plain pattern, 
   })
 }
 
+test "--top answers at once for a row of nines" with scenarios {
+  with_tool(() => {
+    expect run_command("find 3 7 -p 1-999999999 --top 1") == printed(["6411531      ground    16"])
+  })
+}
+
 test "a number that's out of range is refused" with scenarios {
   arguments = each("3 36", "-1 5", "3 5 -p 0", "3 5 -p 4-3", "3 5 -p 2-", "3 5 --avoid 1,2")
   with_tool(() => {
