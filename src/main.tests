@@ -185,6 +185,26 @@ test "--top answers at once for a row of nines" with scenarios {
   })
 }
 
+// The list may be full long before period 100, or never, if the throws allow only a few patterns.
+test "--top needs no upper end to its period, whatever the throws" (_run: u16) with scenarios {
+  (height, is_sync) = (Sim.below(9), Sim.below(2) == 0)
+  all = if is_sync {
+    sync_model.up_to(height).map(toss => sync_model.symbols(toss))
+  } else {
+    model.up_to(height).map(throw => model.written([throw]))
+  }
+
+  kept = List.filled_by(sim.one_of([2, 2, 3, 20]), _ => Sim.below(all.size))
+  avoided = all.filter(throw => not kept.any(index => all[index] == throw)).join("")
+  options = "{if is_sync { " --sync" } else { "" }}{sim.one_of(["", "", " --prime"])}"
+  command = "find {Sim.below(height + 1)} {height} --avoid={avoided}{options}"
+  request = "{command} --top {1 + Sim.below(5)} -p {1 + Sim.below(4)}"
+  with_tool(() => {
+    expected = run_command("{request}-100")
+    expect expected.exit_code != 2 and run_command("{request}-{1 << 56}") == expected
+  })
+}
+
 test "a number that's out of range is refused" with scenarios {
   arguments = each("3 36", "-1 5", "3 5 -p 0", "3 5 -p 4-3", "3 5 -p 2-", "3 5 --avoid 1,2")
   with_tool(() => {
