@@ -4,7 +4,7 @@ part proofs/ranking
 
 import ./cycles { Patterns, Period, Query, Walk }
 import ./pattern { Pattern }
-import ./scoring { Tally, height_reward, score, score_of, scores_at_least }
+import ./scoring { Tally, height_reward, perfect_score, score, score_of, scores_at_least }
 
 // Returns the best patterns, best first. Those that tie are in the order that they're found in.
 pub fn best(query: Query, shortest: Period, longest: Period, limit: Int) -> List<Pattern> {
@@ -58,6 +58,7 @@ spec fn are_the_best(
 fn highest_conceivable(query: Query, shortest: Period, longest: Period) -> Int {
   var highest = Tally {}.score(query.limits.balls, shortest)
   for period in shortest..=longest {
+    if highest >= perfect_score(query.limits, period) { break }
     walk = Walk.new(query, period)
     while walk.may_score(highest + 1) { highest += 1 }
   }
@@ -83,6 +84,10 @@ fn best_from(
 
     invariant every other: Pattern {
       if is_listed(other, query, shortest, period - 1) { ranking.has_judged(other) }
+    }
+
+    if ranking.lowest_wanted is some(wanted) and wanted > perfect_score(query.limits, period) {
+      break
     }
 
     var patterns = Patterns.new(query, period)

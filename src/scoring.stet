@@ -6,7 +6,7 @@ part proofs/scoring
 
 import ./pattern { Pattern }
 import ./proofs/bits { position_sum }
-import ./state { Throw, ThrowSet, has, second_lowest }
+import ./state { Limits, Throw, ThrowSet, has, second_lowest }
 
 pub const height_reward = 10  // for each different throw that isn't a rest
 pub const beat_cost = 4
@@ -87,6 +87,23 @@ pub fn score(pattern: Pattern) -> Int {
   }
 
   tally.score(pattern.balls(), pattern.period())
+}
+
+// No pattern of this period, or of a longer one, scores more than this.
+pub fn perfect_score(limits: Limits, period: Size) -> Int {
+  claim every throws: List<Throw> {
+    if throws.size >= period and every throw in throws { has(limits.allowed(), throw) } {
+      score_of(throws, limits.balls) <= result
+    }
+  } by {
+    sets_of_throws(throws, 0, limits.allowed())
+    old_and_new_heights(0, set_of(throws), limits.allowed())
+    bits.count_in_and_out_of_mask(limits.allowed() & ~rest_throws, set_of(throws))
+  }
+
+  height_reward * (limits.allowed() & ~rest_throws).count_ones()
+    - beat_cost * period
+    + ceiling_cost * Int(limits.balls)
 }
 
 // The patterns that a search is after.
