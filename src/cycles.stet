@@ -13,7 +13,7 @@ import ./starts { Starts, is_start }
 import ./state {
   Limits, State, Throw, ThrowSet, has, leads, only_hopeless_throws_are_skipped, state_at,
 }
-import ./window { Window, a_one_sided_pattern_is_plain }
+import ./window
 
 pub type Period = Size where it >= 1
 
@@ -40,18 +40,7 @@ pub fn Query.last_period(self, longest: Period) -> Period {
     }
   }
 
-  window = Window.of(@limits)
-  if window.is_one_sided() {
-    prove every start: State {
-      every throws: List<Throw> {
-        if @lists(start, throws) { throws.size <= 1 }
-      }
-    } by {
-      a_one_sided_pattern_is_plain(window, @limits.allowed(), start, throws)
-    }
-
-    return 1
-  }
+  if window.longest_period(@limits) is some(most) { return min(longest, most) }
 
   // It's the numbering that's proved to have every state, but that's slower to make than the count.
   if not @only_prime or longest <= @limits.state_count() { return longest }

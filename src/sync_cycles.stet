@@ -9,17 +9,13 @@ import ./pattern { Pattern }
 import ./proofs/bits
 import ./state { Hand, Landings, Limits, State, Throw, ThrowSet, has, max_throw }
 import ./sync_scoring { Tally, Target }
-import ./window { Window }
+import ./window
 
 // Returns the longest period that's worth searching, up to `longest`. Some throws allow only short
 // patterns, and a prime pattern can't have more pairs than there are states.
 pub fn last_period(query: Query, longest: Period) -> Period {
-  // These have only the pairs such as (4,4) and (4x,4x). If both are allowed they can be mixed, but
-  // that repeats their one state.
-  if Window.of(query.limits).is_one_sided() {
-    plain_throws = (pairs.allowed_names(query.limits) >> Int(query.limits.balls)) & 0b11
-    can_mix = query.limits.balls % 2 == 0 and plain_throws == 0b11 and not query.only_prime
-    if not can_mix { return min(longest, 2) }
+  if window.longest_sync_period(query.limits, query.only_prime) is some(most) {
+    return min(longest, most)
   }
 
   if query.only_prime { min(longest, 2 * query.limits.state_count()) } else { longest }
