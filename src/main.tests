@@ -452,6 +452,18 @@ test "a prime synchronous pattern may have a pair for every state" with scenario
   })
 }
 
+test "four prime patterns are soon found among 31,824 states" with scenarios {
+  command = "find 7 18 --sync --avoid 022x44x688xaaxccxeg --prime -p 1-1000 --unranked"
+  with_tool(() => {
+    expect run_command(command) == printed([
+      "(ex,6x){"(6x,6x)".repeat(3)} ground   -26",
+      "(gx,6x){"(6x,6x)".repeat(4)} ground   -38",
+      "(ix,6x){"(6x,6x)".repeat(5)} ground   -50",
+      "(i,6x){"(6x,6x)".repeat(5)}(6x,i){"(6x,6x)".repeat(5)} ground   -98",
+    ])
+  })
+}
+
 test "link --routine goes back to the first trick, and then prints it all on one line"
     with scenarios {
   with_tool(() => {

@@ -71,6 +71,11 @@ same "3999044051 906" map 14 29
 same "1364926101 701" map 9 35 --avoid 012
 same "3008913874 62" link c n1 c --height 32 --avoid 02d
 
+# These are of what it printed when the period was cut to that of the longest pattern.
+same "3179664131 4868" find 7 13 --avoid 012346c --prime -p 1-1000
+same "2815099376 75082" find 6 14 --avoid 0123589a --prime -p 1-1000
+same "1984220804 131261" find 5 13 --avoid 012459 --prime -p 1-1000
+
 # Only 0, g and p are left, so the sets of states outgrow their room.
 same "2337867371 8810" map 13 26 --avoid 123456789abcdefhijklmnoq
 

@@ -22,6 +22,10 @@ same "74305694 1040" find 4 8 --sync -p 12 --top 20
 same "1795117845 260571" find 2 6 --sync -p 1-1000000 --prime
 same "1057358156 5063463" find 4 6 --sync -p 1-1000000 --prime
 
+# These are of what the search by periods printed, when it was told the longest.
+same "3834089422 1150866" find 4 12 --sync --avoid 0266x8aaxc --prime -p 1-1000
+same "1604462880 987469" find 8 14 --sync --avoid 022x44x88xccxe --prime -p 1-1000
+
 # This list would never end, but its first lines come at once.
 expect "a stream" "$(run find 3 6 --sync -p 200 --unranked | head -n 1000 | wc -l)" 1000
 
