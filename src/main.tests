@@ -464,6 +464,58 @@ test "four prime patterns are soon found among 31,824 states" with scenarios {
   })
 }
 
+// Makes each throw of a pattern that much higher.
+fn raised(text: Str, lift: Int) -> Text {
+  if not text.starts_with("(") {
+    return model.written(model.read(text).map(throw => throw + lift))
+  }
+
+  sync_model.written(sync_model.read(text).map(toss => (toss.0 + lift, toss.1)))
+}
+
+// If every throw is made higher by the same amount, a pattern has that many more balls. So a small
+// graph has just the same patterns as one with a great many states, most of which lead nowhere.
+test "a short list is quick however many throws are avoided, and however long the period" (
+  _run: u16,
+) with scenarios {
+  timing = sim.one_of([Timing.usual, Timing.synchronous])
+  (balls, height) = sim.one_of([(1, 6), (2, 4), (2, 6), (5, 6)])
+  (lift, only_prime) = (2 * Sim.below(15), Sim.below(3) > 0)
+  (all, throws) = if timing is :usual {
+    (model.up_to(35).map(throw => (throw, false)), model.up_to(height).map(throw => (throw, false)))
+  } else {
+    (sync_model.up_to(35), sync_model.up_to(height))
+  }
+
+  kept = throws.filter(_ => Sim.below(3) > 0)
+  allowed = kept.sum(toss => sync_model.bit(toss))
+  limits = Limits {
+    balls: Throw(balls),
+    height: Throw(height),
+    avoided: state.any_throw ^ allowed,
+    timing,
+  }
+
+  // The small graph has 15 states at most, so no prime pattern has more than 30 throws.
+  var expected = List<Text>()
+  for period in 1..=if only_prime { 30 } else { 8 } {
+    each_pattern(Query { limits, only_prime }, period, found => {
+      expected.push(raised(found.text(), lift))
+    })
+  }
+
+  avoided = all.filter(toss => not kept.has((toss.0 - lift, toss.1)))
+  var command = "find {balls + lift} 35{sim.one_of(["", " --unranked", " --top 100000"])}"
+  command.add(" --avoid={avoided.map(toss => sync_model.symbols(toss)).join("")}")
+  command.add(if only_prime { " --prime -p 1-{1 << 56}" } else { " -p 1-8" })
+  if timing is :synchronous { command.add(" --sync") }
+  with_tool(() => {
+    result = run_command(command)
+    expect result.exit_code == u8(Int(expected.is_empty()))
+    expect result.stdout.lines().map(line => "{line.cut(' ').0}").sorted() == expected.sorted()
+  })
+}
+
 test "link --routine goes back to the first trick, and then prints it all on one line"
     with scenarios {
   with_tool(() => {
