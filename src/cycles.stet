@@ -13,7 +13,7 @@ import ./starts { Starts, is_start }
 import ./state {
   Limits, State, Throw, ThrowSet, has, leads, only_hopeless_throws_are_skipped, state_at,
 }
-import ./window
+import ./window { Window }
 
 pub type Period = Size where it >= 1
 
@@ -32,7 +32,6 @@ pub spec fn Query.lists(self, start: State, throws: [Throw]) -> Bool {
 // Returns the longest period that's worth searching, up to `longest`. Some throws allow only short
 // patterns, and a prime pattern can't have more beats than there are states.
 pub fn Query.last_period(self, longest: Period) -> Period {
-  require @limits.timing is :usual
   claim result <= longest
   claim every start: State {
     every throws: List<Throw> {
@@ -165,7 +164,9 @@ pub type Walk {
   pub readonly throws: List<Throw> = [],  // throws[i] leads from steps[i] to steps[i + 1]
   steps: List<Step>,
   allowed: ThrowSet,
+  window: Window,
 }
+  claim @window == Window.of(@course.query.limits)
   claim @steps.size == @throws.size + 1 and @allowed == @course.query.limits.allowed()
   claim every beat, step in @steps { step.follows(@course, @throws[..beat]) }
   claim every beat, throw in @throws { not has(@steps[beat].untried, throw) }
@@ -178,7 +179,7 @@ pub fn Walk.new(query: Query, period: Period) -> Walk {
   course = Course { query, period, start: State.ground(query.limits.balls) }
   step = Step { state: course.start, untried: 0, rival: none, tally: Tally {} }
 
-  Walk { course, steps: [step], allowed: query.limits.allowed() }
+  Walk { course, steps: [step], allowed: query.limits.allowed(), window: Window.of(query.limits) }
 }
 
 pub fn Walk.begin(edit self, start: State) {
@@ -385,7 +386,10 @@ inline fn Walk.step_after(self, throw: Throw, lowest_score: Int?) -> Step? {
     steps_have_the_states(self)
     paths.one_more_throw(@course, @throws, step.rival, throw)
     wanted_patterns_can_begin(@course, longer, lowest_score)
+    wanted_patterns_stay_inside(@course, longer)
   }
+
+  if @window.has_early_gap(state) { return none }
 
   var rival = if step.rival is some(first) and @throws[beat - first] == throw {
     first

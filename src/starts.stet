@@ -8,11 +8,12 @@ part proofs/starts
 
 import ./proofs/bits
 import ./state { Landings, Limits, State, has, max_throw }
+import ./window { Window }
 
 // The state can come back after `period` beats. And a cycle's lowest state has a ball on beat 0,
 // or else the state after it would be lower.
 pub spec fn is_start(state: State, limits: Limits, period: Size) -> Bool {
-  limits.has_state(state)
+  Window.of(limits).has(state)
     and state.can_become(state, period)
     and (state.lands_on(0) or limits.balls == 0)
 }
@@ -26,13 +27,15 @@ type Stride = Int where 1 <= it <= max_throw
 type Lanes { balls: Size, stride: Stride, first: u64 }
   claim @first == (@first <<% @stride) | 1
 
-pub type Starts { lanes: Lanes, stack: List<Partial> }
+// Every start has the required landings, which are those before the lowest throw.
+pub type Starts { lanes: Lanes, required: Landings, stack: List<Partial> }
   claim every partial in @stack { partial.is_in_lanes(@lanes) }
 
 // How many more times `next` will return the state.
 pub spec fn Starts.times_to_come(self, state: State) -> Int {
   claim result >= 0
 
+  if @required & ~state.landings != 0 { return 0 }
   @stack.count(partial => partial.covers(state, @lanes))
 }
 
@@ -48,18 +51,23 @@ pub fn Starts.new(limits: Limits, period: Size) -> Starts {
   var first: u64 = 1
   while first != (first <<% stride) | 1 { first = (first <<% stride) | 1 }
   lanes = Lanes { balls: limits.balls, stride, first }
+  window = Window.of(limits)
+  required = State.ground(window.low).landings
   all = if limits.balls == 0 {
     Partial { landings: 0, open: 0, beat: 0 }
   } else {
-    Partial { landings: 0, open: (u64(1) << Int(limits.height)) - 1, beat: 0 }.with_ball(lanes)
+    Partial { landings: 0, open: (u64(1) << Int(window.high)) - 1, beat: 0 }.with_ball(lanes)
   }
 
-  proof the_first_is_in_lanes(all, lanes, limits)
-  prove every state: State { all.covers(state, lanes) == is_start(state, limits, period) } by {
+  proof the_first_is_in_lanes(all, lanes, window)
+  prove every state: State {
+    (all.covers(state, lanes) and required & ~state.landings == 0)
+      == is_start(state, limits, period)
+  } by {
     the_first_covers_every_start(all, lanes, limits, period, state)
   }
 
-  Starts { lanes, stack: [all] }
+  Starts { lanes, required, stack: [all] }
 }
 
 // The order decides which of two patterns that tie is listed first. The earlier lanes change the
@@ -78,6 +86,7 @@ pub fn Starts.next(edit self) -> State? {
     invariant every state: State { @times_to_come(state) == (old self).times_to_come(state) }
 
     proof what_a_partial_covers(partial, @lanes)
+    if not partial.has_room_for(@required, @lanes) { continue }
     balls_left = @lanes.balls - partial.landings.count_ones()
     if balls_left == 0 { return State { landings: partial.landings } }
     if balls_left > partial.open.count_ones() { continue }
@@ -89,6 +98,24 @@ pub fn Starts.next(edit self) -> State? {
   }
 
   none
+}
+
+// Whether it has those landings, or has the beats and the balls left for them.
+inline fn Partial.has_room_for(self, required: Landings, lanes: Lanes) -> Bool {
+  claim every state: State {
+    if @covers(state, lanes) and required & ~state.landings == 0 { result }
+  } by {
+    prove (@landings | required) & state.landings == @landings | required
+      and required & ~(@landings | @open) == 0 by bits
+    bits.count_in_and_out_of_mask(state.landings, @landings | required)
+  }
+
+  claim if result and @landings.count_ones() == lanes.balls { required & ~@landings == 0 } by {
+    bits.count_in_and_out_of_mask(@landings | required, @landings)
+    bits.count_by_halving((@landings | required) & ~@landings)
+  }
+
+  required & ~(@landings | @open) == 0 and (@landings | required).count_ones() <= lanes.balls
 }
 
 inline fn Partial.with_ball(self, lanes: Lanes) -> Partial {

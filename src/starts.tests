@@ -12,3 +12,8 @@ test "each lane has one ball, then more, and last of all none" {
   expect listed(limits, each(5, 35, 1000)) == ["xxx--", "xx-x-", "xx--x", "x-xx-", "x-x-x", "x--xx"]
   expect listed(Limits { balls: 0, height: 2 }, 3) == ["--"]
 }
+
+test "a start has a ball on each beat before the lowest throw, and none after the highest" {
+  limits = Limits { balls: 3, height: 6, avoided: 0b1000011 }
+  expect listed(limits, 3) == ["xxx---", "xx--x-", "xx-x--"]
+}

@@ -2,7 +2,6 @@
 part proofs/window
 
 import ./cycles { Period }
-import ./moves { Moves }
 import ./pairs
 import ./proofs/bits
 import ./proofs/ways
@@ -16,19 +15,23 @@ import ./state { Limits, State, Throw, ThrowSet, has, leads, played, state_at }
 // so it would come closer until the hand was empty. And no throw lands after `high`.
 pub data Window { balls: Throw, low: Throw, high: Throw } where low <= balls <= high
 
+// The window of the usual throws.
 pub fn Window.of(limits: Limits) -> Window {
   claim result.balls == limits.balls and result.high <= limits.height
-  claim if limits.timing is :usual { result.spans(limits.allowed()) }
+  claim result.spans(limits.allowed())
 
-  names = Moves.of(limits).first
-  (lowest, highest) = (names.trailing_zeros(), (names | 1).bit_width() - 1)
+  Window.around(limits.balls, limits.allowed())
+}
 
+pub fn Window.of_pairs(limits: Limits) -> Window {
   // A crossing throw's name is one more than its height.
-  Window {
-    balls: limits.balls,
-    low: Throw(min(lowest - lowest % limits.timing.move_size, limits.balls)),
-    high: Throw(max(highest - highest % limits.timing.move_size, limits.balls)),
-  }
+  names = pairs.allowed_names(limits)
+  Window.around(limits.balls, (names | (names >> 1)) & pairs.even_bits)
+}
+
+fn Window.around(balls: Throw, heights: ThrowSet) -> Window {
+  all = heights | (u64(1) << Int(balls))
+  Window { balls, low: Throw(all.trailing_zeros()), high: Throw(all.bit_width() - 1) }
 }
 
 pub spec fn Window.spans(self, allowed: ThrowSet) -> Bool {
@@ -39,8 +42,10 @@ pub spec fn Window.spans(self, allowed: ThrowSet) -> Bool {
 
 // Whether a pattern could be in this state.
 pub inline fn Window.has(self, state: State) -> Bool {
-  state.balls() == @balls and first_gap(state) >= @low and state.landings >> Int(@high) == 0
+  state.balls() == @balls and not @has_early_gap(state) and state.landings >> Int(@high) == 0
 }
+
+pub inline fn Window.has_early_gap(self, state: State) -> Bool { first_gap(state) < @low }
 
 inline fn first_gap(state: State) -> Int { (~state.landings).trailing_zeros() }
 
@@ -53,7 +58,6 @@ pub fn Window.is_one_sided(self) -> Bool { @low == @balls or @high == @balls }
 // With just two throws there's never a choice, since the low one has to fill any gap that comes to
 // the window's edge. So the beats of the window only go round and round.
 pub fn longest_period(limits: Limits) -> Period? {
-  require limits.timing is :usual
   claim every start: State {
     every throws: List<Throw> {
       if result is some(longest)
@@ -80,7 +84,7 @@ fn Window.edges(self) -> ThrowSet { (u64(1) << Int(@low)) | (u64(1) << Int(@high
 
 // The same, for synchronous patterns.
 pub fn longest_sync_period(limits: Limits, only_prime: Bool) -> Period? {
-  window = Window.of(limits)
+  window = Window.of_pairs(limits)
   names = pairs.allowed_names(limits)
   if window.is_one_sided() {
     // If both (4,4) and (4x,4x) are allowed they can be mixed, but that repeats their one state.

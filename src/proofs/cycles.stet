@@ -61,6 +61,19 @@ proof fn wanted_patterns_can_begin(course: Course, path: [Throw], lowest_score: 
   }
 }
 
+proof fn wanted_patterns_stay_inside(course: Course, path: [Throw]) {
+  spec limits = course.query.limits
+  claim every throws: List<Throw> {
+    if course.wants(throws, none) and path.is_prefix_of(throws) {
+      Window.of(limits).has(state_at(course.start, path, path.size))
+    }
+  } by {
+    unfold course.query.lists(course.start, throws)
+    window.a_cycle_stays_inside(Window.of(limits), limits.allowed(), course.start, throws)
+    paths.same_so_far(course.start, path, throws)
+  }
+}
+
 proof fn steps_have_the_states(walk: Walk) {
   claim every beat, step in walk.steps {
     step.state == state_at(walk.course.start, walk.throws, beat)

@@ -3,6 +3,7 @@ import ../cycles { Course }
 import ../readings { comes_after, is_kept_reading, is_prime, reading_from }
 import ../starts { is_start }
 import ../state { State, Throw, ThrowSet, has, leads, played, state_at }
+import ../window { Window }
 import ./bits
 import ./ways
 
@@ -299,7 +300,7 @@ pub proof fn a_listed_pattern_has_a_start(course: Course, throws: [Throw]) {
 
   (limits, start) = (course.query.limits, course.start)
   unfold course.query.lists(start, throws)
-  ways.a_cycle_stays_under(start, throws, limits.height)
+  window.a_cycle_stays_inside(Window.of(limits), limits.allowed(), start, throws)
   ways.the_goal_was_in_reach(limits.allowed(), start, throws, start, start, 0, 0)
   ways.each_beat(limits.allowed(), start, throws, start, 0)
   kept_by_ties(start, throws)

@@ -23,13 +23,13 @@ spec fn Partial.covers(self, state: State, lanes: Lanes) -> Bool {
     and state.landings & ~@open == @landings
 }
 
-spec fn is_the_first(partial: Partial, lanes: Lanes, limits: Limits) -> Bool {
-  lanes.balls == limits.balls
-    and if limits.balls == 0 {
+spec fn is_the_first(partial: Partial, lanes: Lanes, window: Window) -> Bool {
+  lanes.balls == window.balls
+    and if window.balls == 0 {
       partial.landings == 0 and partial.open == 0
     } else {
       partial.landings == 1
-        and partial.open == ((u64(1) << Int(limits.height)) - 1) & ~1
+        and partial.open == ((u64(1) << Int(window.high)) - 1) & ~1
         and partial.beat
           == if has(partial.open, lanes.stride) {
             lanes.stride
@@ -39,8 +39,8 @@ spec fn is_the_first(partial: Partial, lanes: Lanes, limits: Limits) -> Bool {
     }
 }
 
-proof fn the_first_is_in_lanes(partial: Partial, lanes: Lanes, limits: Limits) {
-  require is_the_first(partial, lanes, limits)
+proof fn the_first_is_in_lanes(partial: Partial, lanes: Lanes, window: Window) {
+  require is_the_first(partial, lanes, window)
   claim partial.is_in_lanes(lanes)
 
   prove partial.has_lane_shape(lanes.stride) by bits
@@ -53,13 +53,18 @@ proof fn the_first_covers_every_start(
   period: Size,
   state: State,
 ) {
-  require is_the_first(partial, lanes, limits), lanes.stride == min(period, max_throw)
-  claim partial.covers(state, lanes) == is_start(state, limits, period)
+  spec window = Window.of(limits)
 
+  require is_the_first(partial, lanes, window), lanes.stride == min(period, max_throw)
+
+  spec is_filled = State.ground(window.low).landings & ~state.landings == 0
+  claim (partial.covers(state, lanes) and is_filled) == is_start(state, limits, period)
+
+  prove is_filled == not window.has_early_gap(state) by bits
   bits.count_by_halving(state.landings)
   if limits.balls > 0 {
     prove (state.landings & ~partial.open == 1)
-      == (state.lands_on(0) and state.landings >> Int(limits.height) == 0) by bits
+      == (state.lands_on(0) and state.landings >> Int(window.high) == 0) by bits
   }
 }
 
