@@ -2,7 +2,7 @@
 // Of each it finds one reading, as readings.stet explains.
 part proofs/cycles
 
-import ./numbering { Numbering, every_state_has_its_own_number }
+import ./inside { Inside, each_has_its_own_number }
 import ./pattern { Pattern }
 import ./proofs/bits
 import ./proofs/paths { can_begin, is_choice, is_rival }
@@ -30,7 +30,7 @@ pub spec fn Query.lists(self, start: State, throws: [Throw]) -> Bool {
 }
 
 // Returns the longest period that's worth searching, up to `longest`. Some throws allow only short
-// patterns, and a prime pattern can't have more beats than there are states.
+// patterns, and a prime pattern can't have more beats than there are states that it can be in.
 pub fn Query.last_period(self, longest: Period) -> Period {
   claim result <= longest
   claim every start: State {
@@ -42,17 +42,17 @@ pub fn Query.last_period(self, longest: Period) -> Period {
   if window.longest_period(@limits) is some(most) { return min(longest, most) }
 
   // It's the numbering that's proved to have every state, but that's slower to make than the count.
-  if not @only_prime or longest <= @limits.state_count() { return longest }
-  numbering = Numbering.new(@limits.balls, @limits.height)
+  if not @only_prime or longest <= Window.of(@limits).state_count() { return longest }
+  inside = Inside.new(Window.of(@limits))
   prove every start: State {
     every throws: List<Throw> {
-      if @lists(start, throws) { throws.size <= numbering.size }
+      if @lists(start, throws) { throws.size <= inside.size() }
     }
   } by {
-    each_beat_has_its_own_number(self, start, throws, numbering)
+    each_beat_has_its_own_number(self, start, throws, inside)
   }
 
-  min(longest, numbering.size)
+  min(longest, inside.size())
 }
 
 // The patterns of a query that have the same period, and the same lowest state.

@@ -9,16 +9,17 @@ import ./pattern { Pattern }
 import ./proofs/bits
 import ./state { Hand, Landings, Limits, State, Throw, ThrowSet, has, max_throw }
 import ./sync_scoring { Tally, Target }
-import ./window
+import ./window { Window }
 
 // Returns the longest period that's worth searching, up to `longest`. Some throws allow only short
-// patterns, and a prime pattern can't have more pairs than there are states.
+// patterns, and a prime pattern can't have more pairs than there are states that it can be in.
 pub fn last_period(query: Query, longest: Period) -> Period {
   if window.longest_sync_period(query.limits, query.only_prime) is some(most) {
     return min(longest, most)
   }
 
-  if query.only_prime { min(longest, 2 * query.limits.state_count()) } else { longest }
+  if not query.only_prime { return longest }
+  min(longest, 2 * Window.of_pairs(query.limits).state_count())
 }
 
 // Calls visit once with each pattern of that period, whichever pair or hand it starts on, unless it

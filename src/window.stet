@@ -49,6 +49,10 @@ pub inline fn Window.has_early_gap(self, state: State) -> Bool { first_gap(state
 
 inline fn first_gap(state: State) -> Int { (~state.landings).trailing_zeros() }
 
+pub fn Window.state_count(self) -> Size {
+  Limits { balls: @balls - @low, height: @high - @low }.state_count()
+}
+
 // Whether no throw is below the number of balls, or none is above it. Then every throw of a pattern
 // is just that high.
 pub fn Window.is_one_sided(self) -> Bool { @low == @balls or @high == @balls }

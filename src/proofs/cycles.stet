@@ -137,24 +137,24 @@ proof fn each_beat_has_its_own_number(
   query: Query,
   start: State,
   throws: [Throw],
-  numbering: Numbering,
+  inside: Inside,
 ) {
   require query.only_prime, query.lists(start, throws)
-  require numbering.balls == query.limits.balls, numbering.height == query.limits.height
-  claim throws.size <= numbering.size
+  require inside.window == Window.of(query.limits)
+  claim throws.size <= inside.size()
 
   unfold query.lists(start, throws)
   if throws.size == 0 { return }
-  ways.a_cycle_stays_under(start, throws, query.limits.height)
+  window.a_cycle_stays_inside(inside.window, query.limits.allowed(), start, throws)
   states = range_list(0, throws.size).map(beat => state_at(start, throws, beat))
   prove every beat, state in states {
     every other in 0..states.size {
-      0 <= numbering.number(state) < numbering.size
-        and (other == beat or numbering.number(state) != numbering.number(states[other]))
+      0 <= inside.number(state) < inside.size()
+        and (other == beat or inside.number(state) != inside.number(states[other]))
     }
   } by {
-    every_state_has_its_own_number(numbering, state, states[other])
+    each_has_its_own_number(inside, state, states[other])
   }
 
-  pigeonhole_in_range(states, state => numbering.number(state), 0, numbering.size)
+  pigeonhole_in_range(states, state => inside.number(state), 0, inside.size())
 }
