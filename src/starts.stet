@@ -100,6 +100,19 @@ pub fn Starts.next(edit self) -> State? {
   none
 }
 
+// Returns a number that's lower for a start that `next` returns sooner. It has a bit for each beat,
+// lane by lane, which is 0 for the choice that's tried first.
+pub fn place_of(start: State, period: Size) -> Int {
+  var place = 0
+  for lane in 0..min(period, max_throw) {
+    for beat in lane..max_throw by period {
+      place = 2 * place + Int(start.lands_on(beat) != (beat == lane))
+    }
+  }
+
+  place
+}
+
 // Whether it has those landings, or has the beats and the balls left for them.
 inline fn Partial.has_room_for(self, required: Landings, lanes: Lanes) -> Bool {
   claim every state: State {

@@ -141,7 +141,7 @@ pub fn Walk.next(edit self, lowest_score: Int? = none) -> Pattern? {
       @step_back()
     } else if @names.size == @target.period {
       @cycles += 1
-      if @is_kept_reading() {
+      if is_kept_reading(@names, beat => @state_at(beat)) {
         return Pattern.of_cycle(next.start.lowest, pairs.throws_of(@names), :synchronous)
       }
     }
@@ -234,14 +234,33 @@ inline fn Walk.has_fitting_states(self) -> Bool {
 
 // Whether the whole path is the greatest of its readings from a state as low, in either mirror
 // image. A tie with a later pair, in the same hands, means that it repeats a shorter pattern.
-fn Walk.is_kept_reading(self) -> Bool {
-  for beat in 0..@names.size by 2 {
-    if rank(@state_at(beat)) != rank(@state_at(0)) { continue }
-    if beat > 0 and lead_over(@names, beat, is_mirrored: false) <= 0 { return false }
-    if lead_over(@names, beat, is_mirrored: true) < 0 { return false }
+fn is_kept_reading(names: [Name], state_at: fn(Size) -> State) -> Bool {
+  for beat in 0..names.size by 2 {
+    if rank(state_at(beat)) != rank(state_at(0)) { continue }
+    if beat > 0 and lead_over(names, beat, is_mirrored: false) <= 0 { return false }
+    if lead_over(names, beat, is_mirrored: true) < 0 { return false }
   }
 
   true
+}
+
+// The same, for a pattern that has no state below its start.
+pub fn is_listed_reading(found: Pattern) -> Bool {
+  states = found.states()
+  is_kept_reading(pairs.names_of(found.throws), beat => states[beat])
+}
+
+// Whether a search of each period finds this pattern before the other.
+pub fn is_found_sooner(this: Pattern, other: Pattern) -> Bool {
+  if this.period() != other.period() { return this.period() < other.period() }
+  for beat, throw in this.throws {
+    hand = Hand.on(beat)
+    if throw != other.throws[beat] {
+      return pairs.name_of(throw, hand) > pairs.name_of(other.throws[beat], hand)
+    }
+  }
+
+  false
 }
 
 // Compares the throws with their reading from another beat. It's positive if they're the greater.
