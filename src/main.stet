@@ -11,6 +11,7 @@ import ./listing { Listing, Sizes, line_ending }
 import ./options { Avoided, Command, Find, Link, Number, all_avoided }
 import ./pattern { Pattern, notation_for }
 import ./player
+import ./primes
 import ./ranking
 import ./routine { Rounds, Routine }
 import ./scoring { score }
@@ -22,6 +23,9 @@ import ./transition { Transition }
 
 const tricks_in_a_show = 5
 const pairs_column = 28
+
+// An unranked list prints the shorter prime patterns before it tries to find all the rest at once.
+const first_slow_period = 13
 
 // Each of these holds the message for the user.
 type Failure = nothing_found(Text) | bad_request(Text)
@@ -55,24 +59,17 @@ fn find(limits: Limits, options: Find) {
   }
 
   limit: Int? = if options.show { options.top else tricks_in_a_show } else { options.top }
+  work = primes.work_for(shortest, options.period.longest, limit)
   var is_empty = true
-  if limit is some(count) {
-    best = if is_sync {
-      sync_ranking.best(query, shortest, longest, count)
-    } else {
-      ranking.best(query, shortest, longest, count)
-    }
-
-    is_empty = best.is_empty()
-    for found in best { print_pattern(found) }
-    if options.show and not is_empty { show(best, limits) }
-  } else if options.unranked {
-    for period in shortest..=longest {
-      each_pattern(query, period, found => {
-        is_empty = false
-        print_pattern(found)
-      })
-    }
+  if options.unranked {
+    each_unranked(query, shortest, longest, work, found => {
+      is_empty = false
+      print_pattern(found)
+    })
+  } else if best(query, shortest, longest, limit, work) is some(patterns) {
+    is_empty = patterns.is_empty()
+    for found in patterns { print_pattern(found) }
+    if options.show and not is_empty { show(patterns, limits) }
   } else if is_sync {
     sync_ranking.each_ranked(query, shortest, longest, found => {
       is_empty = false
@@ -85,6 +82,31 @@ fn find(limits: Limits, options: Find) {
   }
 
   if is_empty { fail no_such_pattern() }
+}
+
+// Returns none if there's no limit, and the list may be too long to keep as whole patterns.
+fn best(query: Query, shortest: Period, longest: Period, limit: Int?, work: Int) -> List<Pattern>? {
+  if query.only_prime and primes.all(query, shortest, longest, work) is some(all) {
+    return ranking.best_of(all, limit else all.size)
+  }
+
+  match query.limits.timing {
+    :usual => ranking.best(query, shortest, longest, try limit)
+    :synchronous => sync_ranking.best(query, shortest, longest, try limit)
+  }
+}
+
+fn each_unranked(query: Query, shortest: Period, longest: Period, work: Int, visit: fn(Pattern)) {
+  for period in shortest..=longest {
+    if query.only_prime
+        and period == max(shortest, first_slow_period)
+        and primes.all(query, period, longest, work) is some(rest) {
+      for found in rest { visit(found) }
+      return
+    }
+
+    each_pattern(query, period, visit)
+  }
 }
 
 fn each_pattern(query: Query, period: Period, visit: fn(Pattern)) {

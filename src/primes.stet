@@ -6,22 +6,38 @@
 import ./cycles { Period, Query }
 import ./inside { Inside }
 import ./moves { Moves }
-import ./pairs
 import ./pattern { Pattern }
 import ./starts
 import ./state { Hand, State, Throw, has }
 import ./sync_cycles
 import ./window { Window }
 
-// The work is counted in steps of the search. Keeping a pattern counts as one for each of its
-// bytes.
-pub const most_work = 1 << 25
+// The work is counted in throws that are tried or copied. This much takes a second or so.
+const most_work = 1 << 27
+
+// A throw beyond the longest period counts this many times, since a search of each period has no
+// need of it. So if the periods leave out much of the graph, that search soon takes over.
+const cost_beyond_the_period = 16
+
+// This is room for 100,000 patterns of 250 throws, or more that are shorter.
+const most_bytes = 1 << 25
 const bytes_besides_throws = 64
+const bytes_per_state = 4
 
 // The stack has room for this many throws. A graph with so long a path has far too many cycles.
 const longest_path = 4096
 
 type TooMany {}
+
+// Returns how much work is worth trying. It's wasted if the search gives up, so it should be small
+// beside that of searching each period, which is quick if they're short. To find the best few, that
+// seldom has to go far beyond the shortest.
+pub fn work_for(shortest: Period, longest: Period, limit: Int?) -> Int {
+  count = limit else return work_up_to(longest)
+  min(work_up_to(longest), work_up_to(min(shortest + 12, 26)) + 5000 * min(count, most_work))
+}
+
+fn work_up_to(period: Int) -> Int { min(8 * min(period, 1000).pow(4), most_work) }
 
 // Returns the patterns in the order that a search of each period would find them in, or none if
 // that would take more than this much work.
@@ -30,7 +46,7 @@ pub fn all(query: Query, shortest: Period, longest: Period, work: Int) -> List<P
 
   is_sync = query.limits.timing is :synchronous
   window = if is_sync { Window.of_pairs(query.limits) } else { Window.of(query.limits) }
-  if window.state_count() > work { return none }
+  if bytes_per_state * window.state_count() > min(work, most_bytes) { return none }
 
   var search = Search {
     query,
@@ -84,13 +100,14 @@ type Search {
   blocked: Blocked,  // the path's states, and those that have no way back but through the path
   found: List<Pattern> = [],
   work_left: Int,
+  bytes_left: Int = most_bytes,
 }
 
 // Finds the patterns that begin with the path, which has led from the start to this state. Returns
 // whether there's any way back to the start.
 fn Search.go_on(edit self, start: State, state: State) -> Bool {
-  @work_left -= 1
-  if @work_left < 0 or @throws.size > longest_path { fail TooMany {} }
+  @work_left -= if @throws.size <= @longest { 1 } else { cost_beyond_the_period }
+  if @work_left < 0 or @bytes_left < 0 or @throws.size > longest_path { fail TooMany {} }
 
   blocked_before = @blocked.states.size
   if @query.limits.timing.has_whole_moves(@throws.size) {
@@ -99,7 +116,9 @@ fn Search.go_on(edit self, start: State, state: State) -> Bool {
       return true
     }
 
-    if not @blocked.inside.window.has(state) or @is_below(state, start) or @blocked.has(state) {
+    if not @blocked.inside.window.has(state)
+        or state.landings < start.landings
+        or @blocked.has(state) {
       return false
     }
 
@@ -115,23 +134,17 @@ fn Search.go_on(edit self, start: State, state: State) -> Bool {
     _ = @throws.pop()
   }
 
-  // Once this state is off the path, the dead ends that were found after it may lead back through
-  // it.
+  // Once this state is off the path, the dead ends after it may lead back through it.
   if has_way_back { @blocked.keep_first(blocked_before) }
   has_way_back
-}
-
-inline fn Search.is_below(self, state: State, start: State) -> Bool {
-  match @query.limits.timing {
-    :usual => state.landings < start.landings
-    :synchronous => pairs.rank(state) < pairs.rank(start)
-  }
 }
 
 // Keeps the path, which has come back to the start, if it's one of the patterns to list.
 fn Search.keep(edit self, start: State) {
   if not (@shortest <= @throws.size <= @longest) { return }
-  @work_left -= @throws.size + bytes_besides_throws
-  found = Pattern.of_cycle(start, @throws, @query.limits.timing)
-  if found.timing is :usual or sync_cycles.is_listed_reading(found) { @found.push(found) }
+  @work_left -= @throws.size
+  var found = Pattern.of_cycle(start, @throws, @query.limits.timing)
+  if found.timing is :synchronous { found = sync_cycles.listed_reading(found) else return }
+  @bytes_left -= found.period() + bytes_besides_throws
+  @found.push(found)
 }

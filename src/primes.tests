@@ -34,7 +34,8 @@ test "one search finds what a search of each period does, in the same order" (_r
   query = Query { limits, only_prime: true }
   shortest = sim.one_of([1, 1 + Sim.below(12)])
   longest = shortest + Sim.below(16)
-  expect all(query, shortest, longest, most_work) == period_by_period(query, shortest, longest)
+  expect all(query, shortest, longest, Int.max_value())
+    == period_by_period(query, shortest, longest)
 }
 
 test "it gives up, and doesn't give part of the list, if that's too much work" (work: u16) {
@@ -46,5 +47,5 @@ test "it gives up, and doesn't give part of the list, if that's too much work" (
 
 test "it gives up on a path that's too long for the stack" {
   query = Query { limits: Limits { balls: 9, height: 20 }, only_prime: true }
-  expect all(query, 1, 1, Int.max_value()) is none
+  expect all(query, 1, 1 << 56, Int.max_value()) is none
 }

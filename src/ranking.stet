@@ -5,6 +5,7 @@ part proofs/ranking
 import ./cycles { Patterns, Period, Query, Walk }
 import ./pattern { Pattern }
 import ./scoring { Tally, height_reward, perfect_score, score, score_of, scores_at_least }
+import ./sync_scoring
 
 // Returns the best patterns, best first. Those that tie are in the order that they're found in.
 pub fn best(query: Query, shortest: Period, longest: Period, limit: Int) -> List<Pattern> {
@@ -19,6 +20,20 @@ pub fn best(query: Query, shortest: Period, longest: Period, limit: Int) -> List
   }
 
   best_from(query, shortest, longest, limit, none)
+}
+
+// Returns the best of these patterns, of either timing, best first. Those that tie keep their
+// order.
+pub fn best_of(take patterns: List<Pattern>, limit: Int) -> List<Pattern> {
+  require limit >= 0
+
+  patterns.sort_by_int(pattern => -points(pattern))
+  patterns.truncate(min(limit, patterns.size))
+  patterns
+}
+
+fn points(pattern: Pattern) -> Int {
+  if pattern.timing is :usual { score(pattern) } else { sync_scoring.score(pattern) }
 }
 
 spec fn is_listed(pattern: Pattern, query: Query, shortest: Int, longest: Int) -> Bool {

@@ -244,10 +244,19 @@ fn is_kept_reading(names: [Name], state_at: fn(Size) -> State) -> Bool {
   true
 }
 
-// The same, for a pattern that has no state below its start.
-pub fn is_listed_reading(found: Pattern) -> Bool {
-  states = found.states()
-  is_kept_reading(pairs.names_of(found.throws), beat => states[beat])
+// Returns the cycle from the pair that it's listed from, or none if its mirror image is listed.
+pub fn listed_reading(cycle: Pattern) -> Pattern? {
+  states = cycle.states_before_moves()
+  lowest = states.map(state => rank(state)).min()
+  for first, start in states {
+    if rank(start) != lowest { continue }
+    throws = cycle.round_from(2 * first)
+    if is_kept_reading(pairs.names_of(throws), beat => states[(first + beat / 2) % states.size]) {
+      return Pattern.of_cycle(start, throws, :synchronous)
+    }
+  }
+
+  none
 }
 
 // Whether a search of each period finds this pattern before the other.

@@ -133,12 +133,7 @@ proof fn a_new_step(course: Course, path: [Throw], step: Step) {
   }
 }
 
-proof fn each_beat_has_its_own_number(
-  query: Query,
-  start: State,
-  throws: [Throw],
-  inside: Inside,
-) {
+proof fn each_beat_has_its_own_number(query: Query, start: State, throws: [Throw], inside: Inside) {
   require query.only_prime, query.lists(start, throws)
   require inside.window == Window.of(query.limits)
   claim throws.size <= inside.size()
