@@ -87,7 +87,10 @@ fn find(limits: Limits, options: Find) {
 // Returns none if there's no limit, and the list may be too long to keep as whole patterns.
 fn best(query: Query, shortest: Period, longest: Period, limit: Int?, work: Int) -> List<Pattern>? {
   if query.only_prime and primes.all(query, shortest, longest, work) is some(all) {
-    return ranking.best_of(all, limit else all.size)
+    return match query.limits.timing {
+      :usual => ranking.best_of(all, limit else Int.max_value())
+      :synchronous => sync_ranking.best_of(all, limit else Int.max_value())
+    }
   }
 
   match query.limits.timing {

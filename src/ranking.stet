@@ -5,7 +5,6 @@ part proofs/ranking
 import ./cycles { Patterns, Period, Query, Walk }
 import ./pattern { Pattern }
 import ./scoring { Tally, height_reward, perfect_score, score, score_of, scores_at_least }
-import ./sync_scoring
 
 // Returns the best patterns, best first. Those that tie are in the order that they're found in.
 pub fn best(query: Query, shortest: Period, longest: Period, limit: Int) -> List<Pattern> {
@@ -22,21 +21,35 @@ pub fn best(query: Query, shortest: Period, longest: Period, limit: Int) -> List
   best_from(query, shortest, longest, limit, none)
 }
 
-// Returns the best of these patterns, of either timing, best first. Those that tie keep their
-// order.
-pub fn best_of(take patterns: List<Pattern>, limit: Int) -> List<Pattern> {
-  require limit >= 0
+// The same, from a list that has each pattern once. Those that tie keep their order.
+pub fn best_of(take all: List<Pattern>, limit: Int) -> List<Pattern> {
+  require limit >= 1
+  proved require every pattern: Pattern { all.count_of(pattern) <= 1 }
+  claim result.size <= limit
+  claim every place, pattern in result {
+    (old all).has(pattern) and every earlier in 0..place {
+      result[earlier] != pattern and worth(result[earlier]) >= worth(pattern)
+    }
+  }
 
-  patterns.sort_by_int(pattern => -points(pattern))
-  patterns.truncate(min(limit, patterns.size))
-  patterns
+  claim every other in old all {
+    result.has(other)
+      or result.size == limit and every pattern in result { worth(pattern) >= worth(other) }
+  }
+
+  var entries = List<Entry>()
+  for done, pattern in take all {
+    invariant entries.size == done
+      and every place, entry in entries { entry.pattern == (old all)[place] }
+
+    entries.push(Entry { score: score(pattern), pattern })
+  }
+
+  keep_best(edit entries, limit)
+  patterns_of(entries)
 }
 
-fn points(pattern: Pattern) -> Int {
-  if pattern.timing is :usual { score(pattern) } else { sync_scoring.score(pattern) }
-}
-
-spec fn is_listed(pattern: Pattern, query: Query, shortest: Int, longest: Int) -> Bool {
+pub spec fn is_listed(pattern: Pattern, query: Query, shortest: Int, longest: Int) -> Bool {
   pattern.timing is :usual
     and shortest <= pattern.period() <= longest
     and query.lists(pattern.start, pattern.throws)

@@ -7,6 +7,7 @@ import ./moves { Moves }
 import ./pairs { Name, rank }
 import ./pattern { Pattern }
 import ./proofs/bits
+import ./proofs/ways
 import ./state { Hand, Landings, Limits, State, Throw, ThrowSet, has, max_throw }
 import ./sync_scoring { Tally, Target }
 import ./window { Window }
@@ -246,11 +247,20 @@ fn is_kept_reading(names: [Name], state_at: fn(Size) -> State) -> Bool {
 
 // Returns the cycle from the pair that it's listed from, or none if its mirror image is listed.
 pub fn listed_reading(cycle: Pattern) -> Pattern? {
+  require cycle.timing is :synchronous
+  claim if result is some(found) {
+    found.timing is :synchronous
+      and found.balls() == cycle.balls()
+      and found.period() == cycle.period()
+      and every moves: Moves { moves.have(found.throws) or not moves.have(cycle.throws) }
+  }
+
   states = cycle.states_before_moves()
   lowest = states.map(state => rank(state)).min()
   for first, start in states {
     if rank(start) != lowest { continue }
     throws = cycle.round_from(2 * first)
+    proof ways.balls_are_kept(cycle.start, cycle.throws, 2 * first)
     if is_kept_reading(pairs.names_of(throws), beat => states[(first + beat / 2) % states.size]) {
       return Pattern.of_cycle(start, throws, :synchronous)
     }

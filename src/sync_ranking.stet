@@ -31,6 +31,15 @@ pub fn best(query: Query, shortest: Period, longest: Period, limit: Int) -> List
   best_from(query, shortest, longest, limit, none)
 }
 
+// The same, from a list that has the shorter patterns first, and then the greater.
+pub fn best_of(take all: List<Pattern>, limit: Int) -> List<Pattern> {
+  require limit >= 1
+
+  all.sort_by_int(found => -score(found))
+  all.truncate(min(limit, all.size))
+  all
+}
+
 // Returns none if the throws can't add up in any of the periods.
 fn highest_conceivable(query: Query, shortest: Period, longest: Period) -> Int? {
   var highest: Int? = none

@@ -24,6 +24,8 @@ pub fn Window.of(limits: Limits) -> Window {
 }
 
 pub fn Window.of_pairs(limits: Limits) -> Window {
+  claim result.balls == limits.balls
+
   // A crossing throw's name is one more than its height.
   names = pairs.allowed_names(limits)
   Window.around(limits.balls, (names | (names >> 1)) & pairs.even_bits)
