@@ -37,7 +37,6 @@ pub fn Inside.state_at(self, number: Size) -> State {
   beats = @numbering.state_at(number).landings
   landings = (beats <<% low) | State.ground(@window.low).landings
   prove landings >> low == beats and landings >> high == 0 by bits
-  prove ~landings & ((u64(1) << low) - 1) == 0 by bits
   proof bits.count_past_low_ones(landings, low)
   prove not @window.has_early_gap(State { landings }) by bits
   State { landings }

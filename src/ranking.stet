@@ -127,6 +127,10 @@ fn best_from(
       }
 
       invariant every other: Pattern {
+        scores_at_least(other, ranking.lowest_wanted) or ranking.has_judged(other)
+      }
+
+      invariant every other: Pattern {
         if is_listed(other, query, shortest, period) {
           ranking.has_judged(other) or patterns.has_to_come(other)
         } else {

@@ -83,10 +83,7 @@ fn extra_beats(tricks: [Pattern], transitions: [Transition], index: Size) -> Siz
   trick = tricks[index]
   joined = trick.round_from(way_in(transitions, index).joins_at)
   left = trick.round_from(transitions[index].leaves_at)
-  count = fewest_throws(joined, left, trick.timing)
-  prove joined == reading_from(trick.throws, way_in(transitions, index).joins_at) and left == round
-  prove lead_in(tricks, transitions, index) == joined[..count]
-  count
+  fewest_throws(joined, left, trick.timing)
 }
 
 // Returns how soon the round reads as the other does. If it's a repeat, that happens several times.

@@ -98,7 +98,6 @@ pub fn perfect_score(limits: Limits, period: Size) -> Int {
   } by {
     sets_of_throws(throws, 0, limits.allowed())
     old_and_new_heights(0, set_of(throws), limits.allowed())
-    bits.count_in_and_out_of_mask(limits.allowed() & ~rest_throws, set_of(throws))
   }
 
   height_reward * (limits.allowed() & ~rest_throws).count_ones()

@@ -117,16 +117,9 @@ pub fn place_of(start: State, period: Size) -> Int {
 inline fn Partial.has_room_for(self, required: Landings, lanes: Lanes) -> Bool {
   claim every state: State {
     if @covers(state, lanes) and required & ~state.landings == 0 { result }
-  } by {
-    prove (@landings | required) & state.landings == @landings | required
-      and required & ~(@landings | @open) == 0 by bits
-    bits.count_in_and_out_of_mask(state.landings, @landings | required)
   }
 
-  claim if result and @landings.count_ones() == lanes.balls { required & ~@landings == 0 } by {
-    bits.count_in_and_out_of_mask(@landings | required, @landings)
-    bits.count_by_halving((@landings | required) & ~@landings)
-  }
+  claim if result and @landings.count_ones() == lanes.balls { required & ~@landings == 0 }
 
   required & ~(@landings | @open) == 0 and (@landings | required).count_ones() <= lanes.balls
 }

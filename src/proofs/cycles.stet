@@ -68,7 +68,6 @@ proof fn wanted_patterns_stay_inside(course: Course, path: [Throw]) {
       Window.of(limits).has(state_at(course.start, path, path.size))
     }
   } by {
-    unfold course.query.lists(course.start, throws)
     window.a_cycle_stays_inside(Window.of(limits), limits.allowed(), course.start, throws)
     paths.same_so_far(course.start, path, throws)
   }

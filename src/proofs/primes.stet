@@ -80,8 +80,6 @@ proof fn dead_ends_stay_dead(quest: Quest, blocked: [State], more: [State]) {
 proof fn the_search_begins(quest: Quest) {
   require quest.is_sound()
   claim quest.has_reached([], quest.start, [])
-
-  ways.no_throws(quest.allowed(), quest.start, quest.start)
 }
 
 proof fn a_longer_path(
@@ -100,15 +98,11 @@ proof fn a_longer_path(
   spec longer = path + [throw]
   claim quest.has_reached(longer, state.after(throw), more)
 
-  unfold quest.has_reached(path, state, blocked)
   ways.add_last(quest.allowed(), quest.start, path, state, throw)
   paths.same_so_far(quest.start, path, longer)
   dead_ends_stay_dead(quest, blocked, more)
   prove state_at(quest.start, longer, path.size) == state and more[blocked.size] == state
   prove is_prime(quest.start, longer)
-  prove every other in more {
-    is_on_path(quest.start, longer, other) or quest.is_dead_end(more, other)
-  }
 }
 
 // What's known of a listed pattern on one of its beats.
@@ -122,7 +116,6 @@ proof fn on_each_beat(quest: Quest, throws: [Throw], beat: Int) {
   claim every earlier in 0..beat { state_at(quest.start, throws, earlier) != state }
   claim state_at(quest.start, throws, throws.size) == quest.start
 
-  unfold quest.query.lists(quest.start, throws)
   ways.each_beat(quest.allowed(), quest.start, throws, quest.start, beat)
   a_cycle_stays_inside(quest.window, quest.allowed(), quest.start, throws)
   prove state_at(quest.start, throws, 0) == quest.start
@@ -142,7 +135,6 @@ proof fn no_pattern_is_shut_out(
   decreases throws.size - beat
   claim not quest.is_shut(blocked, state_at(quest.start, throws, beat))
 
-  unfold quest.has_reached(path, state, blocked)
   paths.same_so_far(quest.start, path, throws)
   on_each_beat(quest, throws, min(beat, throws.size - 1))
   if beat < throws.size {
@@ -182,7 +174,6 @@ proof fn where_patterns_go(quest: Quest, path: [Throw], state: State, blocked: [
   unfold quest.has_reached(path, state, blocked)
   prove state_at(quest.start, path, path.size) == state
     and state_at(quest.start, path, 0) == quest.start
-  prove is_kept_reading(quest.start, path)
 }
 
 proof fn a_listed_pattern_starts_inside(query: Query, inside: Inside, pattern: Pattern) {
@@ -191,8 +182,6 @@ proof fn a_listed_pattern_starts_inside(query: Query, inside: Inside, pattern: P
   claim 0 <= inside.number(pattern.start) < inside.size()
   claim inside.window.has(pattern.start)
 
-  unfold query.lists(pattern.start, pattern.throws)
   a_cycle_stays_inside(inside.window, query.limits.allowed(), pattern.start, pattern.throws)
-  prove state_at(pattern.start, pattern.throws, 0) == pattern.start
   each_has_its_own_number(inside, pattern.start, pattern.start)
 }

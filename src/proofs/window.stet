@@ -14,7 +14,6 @@ proof fn a_gap_comes_closer(window: Window, start: State, throws: [Throw], beat:
   if beat > 0 {
     a_gap_comes_closer(window, start, throws, beat - 1)
     (last, throw) = (state_at(start, throws, beat - 1), throws[beat - 1])
-    prove last.can_throw(throw) and last.after(throw) == state_at(start, throws, beat)
     prove first_gap(last) >= throw or first_gap(last.after(throw)) < first_gap(last) by bits
   }
 }
@@ -28,9 +27,6 @@ pub proof fn a_cycle_stays_inside(
   require window.spans(allowed), start.balls() == window.balls
   require leads(allowed, start, throws, start), throws.size > 0
   claim every beat in 0..throws.size + 1 { window.has(state_at(start, throws, beat)) }
-
-  prove played(start, throws, throws.size) == start
-  prove every throw in throws { window.low <= throw <= window.high }
 
   ways.a_cycle_stays_under(start, throws, window.high)
   a_gap_comes_closer(window, start, throws, throws.size)
@@ -48,10 +44,8 @@ proof fn a_one_sided_pattern_is_plain(
   claim throws.size <= 1
 
   ways.throws_average_the_balls(allowed, start, throws)
-  prove every throw in throws { window.low <= throw <= window.high }
   equal_to_their_average(throws, window.balls)
   if throws.size > 1 {
-    prove reading_from(throws, 1) == throws
     readings.no_other_reading_is_kept(allowed, start, throws, start, 1)
   }
 }
@@ -104,14 +98,12 @@ proof fn the_first_throw_comes_closer(window: Window, start: State, throws: [Thr
   decreases beat
   claim state_at(start, throws, beat).lands_on(window.high - beat) == (throws[0] == window.high)
 
-  only_the_edges(window)
   ways.each_beat(window.edges(), start, throws, start, beat - 1)
   if beat > 1 {
     the_first_throw_comes_closer(window, start, throws, beat - 1)
   } else {
     a_cycle_stays_inside(window, window.edges(), start, throws)
     prove state_at(start, throws, 0) == start and start.landings >> Int(window.high) == 0
-    prove not start.lands_on(window.high) by bits
   }
 }
 
@@ -124,9 +116,9 @@ proof fn a_throw_comes_round(window: Window, start: State, throws: [Throw], beat
   (state, reading) = (state_at(start, throws, beat), reading_from(throws, beat))
   readings.a_reading_is_a_cycle(window.edges(), start, throws, beat)
   the_first_throw_comes_closer(window, state, reading, width)
+
+  // The first throw was high just if the low one's beat is taken now, so this one is the same.
   there_is_no_choice(window, state, reading, width)
-  there_is_no_choice(window, state, reading, 0)
-  prove reading[width] == reading[0]
 }
 
 proof fn two_throws_go_round(window: Window, allowed: ThrowSet, start: State, throws: [Throw]) {
@@ -141,7 +133,6 @@ proof fn two_throws_go_round(window: Window, allowed: ThrowSet, start: State, th
       a_throw_comes_round(window, start, throws, beat)
     }
 
-    prove reading_from(throws, width) == throws
     readings.no_other_reading_is_kept(allowed, start, throws, start, width)
   }
 }
