@@ -17,6 +17,7 @@ These hold for usual and synchronous patterns alike.
 - A pattern is any cycle, even one that repeats a state.
 - A transition may leave the first trick on any beat and join the second on any beat, so two tricks that share a state need no throws between them.
 - `--top` is always exact, and has no time limit.
+- The period has no upper limit, beyond fitting in 2^56.
 - If `--avoid` leaves no way between two of its tricks, `find --show` prints the list and exits with 1.
 - A pattern that only repeats a shorter one, such as 5151, isn't listed. `link` and `show` accept one.
 - HEIGHT is a ceiling, so a pattern needn't reach it. It's at most 35, where the notation ends, and at least the number of balls, which may be 0.

@@ -17,7 +17,7 @@ Those are the best patterns for 3 balls with no throw above 7. A ground pattern 
 
 | Option | What it does |
 |-|-|
-| `--period 3-7` | Sets how many throws a pattern has. It's 1-5 by default. |
+| `--period 3-7` | Sets how many throws a pattern has. It's 1-5 by default. With `--top`, 1-999999999 will do for any period. |
 | `--avoid 012` | Does without those throws. You can give it more than once, and the other commands take it too. |
 | `--prime` | Keeps only the patterns that never repeat a state, and so aren't made of shorter ones. For all of them, give a period such as 1-1000. |
 | `--sync` | Lists synchronous patterns in place of the usual ones. See below. |
@@ -97,6 +97,7 @@ These are on four cores, with the output going to a file. It takes most of a mil
 |-|-|-|-|
 | `juggle find 5 11 --period 1-11` | 4.2 million patterns, in 110 MB of text | 33 ms | 15 MB |
 | `juggle find 5 11 --period 1-12 --top 20` | | 1 ms | 2 MB |
+| `juggle find 6 14 --avoid 0123589a --prime --period 1-1000` | 2,094 patterns | 5 ms | 3 MB |
 | `juggle map 17 35` | the largest graph, with 4.5 billion states | 1 ms | 2 MB |
 | `juggle link h x1 --height 35 --avoid i` | the same graph | 1 ms | 2 MB |
 | `juggle map 13 26`, with only the throws 0, g and p | 10 million states, searched one by one | 0.3 s | 11 MB |
@@ -106,6 +107,7 @@ These are on four cores, with the output going to a file. It takes most of a mil
 | `juggle link '(e,c)' '(ox,2x)' --height 26`, with only the throws 2, 4x and qx | 10 million states, searched one by one | 0.4 s | 25 MB |
 
 - **The whole ranked list** is kept as the patterns' first and last halves, which many of them share, and a byte for each one's score. That comes to a few bytes a pattern, or some tens with `--prime`, where nothing is shared. It uses every core, unless you set `STET_CORES`. A synchronous list takes a byte for each throw, and uses one core.
+- **`--prime`** first tries one search for every period at once, and keeps what that finds in memory, even with `--unranked`. So if there are only tens of thousands of prime patterns in all, the whole list takes about a second at most. It gives up beyond about 32 MB of patterns, which is some hundreds of thousands, and sooner for a short period or a small `--top`. Then each period is searched in turn, which can take much longer for each pattern.
 - **`--top`** searches only where a better pattern could still be, so it can take periods that are far too long to list. It can still be very slow where a high score looks possible, but few patterns or none have it. That's common with `--prime` from about period 25, and happens now and then with 13 balls or more, or with some avoided throws. With `--sync`, it's also common for 16 balls or more, from about period 24.
 - **`map` and `link`** throw from a whole set of states at once. If only a few scattered throws are allowed, the sets grow too irregular for that, and the search goes a state at a time. That takes 1.25 bytes for each state, or 2.25 for synchronous patterns, and a few MB besides. `link` first works out a shortest transition directly, and searches only if that has a throw that isn't allowed.
 
@@ -113,9 +115,9 @@ These are on four cores, with the output going to a file. It takes most of a mil
 **Proved,** for any balls, height, period and avoided throws
 - **Throws.** A throw to a free beat keeps the number of balls, and brings each of the others one beat closer. No sequence of such throws puts two balls on one beat, or gains or loses one (`State.after_all`).
 - **Usual patterns.** The whole ranked list (what plain `find` prints), `--unranked` and `--top` have only patterns that can be juggled over and over, with the balls, period and throws that you asked for. With `--prime`, none repeats a state. No pattern is listed twice, even from another beat, and a mere repeat such as `5151` isn't listed (src/readings.stet).
-  - The whole ranked list and `--unranked` miss no pattern (`Listing.new`, `Listing.fill`, `Patterns.next`, `Query.last_period`).
-  - `--top` puts the best first. It only leaves a pattern out if the list is full of others that score at least as much (`ranking.best`).
-- **Synchronous patterns.** Each one that the search finds has the balls, period and throws that you asked for (`sync_cycles.Walk.next`). Making a list of them is only tested: that each trick is there once and none is missed, their order, and what `--prime` and `--top` keep.
+  - The whole ranked list and `--unranked` miss no pattern (`Listing.new`, `Listing.fill`, `Patterns.next`, `primes.all`, `Query.last_period`).
+  - `--top` puts the best first. It only leaves a pattern out if the list is full of others that score at least as much (`ranking.best`, `ranking.best_of`).
+- **Synchronous patterns.** Each one that a search finds has the balls, period and throws that you asked for (`sync_cycles.Walk.next`, `primes.all`). Making a list of them is only tested: that each trick is there once and none is missed, their order, and what `--prime` and `--top` keep.
 - **Transitions,** usual or synchronous. A transition leads from the one pattern into the other, with no throw that's avoided or above the height. No way with those throws is shorter, wherever it leaves the one pattern and joins the other. The search only says that there's no way if there is none (`transition.shortest`).
   - A synchronous transition is made of whole pairs, and is the shortest of those that are.
   - In `link` and `show`, the height is your patterns' highest throw, unless you give `--height`. If you avoid some throws, raising it may find a shorter way, or one where there was none.
@@ -134,4 +136,4 @@ The proofs stop at those functions, and are about the answers that they give. Ha
 - The map's layers, counts and lowest states, though the sets and the search that they come from are proved.
 - The animation, in which the balls land where the state says, and none jumps or leaves the picture.
 - That the searches do answer. Small cases are compared with trying every throw sequence, and larger ones with plain searches and the known formula for the number of patterns.
-- Time and memory. Scripts run the built program at the sizes in SPEC.md, and `--top` at every period from 5 to 30, with a time limit, for both kinds of pattern. Tests count the bytes that are allocated: under 1 MB for the sets of the largest graph, under a byte a state for sets that run out of room on 10 million states, and 1.25 bytes a state and under 100 KB more for a million states searched one by one, or 2.25 by pairs. The memory of the whole ranked lists was only measured by hand.
+- Time and memory. Scripts run the built program at the sizes in SPEC.md, and `--top` at every period from 5 to 30, with a time limit, for both kinds of pattern. Tests with a time limit draw short prime lists, throws that allow only a few patterns, and periods with no practical end. Tests count the bytes that are allocated: under 1 MB for the sets of the largest graph, under a byte a state for sets that run out of room on 10 million states, and 1.25 bytes a state and under 100 KB more for a million states searched one by one, or 2.25 by pairs. The memory of the whole ranked lists was only measured by hand.

@@ -76,6 +76,13 @@ same "3179664131 4868" find 7 13 --avoid 012346c --prime -p 1-1000
 same "2815099376 75082" find 6 14 --avoid 0123589a --prime -p 1-1000
 same "1984220804 131261" find 5 13 --avoid 012459 --prime -p 1-1000
 
+# These are of what it printed before it knew of the window, or searched every period at once. The
+# second has too many prime patterns for that one search.
+same "727110142 3641623" find 9 20 --avoid 01234567 -p 1-20
+same "2095655043 80962932" find 3 8 --prime -p 1-22
+expect "a stream of prime patterns" \
+  "$(run find 3 9 --prime -p 1-1000 --unranked | head -n 200000 | wc -l)" 200000
+
 # Only 0, g and p are left, so the sets of states outgrow their room.
 same "2337867371 8810" map 13 26 --avoid 123456789abcdefhijklmnoq
 
