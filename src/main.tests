@@ -684,3 +684,129 @@ test "any routine is link's own lines copied together, and can be juggled over a
     expect run_command("{command} --routine {rounds}") == expected
   })
 }
+
+test "find ranks the patterns of a range of periods" with scenarios {
+  with_tool(() => {
+    expect run_command("find 3 5 --period 1-3") == printed([
+      "531          ground    14",
+      "51           excited    8",
+      "3            ground     6",
+      "441          ground     6",
+      "423          ground     0",
+      "450          excited   -2",
+      "42           ground    -6",
+      "522          ground   -18",
+    ])
+  })
+}
+
+test "--top keeps the order of patterns that tie" with scenarios {
+  with_tool(() => {
+    expect run_command("find 5 9 -p 3-6 --avoid 02 --top 6") == printed([
+      "867315       ground    30",
+      "863751       ground    30",
+      "786315       ground    30",
+      "783561       ground    30",
+      "758613       ground    30",
+      "685713       ground    30",
+    ])
+  })
+}
+
+test "an unranked list of prime patterns has the shorter first, across both of its searches"
+    with scenarios {
+  with_tool(() => {
+    expect run_command("find 3 6 --prime -p 11-1000 --unranked --avoid 1 --avoid 3") == printed([
+      "66206056002  ground   -66",
+      "66205066020  ground   -66",
+      "62620660500  ground   -66",
+      "62560064040  ground   -50",
+      "62560055040  ground   -50",
+      "662060266020 ground   -86",
+      "662050660500 ground   -70",
+      "646004606400 ground   -64",
+      "566005066020 ground   -70",
+      "6620602660500 ground   -80",
+      "6266005066020 ground   -80",
+      "5660050660500 ground   -74",
+      "66206062066020 ground  -100",
+      "64600640606400 ground   -78",
+      "64600550606400 ground   -68",
+      "62660050660500 ground   -84",
+      "662060620660500 ground   -94",
+    ])
+  })
+}
+
+test "find --sync lists the mixtures of (4,4) and (4x,4x)" with scenarios {
+  with_tool(() => {
+    expect run_command("find 4 4 --sync -p 1-6") == printed([
+      "(4x,4x)(4,4)                 ground     4",
+      "(4x,4x)                      ground     2",
+      "(4,4)                        ground     2",
+      "(4x,4x)(4x,4x)(4,4)          ground    -4",
+      "(4x,4x)(4,4)(4,4)            ground    -4",
+    ])
+  })
+}
+
+test "link reads capitals, and goes above the patterns' own throws" with scenarios {
+  with_tool(() => {
+    expect run_command("link 6 A2 --avoid 9A --height 12") == printed(["6 [b67] a2  (3 throws)"])
+  })
+}
+
+test "a routine ends with the first trick's part of a round" with scenarios {
+  with_tool(() => {
+    expect run_command("link 441 3 51 --routine 2") == printed([
+      "441 [] 3  (0 throws)",
+      "3 [4] 51  (1 throw)",
+      "51 [] 414  (0 throws)",
+      "routine: 441441334515141  (15 throws)",
+    ])
+  })
+}
+
+test "map reaches every state by the throws that are left" with scenarios {
+  with_tool(() => {
+    expect run_command("map 4 7 --avoid 16") == printed([
+      "throws         states  the lowest of them",
+      "     0              1  xxxx---",
+      "     1              2  xxx-x--",
+      "     2              6  xx-xx--",
+      "     3             10  x-xxx--",
+      "     4             15  -xxxx--",
+      "     5              1  --x-xxx",
+      "35 of 35 states can be reached from the ground state",
+    ])
+  })
+}
+
+test "find --sync --show prints the list, and then a picture of its first trick" with scenarios {
+  with_tool(() => {
+    expect run_command("find 3 6 --sync --top 2 --show") == printed([
+      "(4x,2x)                      ground    10",
+      "(4x,2x)(2,4)                 ground     6",
+      " 3 balls  (4x,2x)",
+      "",
+      "",
+      "",
+      "",
+      "                                 ⠄",
+      "                       ⠸⠿        ⠐",
+      "                       ⠈         ⠈",
+      "                       ⡁         ⠈⡀",
+      "                      ⢀⣀⣀⡀        ⡀",
+      "                      ⡀  ⠘⡄       ⣤⡄",
+      "                      ⠱⣀⢀⡰⠁       ⠉⠁",
+      "                 ⣀⡀⠠⡤⠌⠄⠚⠛⠢⠤⠤⡄",
+      "                 ⠛⠃⡸⢸  ⠁⠂  ⢸⠸⡀",
+      "                  ⡴⠁⠘⡄     ⡜ ⠱⡄",
+      "             ⠠⠤⠤⠤⠜   ⡇     ⡇  ⠘⠤⠤⠤⠤",
+      "                     ⢸    ⢸",
+      "                     ⠘⣄⣀⣀⣀⡜",
+      " throws    (4x,2x)(4x,2x)(4x,2x)(4x,2x)(4x,2x)",
+      " landings         (● ,● )(· ,● )",
+    ])
+  })
+}
