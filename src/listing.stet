@@ -8,6 +8,7 @@ import parallel
 import ./cycles { Course, Period, Query, Walk }
 import ./pages { Draft, Found, Group, Level, Lines, Page, Shape, lines_of, times_kept, times_made }
 import ./pattern { written }
+import ./printing { ending_of, line_ending, line_width }
 import ./proofs/joins { repeat_of }
 import ./proofs/paths
 import ./proofs/rows
@@ -17,44 +18,11 @@ import ./starts { Starts, is_start }
 import ./state { Limits, State, Throw, state_at }
 import ./tails { Plan, Row, TailSize, max_tail_size }
 
-const pattern_column = 12
-
 // What a line of the list says.
 pub spec data Line { start: State, throws: List<Throw>, is_ground: Bool, score: Int }
 
 pub spec fn Line.text(self) -> [u8] {
   written(@throws) + ending_of(@throws.size, @is_ground, @score)
-}
-
-spec fn ending_of(period: Int, is_ground: Bool, score: Int) -> [u8] {
-  opaque
-
-  claim period + result.size
-    == max(period, pattern_column) + 10 + max(signed_decimal(score).size, 4)
-
-  digits = signed_decimal(score)
-  kind = if is_ground { " ground  " } else { " excited " }
-  repeated_byte(' ', max(pattern_column - period, 0))
-    + kind.bytes
-    + repeated_byte(' ', max(4 - digits.size, 0))
-    + digits
-    + ['\n']
-}
-
-// Returns what follows a pattern on its line.
-pub fn line_ending(period: Size, is_ground: Bool, score: Int) -> Text {
-  claim result.bytes + ['\n'] == ending_of(period, is_ground, score)
-
-  padding = " ".repeat(max(pattern_column - period, 0))
-  "{padding} {if is_ground { "ground " } else { "excited" }} {"{score}".pad_start(4)}"
-}
-
-// Returns the size of a line with its newline, without the cost of writing its ending.
-fn line_width(period: Size, score: Int) -> Size {
-  claim every is_ground: Bool { result == period + ending_of(period, is_ground, score).size }
-
-  score_width = if -999 <= score <= 9999 { 4 } else { "{score}".size }
-  max(period, pattern_column) + " excited \n".size + score_width
 }
 
 // How the work is divided up. It makes no difference to the text.
@@ -508,7 +476,7 @@ inline fn Listing.write_lines(
 
   run = @runs[index]
   sheet = @sheets[run.sheet]
-  text = line_ending(sheet.shape.period(), sheet.is_ground(), run.score(@sheets))
+  text = line_ending(:usual, sheet.shape.period(), sheet.is_ground(), run.score(@sheets))
   var ending = [u8(0); 32]
   ending[..text.size].copy_from(text.bytes)
   ending[text.size] = '\n'

@@ -51,9 +51,3 @@ test "long prime patterns" {
   query = Query { limits: Limits { balls: 3, height: 6 }, only_prime: true }
   expect text_of(query, 1, 20, Sizes { piece_bytes: 1000 }) == plain_text(query, 1, 20)
 }
-
-test "a line's width is known without writing it" (period: u8, score: i32, is_ground: Bool) {
-  for near in [Int(score), -1000, -999, 9999, 10_000] {
-    expect line_width(period, near) == period + line_ending(period, is_ground, near).size + 1
-  }
-}

@@ -7,22 +7,20 @@ import io
 import system
 import ./cycles { Period, Query }
 import ./distances
-import ./listing { Listing, Sizes, line_ending }
+import ./listing { Listing, Sizes }
 import ./options { Avoided, Command, Find, Link, Number, all_avoided }
 import ./pattern { Pattern, notation_for }
 import ./player
 import ./primes
+import ./printing { Printer }
 import ./ranking
 import ./routine { Rounds, Routine }
-import ./scoring { score }
 import ./state { Limits, State, Throw, Timing }
 import ./sync_cycles
 import ./sync_ranking
-import ./sync_scoring
 import ./transition { Transition }
 
 const tricks_in_a_show = 5
-const pairs_column = 28
 
 // An unranked list prints the shorter prime patterns before it tries to find all the rest at once.
 const first_slow_period = 13
@@ -60,28 +58,19 @@ fn find(limits: Limits, options: Find) {
 
   limit: Int? = if options.show { options.top else tricks_in_a_show } else { options.top }
   work = primes.work_for(shortest, options.period.longest, limit)
-  var is_empty = true
+  var printer = Printer.new()
   if options.unranked {
-    each_unranked(query, shortest, longest, work, found => {
-      is_empty = false
-      print_pattern(found)
-    })
+    each_unranked(query, shortest, longest, work, found => printer.print(found))
   } else if best(query, shortest, longest, limit, work) is some(patterns) {
-    is_empty = patterns.is_empty()
-    for found in patterns { print_pattern(found) }
-    if options.show and not is_empty { show(patterns, limits) }
+    for found in patterns { printer.print(found) }
+    if options.show and not patterns.is_empty() { show(patterns, limits) }
   } else if is_sync {
-    sync_ranking.each_ranked(query, shortest, longest, found => {
-      is_empty = false
-      print_pattern(found)
-    })
+    sync_ranking.each_ranked(query, shortest, longest, found => printer.print(found))
   } else {
-    all = Listing.new(query, shortest, longest, Sizes {})
-    is_empty = all.size() == 0
-    all.write(piece => Stdout.write(piece))
+    Listing.new(query, shortest, longest, Sizes {}).write(piece => printer.write(piece))
   }
 
-  if is_empty { fail no_such_pattern() }
+  if printer.is_empty { fail no_such_pattern() }
 }
 
 // Returns none if there's no limit, and the list may be too long to keep as whole patterns.
@@ -117,15 +106,6 @@ fn each_pattern(query: Query, period: Period, visit: fn(Pattern)) {
     :usual => cycles.each_pattern(query, period, visit)
     :synchronous => sync_cycles.each_pattern(query, period, visit)
   }
-}
-
-fn print_pattern(found: Pattern) {
-  (text, points) = match found.timing {
-    :usual => (found.text(), score(found))
-    :synchronous => (found.text().pad_end(pairs_column), sync_scoring.score(found))
-  }
-
-  Console.print("{text}{line_ending(text.size, found.is_ground(), points)}")
 }
 
 fn read_patterns(texts: [Text]) -> List<Pattern> {
