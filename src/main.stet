@@ -5,25 +5,18 @@
 import cli
 import io
 import system
-import ./cycles { Period, Query }
+import ./cycles { Query }
 import ./distances
-import ./listing { Listing, Sizes }
+import ./finder { Finder }
 import ./options { Avoided, Command, Find, Link, Number, all_avoided }
 import ./pattern { Pattern, notation_for }
 import ./player
-import ./primes
 import ./printing { Printer }
-import ./ranking
 import ./routine { Rounds, Routine }
 import ./state { Limits, State, Throw, Timing }
-import ./sync_cycles
-import ./sync_ranking
 import ./transition { Transition }
 
 const tricks_in_a_show = 5
-
-// An unranked list prints the shorter prime patterns before it tries to find all the rest at once.
-const first_slow_period = 13
 
 // Each of these holds the message for the user.
 type Failure = nothing_found(Text) | bad_request(Text)
@@ -48,64 +41,20 @@ fn limits_of(balls: Number, height: Number, avoided: [Avoided], timing: Timing) 
 
 fn find(limits: Limits, options: Find) {
   query = Query { limits, only_prime: options.prime }
-  is_sync = limits.timing is :synchronous
-  shortest = options.period.shortest
-  longest = if is_sync {
-    sync_cycles.last_period(query, options.period.longest)
-  } else {
-    query.last_period(options.period.longest)
-  }
-
+  finder = Finder.new(query, options.period.shortest, options.period.longest)
   limit: Int? = if options.show { options.top else tricks_in_a_show } else { options.top }
-  work = primes.work_for(shortest, options.period.longest, limit)
   var printer = Printer.new()
-  if options.unranked {
-    each_unranked(query, shortest, longest, work, found => printer.print(found))
-  } else if best(query, shortest, longest, limit, work) is some(patterns) {
-    for found in patterns { printer.print(found) }
-    if options.show and not patterns.is_empty() { show(patterns, limits) }
-  } else if is_sync {
-    sync_ranking.each_ranked(query, shortest, longest, found => printer.print(found))
+  if limit is some(count) {
+    best = finder.best(count)
+    for found in best { printer.print(found) }
+    if options.show and not best.is_empty() { show(best, limits) }
+  } else if options.unranked {
+    finder.each_unranked(found => printer.print(found))
   } else {
-    Listing.new(query, shortest, longest, Sizes {}).write(piece => printer.write(piece))
+    finder.print_ranked(edit printer)
   }
 
   if printer.is_empty { fail no_such_pattern() }
-}
-
-// Returns none if there's no limit, and the list may be too long to keep as whole patterns.
-fn best(query: Query, shortest: Period, longest: Period, limit: Int?, work: Int) -> List<Pattern>? {
-  if query.only_prime and primes.all(query, shortest, longest, work) is some(all) {
-    return match query.limits.timing {
-      :usual => ranking.best_of(all, limit else Int.max_value())
-      :synchronous => sync_ranking.best_of(all, limit else Int.max_value())
-    }
-  }
-
-  match query.limits.timing {
-    :usual => ranking.best(query, shortest, longest, try limit)
-    :synchronous => sync_ranking.best(query, shortest, longest, try limit)
-  }
-}
-
-fn each_unranked(query: Query, shortest: Period, longest: Period, work: Int, visit: fn(Pattern)) {
-  for period in shortest..=longest {
-    if query.only_prime
-        and period == max(shortest, first_slow_period)
-        and primes.all(query, period, longest, work) is some(rest) {
-      for found in rest { visit(found) }
-      return
-    }
-
-    each_pattern(query, period, visit)
-  }
-}
-
-fn each_pattern(query: Query, period: Period, visit: fn(Pattern)) {
-  match query.limits.timing {
-    :usual => cycles.each_pattern(query, period, visit)
-    :synchronous => sync_cycles.each_pattern(query, period, visit)
-  }
 }
 
 fn read_patterns(texts: [Text]) -> List<Pattern> {

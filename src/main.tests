@@ -5,6 +5,7 @@ import extra/tui
 import server/scenarios { CommandResult, HostProcess, becomes_true, run_command, start_command }
 import ./model
 import ./plain
+import ./primes { period_by_period }
 import ./sync_model { Toss }
 
 fn with_tool(scene: fn()) { scenarios.run(main, autostart: false, scene) }
@@ -497,12 +498,8 @@ test "a short list is quick however many throws are avoided, and however long th
   }
 
   // The small graph has 15 states at most, so no prime pattern has more than 30 throws.
-  var expected = List<Text>()
-  for period in 1..=if only_prime { 30 } else { 8 } {
-    each_pattern(Query { limits, only_prime }, period, found => {
-      expected.push(raised(found.text(), lift))
-    })
-  }
+  expected = period_by_period(Query { limits, only_prime }, 1, if only_prime { 30 } else { 8 })
+    .map(found => raised(found.text(), lift))
 
   avoided = all.filter(toss => not kept.has((toss.0 - lift, toss.1)))
   var command = "find {balls + lift} 35{sim.one_of(["", " --unranked", " --top 100000"])}"

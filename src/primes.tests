@@ -1,7 +1,7 @@
 import sim
 import ./state { Limits, Timing, any_throw }
 
-fn period_by_period(query: Query, shortest: Period, longest: Period) -> List<Pattern> {
+pub fn period_by_period(query: Query, shortest: Period, longest: Period) -> List<Pattern> {
   var patterns = List<Pattern>()
   for period in shortest..=longest {
     match query.limits.timing {
