@@ -1,4 +1,4 @@
-// Finds the patterns of one period, which are the cycles of that length in the state graph.
+// Finds the usual patterns of one period, which are the cycles of that length in the state graph.
 // Of each it finds one reading, as readings.stet explains.
 part proofs/cycles
 
@@ -19,11 +19,12 @@ pub type Period = Size where it >= 1
 
 pub data Query { limits: Limits, only_prime: Bool = false }
 
-// Whether these throws, from this state, belong in the query's list.
+// Whether the query is for usual patterns, and these throws, from this state, belong in its list.
 pub spec fn Query.lists(self, start: State, throws: [Throw]) -> Bool {
   opaque
 
-  start.balls() == @limits.balls
+  @limits.timing is :usual
+    and start.balls() == @limits.balls
     and leads(@limits.allowed(), start, throws, start)
     and is_kept_reading(start, throws)
     and (is_prime(start, throws) or not @only_prime)
@@ -56,7 +57,7 @@ pub fn Query.last_period(self, longest: Period) -> Period {
 }
 
 // The patterns of a query that have the same period, and the same lowest state.
-pub data Course { query: Query, period: Period, start: State }
+pub data Course { query: Query, period: Period, start: State } where query.limits.timing is :usual
 
 pub spec fn Course.wants(self, throws: [Throw], lowest_score: Int?) -> Bool {
   throws.size == @period
@@ -173,6 +174,7 @@ pub type Walk {
 
 // The walk has nothing to find until it begins.
 pub fn Walk.new(query: Query, period: Period) -> Walk {
+  require query.limits.timing is :usual
   claim result.course.query == query and result.course.period == period and result.throws.is_empty()
   claim every path: List<Throw> { not result.has_ahead(path, period) }
 

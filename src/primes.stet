@@ -64,7 +64,7 @@ pub fn all(query: Query, shortest: Period, longest: Period, work: Int) -> List<P
   }
 
   is_sync = query.limits.timing is :synchronous
-  window = if is_sync { Window.of_pairs(query.limits) } else { Window.of(query.limits) }
+  window = Window.of(query.limits)
   if bytes_per_state * window.state_count() > min(work, most_bytes) { return none }
 
   var search = Search {

@@ -20,7 +20,7 @@ pub fn last_period(query: Query, longest: Period) -> Period {
   }
 
   if not query.only_prime { return longest }
-  min(longest, 2 * Window.of_pairs(query.limits).state_count())
+  min(longest, 2 * Window.of(query.limits).state_count())
 }
 
 // Calls visit once with each pattern of that period, whichever pair or hand it starts on, unless it

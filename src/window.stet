@@ -15,25 +15,21 @@ import ./state { Limits, State, Throw, ThrowSet, has, leads, played, state_at }
 // so it would come closer until the hand was empty. And no throw lands after `high`.
 pub data Window { balls: Throw, low: Throw, high: Throw } where low <= balls <= high
 
-// The window of the usual throws.
 pub fn Window.of(limits: Limits) -> Window {
   claim result.balls == limits.balls and result.high <= limits.height
-  claim result.spans(limits.allowed())
+  claim if limits.timing is :usual { result.spans(limits.allowed()) }
 
-  Window.around(limits.balls, limits.allowed())
-}
+  heights = match limits.timing {
+    :usual => limits.allowed()
+    :synchronous => {
+      // A crossing throw's name is one more than its height.
+      names = pairs.allowed_names(limits)
+      (names | (names >> 1)) & pairs.even_bits
+    }
+  }
 
-pub fn Window.of_pairs(limits: Limits) -> Window {
-  claim result.balls == limits.balls
-
-  // A crossing throw's name is one more than its height.
-  names = pairs.allowed_names(limits)
-  Window.around(limits.balls, (names | (names >> 1)) & pairs.even_bits)
-}
-
-fn Window.around(balls: Throw, heights: ThrowSet) -> Window {
-  all = heights | (u64(1) << Int(balls))
-  Window { balls, low: Throw(all.trailing_zeros()), high: Throw(all.bit_width() - 1) }
+  all = heights | (u64(1) << Int(limits.balls))
+  Window { balls: limits.balls, low: Throw(all.trailing_zeros()), high: Throw(all.bit_width() - 1) }
 }
 
 pub spec fn Window.spans(self, allowed: ThrowSet) -> Bool {
@@ -64,6 +60,7 @@ pub fn Window.is_one_sided(self) -> Bool { @low == @balls or @high == @balls }
 // With just two throws there's never a choice, since the low one has to fill any gap that comes to
 // the window's edge. So the beats of the window only go round and round.
 pub fn longest_period(limits: Limits) -> Period? {
+  require limits.timing is :usual
   claim every start: State {
     every throws: List<Throw> {
       if result is some(longest)
@@ -90,7 +87,7 @@ fn Window.edges(self) -> ThrowSet { (u64(1) << Int(@low)) | (u64(1) << Int(@high
 
 // The same, for synchronous patterns.
 pub fn longest_sync_period(limits: Limits, only_prime: Bool) -> Period? {
-  window = Window.of_pairs(limits)
+  window = Window.of(limits)
   names = pairs.allowed_names(limits)
   if window.is_one_sided() {
     // If both (4,4) and (4x,4x) are allowed they can be mixed, but that repeats their one state.
