@@ -2,59 +2,17 @@
 // Of each it finds one reading, as readings.stet explains.
 part proofs/cycles
 
-import ./inside { Inside, each_has_its_own_number }
 import ./pattern { Pattern }
 import ./proofs/bits
 import ./proofs/paths { can_begin, is_choice, is_rival }
 import ./proofs/ways
-import ./readings { is_kept_reading, is_prime }
+import ./query { Period, Query }
 import ./scoring { Tally, Target, score_of, scores_at_least }
 import ./starts { Starts, is_start }
 import ./state {
   Limits, State, Throw, ThrowSet, has, leads, only_hopeless_throws_are_skipped, state_at,
 }
 import ./window { Window }
-
-pub type Period = Size where it >= 1
-
-pub data Query { limits: Limits, only_prime: Bool = false }
-
-// Whether the query is for usual patterns, and these throws, from this state, belong in its list.
-pub spec fn Query.lists(self, start: State, throws: [Throw]) -> Bool {
-  opaque
-
-  @limits.timing is :usual
-    and start.balls() == @limits.balls
-    and leads(@limits.allowed(), start, throws, start)
-    and is_kept_reading(start, throws)
-    and (is_prime(start, throws) or not @only_prime)
-}
-
-// Returns the longest period that's worth searching, up to `longest`. Some throws allow only short
-// patterns, and a prime pattern can't have more beats than there are states that it can be in.
-pub fn Query.last_period(self, longest: Period) -> Period {
-  claim result <= longest
-  claim every start: State {
-    every throws: List<Throw> {
-      if @lists(start, throws) and throws.size <= longest { throws.size <= result }
-    }
-  }
-
-  if window.longest_period(@limits) is some(most) { return min(longest, most) }
-
-  // It's the numbering that's proved to have every state, but that's slower to make than the count.
-  if not @only_prime or longest <= Window.of(@limits).state_count() { return longest }
-  inside = Inside.new(Window.of(@limits))
-  prove every start: State {
-    every throws: List<Throw> {
-      if @lists(start, throws) { throws.size <= inside.size() }
-    }
-  } by {
-    each_beat_has_its_own_number(self, start, throws, inside)
-  }
-
-  min(longest, inside.size())
-}
 
 // The patterns of a query that have the same period, and the same lowest state.
 pub data Course { query: Query, period: Period, start: State } where query.limits.timing is :usual

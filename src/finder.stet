@@ -2,11 +2,13 @@
 //
 // With --prime, each of them first tries to find every period at once, as primes.stet does. If that
 // gives up, or without --prime, it uses the search for its kind of list and its timing.
-import ./cycles { Period, Query }
+import ./cycles
 import ./listing { Listing, Sizes }
 import ./pattern { Pattern }
+import ./periods
 import ./primes
 import ./printing { Printer }
+import ./query { Period, Query }
 import ./ranking
 import ./sync_cycles
 import ./sync_ranking
@@ -19,12 +21,7 @@ const first_slow_period = 13
 pub type Finder { query: Query, shortest: Period, longest: Period, typed_longest: Period }
 
 pub fn Finder.new(query: Query, shortest: Period, typed_longest: Period) -> Finder {
-  longest = match query.limits.timing {
-    :usual => query.last_period(typed_longest)
-    :synchronous => sync_cycles.last_period(query, typed_longest)
-  }
-
-  Finder { query, shortest, longest, typed_longest }
+  Finder { query, shortest, longest: periods.last_period(query, typed_longest), typed_longest }
 }
 
 // Prints every pattern, with the best first.

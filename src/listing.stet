@@ -5,13 +5,14 @@
 part proofs/listing
 
 import parallel
-import ./cycles { Course, Period, Query, Walk }
+import ./cycles { Course, Walk }
 import ./pages { Draft, Found, Group, Level, Lines, Page, Shape, lines_of, times_kept, times_made }
 import ./pattern { written }
 import ./printing { ending_of, line_ending, line_width }
 import ./proofs/joins { repeat_of }
 import ./proofs/paths
 import ./proofs/rows
+import ./query { Period, Query }
 import ./readings { comes_after }
 import ./scoring { score_step }
 import ./starts { Starts, is_start }

@@ -5,13 +5,13 @@
 import cli
 import io
 import system
-import ./cycles { Query }
 import ./distances
 import ./finder { Finder }
 import ./options { Avoided, Command, Find, Link, Number, all_avoided }
 import ./pattern { Pattern, notation_for }
 import ./player
 import ./printing { Printer }
+import ./query { Query }
 import ./routine { Rounds, Routine }
 import ./state { Limits, State, Throw, Timing }
 import ./transition { Transition }

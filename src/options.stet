@@ -1,7 +1,7 @@
 // The command line.
 import cli
-import ./cycles { Period }
 import ./pattern
+import ./query { Period }
 import ./routine { Rounds }
 import ./state { Throw, ThrowSet, Timing, max_throw }
 

@@ -1,8 +1,8 @@
 // The first, plain version of `find`, which the fast one is tested against. It tries every path,
 // compares each cycle's readings at the end, and scores and sorts whole patterns.
 import sim
-import ./cycles { Period, Query }
 import ./pattern { Pattern }
+import ./query { Period, Query }
 import ./state { Limits, State, Throw, ThrowSet }
 
 // Calls visit once with each pattern of that period, unless it just repeats a shorter one.

@@ -5,13 +5,13 @@
 // This is Tarjan's search for a graph's cycles, which remembers the states that have no way back.
 part proofs/primes
 
-import ./cycles { Period, Query }
 import ./inside { Inside, each_has_its_own_number }
 import ./moves { Moves }
 import ./pattern { Pattern }
 import ./proofs/bits
 import ./proofs/paths
 import ./proofs/ways
+import ./query { Period, Query }
 import ./ranking { is_listed }
 import ./readings { is_kept_reading, is_prime }
 import ./starts

@@ -1,4 +1,5 @@
 import sim
+import ./cycles
 import ./state { Limits, Timing, any_throw }
 
 pub fn period_by_period(query: Query, shortest: Period, longest: Period) -> List<Pattern> {

@@ -2,8 +2,9 @@
 // where there may be a better one.
 part proofs/ranking
 
-import ./cycles { Patterns, Period, Query, Walk }
+import ./cycles { Patterns, Walk }
 import ./pattern { Pattern }
+import ./query { Period, Query }
 import ./scoring { Tally, height_reward, perfect_score, score, score_of, scores_at_least }
 
 // Returns the best patterns, best first. Those that tie are in the order that they're found in.

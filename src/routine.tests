@@ -1,5 +1,6 @@
-import ./cycles { Query }
+import ./cycles
 import ./model
+import ./query { Query }
 import ./state { Limits }
 
 fn linked(texts: [Str]) -> (List<Pattern>, List<Transition>) {

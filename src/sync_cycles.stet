@@ -2,26 +2,14 @@
 //
 // That order takes no account of where a pattern starts, so this doesn't try each start in turn, as
 // cycles.stet does. It chooses the throws, and learns from them what the start has to be.
-import ./cycles { Period, Query }
 import ./moves { Moves }
 import ./pairs { Name, rank }
 import ./pattern { Pattern }
 import ./proofs/bits
 import ./proofs/ways
+import ./query { Period, Query }
 import ./state { Hand, Landings, Limits, State, Throw, ThrowSet, has, max_throw }
 import ./sync_scoring { Tally, Target }
-import ./window { Window }
-
-// Returns the longest period that's worth searching, up to `longest`. Some throws allow only short
-// patterns, and a prime pattern can't have more pairs than there are states that it can be in.
-pub fn last_period(query: Query, longest: Period) -> Period {
-  if window.longest_sync_period(query.limits, query.only_prime) is some(most) {
-    return min(longest, most)
-  }
-
-  if not query.only_prime { return longest }
-  min(longest, 2 * Window.of(query.limits).state_count())
-}
 
 // Calls visit once with each pattern of that period, whichever pair or hand it starts on, unless it
 // just repeats a shorter one.

@@ -1,6 +1,6 @@
 // Puts synchronous patterns in order: the best first, then the shorter, and then the greater.
-import ./cycles { Period, Query }
 import ./pattern { Pattern }
+import ./query { Period, Query }
 import ./scoring { height_reward }
 import ./state { Throw }
 import ./sync_cycles { Walk }

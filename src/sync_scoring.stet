@@ -1,7 +1,7 @@
 // Scores synchronous patterns, and says how well one that's only begun can still score.
-import ./cycles { Period }
 import ./pairs { Name, crosses, height_of }
 import ./pattern { Pattern }
+import ./query { Period }
 import ./scoring { beat_cost, ceiling_cost, height_reward, rest_cost, rest_throws }
 import ./state { Limits, Throw, ThrowSet, max_throw }
 

@@ -1,11 +1,9 @@
 // What the lowest and the highest allowed throws say about every pattern, whatever its period.
 part proofs/window
 
-import ./cycles { Period }
 import ./pairs
 import ./proofs/bits
 import ./proofs/ways
-import ./readings { is_kept_reading, reading_from }
 import ./state { Limits, State, Throw, ThrowSet, has, leads, played, state_at }
 
 // No allowed throw is below `low` or above `high`. A pattern's throws average its number of balls,
@@ -45,7 +43,7 @@ pub inline fn Window.has(self, state: State) -> Bool {
 
 pub inline fn Window.has_early_gap(self, state: State) -> Bool { first_gap(state) < @low }
 
-inline fn first_gap(state: State) -> Int { (~state.landings).trailing_zeros() }
+pub inline fn first_gap(state: State) -> Int { (~state.landings).trailing_zeros() }
 
 pub fn Window.state_count(self) -> Size {
   Limits { balls: @balls - @low, height: @high - @low }.state_count()
@@ -55,46 +53,4 @@ pub fn Window.state_count(self) -> Size {
 // is just that high.
 pub fn Window.is_one_sided(self) -> Bool { @low == @balls or @high == @balls }
 
-// Returns the longest period that a usual pattern can have, if there's a limit.
-//
-// With just two throws there's never a choice, since the low one has to fill any gap that comes to
-// the window's edge. So the beats of the window only go round and round.
-pub fn longest_period(limits: Limits) -> Period? {
-  require limits.timing is :usual
-  claim every start: State {
-    every throws: List<Throw> {
-      if result is some(longest)
-          and start.balls() == limits.balls
-          and leads(limits.allowed(), start, throws, start)
-          and is_kept_reading(start, throws) {
-        throws.size <= longest
-      }
-    }
-  } by {
-    if Window.of(limits).is_one_sided() {
-      a_one_sided_pattern_is_plain(Window.of(limits), limits.allowed(), start, throws)
-    } else {
-      two_throws_go_round(Window.of(limits), limits.allowed(), start, throws)
-    }
-  }
-
-  window = Window.of(limits)
-  if window.is_one_sided() { return 1 }
-  if limits.allowed() == window.edges() { Int(window.high - window.low) } else { none }
-}
-
-fn Window.edges(self) -> ThrowSet { (u64(1) << Int(@low)) | (u64(1) << Int(@high)) }
-
-// The same, for synchronous patterns.
-pub fn longest_sync_period(limits: Limits, only_prime: Bool) -> Period? {
-  window = Window.of(limits)
-  names = pairs.allowed_names(limits)
-  if window.is_one_sided() {
-    // If both (4,4) and (4x,4x) are allowed they can be mixed, but that repeats their one state.
-    can_mix = limits.balls % 2 == 0 and (names >> Int(limits.balls)) & 0b11 == 0b11
-    return if can_mix and not only_prime { none } else { 2 }
-  }
-
-  // The hands may have changed places after one time round.
-  if names.count_ones() == 2 { 2 * Int(window.high - window.low) } else { none }
-}
+pub fn Window.edges(self) -> ThrowSet { (u64(1) << Int(@low)) | (u64(1) << Int(@high)) }

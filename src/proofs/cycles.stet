@@ -131,24 +131,3 @@ proof fn a_new_step(course: Course, path: [Throw], step: Step) {
     }
   }
 }
-
-proof fn each_beat_has_its_own_number(query: Query, start: State, throws: [Throw], inside: Inside) {
-  require query.only_prime, query.lists(start, throws)
-  require inside.window == Window.of(query.limits)
-  claim throws.size <= inside.size()
-
-  unfold query.lists(start, throws)
-  if throws.size == 0 { return }
-  window.a_cycle_stays_inside(inside.window, query.limits.allowed(), start, throws)
-  states = range_list(0, throws.size).map(beat => state_at(start, throws, beat))
-  prove every beat, state in states {
-    every other in 0..states.size {
-      0 <= inside.number(state) < inside.size()
-        and (other == beat or inside.number(state) != inside.number(states[other]))
-    }
-  } by {
-    each_has_its_own_number(inside, state, states[other])
-  }
-
-  pigeonhole_in_range(states, state => inside.number(state), 0, inside.size())
-}

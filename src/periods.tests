@@ -1,5 +1,4 @@
 import sim
-import ./cycles { Query }
 import ./plain
 import ./state { Timing, any_throw }
 import ./sync_cycles
@@ -9,13 +8,7 @@ test "two throws allow no pattern beyond the longest period" (_run: u16) {
   timing = sim.one_of([Timing.usual, Timing.synchronous])
   allowed = (u64(1) << Sim.below(12)) | (u64(1) << Sim.below(12))
   limits = Limits { balls: Throw(Sim.below(11)), height: 10, avoided: any_throw ^ allowed, timing }
-  longest = if timing is :usual {
-    longest_period(limits)
-  } else {
-    longest_sync_period(limits, only_prime: false)
-  }
-
-  for period in (longest else 50) + 1..50 {
+  for period in last_period(Query { limits }, 50) + 1..50 {
     if timing is :usual {
       expect plain.patterns(Query { limits }, period, period).is_empty()
     } else {
