@@ -5,21 +5,16 @@ part proofs/ranking
 import ./cycles { Patterns, Walk }
 import ./pattern { Pattern }
 import ./query { Period, Query }
-import ./scoring { Tally, height_reward, perfect_score, score, score_of, scores_at_least }
+import ./retries
+import ./scoring { Tally, perfect_score, score, score_of, scores_at_least }
 
 // Returns the best patterns, best first. Those that tie are in the order that they're found in.
 pub fn best(query: Query, shortest: Period, longest: Period, limit: Int) -> List<Pattern> {
   require limit >= 1
   claim result.size <= limit and are_the_best(result, query, shortest, longest, limit, none)
 
-  // It's much quicker to ask for a high score from the outset than to work up to it.
-  perfect = highest_conceivable(query, shortest, longest)
-  for lowest_score in [perfect, perfect - height_reward] {
-    found = best_from(query, shortest, longest, limit, lowest_score)
-    if found.size == limit { return found }
-  }
-
-  best_from(query, shortest, longest, limit, none)
+  highest = highest_conceivable(query, shortest, longest)
+  retries.from_the_top(highest, limit, lowest => best_from(query, shortest, longest, limit, lowest))
 }
 
 // The same, from a list that has each pattern once. Those that tie keep their order.

@@ -1,7 +1,7 @@
 // Puts synchronous patterns in order: the best first, then the shorter, and then the greater.
 import ./pattern { Pattern }
 import ./query { Period, Query }
-import ./scoring { height_reward }
+import ./retries
 import ./state { Throw }
 import ./sync_cycles { Walk }
 import ./sync_scoring { Tally, Target, score }
@@ -21,14 +21,8 @@ pub fn each_ranked(query: Query, shortest: Period, longest: Period, visit: fn(Pa
 pub fn best(query: Query, shortest: Period, longest: Period, limit: Int) -> List<Pattern> {
   require limit >= 1
 
-  // It's much quicker to ask for a high score from the outset than to work up to it.
-  perfect = highest_conceivable(query, shortest, longest) else return []
-  for lowest_score in [perfect, perfect - height_reward] {
-    found = best_from(query, shortest, longest, limit, lowest_score)
-    if found.size == limit { return found }
-  }
-
-  best_from(query, shortest, longest, limit, none)
+  highest = highest_conceivable(query, shortest, longest) else return []
+  retries.from_the_top(highest, limit, lowest => best_from(query, shortest, longest, limit, lowest))
 }
 
 // The same, from a list that has the shorter patterns first, and then the greater.
