@@ -51,7 +51,7 @@ pub fn Moves.of(limits: Limits) -> Moves {
     :usual => Moves { first: limits.allowed() }
     :synchronous => {
       names = pairs.allowed_names(limits)
-      Moves { first: names, second: (names & pairs.even_bits) | ((names & ~pairs.even_bits) >> 2) }
+      Moves { first: pairs.throws_in(names, :left), second: pairs.throws_in(names, :right) }
     }
   }
 }

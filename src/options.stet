@@ -1,5 +1,6 @@
 // The command line.
 import cli
+import ./pairs
 import ./pattern
 import ./query { Period }
 import ./routine { Rounds }
@@ -75,22 +76,17 @@ pub Periods is Shown, FromText {
 // The characters of one --avoid, each read as a usual throw.
 pub type Avoided { symbols: List<Throw> }
 
-const x: Throw = 33
-
+// Synchronous throws are given by their names.
 pub fn all_avoided(options: [Avoided], timing: Timing) -> ThrowSet {
-  var throws: ThrowSet = 0
+  var avoided: ThrowSet = 0
   for Avoided { symbols } in options {
-    for at, symbol in symbols {
-      if timing is :usual {
-        throws |= u64(1) << Int(symbol)
-      } else if symbol % 2 == 0 {
-        crosses = symbol > 0 and symbols.get(at + 1) == x
-        throws |= u64(1) << (Int(symbol) + Int(crosses))
-      }
+    match timing {
+      :usual => for throw in symbols { avoided |= u64(1) << Int(throw) }
+      :synchronous => avoided |= pairs.names_among(symbols)
     }
   }
 
-  throws
+  avoided
 }
 
 pub Avoided is Shown, FromText {

@@ -3,19 +3,30 @@
 // A pair takes two beats, so the left hand can have the first of them in a state and the right hand
 // the second. Then a pair is just two usual throws, and all that's known of states still holds. A 4
 // is a 4 from either hand, and a 4x is a 5 from the left hand but a 3 from the right.
+//
+// So a crossing throw has three numbers: its height, its name, and the usual throw that it's kept
+// as. This module does all of the arithmetic between them.
 import ./pattern { symbol_of }
-import ./state { Hand, Limits, State, Throw, ThrowSet, max_throw }
+import ./state { Hand, Limits, State, Throw, ThrowSet, any_throw, has, max_throw }
 
 // A throw as it's written, whichever hand makes it. It's the height, plus 1 if there's an x. So
 // names are in the order that throws are compared in.
 pub type Name = Throw
 
+// A set of names, with bit n for the name n.
+pub type Names = ThrowSet
+
 // The left hand's beats in a state, or the names that have no x.
-pub const even_bits: u64 = 0x5555_5555_5555_5555
+const even_bits: u64 = 0x5555_5555_5555_5555
+
+fn name_for(height: Throw, has_x: Bool) -> Name { Name(Int(height) + Int(has_x)) }
 
 pub inline fn crosses(name: Name) -> Bool { name % 2 == 1 }
 
 pub inline fn height_of(name: Name) -> Throw { name - name % 2 }
+
+// What some heights add up to, given the sum of their names and how many of them cross.
+pub inline fn sum_of_heights(sum_of_names: Int, crossings: Int) -> Int { sum_of_names - crossings }
 
 pub inline fn throw_of(name: Name, hand: Hand) -> Throw {
   if hand is :right and crosses(name) { name - 2 } else { name }
@@ -30,11 +41,41 @@ pub inline fn names_in(throws: ThrowSet, hand: Hand) -> u64 {
   if hand is :left { throws } else { (throws & even_bits) | ((throws & ~even_bits) << 2) }
 }
 
+// The throws that have these names, when that hand makes them.
+pub inline fn throws_in(names: Names, hand: Hand) -> ThrowSet {
+  if hand is :left { names } else { (names & even_bits) | ((names & ~even_bits) >> 2) }
+}
+
+pub inline fn heights_in(names: Names) -> ThrowSet { (names | (names >> 1)) & even_bits }
+
+// Those of the names that are no higher than an even height.
+pub inline fn no_higher_than(names: Names, height: Int) -> Names {
+  names & ((u64(4) << height) - 1)
+}
+
+// Whether the names have both the plain throw and the crossing one of that height.
+pub fn have_both(names: Names, height: Throw) -> Bool {
+  height % 2 == 0 and has(names, name_for(height, false)) and has(names, name_for(height, true))
+}
+
 // There's no 0x, whose name would be 1.
-pub fn allowed_names(limits: Limits) -> ThrowSet {
+pub fn allowed_names(limits: Limits) -> Names {
   require limits.timing is :synchronous
 
-  ((u64(4) << Int(limits.height)) - 1) & ~limits.avoided & ~0b10
+  no_higher_than(any_throw & ~limits.avoided & ~0b10, limits.height)
+}
+
+// Returns the names in a row of characters such as 22x4, each of which was read as a usual throw.
+// An x only counts straight after an even throw above 0, and odd throws have no names.
+pub fn names_among(symbols: [Throw]) -> Names {
+  var names: Names = 0
+  for at, height in symbols {
+    if height % 2 == 1 { continue }
+    has_x = height > 0 and symbols.get(at + 1) is some(next) and symbol_of(next) == 'x'
+    names |= u64(1) << Int(name_for(height, has_x))
+  }
+
+  names
 }
 
 pub fn throws_of(names: [Name]) -> List<Throw> {
@@ -91,7 +132,7 @@ pub fn read(text: Str) -> List<Throw> {
       has_x = written.get(at + 2) == 'x'
       if height % 2 == 1 { fail pattern.ParseError.odd_throw(pair) }
       if height == 0 and has_x { fail pattern.ParseError.crossing_zero(pair) }
-      names.push(Name(Int(height) + Int(has_x)))
+      names.push(name_for(Throw(height), has_x))
       at += 2 + Int(has_x)
     }
 

@@ -47,3 +47,17 @@ test "it accepts just the pairs that can be juggled" {
   (size, height) = each((2, 34), (4, 8), (6, 4))
   sync_model.each_sequence(size, sync_model.up_to(height), tosses => check_against_model(tosses))
 }
+
+test "a set of names is converted as each of them would be" (names: Names) {
+  hand = each(Hand.left, Hand.right)
+  tosses = sync_model.up_to(34).filter(toss => names & sync_model.bit(toss) != 0)
+  written = tosses.sum(toss => sync_model.bit(toss))
+  throws = tosses.map(toss => throw_of(name_for(Throw(toss.0), toss.1), hand))
+  expect throws_in(written, hand) == throws.sum(throw => u64(1) << Int(throw))
+  expect names_in(throws_in(written, hand), hand) == written
+  for height in 0..=max_throw {
+    count = tosses.count(toss => toss.0 == height)
+    expect has(heights_in(written), height) == (count > 0)
+    expect have_both(written, Throw(height)) == (count == 2)
+  }
+}

@@ -69,9 +69,7 @@ fn most_moves(query: Query) -> Period? {
 
 // Whether there are two such as (4,4) and (4x,4x).
 fn has_two_plain_patterns(limits: Limits) -> Bool {
-  limits.timing is :synchronous
-    and limits.balls % 2 == 0
-    and (pairs.allowed_names(limits) >> Int(limits.balls)) & 0b11 == 0b11
+  limits.timing is :synchronous and pairs.have_both(pairs.allowed_names(limits), limits.balls)
 }
 
 // Whether there's only a throw for each edge of the window.

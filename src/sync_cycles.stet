@@ -3,12 +3,12 @@
 // That order takes no account of where a pattern starts, so this doesn't try each start in turn, as
 // cycles.stet does. It chooses the throws, and learns from them what the start has to be.
 import ./moves { Moves }
-import ./pairs { Name, rank }
+import ./pairs { Name, Names, rank }
 import ./pattern { Pattern }
 import ./proofs/bits
 import ./proofs/ways
 import ./query { Period, Query }
-import ./state { Hand, Landings, Limits, State, Throw, ThrowSet, has, max_throw }
+import ./state { Hand, Landings, Limits, State, Throw, has, max_throw }
 import ./sync_scoring { Tally, Target }
 
 // Calls visit once with each pattern of that period, whichever pair or hand it starts on, unless it
@@ -53,17 +53,11 @@ inline fn Start.state_at(self, beat: Size, thrown: Landings) -> State {
 
 // A beat of the path. `thrown` has the landings of the balls that the path has thrown so far, and
 // `untried` has the names of the throws that the search has yet to try here.
-type Step {
-  start: Start,
-  thrown: Landings,
-  tally: Tally,
-  untried: ThrowSet,
-  cycles_before: Size = 0,
-}
+type Step { start: Start, thrown: Landings, tally: Tally, untried: Names, cycles_before: Size = 0 }
 
 // All that decides how a path can be finished, once its start is known and unless it has to be
 // prime. The throws and rests so far only count if there's a score to reach.
-data Position { start: State, state: State, beat: Size, names: ThrowSet = 0, rests: Size = 0 }
+data Position { start: State, state: State, beat: Size, names: Names = 0, rests: Size = 0 }
 
 // In a long period, a great many paths can lead to one position that has no finish. It's not worth
 // remembering those near the end, or more than this many at a time.

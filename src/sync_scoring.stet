@@ -1,9 +1,9 @@
 // Scores synchronous patterns, and says how well one that's only begun can still score.
-import ./pairs { Name, crosses, height_of }
+import ./pairs { Name, Names, crosses, height_of }
 import ./pattern { Pattern }
 import ./query { Period }
 import ./scoring { beat_cost, ceiling_cost, height_reward, rest_cost, rest_throws }
-import ./state { Limits, Throw, ThrowSet, max_throw }
+import ./state { Limits, Throw, max_throw }
 
 // What the score needs to know about some throws. It counts them by their names, as if they were
 // usual throws, and so takes a crossing throw for one higher than it is.
@@ -13,9 +13,13 @@ pub inline fn Tally.plus(self, name: Name) -> Tally {
   Tally { names: @names.plus(name), crossings: @crossings + Int(crosses(name)) }
 }
 
-// The score of a pattern with just these throws.
+inline fn Tally.highest_name(self) -> Name { Name(@names.highest()) }
+
+// The score of a pattern with just these throws. The usual score takes the highest name for the
+// ceiling, so this gives back what that cost beyond its height.
 pub inline fn Tally.score(self, balls: Int, period: Size) -> Int {
-  @names.score(balls, period) + ceiling_cost * (@names.highest() % 2)
+  name = @highest_name()
+  @names.score(balls, period) + ceiling_cost * Int(name - height_of(name))
 }
 
 pub fn score(pattern: Pattern) -> Int {
@@ -24,8 +28,8 @@ pub fn score(pattern: Pattern) -> Int {
   tally.score(pattern.balls(), pattern.period())
 }
 
-// The patterns that a search is after. The allowed throws are given by their names.
-pub data Target { balls: Throw, period: Period, allowed: ThrowSet }
+// The patterns that a search is after.
+pub data Target { balls: Throw, period: Period, allowed: Names }
 
 pub fn Target.new(limits: Limits, period: Period) -> Target {
   Target { balls: limits.balls, period, allowed: pairs.allowed_names(limits) }
@@ -52,17 +56,17 @@ pub fn Tally.may_meet(self, target: Target, beats_left: Size, lowest_score: Int?
     choices: target.allowed,
     used: @names.throws,
     count: beats_left,
-    sum: Int(target.balls) * target.period - (@names.sum - @crossings),
+    sum: Int(target.balls) * target.period - pairs.sum_of_heights(@names.sum, @crossings),
     crossings: @crossings,
   }
 
   if not finish.is_in_range() or not finish.fits_spacing() { return false }
   wanted = lowest_score else return true
-  highest = Int(height_of(Name(@names.highest())))
+  highest = Int(height_of(@highest_name()))
   for ceiling in highest..target.allowed.bit_width() by 2 {
     lost = ceiling_cost * (ceiling - highest)
     shortfall = wanted - @score(target.balls, target.period) + lost
-    choices = target.allowed & ((u64(4) << ceiling) - 1)
+    choices = pairs.no_higher_than(target.allowed, ceiling)
     if (Finish { ..finish, choices }).can_gain(shortfall) { return true }
   }
 
@@ -72,7 +76,7 @@ pub fn Tally.may_meet(self, target: Target, beats_left: Size, lowest_score: Int?
 // The throws that a pattern still lacks, in no order. A pattern's heights average its number of
 // balls, so their sum is known. And as many balls cross one way as the other, so with the
 // `crossings` so far, an even number of throws cross.
-type Finish { choices: ThrowSet, used: ThrowSet, count: Size, sum: Int, crossings: Size }
+type Finish { choices: Names, used: Names, count: Size, sum: Int, crossings: Size }
 
 // Whether there are such throws whose new heights, less their rests, are worth the shortfall. It
 // tries each number of one throw, and then the others in the same way.
@@ -161,6 +165,6 @@ fn Finish.fits_spacing(self) -> Bool {
   if step == 0 { excess == 0 } else { excess % step == 0 }
 }
 
-inline fn lowest_height(names: ThrowSet) -> Int { height_of(Name(names.trailing_zeros())) }
+inline fn lowest_height(names: Names) -> Int { height_of(Name(names.trailing_zeros())) }
 
-inline fn highest_height(names: ThrowSet) -> Int { height_of(Name(names.bit_width() - 1)) }
+inline fn highest_height(names: Names) -> Int { height_of(Name(names.bit_width() - 1)) }

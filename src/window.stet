@@ -19,11 +19,7 @@ pub fn Window.of(limits: Limits) -> Window {
 
   heights = match limits.timing {
     :usual => limits.allowed()
-    :synchronous => {
-      // A crossing throw's name is one more than its height.
-      names = pairs.allowed_names(limits)
-      (names | (names >> 1)) & pairs.even_bits
-    }
+    :synchronous => pairs.heights_in(pairs.allowed_names(limits))
   }
 
   all = heights | (u64(1) << Int(limits.balls))
