@@ -2,6 +2,7 @@
 //
 // With --prime, each of them first tries to find every period at once, as primes.stet does. If that
 // gives up, or without --prime, it uses the search for its kind of list and its timing.
+import ./budget { first_slow_period }
 import ./cycles
 import ./listing { Listing, Sizes }
 import ./pattern { Pattern }
@@ -12,9 +13,6 @@ import ./query { Period, Query }
 import ./ranking
 import ./sync_cycles
 import ./sync_ranking
-
-// An unranked list prints the shorter prime patterns before it tries to find all the rest at once.
-const first_slow_period = 13
 
 // `longest` is the last period that's worth searching, which may be less than the one that was
 // typed, or even than the shortest.
@@ -71,7 +69,7 @@ fn Finder.primes_at_once(self, first: Period, limit: Int? = none) -> List<Patter
   }
 
   if not @query.only_prime { return none }
-  primes.all(@query, first, @longest, primes.work_for(first, @typed_longest, limit))
+  primes.all(@query, first, @longest, budget.work_for(first, @typed_longest, limit))
 }
 
 fn Finder.best_of(self, take all: List<Pattern>, limit: Int) -> List<Pattern> {

@@ -5,6 +5,7 @@
 // This is Tarjan's search for a graph's cycles, which remembers the states that have no way back.
 part proofs/primes
 
+import ./budget { work_beyond_the_period, work_per_state }
 import ./inside { Inside, each_has_its_own_number }
 import ./moves { Moves }
 import ./pattern { Pattern }
@@ -19,35 +20,18 @@ import ./state { Hand, State, Throw, ThrowSet, has, leads, state_at }
 import ./sync_cycles
 import ./window { Window, a_cycle_stays_inside }
 
-// The work is counted in throws that are tried or copied. This much takes a second or so.
-const most_work = 1 << 27
-
-// A throw beyond the longest period counts this many times, since a search of each period has no
-// need of it. So if the periods leave out much of the graph, that search soon takes over.
-const cost_beyond_the_period = 16
-
 // This is room for 100,000 patterns of 250 throws, or more that are shorter.
 const most_bytes = 1 << 25
 const bytes_besides_throws = 64
-const bytes_per_state = 4
+const bytes_per_state = 4  // for its place in Blocked
 
 // The stack has room for this many throws. A graph with so long a path has far too many cycles.
 const longest_path = 4096
 
 type TooMany {}
 
-// Returns how much work is worth trying. It's wasted if the search gives up, so it should be small
-// beside that of searching each period, which is quick if they're short. To find the best few, that
-// seldom has to go far beyond the shortest.
-pub fn work_for(shortest: Period, longest: Period, limit: Int?) -> Int {
-  count = limit else return work_up_to(longest)
-  min(work_up_to(longest), work_up_to(min(shortest + 12, 26)) + 5000 * min(count, most_work))
-}
-
-fn work_up_to(period: Int) -> Int { min(8 * min(period, 1000).pow(4), most_work) }
-
 // Returns the patterns in the order that a search of each period would find them in, or none if
-// that would take more than this much work.
+// that would take more than this much work, as budget.stet counts it, or too much memory.
 pub fn all(query: Query, shortest: Period, longest: Period, work: Int) -> List<Pattern>? {
   require query.only_prime
 
@@ -65,7 +49,10 @@ pub fn all(query: Query, shortest: Period, longest: Period, work: Int) -> List<P
 
   is_sync = query.limits.timing is :synchronous
   window = Window.of(query.limits)
-  if bytes_per_state * window.state_count() > min(work, most_bytes) { return none }
+  state_count = window.state_count()
+  if work_per_state * state_count > work or bytes_per_state * state_count > most_bytes {
+    return none
+  }
 
   var search = Search {
     query,
@@ -197,7 +184,7 @@ fn Search.go_on(edit self, start: State, state: State) -> Bool {
   }
 
   proof if @is_usual() { where_patterns_go(quest, path, state, before) }
-  @work_left -= if @throws.size <= @longest { 1 } else { cost_beyond_the_period }
+  @work_left -= if @throws.size <= @longest { 1 } else { work_beyond_the_period }
   if @work_left < 0 or @bytes_left < 0 or @throws.size > longest_path { fail TooMany {} }
 
   blocked_before = @blocked.states.size
