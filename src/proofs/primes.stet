@@ -12,7 +12,10 @@ spec fn Search.quest(self, start: State) -> Quest {
 spec fn Quest.allowed(self) -> ThrowSet { @query.limits.allowed() }
 
 spec fn Quest.is_sound(self) -> Bool {
-  @query.only_prime and @window == Window.of(@query.limits) and @window.has(@start)
+  @query.limits.timing is :usual
+    and @query.only_prime
+    and @window == Window.of(@query.limits)
+    and @window.has(@start)
 }
 
 // The search wouldn't go on from this state.
