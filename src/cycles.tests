@@ -1,3 +1,4 @@
+import ./avoiding
 import ./model
 import ./plain
 
@@ -46,7 +47,7 @@ test "the highest throws" {
 
 test "avoiding throws drops just the patterns that have them" (avoided: u8, size: u8) {
   period = Int(size % 4) + 1
-  choices = model.up_to(6).filter(throw => (avoided >> throw) & 1 == 0)
+  choices = avoiding.throws_left(avoided, 6)
   expect names(Query { limits: Limits { balls: 3, height: 6, avoided } }, period)
     == model.patterns(3, period, choices)
 }

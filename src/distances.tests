@@ -1,8 +1,9 @@
 import sim
+import ./avoiding
 import ./numbering { Numbering }
 import ./pairs
 import ./pattern { Pattern }
-import ./state { ThrowSet, any_throw }
+import ./state { Timing }
 import ./state_sets { OutOfRoom }
 
 // With no room for sets, this is the search that goes a state at a time.
@@ -32,7 +33,8 @@ test "the layers are the same, whenever the sets run out of room" (
 
 test "the layers are the same at the greatest height" {
   balls = Throw(each(0, 1, 2, 33, 35))
-  avoided: ThrowSet = each(0, 0b111, 0x5_5555_5554, any_throw ^ 0xc_0000_0001)
+  even_throws = avoiding.these("2 4 6 8 a c e g i k m o q s u w y")
+  avoided = each(0, avoiding.these("0 1 2"), even_throws, avoiding.all_but("0 y z"))
   limits = Limits { balls, height: 35, avoided }
   expect layers(limits, State.ground(balls), ample_room) == layers(limits, State.ground(balls), 0)
 }
@@ -48,21 +50,41 @@ fn any_states(numbering: Numbering) -> List<State> {
   List.filled_by(1 + Sim.below(3), _ => numbering.state_at(Sim.below(numbering.size)))
 }
 
-test "sets give the very way that the search by states does" (size: u8, room: u8) {
-  height = Throw(sim.one_of([Int(size % 13), 35]))
-  balls = Throw(if height == 35 { sim.one_of([1, 2, 34]) } else { Sim.below(height + 1) })
-  numbering = Numbering.new(balls, height)
-  for _ in 0..4 {
-    limits = Limits { balls, height, avoided: u64(Sim.below(2 << Int(height))) }
-    (starts, goals) = (any_states(numbering), any_states(numbering))
-    expected = way_by_states(limits, starts, goals)
-    expect way_by_sets(limits, starts, goals, ample_room) == expected
-    expect shortest_way(limits, starts, goals, room) == expected
+test "sets give the very way that the search by states does, in either timing" (
+  size: u8,
+  room: u8,
+) {
+  for (timing, small, greatest) in [
+    (Timing.usual, size % 13, 35),
+    (Timing.synchronous, size % 6 * 2, 34),
+  ] {
+    height = sim.one_of([Int(small), greatest])
+    balls = if height == greatest { sim.one_of([1, 2, height - 1]) } else { Sim.below(height + 1) }
+    numbering = Numbering.new(Throw(balls), Throw(height))
+    for _ in 0..4 {
+      avoided = avoiding.any_set(height, timing)
+      limits = Limits { balls: Throw(balls), height: Throw(height), avoided, timing }
+      expect_the_same_way(limits, any_states(numbering), any_states(numbering), room)
+    }
   }
 }
 
-// Only 0, g and p are left, which is too few for the sets of these 10 million states.
-const scattered = Limits { balls: 13, height: 26, avoided: any_throw ^ 0x201_0001 }
+fn expect_the_same_way(limits: Limits, starts: [State], goals: [State], room: Size) {
+  expected = way_by_states(limits, starts, goals)
+  expect way_by_sets(limits, starts, goals, ample_room) == expected
+  expect shortest_way(limits, starts, goals, room) == expected
+
+  (start, throws) = expected else return
+  expect goals.any(goal => start.after_all(throws) == goal)
+  if limits.timing is :synchronous {
+    expect pairs.are_pairs(throws)
+    expect pairs.names_of(throws)
+      .all(name => name <= limits.height + 1 and not has(limits.avoided, name))
+  }
+}
+
+// Three throws are too few for the sets of these 10 million states.
+const scattered = Limits { balls: 13, height: 26, avoided: avoiding.all_but("0 g p") }
 
 // Memory that's freed again counts too, so the most that's held at one time is no more than this.
 test "sets that fill their room have taken less than a byte for each state" {
@@ -79,7 +101,7 @@ test "sets that fill their room have taken less than a byte for each state" {
 }
 
 test "the sets of the largest graph's 4.5 billion states take less than a megabyte" {
-  limits = Limits { balls: 17, height: 35, avoided: 1 << 18 }
+  limits = Limits { balls: 17, height: 35, avoided: avoiding.these("i") }
   (ground, shower) = (State.ground(17), Pattern.parse("x1").start)
   bytes = sim.bytes_allocated(() => {
     each_layer_by_sets(limits, ground, room_for(limits), _ => {})
@@ -90,7 +112,7 @@ test "the sets of the largest graph's 4.5 billion states take less than a megaby
 }
 
 test "a search of a million states, one by one, takes 1.25 bytes for each and little more" {
-  limits = Limits { balls: 11, height: 23, avoided: any_throw ^ 0x40_4001 }
+  limits = Limits { balls: 11, height: 23, avoided: avoiding.all_but("0 e m") }
   bytes = sim.bytes_allocated(() => {
     // No throw is high enough to reach this goal, so the search goes as far as it can.
     expect way_by_states(limits, [State.ground(11)], [State { landings: 0x7f_f000 }]) is none
@@ -99,26 +121,14 @@ test "a search of a million states, one by one, takes 1.25 bytes for each and li
   expect bytes < limits.state_count() * 5 / 4 + 100_000
 }
 
-test "by pairs too, sets give the very way that the search by states does" (size: u8, room: u8) {
-  height = Throw(sim.one_of([Int(size % 6 * 2), 34]))
-  balls = Throw(if height == 34 { sim.one_of([1, 2, 33]) } else { Sim.below(height + 1) })
-  numbering = Numbering.new(balls, height)
-  for _ in 0..4 {
-    avoided = u64(Sim.below(4 << Int(height)))
-    limits = Limits { balls, height, avoided, timing: :synchronous }
-    (starts, goals) = (any_states(numbering), any_states(numbering))
-    expected = way_by_states(limits, starts, goals)
-    expect way_by_sets(limits, starts, goals, ample_room) == expected
-    expect shortest_way(limits, starts, goals, room) == expected
-    if expected is some((start, throws)) {
-      expect goals.any(goal => start.after_all(throws) == goal) and pairs.are_pairs(throws)
-      expect pairs.names_of(throws).all(name => name <= height + 1 and not has(avoided, name))
-    }
-  }
-}
-
 test "a search of a million states by pairs takes 2.25 bytes for each and little more" {
-  limits = Limits { balls: 9, height: 24, avoided: any_throw ^ 0x4201, timing: :synchronous }
+  limits = Limits {
+    balls: 9,
+    height: 24,
+    avoided: avoiding.all_but("0 8x e"),
+    timing: :synchronous,
+  }
+
   bytes = sim.bytes_allocated(() => {
     expect way_by_states(limits, [State.ground(9)], [State { landings: 0xff_8000 }]) is none
   })

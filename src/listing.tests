@@ -1,4 +1,5 @@
 import sim
+import ./avoiding
 import ./plain
 
 fn text_of(query: Query, shortest: Period, longest: Period, sizes: Sizes) -> Text {
@@ -33,8 +34,7 @@ test "a page of many thousands of cells, cut into pieces" {
 }
 
 test "long patterns, with scores that are wider than their column" {
-  only_0_y_and_z: u64 = 0x3_ffff_fffe
-  query = Query { limits: Limits { balls: 1, height: 35, avoided: only_0_y_and_z } }
+  query = Query { limits: Limits { balls: 1, height: 35, avoided: avoiding.all_but("0 y z") } }
   expected = plain_text(query, 95, 110)
   expect expected.contains("ground  -1060\n")
   expect text_of(query, 95, 110, Sizes { piece_bytes: 50 }) == expected
@@ -42,8 +42,7 @@ test "long patterns, with scores that are wider than their column" {
 
 // They range from nearly all 1s to nearly all 0s.
 test "scores that are too far apart for one page's levels" {
-  only_0_1_and_z: u64 = 0x7_ffff_fffc
-  query = Query { limits: Limits { balls: 1, height: 35, avoided: only_0_1_and_z } }
+  query = Query { limits: Limits { balls: 1, height: 35, avoided: avoiding.all_but("0 1 z") } }
   expect text_of(query, 110, 110, Sizes {}) == plain_text(query, 110, 110)
 }
 

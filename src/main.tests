@@ -3,9 +3,11 @@ import sim
 import tasks
 import extra/tui
 import server/scenarios { CommandResult, HostProcess, becomes_true, run_command, start_command }
+import ./avoiding
 import ./model
 import ./plain
 import ./primes { period_by_period }
+import ./state { any_throw }
 import ./sync_model { Toss }
 
 fn with_tool(scene: fn()) { scenarios.run(main, autostart: false, scene) }
@@ -54,9 +56,9 @@ test "each kind of list prints what the plain version does, for any options" (_r
   (query, longest) = plain.any_search()
   Limits { balls, height, avoided, .. } = query.limits
   shortest = 1 + Sim.below(longest)
-  var command = "find {balls} {height} -p {shortest}-{longest}"
-  throws = model.up_to(height).filter(throw => (avoided >> throw) & 1 == 1)
-  if not throws.is_empty() { command.add(" --avoid {model.written(throws)}") }
+  avoid =
+    avoiding.option(avoiding.choices(height, :usual).filter(toss => avoiding.has(avoided, toss)))
+  var command = "find {balls} {height} -p {shortest}-{longest} {avoid}"
   if query.only_prime { command.add(" --prime") }
 
   ranked = plain.ranked(query, shortest, longest)
@@ -110,12 +112,13 @@ test "every command avoids all that it's asked to, however that's written" (_run
     "map 3 7",
   ])
 
-  groups = List.filled_by(2 + Sim.below(2), _ => List.filled_by(Sim.below(3), _ => Sim.below(8)))
-  apart = groups.map(throws => " --avoid={model.written(throws)}").join("")
-  together = model.written(model.up_to(7).filter(throw => groups.any(group => group.has(throw))))
+  all = avoiding.choices(7, :usual)
+  groups = List.filled_by(2 + Sim.below(2), _ => List.filled_by(Sim.below(3), _ => sim.one_of(all)))
+  apart = groups.map(group => avoiding.option(group)).join(" ")
+  together = avoiding.option(all.filter(toss => groups.any(group => group.has(toss))))
   with_tool(() => {
-    result = run_command("{command}{apart}")
-    expect result.exit_code != 2 and result == run_command("{command} --avoid={together}")
+    result = run_command("{command} {apart}")
+    expect result.exit_code != 2 and result == run_command("{command} {together}")
   })
 }
 
@@ -134,10 +137,10 @@ test "find says so at once if evenly spaced throws can't average the balls" (_ru
   lowest = Sim.below(step)
   balls = lowest + step + 1 + Sim.below(step - 1)
   period = step * (100 + Sim.below(100)) + 1
-  avoided = model.written(model.up_to(35).filter(throw => throw % step != lowest))
+  avoid = avoiding.option(avoiding.choices(35, :usual).filter(toss => toss.0 % step != lowest))
   kind = sim.one_of(["", " --top 3", " --unranked", " --prime"])
   with_tool(() => {
-    expect run_command("find {balls} 35 -p {period} --avoid {avoided}{kind}") == list_of([])
+    expect run_command("find {balls} 35 -p {period} {avoid}{kind}") == list_of([])
   })
 }
 
@@ -151,32 +154,35 @@ test "with no throw below the number of balls, or none above, find answers at on
   })
 }
 
+fn sync_option(timing: Timing) -> Str {
+  if timing is :synchronous { " --sync" } else { "" }
+}
+
 fn any_kind_of_list() -> Str { sim.one_of(["", " --unranked", " --top 3", " --top 100000"]) }
 
 // The throws average the number of balls, so with none on one side of that, they all equal it.
 test "throws that are all on one side of the balls give just the plain pattern, in any period" (
   _run: u16,
 ) with scenarios {
-  (balls, side, is_sync) = (Sim.below(36), sim.one_of([-1, 1]), Sim.below(2) == 0)
+  (balls, side, timing) = (Sim.below(36), sim.one_of([-1, 1]), sim.one_of(Timing.all))
   prime = sim.one_of(["", " --prime"])
   shortest = sim.one_of([1, 1, 2, 3 + Sim.below(40), 1 << 56])
-  all = if is_sync { sync_model.up_to(35) } else { model.up_to(35).map(throw => (throw, false)) }
+  all = avoiding.choices(35, timing)
   var kept = all.filter(toss => (toss.0 - balls).sign() != side and Sim.below(4) > 0)
 
   // Pairs such as (4,4) and (4x,4x) can be mixed without end, unless a pattern has to be prime.
   if prime == "" and kept.has((balls, true)) { kept.retain(toss => toss != (balls, false)) }
-  avoided = all.filter(toss => not kept.has(toss)).map(toss => sync_model.symbols(toss)).join("")
-  options = "{if is_sync { " --sync" } else { "" }}{prime}{any_kind_of_list()}"
+  avoid = avoiding.option_to_keep(kept, 35, timing)
+  options = "{sync_option(timing)}{prime}{any_kind_of_list()}"
   plains = kept.filter(toss => toss.0 == balls).reversed()
-  expected = if is_sync and shortest <= 2 {
+  expected = if timing is :synchronous and shortest <= 2 {
     sync_list_of(plains.map(toss => [toss, toss]))
   } else {
     list_of(plains.filter(_ => shortest == 1).map(_ => Pattern.parse(model.written([balls]))))
   }
 
   with_tool(() => {
-    expect run_command("find {balls} 35 -p {shortest}-{1 << 56} --avoid={avoided}{options}")
-      == expected
+    expect run_command("find {balls} 35 -p {shortest}-{1 << 56} {avoid}{options}") == expected
   })
 }
 
@@ -188,17 +194,12 @@ test "--top answers at once for a row of nines" with scenarios {
 
 // The list may be full long before period 100, or never, if the throws allow only a few patterns.
 test "--top needs no upper end to its period, whatever the throws" (_run: u16) with scenarios {
-  (height, is_sync) = (Sim.below(9), Sim.below(2) == 0)
-  all = if is_sync {
-    sync_model.up_to(height).map(toss => sync_model.symbols(toss))
-  } else {
-    model.up_to(height).map(throw => model.written([throw]))
-  }
-
-  kept = List.filled_by(sim.one_of([2, 2, 3, 20]), _ => Sim.below(all.size))
-  avoided = all.filter(throw => not kept.any(index => all[index] == throw)).join("")
-  options = "{if is_sync { " --sync" } else { "" }}{sim.one_of(["", "", " --prime"])}"
-  command = "find {Sim.below(height + 1)} {height} --avoid={avoided}{options}"
+  (height, timing) = (Sim.below(9), sim.one_of(Timing.all))
+  all = avoiding.choices(height, timing)
+  kept = List.filled_by(sim.one_of([2, 2, 3, 20]), _ => sim.one_of(all))
+  avoid = avoiding.option_to_keep(kept, height, timing)
+  options = "{sync_option(timing)}{sim.one_of(["", "", " --prime"])}"
+  command = "find {Sim.below(height + 1)} {height} {avoid}{options}"
   request = "{command} --top {1 + Sim.below(5)} -p {1 + Sim.below(4)}"
   with_tool(() => {
     expected = run_command("{request}-100")
@@ -380,14 +381,14 @@ fn any_sync_search() -> (Text, List<List<Toss>>) {
   (shortest, only_prime) = (1 + Sim.below(longest), Sim.below(3) == 0)
   longest += Sim.below(2)
 
-  avoided = all.filter(toss => not choices.has(toss)).map(toss => sync_model.symbols(toss)).join("")
+  avoid = avoiding.option_to_keep(choices, height, :synchronous)
   prime = if only_prime { " --prime" } else { "" }
   var tricks = List<List<Toss>>()
   for period in shortest..=longest {
     tricks.append(sync_model.tricks(balls, period, choices, only_prime))
   }
 
-  ("find {balls} {height} --sync -p {shortest}-{longest} --avoid={avoided}{prime}", tricks)
+  ("find {balls} {height} --sync -p {shortest}-{longest} {avoid}{prime}", tricks)
 }
 
 fn sync_list_of(tricks: [List<Toss>]) -> CommandResult {
@@ -479,33 +480,21 @@ fn raised(text: Str, lift: Int) -> Text {
 test "a short list is quick however many throws are avoided, and however long the period" (
   _run: u16,
 ) with scenarios {
-  timing = sim.one_of([Timing.usual, Timing.synchronous])
+  timing = sim.one_of(Timing.all)
   (balls, height) = sim.one_of([(1, 6), (2, 4), (2, 6), (5, 6)])
   (lift, only_prime) = (2 * Sim.below(15), Sim.below(3) > 0)
-  (all, throws) = if timing is :usual {
-    (model.up_to(35).map(throw => (throw, false)), model.up_to(height).map(throw => (throw, false)))
-  } else {
-    (sync_model.up_to(35), sync_model.up_to(height))
-  }
-
-  kept = throws.filter(_ => Sim.below(3) > 0)
-  allowed = kept.sum(toss => sync_model.bit(toss))
-  limits = Limits {
-    balls: Throw(balls),
-    height: Throw(height),
-    avoided: state.any_throw ^ allowed,
-    timing,
-  }
+  kept = avoiding.choices(height, timing).filter(_ => Sim.below(3) > 0)
+  avoided = any_throw ^ avoiding.set_of(kept)
+  limits = Limits { balls: Throw(balls), height: Throw(height), avoided, timing }
 
   // The small graph has 15 states at most, so no prime pattern has more than 30 throws.
   expected = period_by_period(Query { limits, only_prime }, 1, if only_prime { 30 } else { 8 })
     .map(found => raised(found.text(), lift))
 
-  avoided = all.filter(toss => not kept.has((toss.0 - lift, toss.1)))
-  var command = "find {balls + lift} 35{sim.one_of(["", " --unranked", " --top 100000"])}"
-  command.add(" --avoid={avoided.map(toss => sync_model.symbols(toss)).join("")}")
-  command.add(if only_prime { " --prime -p 1-{1 << 56}" } else { " -p 1-8" })
-  if timing is :synchronous { command.add(" --sync") }
+  avoid = avoiding.option_to_keep(kept.map(toss => (toss.0 + lift, toss.1)), 35, timing)
+  kind = sim.one_of(["", " --unranked", " --top 100000"])
+  periods = if only_prime { "--prime -p 1-{1 << 56}" } else { "-p 1-8" }
+  command = "find {balls + lift} 35{kind} {avoid} {periods}{sync_option(timing)}"
   with_tool(() => {
     result = run_command(command)
     expect result.exit_code == u8(Int(expected.is_empty()))
@@ -661,8 +650,8 @@ test "any routine is link's own lines copied together, and can be juggled over a
   tricks = any_tricks(is_sync)
   rounds = sim.one_of([1, 2, 1 + Sim.below(100)])
   height = sim.one_of(["", " --height 9"])
-  avoided = model.written(model.up_to(9).filter(_ => Sim.below(6) == 0))
-  command = "link --avoid={avoided}{height} {tricks.join(" ")}"
+  avoid = avoiding.option(avoiding.choices(9, :usual).filter(_ => Sim.below(6) == 0))
+  command = "link {avoid}{height} {tricks.join(" ")}"
   with_tool(() => {
     var expected = run_command("{command} {tricks[0]}")
     expect expected.exit_code != 2

@@ -1,3 +1,4 @@
+import ./avoiding
 import ./pattern { Pattern }
 import ./sync_model
 
@@ -50,8 +51,8 @@ test "it accepts just the pairs that can be juggled" {
 
 test "a set of names is converted as each of them would be" (names: Names) {
   hand = each(Hand.left, Hand.right)
-  tosses = sync_model.up_to(34).filter(toss => names & sync_model.bit(toss) != 0)
-  written = tosses.sum(toss => sync_model.bit(toss))
+  tosses = sync_model.up_to(34).filter(toss => avoiding.has(names, toss))
+  written = avoiding.set_of(tosses)
   throws = tosses.map(toss => throw_of(name_for(Throw(toss.0), toss.1), hand))
   expect throws_in(written, hand) == throws.sum(throw => u64(1) << Int(throw))
   expect names_in(throws_in(written, hand), hand) == written

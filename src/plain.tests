@@ -1,6 +1,7 @@
 // The first, plain version of `find`, which the fast one is tested against. It tries every path,
 // compares each cycle's readings at the end, and scores and sorts whole patterns.
 import sim
+import ./avoiding
 import ./pattern { Pattern }
 import ./query { Period, Query }
 import ./state { Limits, State, Throw, ThrowSet }
@@ -135,8 +136,14 @@ pub fn line(found: Pattern) -> Text {
 pub fn any_search() -> (Query, Period) {
   height = sim.one_of([Sim.below(5), 5 + Sim.below(5), 5 + Sim.below(5), 10 + Sim.below(26)])
   balls = sim.one_of([Sim.below(height + 1), min(height, 1 + Sim.below(4))])
-  avoided = sim.one_of([0, 0, 0b101, 1 << Sim.below(height + 1), Sim.below(2 << height)])
-  limits = Limits { balls: Throw(balls), height: Throw(height), avoided: u64(avoided) }
+  avoided = sim.one_of([
+    0,
+    0,
+    avoiding.these("0 2"),
+    u64(1) << Sim.below(height + 1),
+    avoiding.any_set(height, :usual),
+  ])
+  limits = Limits { balls: Throw(balls), height: Throw(height), avoided }
   choices = max(min(balls, height - balls), 1) + 1
   var longest = 1
   while choices.pow(longest + 1) <= 20_000 { longest += 1 }

@@ -1,6 +1,6 @@
-import ./model
+import ./avoiding
 import ./plain
-import ./state { Limits, Throw, any_throw }
+import ./state { Limits, Throw }
 
 fn texts(patterns: [Pattern]) -> List<Text> { patterns.map(pattern => pattern.text()) }
 
@@ -37,17 +37,16 @@ fn ranked_in_full(query: Query, period: Period) -> List<Pattern> {
 // The claims leave open which of the patterns that tie are listed.
 test "at long periods too, the best are the start of the full list, with ties in its order" {
   (balls, throws, period) = each(
-    (1, "01234", 18),
-    (2, "0123", 16),
-    (3, "1345", 15),
-    (3, "2456", 24),
-    (3, "0157", 18),
-    (2, "019a", 30),
-    (1, "0kmpz", 200),
+    (1, "0 1 2 3 4", 18),
+    (2, "0 1 2 3", 16),
+    (3, "1 3 4 5", 15),
+    (3, "2 4 5 6", 24),
+    (3, "0 1 5 7", 18),
+    (2, "0 1 9 a", 30),
+    (1, "0 k m p z", 200),
   )
 
-  allowed = model.read(throws).sum(throw => 1 << throw)
-  limits = Limits { balls: Throw(balls), height: 35, avoided: any_throw ^ u64(allowed) }
+  limits = Limits { balls: Throw(balls), height: 35, avoided: avoiding.all_but(throws) }
   query = Query { limits }
   expected = texts(ranked_in_full(query, period))
   expect expected.size > 100

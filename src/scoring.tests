@@ -1,3 +1,4 @@
+import ./avoiding
 import ./plain
 import ./state { Limits }
 
@@ -59,9 +60,9 @@ fn best_score(limits: Limits, period: Size) -> Int? {
 // If a higher score seemed possible, the search would try every order of the throws to find it.
 // That costs nothing below period 3, where the bound may be a little high.
 test "the bound is the best score that the throws can add up to, with or without rests" {
-  (balls, avoided) = (each(3..7), each(0, 0b1, 0b100, 0b101))
+  (balls, avoided) = (each(3..7), avoiding.these(each("", "0", "2", "0 2")))
   for height in [balls + 2, 2 * balls - 1, 2 * balls + 2] {
-    limits = Limits { balls: Throw(balls), height: Throw(height), avoided: u64(avoided) }
+    limits = Limits { balls: Throw(balls), height: Throw(height), avoided }
     for period in 3..=14 {
       lowest_score = best_score(limits, period) else panic("the plain pattern has a score")
       target = Target { balls: limits.balls, period, allowed: limits.allowed(), lowest_score }

@@ -1,3 +1,5 @@
+import ./avoiding
+
 fn listed(limits: Limits, period: Size) -> List<Text> {
   var starts = Starts.new(limits, period), texts = List<Text>()
   while starts.next() is some(start) { texts.push(start.text(limits.height)) }
@@ -14,6 +16,6 @@ test "each lane has one ball, then more, and last of all none" {
 }
 
 test "a start has a ball on each beat before the lowest throw, and none after the highest" {
-  limits = Limits { balls: 3, height: 6, avoided: 0b1000011 }
+  limits = Limits { balls: 3, height: 6, avoided: avoiding.these("0 1 6") }
   expect listed(limits, 3) == ["xxx---", "xx--x-", "xx-x--"]
 }

@@ -1,12 +1,12 @@
 import sim
+import ./avoiding
 import ./numbering { Numbering }
 import ./sync_model
 
 // Counts the sequences of that many pairs that lead from a state back to itself.
 fn closed_walks(limits: Limits, pair_count: Int) -> Int {
   numbering = Numbering.new(limits.balls, limits.height)
-  allowed =
-    sync_model.up_to(limits.height).filter(toss => sync_model.bit(toss) & limits.avoided == 0)
+  allowed = sync_model.up_to(limits.height).filter(toss => not avoiding.has(limits.avoided, toss))
   var next = List.filled(numbering.size, List<Int>())
   sync_model.each_sequence(2, allowed, tosses => {
     throws = pairs.read(sync_model.written(tosses))
@@ -38,8 +38,8 @@ fn closed_walks(limits: Limits, pair_count: Int) -> Int {
 // Every closed walk is a reading of just one pattern, which may have to be repeated to fill it.
 test "at long periods, the patterns account for every closed walk in the state graph" (_run: u16) {
   height = 2 * (1 + Sim.below(4))
-  avoided =
-    u64(sim.one_of([0, 1 << Sim.below(height + 2), Sim.below(4 << height), Sim.below(4 << height)]))
+  drawn = avoiding.any_set(height, :synchronous)
+  avoided = sim.one_of([0, u64(1) << Sim.below(height + 2), drawn, drawn])
   limits = Limits {
     balls: Throw(1 + Sim.below(height)),
     height: Throw(height),
@@ -68,9 +68,8 @@ test "at long periods, the patterns account for every closed walk in the state g
 // Each of these has a great many paths that lead nowhere, through only a few states.
 test "a dead end isn't searched again" {
   (balls, height, throws, lowest_score) =
-    each((4, 10, "(2,a)(ax,a)", -10_000), (2, 10, "(0,2)(4,4x)(6,6x)(8,8x)(a,ax)", -670))
-  avoided =
-    state.any_throw & ~Set.of(sync_model.read(throws)).keys().sum(toss => sync_model.bit(toss))
+    each((4, 10, "2 a ax", -10_000), (2, 10, "0 2 4 4x 6 6x 8 8x a ax", -670))
+  avoided = avoiding.all_but(throws)
   limits = Limits { balls: Throw(balls), height: Throw(height), avoided, timing: :synchronous }
   var walk = Walk.new(Query { limits }, 100)
   for _ in 0..3 { expect walk.next(lowest_score) is not none }

@@ -1,10 +1,12 @@
 import sim
+import ./avoiding
 import ./state { Limits }
 
 test "the best are the first of the whole list, at periods too long for the model" (_run: u16) {
   (balls, height, longest) =
     sim.one_of([(1, 8, 16), (2, 6, 10), (3, 4, 16), (3, 8, 8), (5, 6, 10), (7, 12, 6)])
-  avoided = u64(sim.one_of([0, 0b101, Sim.below(4 << height) & Sim.below(4 << height)]))
+  a_few = avoiding.any_set(height, :synchronous) & avoiding.any_set(height, :synchronous)
+  avoided = sim.one_of([0, avoiding.these("0 2"), a_few])
   limits = Limits { balls: Throw(balls), height: Throw(height), avoided, timing: :synchronous }
   query = Query { limits, only_prime: Sim.below(3) == 0 }
   shortest = 1 + Sim.below(longest)

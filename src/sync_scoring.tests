@@ -1,4 +1,5 @@
 import sim
+import ./avoiding
 import ./sync_model { Toss }
 
 fn name_of(toss: Toss) -> Name { Name(toss.0 + Int(toss.1)) }
@@ -30,11 +31,7 @@ test "the bound is just the best score of any throws that add up" (_run: u16) {
   })
 
   for balls, points in best {
-    target = Target {
-      balls: Throw(balls),
-      period,
-      allowed: choices.sum(toss => sync_model.bit(toss)),
-    }
+    target = Target { balls: Throw(balls), period, allowed: avoiding.set_of(choices) }
 
     meets = tally.may_meet(target, period - begun.size, points else target.worst_score())
     expect meets == (points is not none)
@@ -47,8 +44,8 @@ test "the bound is just the best score of any throws that add up" (_run: u16) {
 }
 
 test "evenly spaced throws are seen not to add up, however long the period" {
-  (balls, throws) = each((3, "(0,4)(4x,8)"), (3, "(2,6)(ax,e)"), (5, "(4x,6)(8x,a)"), (3, "(2x,8)"))
-  allowed = sync_model.read(throws).sum(toss => sync_model.bit(toss))
+  (balls, throws) = each((3, "0 4 4x 8"), (3, "2 6 ax e"), (5, "4x 6 8x a"), (3, "2x 8"))
+  allowed = avoiding.these(throws)
   expect not Tally {}.may_meet(Target { balls: Throw(balls), period: 1006, allowed }, 1006)
   expect Tally {}.may_meet(Target { balls: Throw(balls), period: 1008, allowed }, 1008)
 }

@@ -1,4 +1,5 @@
 import sim
+import ./avoiding
 import ./model
 import ./numbering { Numbering }
 import ./search { Search }
@@ -26,9 +27,7 @@ fn checked_size(from: Str, to: Str, limits: Limits) -> Int? {
   before = model.rotations(model.read(from))[found.leaves_at]
   after = model.rotations(model.read(to))[found.joins_at]
   expect model.joins(before, found.throws.map(throw => Int(throw)), after, limits.height)
-  expect found.throws.all(
-    throw => throw <= limits.height and (limits.avoided >> Int(throw)) & 1 == 0
-  )
+  expect found.throws.all(throw => avoiding.throws_left(limits.avoided, limits.height).has(throw))
   found.throws.size
 }
 
@@ -56,7 +55,7 @@ test "it's as short as the shortest of all sequences" {
 // With 2 balls up to a height of 4 there are 6 states, so no shortest way has more than 5 throws.
 test "with throws to avoid, it's still the shortest, or else there's none" {
   avoided = u64(each(1..32))
-  choices = model.up_to(4).filter(throw => (avoided >> throw) & 1 == 0)
+  choices = avoiding.throws_left(avoided, 4)
   patterns = small_patterns(2, 4)
   for from in patterns {
     for to in patterns {
@@ -100,13 +99,14 @@ test "a graph of billions of states needs no search" {
 }
 
 test "graphs of over a hundred million states are searched" {
-  limits = Limits { balls: 12, height: 32, avoided: 0b10_0000_0000_0101 }
+  limits = Limits { balls: 12, height: 32, avoided: avoiding.these("0 2 d") }
   (fountain, shower) = (Pattern.parse("c"), Pattern.parse("n1"))
   expect shortest(fountain, shower, limits)?.text(fountain, shower) == "c [fcfghijklm] n1"
   expect shortest(shower, fountain, limits)?.text(shower, fountain) == "n1 [41456789ab] c"
 
   // An even throw stays in its hand, and these two share the balls between the hands differently.
-  expect checked_size("b", "l1", Limits { balls: 11, height: 32, avoided: 0xaaaa_aaaa }) is none
+  odd_throws = avoiding.these("1 3 5 7 9 b d f h j l n p r t v")
+  expect checked_size("b", "l1", Limits { balls: 11, height: 32, avoided: odd_throws }) is none
 }
 
 // Returns the size of the transition, after checking with the model that what it prints can be
@@ -117,7 +117,7 @@ fn checked_pairs(from: [Toss], to: [Toss], height: Int, avoided: [Toss]) -> Int?
   limits = Limits {
     balls: Throw(first.balls()),
     height: Throw(height),
-    avoided: avoided.sum(toss => sync_model.bit(toss)),
+    avoided: avoiding.set_of(avoided),
     timing: :synchronous,
   }
 
