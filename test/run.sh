@@ -2,12 +2,7 @@
 # Tries the built program, $PROGRAM, at the sizes that SPEC.md speaks of. Each command has 20
 # seconds, though none needs one.
 set -e
-
-run() { timeout 20 "$PROGRAM" "$@"; }
-
-expect() {
-  [ "$2" = "$3" ] || { echo "$1: expected '$3', but got '$2'"; exit 1; }
-}
+. "$(dirname "$0")/helpers.sh"
 
 # There are (4^11 - 3^11 - 1) / 11 patterns of 11 throws for 3 balls.
 run find 3 35 --period 11 > patterns
@@ -47,22 +42,12 @@ run map 11 23 > map
 expect "a million states" "$(tail -n 1 map)" \
   "1,352,078 of 1,352,078 states can be reached from the ground state"
 
-code=0
-run find 3 3 --period 2 2> error || code=$?
-expect "nothing found" "$code $(cat error)" "1 juggle: there's no such pattern"
+finds_nothing "there's no such pattern" find 3 3 --period 2
 
 # Even throws can't add up to 3 times 41.
-code=0
-run find 3 9 --period 41 --avoid 13579 2> error || code=$?
-expect "the wrong remainder" "$code $(cat error)" "1 juggle: there's no such pattern"
+finds_nothing "there's no such pattern" find 3 9 --period 41 --avoid 13579
 
 # The checksums are of what the first, plain version of the program printed.
-same() {
-  checksum=$1
-  shift
-  expect "$*" "$(run "$@" | cksum)" "$checksum"
-}
-
 same "3396289541 110277622" find 5 11 -p 1-11
 same "3063304915 520" find 5 11 -p 1-12 --top 20
 same "3575882592 1300" find 7 13 -p 1-12 --prime --avoid 02 --top 50
@@ -86,9 +71,8 @@ expect "a stream of prime patterns" \
 # Only 0, g and p are left, so the sets of states outgrow their room.
 same "2337867371 8810" map 13 26 --avoid 123456789abcdefhijklmnoq
 
-code=0
-run link b l1 --height 32 --avoid 13579bdfhjlnprtv 2> error || code=$?
-expect "no way" "$code $(cat error)" "1 juggle: the allowed throws don't lead from b into l1"
+finds_nothing "the allowed throws don't lead from b into l1" \
+  link b l1 --height 32 --avoid 13579bdfhjlnprtv
 
 # Each trick is about as long as an argument can be. Besides their rounds there's a 4 into the
 # shower, and a 41 at the end that leads back to how the first trick was typed.

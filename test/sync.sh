@@ -2,20 +2,9 @@
 # Tries the built program, $PROGRAM, on large synchronous requests. Each command has 20 seconds,
 # though none needs more than one.
 set -e
-
-run() { timeout 20 "$PROGRAM" "$@"; }
-
-expect() {
-  [ "$2" = "$3" ] || { echo "$1: expected '$3', but got '$2'"; exit 1; }
-}
+. "$(dirname "$0")/helpers.sh"
 
 # The checksums are of what a separate program printed, which followed every path from every state.
-same() {
-  checksum=$1
-  shift
-  expect "$*" "$(run "$@" | cksum)" "$checksum"
-}
-
 same "1149009636 14690693" find 5 10 --sync -p 10
 same "3883214297 30701044" find 4 8 --sync -p 12
 same "74305694 1040" find 4 8 --sync -p 12 --top 20
@@ -46,9 +35,7 @@ done
 
 # Throws of 0, 4 and 8 can't add up to 3 times 102.
 for kind in "" --unranked --prime "--top 1"; do
-  code=0
-  run find 3 8 --sync -p 102 --avoid 22x66x $kind 2> error || code=$?
-  expect "the wrong remainder" "$code $(cat error)" "1 juggle: there's no such pattern"
+  finds_nothing "there's no such pattern" find 3 8 --sync -p 102 --avoid 22x66x $kind
 done
 
 # The largest graph has 2.3 billion states.
