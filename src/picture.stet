@@ -102,16 +102,16 @@ fn draw_balls(edit dots: Dots, stage: Stage, juggler: Juggler, time: F64) {
 }
 
 fn draw_title(edit frame: tui.Frame, juggler: Juggler) {
-  part = juggler.routine.part_at(juggler.beat)
+  stretch = juggler.routine.stretch_at(juggler.beat)
   frame.put(1, 0, "{juggler.balls.size.with_noun("ball", "balls")}  ", dim)
   frame.append(
-    if part.is_transition { "into {part.trick}" } else { part.trick },
+    if stretch.is_transition { "into {stretch.trick}" } else { stretch.trick },
     beat_style(juggler, juggler.beat),
   )
 }
 
 fn beat_style(juggler: Juggler, beat: Int) -> tui.Style {
-  if juggler.routine.part_at(beat).is_transition {
+  if juggler.routine.stretch_at(beat).is_transition {
     tui.Style { color: :yellow, bold: true, underline: true }
   } else {
     tui.Style {}

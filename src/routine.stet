@@ -10,10 +10,10 @@ const beats_per_trick = 18
 
 pub type Rounds = Int where 1 <= it <= 100
 
-// A stretch of the routine, which is a trick or the transition into it.
-pub data Part { trick: Text, is_transition: Bool, end: Size }
+// The beats of the routine that have one trick, or the transition into it.
+pub data Stretch { trick: Text, is_transition: Bool, end: Size }
 
-pub type Routine { pub readonly pattern: Pattern, parts: List<Part> }
+pub type Routine { pub readonly pattern: Pattern, stretches: List<Stretch> }
 
 // transitions[i] leads out of tricks[i], and the last of them leads into the first trick. Each
 // trick gets that many whole rounds, or else enough for a show.
@@ -24,30 +24,31 @@ pub fn Routine.new(
 ) -> Routine {
   require are_linked(tricks, transitions)
   claim if rounds is some(count) {
-    result.pattern.throws + lead_in(tricks, transitions, 0)
-      == lead_in(tricks, transitions, 0) + line_before(tricks, transitions, count, tricks.size)
+    result.pattern.throws + part_of_round(tricks, transitions, 0)
+      == part_of_round(tricks, transitions, 0)
+        + line_before(tricks, transitions, count, tricks.size)
   }
 
-  var throws = List<Throw>(), parts = List<Part>()
+  var throws = List<Throw>(), stretches = List<Stretch>()
   for index, trick in tricks {
     invariant if rounds is some(count) {
-      throws + lead_in(tricks, transitions, index % tricks.size)
-        == lead_in(tricks, transitions, 0) + line_before(tricks, transitions, count, index)
+      throws + part_of_round(tricks, transitions, index % tricks.size)
+        == part_of_round(tricks, transitions, 0) + line_before(tricks, transitions, count, index)
     }
 
     way_out = transitions[index]
     round = trick.round_from(way_out.leaves_at)
-    throws.extend(round.last_items(extra_beats(tricks, transitions, index)))
+    throws.extend(round.last_items(part_of_round_size(tricks, transitions, index)))
     add_rounds(edit throws, round, rounds else rounds_in_a_show(trick))
-    parts.push(Part { trick: trick.text(), is_transition: false, end: throws.size })
+    stretches.push(Stretch { trick: trick.text(), is_transition: false, end: throws.size })
 
     throws.extend(way_out.throws)
     next = tricks[(index + 1) % tricks.size]
-    parts.push(Part { trick: next.text(), is_transition: true, end: throws.size })
+    stretches.push(Stretch { trick: next.text(), is_transition: true, end: throws.size })
   }
 
   start = tricks[0].states()[transitions[tricks.size - 1].joins_at]
-  Routine { pattern: Pattern.of_cycle(start, throws, tricks[0].timing), parts }
+  Routine { pattern: Pattern.of_cycle(start, throws, tricks[0].timing), stretches }
 }
 
 // Whether each trick has a way in and a way out, on beats that it has.
@@ -72,13 +73,14 @@ fn rounds_in_a_show(trick: Pattern) -> Int {
   max(beats_per_trick, 2 * Int(trick.height())).ceil_div(trick.period())
 }
 
-// A trick that reads one way where it's joined, and another where it's left, needs this much of a
-// round as well.
-fn extra_beats(tricks: [Pattern], transitions: [Transition], index: Size) -> Size {
+// A trick that reads one way where it's joined, and another where it's left, needs a part of a
+// round as well. Returns how many throws that has.
+fn part_of_round_size(tricks: [Pattern], transitions: [Transition], index: Size) -> Size {
   require index < tricks.size
   proved require are_linked(tricks, transitions)
   spec round = reading_from(tricks[index].throws, transitions[index].leaves_at)
-  claim result < round.size and round[round.size - result..] == lead_in(tricks, transitions, index)
+  claim result < round.size
+    and round[round.size - result..] == part_of_round(tricks, transitions, index)
 
   trick = tricks[index]
   joined = trick.round_from(way_in(transitions, index).joins_at)
@@ -92,6 +94,8 @@ fn fewest_throws(round: [Throw], other: [Throw], timing: Timing) -> Size {
   claim result < round.size and reads_as(round, result, other, timing)
   claim every fewer in 0..result { not reads_as(round, fewer, other, timing) }
 
+  // A trick may have 100,000 throws, and comparing each of its readings in turn could take the
+  // square of that. A search of bytes takes linear time, and a throw fits in a byte.
   every_reading = (round + round[..round.size - 1]).map(throw => u8(throw))
   wanted = other.map(throw => u8(throw))
   var count = 0
@@ -112,8 +116,8 @@ fn fewest_throws(round: [Throw], other: [Throw], timing: Timing) -> Size {
   }
 }
 
-// The routine's throws, beginning with the first trick's whole rounds. So if that trick has extra
-// beats, they come last, and lead back to the beginning.
+// The routine's throws, beginning with the first trick's whole rounds. So if that trick has a part
+// of a round, it comes last, and leads back to the beginning.
 pub fn written_out(tricks: [Pattern], transitions: [Transition], rounds: Rounds) -> List<Throw> {
   require are_linked(tricks, transitions)
   claim result == line_before(tricks, transitions, rounds, tricks.size)
@@ -122,13 +126,14 @@ pub fn written_out(tricks: [Pattern], transitions: [Transition], rounds: Rounds)
   claim any start: State { leads(any_throw, start, result, start) }
 
   whole = Routine.new(tricks, transitions, rounds).pattern
-  first = extra_beats(tricks, transitions, 0)
+  first = part_of_round_size(tricks, transitions, 0)
   proof readings.a_reading_is_a_cycle(any_throw, whole.start, whole.throws, first)
   whole.round_from(first)
 }
 
 // What's written before that trick's rounds. Each earlier trick has its own, in order, as it's
-// written on the left of its transition. Then come that transition and the next trick's lead-in.
+// written on the left of its transition. Then come that transition and the next trick's part of a
+// round.
 spec fn line_before(
   tricks: [Pattern],
   transitions: [Transition],
@@ -142,12 +147,12 @@ spec fn line_before(
   line_before(tricks, transitions, rounds, index - 1)
     + repeated(trick[way_out.leaves_at..] + trick[..way_out.leaves_at], rounds)
     + way_out.throws
-    + lead_in(tricks, transitions, index % tricks.size)
+    + part_of_round(tricks, transitions, index % tricks.size)
 }
 
 // The fewest throws that take the trick from how it's written where it's joined, to how it's
 // written where it's left.
-spec fn lead_in(tricks: [Pattern], transitions: [Transition], index: Int) -> [Throw] {
+spec fn part_of_round(tricks: [Pattern], transitions: [Transition], index: Int) -> [Throw] {
   require are_linked(tricks, transitions), 0 <= index < tricks.size
 
   from = transitions[if index == 0 { tricks.size - 1 } else { index - 1 }].joins_at
@@ -190,6 +195,7 @@ pub fn Routine.move_at(self, beat: Int) -> List<Throw> {
   List.filled_by(@pattern.timing.move_size, later => @throw_at(beat + later))
 }
 
-pub fn Routine.part_at(self, beat: Int) -> read Part {
-  @parts[@parts.partition_point(part => part.end <= beat.floor_mod(@pattern.period()))]
+pub fn Routine.stretch_at(self, beat: Int) -> read Stretch {
+  within = beat.floor_mod(@pattern.period())
+  @stretches[@stretches.partition_point(stretch => stretch.end <= within)]
 }

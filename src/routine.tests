@@ -23,9 +23,9 @@ pub fn routine_of(texts: [Str]) -> Routine {
 test "a routine goes into each trick, and back to the first" {
   routine = routine_of(["3", "51"])
   expect routine.pattern.text() == "3".repeat(18) + "4" + "51".repeat(9) + "2"
-  expect routine.part_at(17) == Part { trick: "3", is_transition: false, end: 18 }
-  expect routine.part_at(18) == Part { trick: "51", is_transition: true, end: 19 }
-  expect routine.part_at(-1) == Part { trick: "3", is_transition: true, end: 38 }
+  expect routine.stretch_at(17) == Stretch { trick: "3", is_transition: false, end: 18 }
+  expect routine.stretch_at(18) == Stretch { trick: "51", is_transition: true, end: 19 }
+  expect routine.stretch_at(-1) == Stretch { trick: "3", is_transition: true, end: 38 }
   expect routine.throw_at(-1) == 2 and routine.throw_at(38 + 18) == 4
 }
 
