@@ -142,12 +142,6 @@ pub proof fn each_pattern_is_in_one_group(page: Page, throws: [Throw]) {
   groups_share_out_the_cells(page, throws, 64 * page.blocks.size)
 }
 
-pub proof fn a_group_knows_its_lines(page: Page, group: Group, shape: Shape, tail_symbols: [u8]) {
-  require page.groups.has(group), page.is_spelled_by(shape, tail_symbols)
-  claim group.level != not_listed and group.count == page.listed_at(group.level).size
-  claim every throws in page.listed_at(group.level) { throws.size == shape.period() }
-}
-
 spec fn Page.throws_in(self, cell: Int) -> [Throw] {
   pair = @pairs.get(cell) else return []
   pair.head + pair.tail

@@ -105,7 +105,7 @@ fn direct_way(starts: [State], goals: [State], limits: Limits) -> (State, List<T
 type Gap { start: State, goal: State, beats: Size }
 
 // Finds the start and the goal that are the fewest moves apart.
-fn smallest_gap(starts: [State], goals: [State], timing: Timing = :usual) -> Gap {
+fn smallest_gap(starts: [State], goals: [State], timing: Timing) -> Gap {
   require starts.size > 0, goals.size > 0
   claim starts.has(result.start) and goals.has(result.goal)
   claim timing.has_whole_moves(result.beats) and result.start.can_become(result.goal, result.beats)

@@ -75,7 +75,7 @@ test "every two states are bridged, in as few beats as a full search takes" {
       var search = Search.new(limits, [start])
       while search.newest_count() > 0 { search.advance() }
       for goal in states {
-        throws = bridge(smallest_gap([start], [goal]), limits.height)
+        throws = bridge(smallest_gap([start], [goal], :usual), limits.height)
         expect start.after_all(throws) == goal and throws.all(throw => throw <= height)
         expect throws.size == search.way_to(goal).1.size
       }
@@ -91,7 +91,7 @@ test "states of the greatest height are bridged" (landings: Landings, turn: u8) 
   }
 
   start = State { landings }
-  expect start.after_all(bridge(smallest_gap([start], [goal]), max_throw)) == goal
+  expect start.after_all(bridge(smallest_gap([start], [goal], :usual), max_throw)) == goal
 }
 
 test "a graph of billions of states needs no search" {
