@@ -342,7 +342,6 @@ inline fn Walk.step_after(self, throw: Throw, lowest_score: Int?) -> Step? {
   state = step.state.after(throw)
   beats_left = @course.period - beat - 1
   proof {
-    prove step.follows(@course, @throws)
     steps_have_the_states(self)
     paths.one_more_throw(@course, @throws, step.rival, throw)
     wanted_patterns_can_begin(@course, longer, lowest_score)

@@ -115,7 +115,6 @@ fn way_by_sets(
     invariant sets.moves == moves and sets.has_set(reached) and is_set_of(sets, origins, starts)
     invariant (earlier.first() else reached) == origins
       and every set in earlier { sets.has_set(set) }
-    invariant every goal in goals { not is_nearer(moves, starts, goal, earlier.size) }
 
     // The sets have dropped no state, so a goal that isn't in them is really further away.
     invariant has_all_nearer(sets, reached, starts, earlier.size + 1)

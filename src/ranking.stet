@@ -116,7 +116,6 @@ fn best_from(
 
     var patterns = Patterns.new(query, period)
     while patterns.next(ranking.lowest_wanted) is some(found) {
-      invariant ranking.limit == limit and ranking.lowest_score == lowest_score
       invariant every entry in ranking.entries {
         is_listed(entry.pattern, query, shortest, period)
           and not patterns.has_to_come(entry.pattern)

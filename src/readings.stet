@@ -69,9 +69,7 @@ pub proof fn no_other_reading_is_kept(
     prove state_at(other_start, other, throws.size - beat) == start
 
     // Each reading would have to come after the other.
-    prove comes_after(throws, other) and comes_after(other, throws) by {
-      readings_add_up(throws, beat, throws.size - beat)
-    }
+    prove comes_after(throws, other) and comes_after(other, throws)
   }
 }
 

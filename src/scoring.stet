@@ -186,7 +186,6 @@ pub fn Tally.may_meet(self, target: Target, beats_left: Size) -> Bool {
       a_finish_fits_under(self, target, beats_left, shortfall, finish, ceiling)
       spec sum = sum_left - position_sum(finish.heights)
       prove finish.repeats_can_add_up_to(sum, target, repeats)
-      prove finish.ceiling <= ceiling
       prove sum - repeats * target.lowest_busy() <= -excess
       prove can_rest or finish.rests == 0
       repeats_fit_under(finish, sum, target, repeats, ceiling, -excess, can_rest)

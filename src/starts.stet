@@ -82,7 +82,6 @@ pub fn Starts.next(edit self) -> State? {
   }
 
   while @stack.pop() is some(partial) {
-    invariant every other in @stack { other.is_in_lanes(@lanes) }
     invariant every state: State { @times_to_come(state) == (old self).times_to_come(state) }
 
     proof what_a_partial_covers(partial, @lanes)

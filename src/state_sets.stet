@@ -259,7 +259,6 @@ fn Sets.place_ball(edit self, set: SetId, hand: Hand, throw: Size) -> SetId {
   question = Question { operation: :place_ball, hand, first: set, second: u32(throw) }
   if @recall(question) is some(known) { return known }
 
-  proof is_its_halves(@splits, set)
   placed_here = if has(@moves.by(hand), throw) { @splits[set].if_free } else { no_states }
   placed_later = @place_ball(@splits[set].if_landing, hand, throw + 1)
   if_landing = @union(placed_here, placed_later)
@@ -270,13 +269,6 @@ fn Sets.place_ball(edit self, set: SetId, hand: Hand, throw: Size) -> SetId {
     @holds(answer, landings) == has_ball_placed(old @splits, @moves.by(hand), set, throw, landings)
   } by {
     placed_here_or_later(old @splits, @moves.by(hand), set, throw, landings)
-    prove @holds(if_free, landings >> 1) == has_ball_placed(
-      old @splits,
-      @moves.by(hand),
-      (old @splits)[set].if_free,
-      throw + 1,
-      landings >> 1,
-    )
     prove @holds(if_landing, landings >> 1)
       == ((old self).holds(placed_here, landings >> 1)
         or has_ball_placed(
@@ -286,7 +278,6 @@ fn Sets.place_ball(edit self, set: SetId, hand: Hand, throw: Size) -> SetId {
           throw + 1,
           landings >> 1,
         ))
-    cases landings & 1 == 1
   }
 
   proof placing_is_kept(old @splits, @splits, @moves.by(hand), set, throw)

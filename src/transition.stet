@@ -181,7 +181,6 @@ fn bridging_throw(state: State, goal: State, beats_left: Size, height: Throw) ->
   prove if to_goal > height { 0 <= within_gap <= height } by bits
   throw = Throw(if to_goal <= height { to_goal } else { within_gap })
   proof bits.highest_in_mask(useful, (u64(1) << beats_left) - 1)
-  prove has(useful, throw)
   proof only_hopeless_throws_are_skipped(state, goal, beats_left, throw)
   prove state.after(throw).landings >> Int(height) == 0 by bits
   throw

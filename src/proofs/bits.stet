@@ -122,9 +122,7 @@ pub proof fn sums_with_one_more(word: u64, added: Int) {
 
   count_by_halving(word)
   count_by_halving(more)
-  if added == 0 {
-    prove more >> 1 == word >> 1 and more & 1 == 1 and word & 1 == 0 by bits
-  } else {
+  if added > 0 {
     prove more >> 1 == (word >> 1) | (u64(1) << (added - 1)) by bits
     sums_with_one_more(word >> 1, added - 1)
   }
@@ -133,15 +131,6 @@ pub proof fn sums_with_one_more(word: u64, added: Int) {
 pub proof fn width_of_part(part: u64, word: u64) {
   require part & ~word == 0
   claim part.bit_width() <= word.bit_width() by bits
-}
-
-pub proof fn in_just_one(word: u64, other: u64) {
-  claim every index in 0..64 {
-    has(word & ~other, index) == (has(word, index) and not has(other, index))
-  } by bits
-
-  claim (word & ~other == 0)
-    == every index in 0..64 { has(other, index) or not has(word, index) } by bits
 }
 
 pub proof fn shifted(word: u64, shift: Int) {

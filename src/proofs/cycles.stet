@@ -69,7 +69,6 @@ proof fn wanted_patterns_stay_inside(course: Course, path: [Throw]) {
     }
   } by {
     window.a_cycle_stays_inside(Window.of(limits), limits.allowed(), course.start, throws)
-    paths.same_so_far(course.start, path, throws)
   }
 }
 

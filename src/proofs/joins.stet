@@ -118,6 +118,7 @@ proof fn out_with_the_rival(
   require falls_behind_at(start, throws, later - rival, other_end)
   claim is_out(start, throws, later)
 
+  // Until either of those two falls behind, the later reading repeats the first throws.
   last = min(end, other_end + rival)
   prove every beat in later..last { throws[beat] == throws[beat - later] }
 }
@@ -279,10 +280,6 @@ pub proof fn a_head_and_a_tail(course: Course, head: [Throw], rival: Size?, tail
   if course.query.lists(start, throws) { an_opening_is_above_zero(course, head, tail) }
   if tail.is_empty() {} else if leads(allowed, start, throws, start) {
     paths.same_so_far(start, head, throws)
-    prove every beat in head.size..throws.size + 1 {
-      state_at(start, throws, beat) == state_at(middle, tail, beat - head.size)
-    }
-
     kept_if_the_others_are_out(start, throws)
     readings_from_the_head(course, head, rival, tail)
     prove every beat in 1..tail.size {

@@ -196,7 +196,6 @@ pub proof fn one_more_throw(course: Course, path: [Throw], rival: Size?, throw: 
   }
 
   (allowed, end) = (course.query.limits.allowed(), state_at(start, path, path.size))
-  unfold can_begin(course, path)
   unfold can_begin(course, longer)
   same_so_far(start, path, longer)
   rival_after_a_throw(allowed, start, path, rival, throw)

@@ -70,7 +70,6 @@ proof fn the_first_throw_comes_closer(window: Window, start: State, throws: [Thr
     the_first_throw_comes_closer(window, start, throws, beat - 1)
   } else {
     a_cycle_stays_inside(window, window.edges(), start, throws)
-    prove state_at(start, throws, 0) == start and start.landings >> Int(window.high) == 0
   }
 }
 

@@ -363,7 +363,6 @@ proof fn a_finish_fits_under(
   claim position_sum(finish.heights) <= highest_sum(affordable, finish.count())
   claim finish.repeats_can_add_up_to(repeat_sum, target, beats - finish.count())
 
-  unfold finish.meets(tally, target, beats, shortfall)
   none_is_lower(finish.heights, choices, finish.count(), 0)
   prove finish.heights & ~choices == 0 and finish.heights.bit_width() - 1 <= ceiling
   none_is_higher(finish.heights, affordable)

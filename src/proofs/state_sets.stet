@@ -213,8 +213,6 @@ proof fn throws_from_the_halves(sets: Sets, set: SetId, hand: Hand, state: State
     if throw > 0 and sets.reaches_by(set, hand, state, throw) {
       has_ball_placed(sets.splits, sets.moves.by(hand), split.if_landing, 1, state.landings)
     }
-  } by {
-    throw_from_a_half(sets, set, hand, state, throw)
   }
 }
 

@@ -83,7 +83,6 @@ pub proof fn a_cycle_stays_under(start: State, throws: [Throw], height: Throw) {
     state.balls() == start.balls() and state.landings >> Int(height) == 0
   } by {
     landings_come_closer(start, throws, height, throws.size)
-    prove state_at(start, throws, throws.size) == start
   }
 }
 
@@ -163,8 +162,6 @@ pub proof fn the_goal_was_in_reach(
 proof fn in_reach_a_beat_sooner(state: State, throw: Throw, goal: State, beats: Size) {
   require beats >= 1, state.can_throw(throw), state.after(throw).can_become(goal, beats - 1)
   claim state.can_become(goal, beats)
-
-  if beats < 35 { bits.in_just_one(state.landings >> beats, goal.landings) }
 }
 
 // A throw adds its height to the sum of the landings, and a beat takes 1 off it for each ball.
