@@ -1,10 +1,13 @@
 # juggle
 
-Invents juggling patterns, finds the shortest ways between them, and animates them in the terminal.
+`juggle` is a terminal tool for jugglers who have run out of tricks. It invents patterns for the number of balls and the height that you choose, finds the shortest way from one pattern into another, and animates them.
+
+Build it from the top of this project, and put it on your PATH:
+
+    stet build -o tmp/juggle
+    export PATH="$PWD/tmp:$PATH"
 
 Patterns are in siteswap notation. The hands take turns, and each character says how many beats it is until that ball is thrown again: 0 to 9, and then a to z for 10 to 35. So `3` is the cascade and `51` is the shower. A juggler's *state* is the beats on which balls will land, such as `xx-x-`. The cascade's, `xxx--`, is the *ground* state.
-
-Build it with `stet build -o tmp/juggle`, and put tmp/juggle on your PATH.
 
 ## Find new tricks
 
@@ -22,7 +25,7 @@ Those are the best patterns for 3 balls with no throw above 7. A ground pattern 
 | `--prime` | Keeps only the patterns that never repeat a state, and so aren't made of shorter ones. For all of them, give a period such as 1-1000. |
 | `--sync` | Lists synchronous patterns in place of the usual ones. See below. |
 | `--show` | Animates the list as one routine. |
-| `--unranked` | Prints each pattern as it's found. Their number grows exponentially with the period, so use this for a list that wouldn't fit in memory. |
+| `--unranked` | Prints each pattern as it's found. Their number grows exponentially with the period, so use this for a list that wouldn't fit in memory. The exception is `--prime`, which may hold about 32 MB of patterns before it prints them. |
 
 ## Get into them, and out again
 
@@ -106,34 +109,38 @@ These are on four cores, with the output going to a file. It takes most of a mil
 | `juggle link '(i,g)' '(wx,2x)' --height 34 --avoid ix` | 2.3 billion states | 2 ms | 2 MB |
 | `juggle link '(e,c)' '(ox,2x)' --height 26`, with only the throws 2, 4x and qx | 10 million states, searched one by one | 0.4 s | 25 MB |
 
-- **The whole ranked list** is kept as the patterns' first and last halves, which many of them share, and a byte for each one's score. That comes to a few bytes a pattern, or some tens with `--prime`, where nothing is shared. It uses every core, unless you set `STET_CORES`. A synchronous list takes a byte for each throw, and uses one core.
+- **The whole ranked list** is kept as the patterns' first and last halves, which many of them share, and a byte for each one's score. With a short period and most throws allowed, that comes to a few bytes a pattern, or some tens with `--prime`, where nothing is shared. A long period with few allowed throws takes far more: `find 1 3 -p 71 --avoid 1` takes 1 GB for 6.6 million patterns, so use `--unranked` for such a list. It uses every core, unless you set `STET_CORES`. A synchronous list takes a byte for each throw, and uses one core.
 - **`--prime`** first tries one search for every period at once, and keeps what that finds in memory, even with `--unranked`. So if there are only tens of thousands of prime patterns in all, the whole list takes about a second at most. It gives up beyond about 32 MB of patterns, which is some hundreds of thousands, and sooner for a short period or a small `--top`. Then each period is searched in turn, which can take much longer for each pattern.
 - **`--top`** searches only where a better pattern could still be, so it can take periods that are far too long to list. It can still be very slow where a high score looks possible, but few patterns or none have it. That's common with `--prime` from about period 25, and happens now and then with 13 balls or more, or with some avoided throws. With `--sync`, it's also common for 16 balls or more, from about period 24.
 - **`map` and `link`** throw from a whole set of states at once. If only a few scattered throws are allowed, the sets grow too irregular for that, and the search goes a state at a time. That takes 1.25 bytes for each state, or 2.25 for synchronous patterns, and a few MB besides. `link` first works out a shortest transition directly, and searches only if that has a throw that isn't allowed.
 
-## What's proved, and what isn't
-**Proved,** for any balls, height, period and avoided throws
-- **Throws.** A throw to a free beat keeps the number of balls, and brings each of the others one beat closer. No sequence of such throws puts two balls on one beat, or gains or loses one (`State.after_all`).
-- **Usual patterns.** The whole ranked list (what plain `find` prints), `--unranked` and `--top` have only patterns that can be juggled over and over, with the balls, period and throws that you asked for. With `--prime`, none repeats a state. No pattern is listed twice, even from another beat, and a mere repeat such as `5151` isn't listed (src/readings.stet).
-  - The whole ranked list and `--unranked` miss no pattern (`Listing.new`, `Listing.fill`, `Patterns.next`, `primes.all`, `Query.last_period`).
-  - `--top` puts the best first. It only leaves a pattern out if the list is full of others that score at least as much (`ranking.best`, `ranking.best_of`).
-- **Synchronous patterns.** Each one that a search finds has the balls, period and throws that you asked for (`sync_cycles.Walk.next`, `primes.all`). Making a list of them is only tested: that each trick is there once and none is missed, their order, and what `--prime` and `--top` keep.
-- **Transitions,** usual or synchronous. A transition leads from the one pattern into the other, with no throw that's avoided or above the height. No way with those throws is shorter, wherever it leaves the one pattern and joins the other. The search only says that there's no way if there is none (`transition.shortest`).
-  - A synchronous transition is made of whole pairs, and is the shortest of those that are.
-  - In `link` and `show`, the height is your patterns' highest throw, unless you give `--height`. If you avoid some throws, raising it may find a shorter way, or one where there was none.
-- **Written routines.** Given the tricks and their transitions, a routine has every trick in order, each with its N whole rounds and then the transition out of it. Its only other throws are the fewest, in whole pairs if it's synchronous, that take each trick from how it's written where it's joined to how it's written where it's left (`routine.written_out`).
+## What's proved, and what's only tested
+The program is written in Stet, whose compiler proves the claims in the code for every input. So what's proved holds for any balls, height, period and avoided throws. A test tries only some of them.
 
-The proofs stop at those functions, and are about the answers that they give. Handing them what you typed and printing their answers is only tested. So is the way that a synchronous pair is kept as two usual throws, which all of the proofs about pairs rely on (src/pairs.stet). The proofs don't say that a search ends, or that it can't panic in place of answering. Their lemmas are in src/proofs/.
+**These are proved:**
+- **Throws.** No sequence of throws that the program accepts puts two balls on one beat, or gains or loses a ball.
+- **Usual patterns.** Every pattern in a list can be juggled over and over, and has the balls, period and throws that you asked for. With `--prime`, it never repeats a state. No pattern is listed twice, even from another beat, and a mere repeat such as `5151` isn't listed.
+- **Nothing usual is missed.** The ranked list and `--unranked` have every usual pattern. `--top` puts the best first, and only leaves one out if the list is full of others that score at least as much.
+- **Synchronous patterns.** Each one that a search finds has the balls, period and throws that you asked for.
+- **Transitions.** A transition leads from the one pattern into the other, with no throw that's avoided or above the height, and in whole pairs if it's synchronous. No such way is shorter, and the search only says that there's no way if there is none. The height is your patterns' highest throw unless you give `--height`, so raising it may find a shorter way, or one where there was none.
+- **Written routines.** Given its transitions, a routine has every trick in order, each with its N whole rounds and then the transition out of it. Its only other throws are the shortest parts of a round that join them up.
 
-**Checked on every call,** so that the program stops if one is ever false
-- The whole ranked list of usual patterns is written in pieces, on several cores. They're printed in order, with none missing.
-- A pattern that you type, each synchronous pattern that's listed, and a routine that's animated or written out, can be juggled and end in the state that they began in.
+The proofs are about the answers that the searches give. They don't say that a search ends, or that it can't stop with an error.
 
-**Only tested**
-- Reading the command line and the patterns that you type, and printing the answers. All three kinds of list are compared with a plain version, from the command line to the output. A routine's line is compared with `link`'s own lines copied together, and juggled in a model.
-- The scores in the whole ranked list, and so its order. In any list, the order of patterns that tie, and the word *ground* or *excited*.
-- The synchronous lists: that each trick is there once, from the right pair and hand, with its score, in order, and what `--prime` and `--top` keep. They're compared with trying every throw sequence, in a model that follows balls from hand to hand, and longer periods with a count of the graph's cycles. The same model checks how pairs are read, written and kept as usual throws.
-- The map's layers, counts and lowest states, though the sets and the search that they come from are proved.
-- The animation, in which the balls land where the state says, and none jumps or leaves the picture.
-- That the searches do answer. Small cases are compared with trying every throw sequence, and larger ones with plain searches and the known formula for the number of patterns.
-- Time and memory. Scripts run the built program at the sizes in SPEC.md, and `--top` at every period from 5 to 30, with a time limit, for both kinds of pattern. Tests with a time limit draw short prime lists, throws that allow only a few patterns, and periods with no practical end. Tests count the bytes that are allocated: under 1 MB for the sets of the largest graph, under a byte a state for sets that run out of room on 10 million states, and 1.25 bytes a state and under 100 KB more for a million states searched one by one, or 2.25 by pairs. The memory of the whole ranked lists was only measured by hand.
+**These are checked on every call,** so the program stops if one is ever false:
+- Each pattern that you type, each synchronous pattern that's listed, and each routine can be juggled, and ends in the state that it began in.
+- The ranked list of usual patterns, which several cores write in pieces, is printed in order with no piece missing.
+
+**These are only tested,** mostly by comparing them with slow, plain models that try every throw sequence:
+- The program reads what you type, hands it to the right search, and prints the answer.
+- The ranked list has the right scores, and so the right order. In any list, patterns that tie are in the right order, and are rightly called *ground* or *excited*.
+- A synchronous list has each trick once, misses none, is scored and ordered rightly, and keeps the right ones for `--prime` and `--top`.
+- A synchronous pair is rightly kept as two usual throws, which all of the proofs about pairs rely on.
+- The map has the right layers, counts and lowest states.
+- In the animation, the balls land where the state says, and none jumps or leaves the picture.
+- The searches do answer, and in time. Scripts run the built program on a million states and on hundreds of thousands of patterns, and tests count the memory that `map` and `link` use. The memory of the ranked lists was only measured by hand.
+
+## Change the program
+`stet prove` checks the proofs, and `stet test --scripts` runs the tests. NOTES.md has the rules that this page doesn't give.
+
+The commands begin in src/main.stet, and src/finder.stet chooses the search for each of `find`'s lists. Each claim is at the top of its function, and the longer proofs are in src/proofs/. A module's tests are beside it, each command's are in src/commands/, and the scripts are in test/.
